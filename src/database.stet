@@ -1,0 +1,37 @@
+// The tables, and the rules that the database keeps by itself.
+import server/db
+import server/idempotency_sql
+
+pub type Migrations {}
+
+// At startup the server runs any of these that it hasn't run before. To change a table, add a step
+// at the end, and never edit one that has run.
+pub Migrations is db.Schema {
+  steps = [
+    // Another app has another id, so neither starts on the other's database.
+    db.app_id("3e5f6d73270e9326"),
+    idempotency_sql.create_table,
+    db.step(
+      "create_account",
+      """
+        create table account (
+          id bigserial primary key,
+          name text not null,
+          role text not null,
+          token_hash bytea unique);
+        insert into account (name, role) values ('admin', 'manager')
+        """,
+    ),
+    db.step(
+      "create_product",
+      """
+        create table product (
+          id bigserial primary key,
+          sku text not null unique,
+          name text not null,
+          units_per_pallet bigint not null check (units_per_pallet > 0),
+          storage_cents_per_pallet_day bigint not null check (storage_cents_per_pallet_day > 0))
+        """,
+    ),
+  ]
+}

@@ -1,0 +1,42 @@
+// Steps that the scenes share. A scene runs the real server beside an empty database, on a
+// simulated network and clock, which starts on 2027-03-01.
+import json
+import keys { FakeKeys }
+import server/db { Schema }
+import server/scenarios { TestClient, as_user }
+import server/test_db
+import ./database
+import ./main as program
+
+const admin_token: Str = "the admin's token for tests"
+
+// The test database accepts any client, so its password is empty.
+pub fn fake_keys() -> FakeKeys {
+  FakeKeys.with_keys([("DATABASE_URL", "".bytes), ("ADMIN_TOKEN", admin_token.bytes)])
+}
+
+pub fn with_server(scene: fn()) { test_db.run(program.main, database.Migrations.steps, scene) }
+
+fn with_token(name: Str, token: Str) -> TestClient {
+  as_user(name).with_header("authorization", "Bearer {token}")
+}
+
+pub fn admin() -> TestClient { with_token("admin", admin_token) }
+
+pub fn add_account(name: Str, role: Str) -> TestClient {
+  body = json.object().put("name", name).put("role", role).finish()
+  id = admin().post("/accounts", body).int_at("id")
+  with_token(name, admin().post("/accounts/{id}/token", "").text_at("token"))
+}
+
+// A pallet of this holds 100 units, and costs 50 cents a day to keep.
+pub fn product_body(sku: Str) -> Text {
+  json.object()
+    .put("sku", sku)
+    .put("name", "Tins of {sku}")
+    .put("units_per_pallet", 100)
+    .put("storage_cents_per_pallet_day", 50)
+    .finish()
+}
+
+pub fn add_product(sku: Str) -> Int { admin().post("/products", product_body(sku)).int_at("id") }
