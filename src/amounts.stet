@@ -1,6 +1,8 @@
 // The ranges of the numbers that callers send. They're far above what a wholesaler needs, and keep
 // the products of these numbers within an Int.
 
+pub type Units = Int where 0 <= it <= 100_000_000
+pub type PositiveUnits = Units where it >= 1
 pub type UnitsPerPallet = Int where 1 <= it <= 100_000
 
 // What it costs to keep one pallet for one day, in cents. It's never free, or there would be no
