@@ -72,3 +72,13 @@ pub Products is row_ids.Table {
 
 pub fn products() -> sql.Rows<Products> { Products.rows().read_only() }
 pub fn products_for(_: Buyer) -> sql.Writable<Products, sql.Everyone> { Products.rows() }
+
+pub type Lots {}
+
+Lots is tables.Shared {
+  name = "lot"
+  fixed = ["product_id", "units"]
+}
+
+pub fn lots() -> sql.Rows<Lots> { Lots.rows().read_only() }
+pub fn lots_for(_: Clerk) -> sql.Writable<Lots, sql.Everyone> { Lots.rows() }

@@ -33,5 +33,31 @@ pub Migrations is db.Schema {
           storage_cents_per_pallet_day bigint not null check (storage_cents_per_pallet_day > 0))
         """,
     ),
+    db.step(
+      "create_lot",
+      """
+        create table lot (
+          id bigserial primary key,
+          product_id bigint not null references product,
+          placed_on date not null,
+          due_on date not null,
+          rises_on date,
+          expires_on date,
+          units bigint not null,
+          awaited bigint not null,
+          canceled bigint not null,
+          on_hand bigint not null,
+          sold bigint not null,
+          written_off bigint not null,
+          sold_early bigint not null,
+          pallet_days bigint not null,
+          counted_on date not null,
+          constraint lot_adds_up check (awaited + canceled + on_hand + sold + written_off = units),
+          constraint lot_is_not_negative check (
+            least(awaited, canceled, on_hand, sold, written_off, sold_early, pallet_days) >= 0));
+        create index lot_by_product on lot (product_id, id);
+        create index open_lot_by_product on lot (product_id, id) where awaited + on_hand > 0
+        """,
+    ),
   ]
 }

@@ -40,3 +40,8 @@ pub fn product_body(sku: Str) -> Text {
 }
 
 pub fn add_product(sku: Str) -> Int { admin().post("/products", product_body(sku)).int_at("id") }
+
+pub fn add_order(product: Int, units: Int, due_on: Str) -> Int {
+  body = json.object().put("units", units).put("due_on", due_on).finish()
+  admin().post("/products/{product}/orders", body).int_at("id")
+}

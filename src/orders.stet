@@ -1,0 +1,95 @@
+// The stored lots, and the ordinary orders that add to them.
+import error
+import format
+import json { Json }
+import sql { Row }
+import time { Date }
+import server/db { Page, Tx }
+import server/http { Created }
+import server/owned
+import server/verbs { Verbs }
+import ./access { Buyer, Clerk }
+import ./amounts { PositiveUnits }
+import ./calendar
+import ./lots { Lot }
+import ./products
+
+pub fn add_routes(edit router: http.Router<Text>) {
+  router.change("POST /products/:id/orders", add_order)
+  router.query("GET /products/:id/lots", list_lots)
+  router.change("POST /lots/:id/cancel", cancel)
+}
+
+pub data StoredLot { id: Int, product_id: Int, lot: Lot }
+pub StoredLot is Row
+
+data LotView is Json { id: Int, product_id: Int, lot: format.Flat<Lot> }
+
+fn StoredLot.view(self) -> LotView {
+  LotView { id: @id, product_id: @product_id, lot: format.Flat(@lot) }
+}
+
+// Recording a movement loads all of a product's open lots, so there has to be a limit to them.
+const max_open_lots = 5_000
+
+// Returns the lots that have units on hand or on order, in the order that they were added.
+pub fn open_lots(edit tx: Tx, product_id: Int) -> List<StoredLot> {
+  tx.all<StoredLot>("""
+    select * from {access.lots()} where product_id = {product_id} and awaited + on_hand > 0
+    order by id
+    """)
+}
+
+pub data NewLot { product_id: Int, lot: Lot }
+
+// Returns the stored lots, in the same order.
+pub fn add_lots(edit tx: Tx, clerk: Clerk, new: [NewLot]) -> List<StoredLot> {
+  if new.is_empty() { return [] }
+
+  ids = tx.execute_all<Int>("select nextval('lot_id_seq') from generate_series(1, {new.size})")
+  stored = List.filled_by(new.size, i => StoredLot {
+    id: ids[i],
+    product_id: new[i].product_id,
+    lot: new[i].lot,
+  })
+
+  _ = tx.insert_all(access.lots_for(clerk), stored)
+
+  crowded = tx.one<Int>("""
+    select product_id from {access.lots()}
+    where product_id = any({new.map(each => each.product_id)}) and awaited + on_hand > 0
+    group by product_id having count(*) > {max_open_lots} limit 1
+    """)
+
+  if crowded is some(id) {
+    fail error.conflict(
+      "product {id} would have over {max_open_lots} open lots",
+      code: "too_many_lots",
+    )
+  }
+
+  stored
+}
+
+data NewOrder is Json { units: PositiveUnits, due_on: Date }
+
+fn add_order(buyer: Buyer, edit tx: Tx, id: Int, new: NewOrder) -> Created<LotView> {
+  _ = products.find(edit tx, id)
+  lot = Lot.ordered(new.units, calendar.today(), new.due_on)
+  Created(add_lots(edit tx, buyer.caller, [NewLot { product_id: id, lot }])[0].view())
+}
+
+fn list_lots(_: Clerk, edit tx: Tx, id: Int, paging: owned.Wanted<100>) -> Page<LotView> {
+  _ = products.find(edit tx, id)
+  page = tx.page<StoredLot>(access.lots().where("product_id = {id}"), "id", paging.page())
+  Page { items: page.items.map(stored => stored.view()), next: page.next }
+}
+
+// Gives up on the units that haven't been delivered.
+fn cancel(buyer: Buyer, edit tx: Tx, id: Int) -> LotView {
+  before = error.found(tx.find<StoredLot>(access.lots(), id))
+  var after = copy before
+  after.lot.cancel_awaited()
+  tx.save(access.lots_for(buyer.caller), before, after)
+  after.view()
+}
