@@ -82,3 +82,9 @@ Lots is tables.Shared {
 
 pub fn lots() -> sql.Rows<Lots> { Lots.rows().read_only() }
 pub fn lots_for(_: Clerk) -> sql.Writable<Lots, sql.Everyone> { Lots.rows() }
+
+pub type Movements {}
+Movements is tables.Shared { name = "movement" }
+
+pub fn movements() -> sql.Rows<Movements> { Movements.rows().read_only() }
+pub fn movements_for(_: Clerk) -> sql.Writable<Movements, sql.Everyone> { Movements.rows() }

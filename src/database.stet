@@ -59,5 +59,18 @@ pub Migrations is db.Schema {
         create index open_lot_by_product on lot (product_id, id) where awaited + on_hand > 0
         """,
     ),
+    db.step(
+      "create_movement",
+      """
+        create table movement (
+          id bigserial primary key,
+          product_id bigint not null references product,
+          kind text not null,
+          units bigint not null check (units > 0),
+          day date not null,
+          lot_id bigint references lot);
+        create index movement_by_day on movement (product_id, day, id)
+        """,
+    ),
   ]
 }

@@ -3,7 +3,7 @@
 import json
 import keys { FakeKeys }
 import server/db { Schema }
-import server/scenarios { TestClient, as_user }
+import server/scenarios { Reply, TestClient, as_user }
 import server/test_db
 import ./database
 import ./main as program
@@ -44,4 +44,14 @@ pub fn add_product(sku: Str) -> Int { admin().post("/products", product_body(sku
 pub fn add_order(product: Int, units: Int, due_on: Str) -> Int {
   body = json.object().put("units", units).put("due_on", due_on).finish()
   admin().post("/products/{product}/orders", body).int_at("id")
+}
+
+pub fn movement(kind: Str, units: Int, day: Str, lot_id: Int? = none) -> Text {
+  var fields = json.object().put("kind", kind).put("units", units).put("day", day)
+  if lot_id is some(id) { fields = fields.put("lot_id", id) }
+  fields.finish()
+}
+
+pub fn record(product: Int, movements: [Text]) -> Reply {
+  admin().post("/products/{product}/movements", "\{\"movements\":[{movements.join(",")}]}")
 }

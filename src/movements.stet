@@ -1,0 +1,149 @@
+// Stock that comes in and goes out. Each movement is kept, and applied to its product's lots.
+import error
+import json { Json }
+import sql { Row }
+import time { Date }
+import server/db { Page, Tx }
+import server/http { Created }
+import server/owned
+import server/verbs { Verbs }
+import ./access { Clerk }
+import ./amounts { PositiveUnits, UnitsPerPallet }
+import ./calendar
+import ./lots { Exit, Lot }
+import ./orders { NewLot, StoredLot }
+import ./products
+
+pub fn add_routes(edit router: http.Router<Text>) {
+  router.change("POST /products/:id/movements", record_movements)
+  router.query("GET /products/:id/movements", list_movements)
+}
+
+type Kind = receipt | customer_return | sale | write_off
+Kind is Json
+Kind is Row
+
+// A receipt names the order that it fills, if any. Goods that go out may name their lot, and
+// otherwise come from the front of the queue.
+data Movement is Json, Row { kind: Kind, units: PositiveUnits, day: Date, lot_id: Int? = none }
+
+// `named` is the position in `queue` of the lot that the movement names.
+fn apply(edit queue: List<Lot>, movement: Movement, named: Size?, per_pallet: UnitsPerPallet) {
+  match (movement.kind, named) {
+    (:receipt | :customer_return, none) => queue.push(Lot.arrived(movement.units, movement.day))
+    (:receipt, some(at)) => deliver(edit queue[at], movement, per_pallet)
+    (:customer_return, some(_)) => fail error.bad_request("a return is a new lot, so it names none")
+    (:sale, _) => remove(edit queue, :sale, movement, named, per_pallet)
+    (:write_off, _) => remove(edit queue, :write_off, movement, named, per_pallet)
+  }
+}
+
+fn deliver(edit lot: Lot, receipt: Movement, per_pallet: UnitsPerPallet) {
+  if receipt.units > lot.awaited {
+    fail error.conflict("only {lot.awaited} units of that lot are awaited", code: "not_awaited")
+  }
+
+  if receipt.day < lot.placed_on {
+    fail error.conflict("that lot was ordered after the receipt's day", code: "not_awaited")
+  }
+
+  lot.receive(receipt.units, receipt.day, per_pallet)
+}
+
+fn remove(
+  edit queue: List<Lot>,
+  exit: Exit,
+  movement: Movement,
+  named: Size?,
+  per_pallet: UnitsPerPallet,
+) {
+  on_hand: Int = if named is some(at) {
+    queue[at].on_hand
+  } else {
+    queue.sum(lot => Int(lot.on_hand))
+  }
+
+  if movement.units > on_hand {
+    fail error.conflict(
+      "{movement.units} units can't go when {on_hand} are on hand",
+      code: "not_enough_stock",
+    )
+  }
+
+  match named {
+    some(at) => queue[at].remove(exit, movement.units, movement.day, per_pallet)
+    none => lots.remove_in_turn(edit queue, exit, movement.units, movement.day, per_pallet)
+  }
+}
+
+// Storage is counted from one movement to the next, so they have to come in the order of their
+// days.
+fn check_days(movements: [Movement], recorded_until: Date?, today: Date) {
+  var latest = recorded_until
+  for movement in movements {
+    if movement.day > today { fail error.bad_request("a movement can't be in the future") }
+    if latest is some(day) and movement.day < day {
+      fail error.conflict(
+        "a movement can't be dated before the one before it",
+        code: "out_of_order",
+      )
+    }
+
+    latest = movement.day
+  }
+}
+
+type Batch = List<Movement> where 1 <= it.size <= 500
+data NewMovements is Json { movements: Batch }
+data NewRow is Row { product_id: Int, movement: Movement }
+data Stock is Json { on_hand: Int, awaited: Int }
+
+// Records all of the movements, or none of them.
+fn record_movements(clerk: Clerk, edit tx: Tx, id: Int, new: NewMovements) -> Created<Stock> {
+  product = products.find(edit tx, id)
+  recorded_until = tx.one<Date>(
+    "select day from {access.movements()} where product_id = {id} order by day desc limit 1"
+  )
+
+  check_days(new.movements, recorded_until, calendar.today())
+
+  stored = orders.open_lots(edit tx, id)
+  var queue = stored.map(each => each.lot)
+  for movement in new.movements {
+    apply(edit queue, movement, named_lot(stored, movement), product.units_per_pallet)
+  }
+
+  for at, before in stored {
+    tx.save(access.lots_for(clerk), before, StoredLot { ..before, lot: queue[at] })
+  }
+
+  _ = orders.add_lots(edit tx, clerk, queue[stored.size..].map(lot => NewLot {
+    product_id: id,
+    lot,
+  }))
+
+  _ = tx.insert_all(
+    access.movements_for(clerk),
+    new.movements.map(movement => NewRow { product_id: id, movement }),
+  )
+
+  Created(Stock {
+    on_hand: queue.sum(lot => Int(lot.on_hand)),
+    awaited: queue.sum(lot => Int(lot.awaited)),
+  })
+}
+
+fn named_lot(stored: [StoredLot], movement: Movement) -> Size? {
+  lot_id = try movement.lot_id
+  at = stored.find_where(each => each.id == lot_id)
+    else fail error.conflict("{lot_id} isn't an open lot of this product", code: "no_such_lot")
+
+  at
+}
+
+data Recorded is Json, Row { id: Int, kind: Kind, units: Int, day: Date, lot_id: Int? }
+
+fn list_movements(_: Clerk, edit tx: Tx, id: Int, paging: owned.Wanted<100>) -> Page<Recorded> {
+  _ = products.find(edit tx, id)
+  tx.page<Recorded>(access.movements().where("product_id = {id}"), "day, id", paging.page())
+}

@@ -1,0 +1,82 @@
+import keys { KeyChecks }
+import tasks
+import server/scenarios
+import ./scene { admin, movement, record, with_server }
+
+with scenarios
+with Keys, KeyChecks = scene.fake_keys()
+
+const today: Str = "2027-03-01"
+
+fn on_hand(product: Int) -> List<Int> {
+  reply = admin().get("/products/{product}/lots")
+  List.filled_by(reply.int_at("items.size"), i => reply.int_at("items.{i}.on_hand"))
+}
+
+test "sales take the oldest units, unless they name a lot" {
+  with_server(() => {
+    peas = scene.add_product("peas")
+    order = scene.add_order(peas, 200, today)
+    reply = record(peas, [
+      movement("receipt", 100, "2027-02-01"),
+      movement("sale", 30, "2027-02-02"),
+      movement("receipt", 150, today, order),
+      movement("customer_return", 5, today),
+      movement("sale", 80, today),
+    ])
+
+    expect reply.int_at("on_hand") == 145 and reply.int_at("awaited") == 50
+    expect on_hand(peas) == [140, 0, 5]
+
+    returned = admin().get("/products/{peas}/lots").int_at("items.2.id")
+    expect record(peas, [movement("write_off", 2, today, returned)]).status() == 201
+    expect on_hand(peas) == [140, 0, 3]
+    expect admin().get("/products/{peas}/movements").int_at("items.size") == 6
+  })
+}
+
+test "one bad movement refuses its whole batch" {
+  with_server(() => {
+    (peas, beans) = (scene.add_product("peas"), scene.add_product("beans"))
+    (order, other) = (scene.add_order(peas, 50, today), scene.add_order(beans, 50, today))
+    _ = record(peas, [movement("receipt", 10, "2027-02-10")])
+
+    sale = movement("sale", 1, "2027-02-20")
+    for (bad, code) in [
+      (movement("sale", 10, today), "not_enough_stock"),
+      (movement("sale", 1, today, order), "not_enough_stock"),
+      (movement("sale", 1, "2027-02-19"), "out_of_order"),
+      (movement("receipt", 51, today, order), "not_awaited"),
+      (movement("receipt", 1, "2027-02-28", order), "not_awaited"),
+      (movement("receipt", 1, today, other), "no_such_lot"),
+    ] {
+      expect record(peas, [sale, bad]).text_at("code") == code
+    }
+
+    expect record(peas, [movement("sale", 1, "2027-02-09")]).text_at("code") == "out_of_order"
+    expect record(peas, [sale, movement("sale", 1, "2027-03-02")]).status() == 400
+    expect record(peas, [sale, movement("customer_return", 1, today, order)]).status() == 400
+    expect on_hand(peas) == [0, 10]
+    expect admin().get("/products/{peas}/movements").int_at("items.size") == 1
+  })
+}
+
+test "sales that race never take the same units" {
+  with_server(() => {
+    peas = scene.add_product("peas")
+    _ = record(peas, [movement("receipt", 25, today)])
+    statuses = tasks.map_index(3, _ => record(peas, [movement("sale", 10, today)]).status())
+    expect statuses.sorted() == [201, 201, 409] and on_hand(peas) == [5]
+  })
+}
+
+test "a sale that's sent again under its key counts once, even if a reply is lost" {
+  with_server(() => {
+    peas = scene.add_product("peas")
+    _ = record(peas, [movement("receipt", 25, today)])
+    (till, path) = (admin().with_header("idempotency-key", "k"), "/products/{peas}/movements")
+    body = `{"movements":[{"kind":"sale","units":10,"day":"2027-03-01"}]}`
+    _ = simulate(only: [:lost_reply], () => till.post(path, body))
+    expect till.post(path, body).status() == 201 and on_hand(peas) == [15]
+  })
+}
