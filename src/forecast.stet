@@ -1,0 +1,136 @@
+// Works out how long each extra pallet would sit, and which of them are worth buying.
+import json { Json }
+import sql { Row }
+import time { Date, days_between }
+import ./amounts { Pallets, Price, StorageRate, UnitsPerPallet }
+
+// Both are whole weeks, so that no weekday counts more than another.
+pub const history_days = 84
+const least_history_days = 28
+
+// A product sells this many units in this many days. It's kept as a fraction, so nothing is
+// rounded.
+pub data Pace is Json { units: Size, days: Int } where 1 <= days <= history_days
+
+// `net_sales` is for the `history_days` before today. A new product's sales are spread over at
+// least `least_history_days`, so that one good week can't fill the warehouse.
+pub fn Pace.of_history(net_sales: Int, first_moved_on: Date, today: Date) -> Pace {
+  days = days_between(first_moved_on, today).clamp(least_history_days, history_days)
+  Pace { units: max(net_sales, 0), days }
+}
+
+// Units that are already held or ordered, and the first day on which they could sell.
+pub data Batch is Row { sells_from: Date, units: Size }
+
+pub data Offer {
+  old_price: Price,
+  new_price: Price,
+  units_per_pallet: UnitsPerPallet,
+  storage_rate: StorageRate,
+  arrives_on: Date,
+  rises_on: Date,
+  expires_on: Date?,
+  pallets: Pallets,
+}
+
+pub fn Offer.pallet_cost(self) -> Int { @old_price * @units_per_pallet }
+pub fn Offer.pallet_saving(self) -> Int { (@new_price - @old_price) * @units_per_pallet }
+
+pub data Pallet is Json { sold_out_on: Date, days_held: Int, saving_cents: Int, holding_cents: Int }
+
+pub fn Pallet.gain(self) -> Int { @saving_cents - @holding_cents }
+
+// Why one more pallet isn't worth buying.
+pub type Limit = no_more_offered | would_not_sell | would_expire | holding_cost
+pub Limit is Json
+pub Limit is Row
+
+// The pallets that are worth buying, in the order that they'd sell.
+pub data Appraisal { pallets: List<Pallet>, limited_by: Limit }
+
+// Time is counted in ticks from the start of today. A day has `pace.units` ticks and a unit takes
+// `pace.days` ticks to sell, so both are whole numbers.
+fn Pace.ticks_in(self, days: Int) -> i128 { i128(days) * @units }
+fn Pace.ticks_to_sell(self, units: Size) -> i128 { i128(units) * @days }
+
+// Returns the tick at which the last of `ahead` has sold. Today's sales may have been recorded
+// already, so selling starts tomorrow. Demand on a day with no stock isn't made up later.
+fn cleared_at(ahead: [Batch], pace: Pace, today: Date) -> i128 {
+  claim result >= pace.units + ahead.sum(batch => batch.units) * pace.days
+
+  var tick = pace.ticks_in(1)
+  in_order = ahead.sorted_by(batch => batch.sells_from.day_number())
+  for at, batch in in_order {
+    invariant tick >= pace.units + in_order[..at].sum(each => each.units) * pace.days
+
+    if batch.units == 0 { continue }
+    tick = max(tick, pace.ticks_in(days_between(today, batch.sells_from)))
+    tick += pace.ticks_to_sell(batch.units)
+  }
+
+  tick
+}
+
+// Returns the day of the sale that ends at `tick`, or none if that day never comes.
+fn day_of(tick: i128, pace: Pace, today: Date) -> Date? {
+  require tick >= 1
+  claim if result is some(day) {
+    days_between(today, day) * pace.units < tick <= (days_between(today, day) + 1) * pace.units
+  }
+
+  if pace.units == 0 { return none }
+  today.plus_days(try Int.of((tick - 1) / pace.units))
+}
+
+// The extra pallets sell after all of `ahead`, and not before the rise, since ordinary buying gets
+// the old price until then.
+pub fn appraise(offer: Offer, ahead: [Batch], pace: Pace, today: Date) -> Appraisal {
+  claim result.pallets.size <= offer.pallets
+
+  // Each saves more than it costs to hold from its delivery until its last unit goes.
+  claim every pallet in result.pallets {
+    pallet.saving_cents == (offer.new_price - offer.old_price) * offer.units_per_pallet
+      and pallet.holding_cents
+        == offer.storage_rate * days_between(offer.arrives_on, pallet.sold_out_on)
+      and pallet.saving_cents > pallet.holding_cents
+  }
+
+  claim every pallet in result.pallets {
+    if offer.expires_on is some(expiry) { days_between(pallet.sold_out_on, expiry) > 0 }
+  }
+
+  // Nobody is left with stock: by a pallet's date, there's been demand for all that's held or
+  // ordered, for the pallets before it, and for the pallet itself.
+  claim every at, pallet in result.pallets {
+    (ahead.sum(batch => batch.units) + (at + 1) * offer.units_per_pallet) * pace.days
+      <= days_between(today, pallet.sold_out_on) * pace.units
+  }
+
+  // The demand for these pallets comes after they've been delivered.
+  claim every at, pallet in result.pallets {
+    (at + 1) * offer.units_per_pallet * pace.days
+      <= (days_between(offer.arrives_on, pallet.sold_out_on) + 1) * pace.units
+  }
+
+  first_day = max(days_between(today, offer.arrives_on), days_between(today, offer.rises_on))
+  start = max(cleared_at(ahead, pace, today), pace.ticks_in(first_day))
+
+  var pallets = List<Pallet>()
+  for count in 1..=offer.pallets {
+    tick = start + pace.ticks_to_sell(count * offer.units_per_pallet)
+    sold_out_on = day_of(tick, pace, today)
+      else return Appraisal { pallets, limited_by: :would_not_sell }
+
+    if offer.expires_on is some(expiry) and days_between(sold_out_on, expiry) <= 0 {
+      return Appraisal { pallets, limited_by: :would_expire }
+    }
+
+    days_held = days_between(offer.arrives_on, sold_out_on)
+    holding_cents = offer.storage_rate * days_held
+    pallet = Pallet { sold_out_on, days_held, saving_cents: offer.pallet_saving(), holding_cents }
+    if pallet.gain() <= 0 { return Appraisal { pallets, limited_by: :holding_cost } }
+    pallets.push(pallet)
+  }
+
+  Appraisal { pallets, limited_by: :no_more_offered }
+}
