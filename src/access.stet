@@ -88,3 +88,14 @@ Movements is tables.Shared { name = "movement" }
 
 pub fn movements() -> sql.Rows<Movements> { Movements.rows().read_only() }
 pub fn movements_for(_: Clerk) -> sql.Writable<Movements, sql.Everyone> { Movements.rows() }
+
+pub type Notices {}
+Notices is tables.Shared { name = "notice" }
+
+pub Notices is row_ids.Table {
+  Key = Int
+  fn column() -> row_ids.Column { Notices.whole().ids_in("id") }
+}
+
+pub fn notices() -> sql.Rows<Notices> { Notices.rows().read_only() }
+pub fn notices_for(_: Buyer) -> sql.Writable<Notices, sql.Everyone> { Notices.rows() }

@@ -72,5 +72,22 @@ pub Migrations is db.Schema {
         create index movement_by_day on movement (product_id, day, id)
         """,
     ),
+    db.step(
+      "create_notice",
+      """
+        create table notice (
+          id bigserial primary key,
+          product_id bigint not null references product,
+          supplier text not null,
+          old_price_cents bigint not null check (old_price_cents > 0),
+          new_price_cents bigint not null check (new_price_cents > old_price_cents),
+          rises_on date not null,
+          arrives_on date not null,
+          expires_on date,
+          max_pallets bigint not null,
+          is_withdrawn boolean not null default false);
+        create index open_notice on notice (rises_on) where not is_withdrawn
+        """,
+    ),
   ]
 }

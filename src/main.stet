@@ -12,6 +12,7 @@ import ./access { Role }
 import ./accounts
 import ./database
 import ./movements
+import ./notices
 import ./orders
 import ./products
 
@@ -20,6 +21,7 @@ fn add_routes(edit router: http.Router<Text>) {
   products.add_routes(edit router)
   orders.add_routes(edit router)
   movements.add_routes(edit router)
+  notices.add_routes(edit router)
   router.health("/healthz", () => true)
 }
 

@@ -55,3 +55,20 @@ pub fn movement(kind: Str, units: Int, day: Str, lot_id: Int? = none) -> Text {
 pub fn record(product: Int, movements: [Text]) -> Reply {
   admin().post("/products/{product}/movements", "\{\"movements\":[{movements.join(",")}]}")
 }
+
+// The price goes from 200 cents to `new_price` on March 11. `more` has other fields, as JSON.
+pub fn notice_body(product: Int, new_price: Int, more: Str = "") -> Text {
+  fields = json.object()
+    .put("product_id", product)
+    .put("supplier", "Acme")
+    .put("old_price_cents", 200)
+    .put("new_price_cents", new_price)
+    .put("rises_on", "2027-03-11")
+    .finish()
+
+  if more.is_empty() { fields } else { "{fields.trim_suffix("}")},{more}}" }
+}
+
+pub fn add_notice(product: Int, new_price: Int, more: Str = "") -> Int {
+  admin().post("/notices", notice_body(product, new_price, more)).int_at("id")
+}
