@@ -10,6 +10,7 @@ import server/db { Db, Tx }
 import server/http
 import ./access { Role }
 import ./accounts
+import ./appraisals
 import ./database
 import ./movements
 import ./notices
@@ -22,6 +23,7 @@ fn add_routes(edit router: http.Router<Text>) {
   orders.add_routes(edit router)
   movements.add_routes(edit router)
   notices.add_routes(edit router)
+  appraisals.add_routes(edit router)
   router.health("/healthz", () => true)
 }
 

@@ -72,3 +72,12 @@ pub fn notice_body(product: Int, new_price: Int, more: Str = "") -> Text {
 pub fn add_notice(product: Int, new_price: Int, more: Str = "") -> Int {
   admin().post("/notices", notice_body(product, new_price, more)).int_at("id")
 }
+
+// Adds a product that sold 10 units a day through February, and has `left` on hand. Of a notice at
+// 220 cents, a pallet then saves 2,000 cents, which pays for 40 days, and takes 10 days to sell.
+pub fn add_steady_seller(sku: Str, left: Int = 90) -> Int {
+  product = add_product(sku)
+  history = [movement("receipt", 280 + left, "2027-02-01"), movement("sale", 280, "2027-02-28")]
+  expect record(product, history).status() == 201
+  product
+}

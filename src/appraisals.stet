@@ -1,0 +1,127 @@
+// Gathers what the forecast needs to know about a notice, from its product's movements and lots.
+import error
+import json { Json }
+import sql { Row }
+import time { Date }
+import server/db { Tx }
+import server/http
+import server/verbs { Verbs }
+import ./access { Clerk }
+import ./amounts { StorageRate, UnitsPerPallet }
+import ./calendar
+import ./forecast { Appraisal, Batch, Limit, Offer, Pace, Pallet, history_days }
+import ./notices { Notice }
+
+pub fn add_routes(edit router: http.Router<Text>) {
+  router.query("GET /notices/:id/appraisal", show_appraisal)
+}
+
+// An open notice, as things stand on `today`.
+pub data Prospect {
+  notice_id: Int,
+  product_id: Int,
+  offer: Offer,
+  ahead: Frozen<List<Batch>>,
+  pace: Pace,
+  today: Date,
+}
+
+pub fn Prospect.appraise(self) -> Appraisal { forecast.appraise(@offer, @ahead, @pace, @today) }
+
+data History is Row {
+  product_id: Int,
+  units_per_pallet: UnitsPerPallet,
+  storage_rate: StorageRate,
+  net_sales: Int,
+  first_moved_on: Date?,
+}
+
+fn load_histories(edit tx: Tx, product_ids: [Int], today: Date) -> Map<Int, History> {
+  rows = tx.all<History>("""
+    select product.id as product_id, units_per_pallet, storage_cents_per_pallet_day as storage_rate,
+      coalesce((
+        select sum(case when kind = 'sale' then units else -units end) from {access.movements()}
+        where movement.product_id = product.id and kind in ('sale', 'customer_return')
+          and day >= {today}::date - {history_days}::int and day < {today}), 0)::bigint as net_sales,
+      (select min(day) from {access.movements()} where movement.product_id = product.id)
+        as first_moved_on
+    from {access.products()} where product.id = any({product_ids})
+    """)
+
+  Map.of(rows, history => (history.product_id, history))
+}
+
+data ProductBatch is Row { product_id: Int, batch: Batch }
+
+// Returns all that's held or ordered of each product. `greatest` skips a null, so only a lot that
+// was bought ahead waits for a rise.
+fn load_stock(edit tx: Tx, product_ids: [Int], today: Date) -> Map<Int, Frozen<List<Batch>>> {
+  rows = tx.all<ProductBatch>("""
+    select product_id, greatest(part.ready_on, rises_on, {today}) as sells_from,
+      sum(part.units)::bigint as units
+    from {access.lots()},
+      lateral (values (lot.placed_on, lot.on_hand), (lot.due_on, lot.awaited)) part (ready_on, units)
+    where product_id = any({product_ids}) and awaited + on_hand > 0 and part.units > 0
+    group by product_id, sells_from
+    """)
+
+  var stock = Map.of(product_ids, id => (id, List<Batch>()))
+  for found in rows { stock[found.product_id].push(found.batch) }
+  Map.of_pairs(stock.map((id, batches) => (id, Frozen.of(batches))))
+}
+
+// Returns a prospect for each of `open`, in the same order.
+pub fn load(edit tx: Tx, open: [Notice], today: Date) -> List<Prospect> {
+  product_ids = Set.of(open.map(notice => notice.product_id)).keys()
+  histories = load_histories(edit tx, product_ids, today)
+  stock = load_stock(edit tx, product_ids, today)
+
+  open.map(notice => {
+    history = histories[notice.product_id]
+    offer = Offer {
+      old_price: notice.old_price_cents,
+      new_price: notice.new_price_cents,
+      units_per_pallet: history.units_per_pallet,
+      storage_rate: history.storage_rate,
+      arrives_on: max(notice.arrives_on, today),
+      rises_on: notice.rises_on,
+      expires_on: notice.expires_on,
+      pallets: notice.max_pallets,
+    }
+
+    Prospect {
+      notice_id: notice.id.value,
+      product_id: notice.product_id,
+      offer,
+      ahead: stock[notice.product_id],
+      pace: Pace.of_history(history.net_sales, history.first_moved_on else today, today),
+      today,
+    }
+  })
+}
+
+data AppraisalView is Json {
+  pace: Pace,
+  units_ahead: Int,
+  pallet_cost_cents: Int,
+  pallets: List<Pallet>,
+  limited_by: Limit,
+}
+
+// Shows what would be worth buying if money and space were no object.
+fn show_appraisal(_: Clerk, edit tx: Tx, id: Int) -> AppraisalView {
+  today = calendar.today()
+  _ = error.found(tx.find<Notice>(access.notices(), id))
+  notice = tx.find<Notice>(notices.open_notices(today), id)
+    else fail error.conflict("that notice is no longer open", code: "notice_closed")
+
+  prospect = load(edit tx, [notice], today)[0]
+  Appraisal { pallets, limited_by } = prospect.appraise()
+  AppraisalView {
+    pace: prospect.pace,
+    units_ahead: prospect.ahead.sum(batch => batch.units),
+    pallet_cost_cents: prospect.offer.pallet_cost(),
+    pallets,
+    limited_by,
+  }
+}

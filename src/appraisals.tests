@@ -1,0 +1,70 @@
+import keys { KeyChecks }
+import server/scenarios { Reply }
+import ./scene { add_notice, add_steady_seller, admin, movement, record, with_server }
+
+with scenarios
+with Keys, KeyChecks = scene.fake_keys()
+
+fn appraisal_of(notice: Int) -> Reply { admin().get("/notices/{notice}/appraisal") }
+
+fn days_held(notice: Int) -> List<Int> {
+  reply = appraisal_of(notice)
+  List.filled_by(reply.int_at("pallets.size"), i => reply.int_at("pallets.{i}.days_held"))
+}
+
+test "stock that's held or ordered sells first" {
+  with_server(() => {
+    peas = add_steady_seller("peas")
+    _ = add_steady_seller("beans", left: 5_000)
+    notice = add_notice(peas, 220)
+    expect days_held(notice) == [9, 19, 29, 39]
+    expect appraisal_of(notice).json_at("pallets.0")
+      == `{"sold_out_on":"2027-03-20","days_held":9,"saving_cents":2000,"holding_cents":450}`
+
+    _ = record(peas, [movement("receipt", 50, "2027-03-01")])
+    expect days_held(notice) == [14, 24, 34]
+
+    order = scene.add_order(peas, 100, "2027-03-21")
+    expect days_held(notice) == [29, 39] and appraisal_of(notice).int_at("units_ahead") == 240
+
+    _ = record(peas, [movement("receipt", 50, "2027-03-01", order)])
+    expect days_held(notice) == [24, 34]
+
+    _ = admin().post("/lots/{order}/cancel", "")
+    expect days_held(notice) == [19, 29, 39]
+  })
+}
+
+test "the pace is sales less returns, in the twelve weeks before today" {
+  with_server(() => {
+    peas = scene.add_product("peas")
+    _ = record(peas, [
+      movement("receipt", 10_000, "2026-01-01"),
+      movement("sale", 4_000, "2026-12-06"),
+      movement("sale", 100, "2026-12-07"),
+      movement("write_off", 2_000, "2027-01-01"),
+      movement("customer_return", 3, "2027-01-02"),
+      movement("sale", 20, "2027-02-28"),
+      movement("sale", 1_000, "2027-03-01"),
+    ])
+
+    expect appraisal_of(add_notice(peas, 220)).json_at("pace") == `{"units":117,"days":84}`
+  })
+}
+
+test "an appraisal says why it stops" {
+  with_server(() => {
+    (peas, unsold) = (add_steady_seller("peas"), scene.add_product("okra"))
+    for (notice, pallets, limit) in [
+      (add_notice(peas, 220), 4, "holding_cost"),
+      (add_notice(peas, 220, `"expires_on":"2027-03-30"`), 1, "would_expire"),
+      (add_notice(peas, 220, `"max_pallets":2`), 2, "no_more_offered"),
+      (add_notice(unsold, 900), 0, "would_not_sell"),
+    ] {
+      reply = appraisal_of(notice)
+      expect reply.int_at("pallets.size") == pallets and reply.text_at("limited_by") == limit
+      _ = admin().post("/notices/{notice}/withdraw", "")
+      expect appraisal_of(notice).text_at("code") == "notice_closed"
+    }
+  })
+}
