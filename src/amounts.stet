@@ -13,4 +13,7 @@ pub type Price = Int where 1 <= it <= 10_000_000
 // end to how much was worth buying of a product that doesn't expire.
 pub type StorageRate = Int where 1 <= it <= 1_000_000
 
+pub type BudgetCents = Int where 0 <= it <= 10_000_000_000_000
+pub type Spaces = Int where 0 <= it <= 100_000
+
 pub type Name = Text where 1 <= it.char_count() <= 200

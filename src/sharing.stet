@@ -1,0 +1,171 @@
+// Shares the budget and the floor space among competing offers, for the greatest total gain.
+//
+// That's a knapsack problem with two limits. It's solved by charging rent for each cent and each
+// space (a Lagrangian relaxation). The rents rank the pallets for a quick answer. Floats only
+// guide the choice. Whether something fits is decided in whole cents.
+import ./room { Need, Room }
+
+// `gains` has the gain from each pallet that's worth buying, and never rises.
+pub data Bid { pallet_cost: Int, gains: List<Int> } where 1 <= pallet_cost <= 1 << 56
+
+// The bids for one product. At most one of them wins, since each was appraised without the others.
+pub type Rivals = List<Bid> where it.size >= 1
+
+// `bid` is a position among the product's bids.
+pub data Award { bid: Size, pallets: Size }
+
+// There's an award for each product, which may be of no pallets.
+pub data Shares { awards: List<Award> }
+
+pub fn share(products: [Rivals], room: Room) -> Shares {
+  claim result.awards.size == products.size
+  claim every at, award in result.awards {
+    award.bid < products[at].size and award.pallets <= products[at][award.bid].gains.size
+  }
+
+  claim room.shortage(needs_of(products, result.awards)) is none
+
+  shares = choose(products, room)
+  if not is_allowed(products, shares.awards, room) { panic("the choice kept within the limits") }
+  shares
+}
+
+fn choose(bids: [Rivals], room: Room) -> Shares {
+  var products = bids.map(rivals => List.filled_by(rivals.size, at => Ladder(at, rivals[at], room)))
+  rents = fair_rents(products, room)
+  for edit rivals in products { rivals.sort_by(ladder => -ladder.best_surplus(rents)) }
+
+  Shares { awards: quick_awards(products, room, rents) }
+}
+
+fn needs_of(products: [Rivals], awards: [Award]) -> List<Need> {
+  List.filled_by(awards.size, at => {
+    Need { pallets: awards[at].pallets, pallet_cost: products[at][awards[at].bid].pallet_cost }
+  })
+}
+
+fn is_allowed(products: [Rivals], awards: [Award], room: Room) -> Bool {
+  if awards.size != products.size { return false }
+  for at, award in awards {
+    if award.bid >= products[at].size { return false }
+    if award.pallets > products[at][award.bid].gains.size { return false }
+  }
+
+  room.shortage(needs_of(products, awards)) is none
+}
+
+// ## Rents
+
+data Rents { cent: F64, space: F64 }
+
+fn Rents.of_room(self, room: Room) -> F64 { @cent * F64(room.cents) + @space * F64(room.spaces) }
+fn Rents.of_pallet(self, cost: Int) -> F64 { @cent * F64(cost) + @space }
+
+// A bid, cut down to what could fit. `totals[n]` is the gain from its first n pallets.
+data Ladder { bid: Size, cost: Int, totals: List<Int> }
+
+fn Ladder.new(at: Size, bid: Bid, room: Room) -> Ladder {
+  var totals: List<Int> = [0]
+  for i, gain in bid.gains.first_items(room.pallets_at(bid.pallet_cost)) {
+    totals.push(totals[i] + gain)
+  }
+
+  Ladder { bid: at, cost: bid.pallet_cost, totals }
+}
+
+fn Ladder.height(self) -> Size { @totals.size - 1 }
+fn Ladder.gain_after(self, pallets: Size) -> Int { @totals[pallets + 1] - @totals[pallets] }
+
+// The number of pallets that gain more than their rent.
+fn Ladder.ideal(self, rents: Rents) -> Size {
+  var low = 0, high = @height()
+  while low < high {
+    middle = (low + high) / 2
+    if F64(@gain_after(middle)) > rents.of_pallet(@cost) { low = middle + 1 } else { high = middle }
+  }
+
+  low
+}
+
+fn Ladder.surplus(self, pallets: Size, rents: Rents) -> F64 {
+  F64(@totals[pallets]) - F64(pallets) * rents.of_pallet(@cost)
+}
+
+fn Ladder.best_surplus(self, rents: Rents) -> F64 { @surplus(@ideal(rents), rents) }
+
+// Whatever the rents are, no answer that fits gains more than this.
+fn ceiling(products: [List<Ladder>], room: Room, rents: Rents) -> F64 {
+  var total = rents.of_room(room)
+  for rivals in products {
+    var best = 0.0
+    for ladder in rivals { best = max(best, ladder.best_surplus(rents)) }
+    total += best
+  }
+
+  total
+}
+
+// Returns about where a convex function is lowest between 0 and `limit`.
+fn lowest_point(limit: F64, f: fn(F64) -> F64) -> F64 {
+  var low = 0.0, high = limit
+  for _ in 0..40 {
+    third = (high - low) / 3
+    if f(low + third) <= f(high - third) { high -= third } else { low += third }
+  }
+
+  high
+}
+
+// Returns the rents that give the lowest ceiling. Neither limit is worth more than all the gains.
+fn fair_rents(products: [List<Ladder>], room: Room) -> Rents {
+  most = ceiling(products, room, Rents { cent: 0, space: 0 }) + 1
+  cent = lowest_point(most / F64(max(room.cents, 1)), cent => {
+    ceiling(products, room, with_space_rent(products, room, cent, most))
+  })
+
+  with_space_rent(products, room, cent, most)
+}
+
+fn with_space_rent(products: [List<Ladder>], room: Room, cent: F64, most: F64) -> Rents {
+  space = lowest_point(most / F64(max(room.spaces, 1)), space => ceiling(products, room, Rents {
+    cent,
+    space,
+  }))
+
+  Rents { cent, space }
+}
+
+// ## The quick answer
+
+data NextPallet { product: Size, gain_for_rent: F64 }
+
+fn NextPallet.goes_before(self, other: NextPallet) -> Bool { @gain_for_rent > other.gain_for_rent }
+
+// Takes pallets from each product's first bid, those that gain most for their rent first.
+fn quick_awards(products: [List<Ladder>], room: Room, rents: Rents) -> List<Award> {
+  var awards = products.map(rivals => Award { bid: rivals[0].bid, pallets: 0 })
+  var left = room, waiting = Heap<NextPallet>()
+  for product, rivals in products { queue_pallet(edit waiting, product, rivals[0], 0, rents) }
+
+  while waiting.pop(NextPallet.goes_before) is some(next) {
+    ladder = products[next.product][0]
+    if left.pallets_at(ladder.cost) == 0 { continue }
+    left = left.less(1, ladder.cost)
+    awards[next.product].pallets += 1
+    queue_pallet(edit waiting, next.product, ladder, awards[next.product].pallets, rents)
+  }
+
+  awards
+}
+
+fn queue_pallet(
+  edit waiting: Heap<NextPallet>,
+  product: Size,
+  ladder: Ladder,
+  taken: Size,
+  rents: Rents,
+) {
+  if taken == ladder.height() { return }
+  gain_for_rent = F64(ladder.gain_after(taken)) / rents.of_pallet(ladder.cost)
+  waiting.push(NextPallet { product, gain_for_rent }, NextPallet.goes_before)
+}
