@@ -1,8 +1,9 @@
 // Shares the budget and the floor space among competing offers, for the greatest total gain.
 //
 // That's a knapsack problem with two limits. It's solved by charging rent for each cent and each
-// space (a Lagrangian relaxation). The rents rank the pallets for a quick answer. Floats only
-// guide the choice. Whether something fits is decided in whole cents.
+// space (a Lagrangian relaxation). The rents rank the pallets for a quick answer, and give a
+// ceiling on the gain, which lets a search for the best answer skip most choices. Floats only guide
+// the choice. Whether something fits is decided in whole cents.
 import ./room { Need, Room }
 
 // `gains` has the gain from each pallet that's worth buying, and never rises.
@@ -14,10 +15,14 @@ pub type Rivals = List<Bid> where it.size >= 1
 // `bid` is a position among the product's bids.
 pub data Award { bid: Size, pallets: Size }
 
-// There's an award for each product, which may be of no pallets.
-pub data Shares { awards: List<Award> }
+// There's an award for each product, which may be of no pallets. `is_best` is false if the search
+// was cut short, so that a better answer may exist.
+pub data Shares { awards: List<Award>, is_best: Bool }
 
-pub fn share(products: [Rivals], room: Room) -> Shares {
+// The search gives up after about a second.
+const usual_steps = 20_000_000
+
+pub fn share(products: [Rivals], room: Room, max_steps: Size = usual_steps) -> Shares {
   claim result.awards.size == products.size
   claim every at, award in result.awards {
     award.bid < products[at].size and award.pallets <= products[at][award.bid].gains.size
@@ -25,17 +30,17 @@ pub fn share(products: [Rivals], room: Room) -> Shares {
 
   claim room.shortage(needs_of(products, result.awards)) is none
 
-  shares = choose(products, room)
+  shares = choose(products, room, max_steps)
   if not is_allowed(products, shares.awards, room) { panic("the choice kept within the limits") }
   shares
 }
 
-fn choose(bids: [Rivals], room: Room) -> Shares {
+fn choose(bids: [Rivals], room: Room, max_steps: Size) -> Shares {
   var products = bids.map(rivals => List.filled_by(rivals.size, at => Ladder(at, rivals[at], room)))
   rents = fair_rents(products, room)
   for edit rivals in products { rivals.sort_by(ladder => -ladder.best_surplus(rents)) }
 
-  Shares { awards: quick_awards(products, room, rents) }
+  improve(quick_awards(products, room, rents), products, room, rents, max_steps)
 }
 
 fn needs_of(products: [Rivals], awards: [Award]) -> List<Need> {
@@ -168,4 +173,130 @@ fn queue_pallet(
   if taken == ladder.height() { return }
   gain_for_rent = F64(ladder.gain_after(taken)) / rents.of_pallet(ladder.cost)
   waiting.push(NextPallet { product, gain_for_rent }, NextPallet.goes_before)
+}
+
+// ## The search for the best answer
+
+// The search decides one product at each level. `surplus_below` is the most that the levels after
+// this one could add, after rent.
+data Level { product: Size, surplus_below: F64 }
+
+type Search {
+  products: [List<Ladder>],
+  rents: Rents,
+  levels: List<Level>,
+  steps_left: Int,
+  chosen: List<Award>,
+  best: List<Award>,
+  best_gain: Int,
+}
+
+fn improve(
+  take quick: List<Award>,
+  products: [List<Ladder>],
+  room: Room,
+  rents: Rents,
+  max_steps: Size,
+) -> Shares {
+  var best_gain = 0
+  for product, award in quick { best_gain += products[product][0].totals[award.pallets] }
+
+  levels = levels_of(products, rents)
+  var search = Search {
+    products,
+    rents,
+    levels,
+    steps_left: max_steps,
+    chosen: quick,
+    best: quick,
+    best_gain,
+  }
+
+  search.decide(0, room, 0)
+  Shares { awards: search.best, is_best: search.steps_left >= 0 }
+}
+
+// The closest calls go last, since a search that's cut short has only varied its last levels.
+fn levels_of(products: [List<Ladder>], rents: Rents) -> List<Level> {
+  var levels = List.filled_by(products.size, product => Level { product, surplus_below: 0 })
+  levels.sort_by(level => -products[level.product][0].margin(rents))
+
+  var surplus = 0.0
+  for at in reverse 0..levels.size {
+    levels[at].surplus_below = surplus
+    surplus += products[levels[at].product][0].best_surplus(rents)
+  }
+
+  levels
+}
+
+// The least that's lost by taking one pallet more or fewer than the ideal number.
+fn Ladder.margin(self, rents: Rents) -> F64 {
+  ideal = @ideal(rents)
+  var margin = F64.infinity()
+  if ideal > 0 {
+    margin = F64(@gain_after(ideal - 1)) - rents.of_pallet(@cost)
+  }
+
+  if ideal < @height() {
+    margin = min(margin, rents.of_pallet(@cost) - F64(@gain_after(ideal)))
+  }
+
+  margin
+}
+
+fn Search.take_step(edit self) -> Bool {
+  @steps_left -= 1
+  @steps_left >= 0
+}
+
+// Tries each promising award for the product at `depth`. A bid's surplus only falls on the way out
+// from its ideal number, so the first hopeless number in each direction is the last that's tried.
+fn Search.decide(edit self, depth: Size, left: Room, gain: Int) {
+  if depth == @levels.size {
+    if gain > @best_gain {
+      @best = copy @chosen
+      @best_gain = gain
+    }
+
+    return
+  }
+
+  rivals = @products[@levels[depth].product]
+  for rank, ladder in rivals {
+    if not @take_step() { return }
+    most = min(ladder.height(), left.pallets_at(ladder.cost))
+    ideal = min(ladder.ideal(@rents), most)
+    least = if rank == 0 { 0 } else { 1 }  // Buying nothing is tried only once.
+    for pallets in reverse least..ideal + 1 {
+      if not @explore(depth, ladder, pallets, left, gain) { break }
+    }
+
+    for pallets in ideal + 1..most + 1 {
+      if not @explore(depth, ladder, pallets, left, gain) { break }
+    }
+  }
+}
+
+// Returns false, without going deeper, if this award can't lead to a better answer.
+fn Search.explore(
+  edit self,
+  depth: Size,
+  ladder: Ladder,
+  pallets: Size,
+  left: Room,
+  gain: Int,
+) -> Bool {
+  Level { product, surplus_below } = @levels[depth]
+  rest = left.less(pallets, ladder.cost)
+  gained = gain + ladder.totals[pallets]
+
+  // A better answer gains a whole cent more. The other half cent allows for rounding.
+  if F64(gained - @best_gain) + @rents.of_room(rest) + surplus_below < 0.5 { return false }
+
+  if not @take_step() { return false }
+
+  @chosen[product] = Award { bid: ladder.bid, pallets }
+  @decide(depth + 1, rest, gained)
+  true
 }

@@ -1,3 +1,5 @@
+import random
+
 fn bid(pallet_cost: Int, gains: [Int]) -> Bid { Bid { pallet_cost, gains } }
 
 fn pallets(products: [Rivals], cents: Int, spaces: Int) -> List<Int> {
@@ -30,4 +32,61 @@ test "the check refuses too many pallets, too much money and too much space" {
   expect not is_allowed(products, two, Room { cents: 19, spaces: 2 })
   expect not is_allowed(products, two, Room { cents: 20, spaces: 1 })
   expect not is_allowed(products, [Award { bid: 0, pallets: 3 }], Room { cents: 99, spaces: 9 })
+}
+
+fn total_gain(products: [Rivals], shares: Shares) -> Int {
+  var total = 0
+  for at, award in shares.awards {
+    total += products[at][award.bid].gains[..award.pallets].sum()
+  }
+
+  total
+}
+
+test "the search passes over the best ratio to fill the budget, unless it's cut short" {
+  products: List<Rivals> = [[bid(60, [66])], [bid(50, [50, 50])]]
+  room = Room { cents: 100, spaces: 10 }
+  (full, cut_short) = (share(products, room), share(products, room, max_steps: 0))
+  expect total_gain(products, full) == 100 and full.is_best
+  expect total_gain(products, cut_short) == 66 and not cut_short.is_best
+}
+
+fn best_by_trying_everything(products: [Rivals], cents: Int, spaces: Int) -> Int {
+  rivals = products.first() else return 0
+  var best = 0
+  for offered in rivals {
+    for count in 0..=min(offered.gains.size, spaces) {
+      cost = count * offered.pallet_cost
+      if cost > cents { break }
+      rest = best_by_trying_everything(products[1..], cents - cost, spaces - count)
+      best = max(best, offered.gains[..count].sum() + rest)
+    }
+  }
+
+  best
+}
+
+// Each pallet gains a little less than the one before.
+fn random_products(
+  edit rng: random.Rng,
+  count: Size,
+  max_pallets: Int,
+  scale: Int,
+) -> List<Rivals> {
+  List.filled_by(count, _ => List.filled_by(1 + rng.below(4) / 3, _ => {
+    (first, drop) = (1 + rng.below(scale), rng.below(scale / max_pallets + 2))
+    gains = List.filled_by(rng.below(max_pallets + 1), at => first - at * drop)
+    bid(1 + rng.below(10 * scale), gains.filter(gain => gain > 0))
+  }))
+}
+
+test "it gains as much as trying everything does" (seed: u32, is_large: Bool) {
+  var rng = random.new(seed)
+  scale = if is_large { 100_000_000 } else { 10 }
+  products = random_products(edit rng, rng.below(7), 4, scale)
+  room = Room { cents: rng.below(50 * scale), spaces: rng.below(12) }
+  shares = share(products, room)
+  expect shares.is_best
+  expect total_gain(products, shares)
+    == best_by_trying_everything(products, room.cents, room.spaces)
 }
