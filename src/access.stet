@@ -99,3 +99,9 @@ pub Notices is row_ids.Table {
 
 pub fn notices() -> sql.Rows<Notices> { Notices.rows().read_only() }
 pub fn notices_for(_: Buyer) -> sql.Writable<Notices, sql.Everyone> { Notices.rows() }
+
+pub type Limits {}
+Limits is tables.Shared { name = "limits" }
+
+pub fn limits() -> sql.Rows<Limits> { Limits.rows().read_only() }
+pub fn limits_for(_: Manager) -> sql.Writable<Limits, sql.Everyone> { Limits.rows() }

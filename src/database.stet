@@ -89,5 +89,15 @@ pub Migrations is db.Schema {
         create index open_notice on notice (rises_on) where not is_withdrawn
         """,
     ),
+    db.step(
+      "create_limits",
+      """
+        create table limits (
+          id bigint primary key check (id = 1),
+          budget_cents bigint not null check (budget_cents >= 0),
+          pallet_spaces bigint not null check (pallet_spaces >= 0));
+        insert into limits values (1, 0, 0)
+        """,
+    ),
   ]
 }

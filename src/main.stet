@@ -12,6 +12,7 @@ import ./access { Role }
 import ./accounts
 import ./appraisals
 import ./database
+import ./limits
 import ./movements
 import ./notices
 import ./orders
@@ -24,6 +25,7 @@ fn add_routes(edit router: http.Router<Text>) {
   movements.add_routes(edit router)
   notices.add_routes(edit router)
   appraisals.add_routes(edit router)
+  limits.add_routes(edit router)
   router.health("/healthz", () => true)
 }
 

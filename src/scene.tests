@@ -81,3 +81,8 @@ pub fn add_steady_seller(sku: Str, left: Int = 90) -> Int {
   expect record(product, history).status() == 201
   product
 }
+
+pub fn set_limits(budget_cents: Int, pallet_spaces: Int) -> Reply {
+  body = json.object().put("budget_cents", budget_cents).put("pallet_spaces", pallet_spaces)
+  admin().put("/limits", body.finish())
+}
