@@ -45,6 +45,10 @@ pub fn sign_in(request: http.SignInRequest, admin_token: keys.Key) -> auth.SignI
   })
 }
 
+pub fn account_id(caller: SignedIn<Text>) -> Int {
+  caller.id.to_int() else panic("sign_in gives each caller their account's id")
+}
+
 // ## Tables
 
 pub type Accounts {}
@@ -105,3 +109,15 @@ Limits is tables.Shared { name = "limits" }
 
 pub fn limits() -> sql.Rows<Limits> { Limits.rows().read_only() }
 pub fn limits_for(_: Manager) -> sql.Writable<Limits, sql.Everyone> { Limits.rows() }
+
+pub type Plans {}
+Plans is tables.Shared { name = "plan" }
+
+pub fn plans() -> sql.Rows<Plans> { Plans.rows().read_only() }
+pub fn plans_for(_: Buyer) -> sql.Writable<Plans, sql.Everyone> { Plans.rows() }
+
+pub type PlanLines {}
+PlanLines is tables.Shared { name = "plan_line" }
+
+pub fn plan_lines() -> sql.Rows<PlanLines> { PlanLines.rows().read_only() }
+pub fn plan_lines_for(_: Buyer) -> sql.Writable<PlanLines, sql.Everyone> { PlanLines.rows() }

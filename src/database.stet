@@ -99,5 +99,30 @@ pub Migrations is db.Schema {
         insert into limits values (1, 0, 0)
         """,
     ),
+    db.step(
+      "create_plan",
+      """
+        create table plan (
+          id bigserial primary key,
+          made_on date not null,
+          made_by bigint not null references account,
+          is_best boolean not null,
+          approved_on date,
+          approved_by bigint references account,
+          constraint approved_by_someone check ((approved_on is null) = (approved_by is null)));
+        create table plan_line (
+          plan_id bigint not null references plan,
+          notice_id bigint not null references notice,
+          product_id bigint not null references product,
+          worthwhile_pallets bigint not null,
+          limited_by text not null,
+          pallets bigint not null check (pallets between 0 and worthwhile_pallets),
+          cost_cents bigint not null,
+          saving_cents bigint not null,
+          holding_cents bigint not null,
+          sold_out_on date,
+          primary key (plan_id, notice_id))
+        """,
+    ),
   ]
 }

@@ -16,6 +16,7 @@ import ./limits
 import ./movements
 import ./notices
 import ./orders
+import ./plans
 import ./products
 
 fn add_routes(edit router: http.Router<Text>) {
@@ -26,6 +27,7 @@ fn add_routes(edit router: http.Router<Text>) {
   notices.add_routes(edit router)
   appraisals.add_routes(edit router)
   limits.add_routes(edit router)
+  plans.add_routes(edit router)
   router.health("/healthz", () => true)
 }
 

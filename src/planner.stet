@@ -1,0 +1,74 @@
+// Decides how many pallets to buy under each open notice.
+import json { Json }
+import sql { Row }
+import time { Date }
+import ./appraisals { Prospect }
+import ./forecast { Limit }
+import ./room { Room }
+import ./sharing { Bid, Rivals }
+
+// What to buy under one notice. `limited_by` says why no more than `worthwhile_pallets` are worth
+// buying. If `pallets` is fewer, the money or the space went to another notice or wasn't there.
+pub data Line {
+  notice_id: Int,
+  product_id: Int,
+  worthwhile_pallets: Size,
+  limited_by: Limit,
+  pallets: Size,
+  cost_cents: Int,
+  saving_cents: Int,
+  holding_cents: Int,
+  sold_out_on: Date?,
+}
+
+pub Line is Row
+pub Line is Json { writes_null = true }
+
+// Returns none unless that many pallets are all worth buying.
+pub fn line_for(prospect: Prospect, pallets: Size) -> Line? {
+  claim (result is not none) == (pallets <= prospect.appraise().pallets.size)
+  claim if result is some(line) {
+    line.pallets == pallets
+      and line.cost_cents == pallets * prospect.offer.old_price * prospect.offer.units_per_pallet
+  }
+
+  appraisal = prospect.appraise()
+  if pallets > appraisal.pallets.size { return none }
+
+  bought = appraisal.pallets[..pallets]
+  Line {
+    notice_id: prospect.notice_id,
+    product_id: prospect.product_id,
+    worthwhile_pallets: appraisal.pallets.size,
+    limited_by: appraisal.limited_by,
+    pallets,
+    cost_cents: pallets * prospect.offer.pallet_cost(),
+    saving_cents: bought.sum(pallet => pallet.saving_cents),
+    holding_cents: bought.sum(pallet => pallet.holding_cents),
+    sold_out_on: bought.last()?.sold_out_on,
+  }
+}
+
+pub data Recommendation { lines: List<Line>, is_best: Bool }
+
+fn bid_of(prospect: Prospect) -> Bid {
+  gains = prospect.appraise().pallets.map(pallet => pallet.gain())
+  Bid { pallet_cost: prospect.offer.pallet_cost(), gains }
+}
+
+// Returns a line for each prospect, grouped by product.
+pub fn recommend(prospects: [Prospect], room: Room) -> Recommendation {
+  by_product = prospects.group_by(prospect => prospect.product_id).values()
+  bids: List<Rivals> = by_product.map(rivals => rivals.map(bid_of))
+  shares = sharing.share(bids, room)
+
+  var lines = List<Line>()
+  for product, award in shares.awards {
+    for at, prospect in by_product[product] {
+      pallets = if at == award.bid { award.pallets } else { 0 }
+      lines.push(line_for(prospect, pallets) else panic("only worthwhile pallets were bid"))
+    }
+  }
+
+  Recommendation { lines, is_best: shares.is_best }
+}

@@ -1,0 +1,60 @@
+import keys { KeyChecks }
+import server/scenarios
+import ./scene { add_account, add_notice, add_steady_seller, admin, set_limits, with_server }
+
+with scenarios
+with Keys, KeyChecks = scene.fake_keys()
+
+fn planned_pallets() -> List<Int> {
+  plan = admin().post("/plans", "")
+  List.filled_by(plan.int_at("lines.size"), i => plan.int_at("lines.{i}.pallets"))
+}
+
+// A pallet costs 20,000 cents. Those of peas gain 1550, 1050, 550 and 50, and those of beans 1850,
+// 1350, 850 and 350.
+test "money and space go to the pallets that gain most" {
+  with_server(() => {
+    _ = add_notice(add_steady_seller("peas"), 220)
+    _ = add_notice(add_steady_seller("beans"), 223)
+    for (budget, spaces, expected) in [
+      (0, 0, [0, 0]),
+      (1_000_000, 100, [4, 4]),
+      (60_000, 100, [1, 2]),
+      (59_999, 100, [1, 1]),
+      (1_000_000, 5, [2, 3]),
+    ] {
+      _ = set_limits(budget, spaces)
+      expect planned_pallets() == expected
+    }
+  })
+}
+
+test "two notices for one product don't count on the same sales" {
+  with_server(() => {
+    (peas, beans) = (add_steady_seller("peas"), add_steady_seller("beans"))
+    _ = (add_notice(peas, 220), add_notice(beans, 220), add_notice(peas, 225))
+    _ = admin().post("/notices/{add_notice(beans, 900)}/withdraw", "")
+    _ = set_limits(1_000_000, 100)
+    expect planned_pallets() == [0, 4, 5]
+  })
+}
+
+test "a plan is kept as it was made, and buys nothing" {
+  with_server(() => {
+    expect planned_pallets().is_empty()
+    peas = add_steady_seller("peas")
+    _ = (add_notice(peas, 220), set_limits(1_000_000, 3))
+    expect add_account("cy", "clerk").post("/plans", "").status() == 403
+
+    made = add_account("ann", "buyer").post("/plans", "")
+    expect made.int_at("cost_cents") == 60_000 and made.int_at("saving_cents") == 6_000
+    expect made.int_at("holding_cents") == 50 * (9 + 19 + 29)
+    expect made.int_at("lines.0.worthwhile_pallets") == 4
+    expect made.text_at("lines.0.sold_out_on") == "2027-04-09"
+
+    _ = set_limits(0, 0)
+    expect admin().get("/plans/{made.int_at("id")}").body == made.body
+    expect admin().get("/plans").int_at("items.0.made_by") == 3
+    expect admin().get("/products/{peas}/lots").int_at("items.size") == 1
+  })
+}
