@@ -45,8 +45,8 @@ pub fn sign_in(request: http.SignInRequest, admin_token: keys.Key) -> auth.SignI
   })
 }
 
-pub fn account_id(caller: SignedIn<Text>) -> Int {
-  caller.id.to_int() else panic("sign_in gives each caller their account's id")
+pub fn account_id(caller_id: Str) -> Int {
+  caller_id.to_int() else panic("sign_in gives each caller their account's id")
 }
 
 // ## Tables
@@ -86,6 +86,7 @@ Lots is tables.Shared {
 
 pub fn lots() -> sql.Rows<Lots> { Lots.rows().read_only() }
 pub fn lots_for(_: Clerk) -> sql.Writable<Lots, sql.Everyone> { Lots.rows() }
+pub fn lots_to_buy(_: Manager) -> sql.Writable<Lots, sql.Everyone> { Lots.rows() }
 
 pub type Movements {}
 Movements is tables.Shared { name = "movement" }
@@ -115,9 +116,16 @@ Plans is tables.Shared { name = "plan" }
 
 pub fn plans() -> sql.Rows<Plans> { Plans.rows().read_only() }
 pub fn plans_for(_: Buyer) -> sql.Writable<Plans, sql.Everyone> { Plans.rows() }
+pub fn plans_to_approve(_: Manager) -> sql.Writable<Plans, sql.Everyone> { Plans.rows() }
 
 pub type PlanLines {}
 PlanLines is tables.Shared { name = "plan_line" }
 
 pub fn plan_lines() -> sql.Rows<PlanLines> { PlanLines.rows().read_only() }
 pub fn plan_lines_for(_: Buyer) -> sql.Writable<PlanLines, sql.Everyone> { PlanLines.rows() }
+
+pub type Purchases {}
+Purchases is tables.Shared { name = "purchase" }
+
+pub fn purchases() -> sql.Rows<Purchases> { Purchases.rows().read_only() }
+pub fn purchases_for(_: Manager) -> sql.Writable<Purchases, sql.Everyone> { Purchases.rows() }

@@ -70,11 +70,25 @@ fn load_stock(edit tx: Tx, product_ids: [Int], today: Date) -> Map<Int, Frozen<L
   Map.of_pairs(stock.map((id, batches) => (id, Frozen.of(batches))))
 }
 
+data Bought is Row { notice_id: Int, pallets: Int }
+
+// Returns the pallets that have been bought under each notice, and not canceled.
+fn load_bought(edit tx: Tx, notice_ids: [Int]) -> Map<Int, Int> {
+  rows = tx.all<Bought>("""
+    select notice_id, coalesce(sum(pallets - canceled / units_per_pallet), 0)::bigint as pallets
+    from {access.purchases()} join {access.lots()} on lot.id = purchase.lot_id
+    where notice_id = any({notice_ids}) group by notice_id
+    """)
+
+  Map.of(rows, bought => (bought.notice_id, bought.pallets))
+}
+
 // Returns a prospect for each of `open`, in the same order.
 pub fn load(edit tx: Tx, open: [Notice], today: Date) -> List<Prospect> {
   product_ids = Set.of(open.map(notice => notice.product_id)).keys()
   histories = load_histories(edit tx, product_ids, today)
   stock = load_stock(edit tx, product_ids, today)
+  bought = load_bought(edit tx, open.map(notice => notice.id.value))
 
   open.map(notice => {
     history = histories[notice.product_id]
@@ -86,7 +100,7 @@ pub fn load(edit tx: Tx, open: [Notice], today: Date) -> List<Prospect> {
       arrives_on: max(notice.arrives_on, today),
       rises_on: notice.rises_on,
       expires_on: notice.expires_on,
-      pallets: notice.max_pallets,
+      pallets: notice.max_pallets - (bought.get(notice.id.value) else 0),
     }
 
     Prospect {

@@ -124,5 +124,25 @@ pub Migrations is db.Schema {
           primary key (plan_id, notice_id))
         """,
     ),
+    db.step(
+      "create_purchase",
+      """
+        create table purchase (
+          lot_id bigint primary key references lot,
+          plan_id bigint not null,
+          notice_id bigint not null,
+          pallets bigint not null check (pallets > 0),
+          units_per_pallet bigint not null,
+          unit_price_cents bigint not null,
+          storage_rate bigint not null,
+          projected_saving_cents bigint not null,
+          projected_holding_cents bigint not null,
+          projected_sold_out_on date not null,
+          constraint bought_once unique (plan_id, notice_id),
+          foreign key (plan_id, notice_id) references plan_line);
+        create index purchase_by_notice on purchase (notice_id);
+        create unique index one_notice_per_product on plan_line (plan_id, product_id) where pallets > 0
+        """,
+    ),
   ]
 }

@@ -1,4 +1,6 @@
 // The budget and the floor space that a manager allows for buying ahead.
+import error
+import format
 import json { Json }
 import sql { Row }
 import server/db { Tx }
@@ -14,24 +16,47 @@ pub fn add_routes(edit router: http.Router<Text>) {
   router.change("PUT /limits", set_limits)
 }
 
-data Limits is Json, Row { budget_cents: BudgetCents, pallet_spaces: Spaces }
+data Limits is Json { budget_cents: BudgetCents, pallet_spaces: Spaces }
 
-fn load(edit tx: Tx) -> Limits {
-  row.required(tx.one<Limits>("select * from {access.limits()}"))
+// A purchase holds its money unless it's canceled, and each space until that pallet is empty.
+data Usage is Row { budget_cents: Int, spent_cents: Int, pallet_spaces: Int, spaces_in_use: Int }
+
+fn load_usage(edit tx: Tx) -> Usage {
+  row.required(tx.one<Usage>("""
+    select budget_cents, pallet_spaces, used.spent_cents, used.spaces_in_use
+    from {access.limits()}, (
+      select coalesce(sum((units - canceled) * unit_price_cents), 0)::bigint as spent_cents,
+        coalesce(sum((awaited + on_hand + units_per_pallet - 1) / units_per_pallet), 0)::bigint
+          as spaces_in_use
+      from {access.purchases()} join {access.lots()} on lot.id = purchase.lot_id) used
+    """))
 }
 
-pub fn free_room(edit tx: Tx) -> Room {
-  limits = load(edit tx)
-  Room { cents: limits.budget_cents, spaces: limits.pallet_spaces }
+fn Usage.free(self) -> Room {
+  Room { cents: @budget_cents - @spent_cents, spaces: @pallet_spaces - @spaces_in_use }
 }
 
-fn show_limits(_: Clerk, edit tx: Tx) -> Limits { load(edit tx) }
+pub fn free_room(edit tx: Tx) -> Room { load_usage(edit tx).free() }
 
-fn set_limits(manager: Manager, edit tx: Tx, new: Limits) -> Limits {
+data LimitsView is Json { usage: format.Flat<Usage>, free: Room }
+
+fn Usage.view(self) -> LimitsView { LimitsView { usage: format.Flat(self), free: @free() } }
+
+fn show_limits(_: Clerk, edit tx: Tx) -> LimitsView { load_usage(edit tx).view() }
+
+fn set_limits(manager: Manager, edit tx: Tx, new: Limits) -> LimitsView {
+  usage = load_usage(edit tx)
+  if new.budget_cents < usage.spent_cents or new.pallet_spaces < usage.spaces_in_use {
+    fail error.conflict(
+      "purchases already take {usage.spent_cents} cents and {usage.spaces_in_use} spaces",
+      code: "already_committed",
+    )
+  }
+
   tx.must_change("""
     update {access.limits_for(manager)}
     set budget_cents = {new.budget_cents}, pallet_spaces = {new.pallet_spaces}
     """)
 
-  new
+  Usage { ..usage, budget_cents: new.budget_cents, pallet_spaces: new.pallet_spaces }.view()
 }

@@ -11,6 +11,7 @@ import server/http
 import ./access { Role }
 import ./accounts
 import ./appraisals
+import ./approvals
 import ./database
 import ./limits
 import ./movements
@@ -28,6 +29,7 @@ fn add_routes(edit router: http.Router<Text>) {
   appraisals.add_routes(edit router)
   limits.add_routes(edit router)
   plans.add_routes(edit router)
+  approvals.add_routes(edit router)
   router.health("/healthz", () => true)
 }
 

@@ -113,19 +113,16 @@ fn record_movements(clerk: Clerk, edit tx: Tx, id: Int, new: NewMovements) -> Cr
     apply(edit queue, movement, named_lot(stored, movement), product.units_per_pallet)
   }
 
+  rows = access.lots_for(clerk)
   for at, before in stored {
-    tx.save(access.lots_for(clerk), before, StoredLot { ..before, lot: queue[at] })
+    tx.save(rows, before, StoredLot { ..before, lot: queue[at] })
   }
 
-  _ = orders.add_lots(edit tx, clerk, queue[stored.size..].map(lot => NewLot {
-    product_id: id,
-    lot,
-  }))
+  arrived = queue[stored.size..].map(lot => NewLot { product_id: id, lot })
+  _ = orders.add_lots(edit tx, rows, arrived)
 
-  _ = tx.insert_all(
-    access.movements_for(clerk),
-    new.movements.map(movement => NewRow { product_id: id, movement }),
-  )
+  recorded = new.movements.map(movement => NewRow { product_id: id, movement })
+  _ = tx.insert_all(access.movements_for(clerk), recorded)
 
   Created(Stock {
     on_hand: queue.sum(lot => Int(lot.on_hand)),

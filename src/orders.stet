@@ -8,7 +8,7 @@ import server/db { Page, Tx }
 import server/http { Created }
 import server/owned
 import server/verbs { Verbs }
-import ./access { Buyer, Clerk }
+import ./access { Buyer, Clerk, Lots }
 import ./amounts { PositiveUnits }
 import ./calendar
 import ./lots { Lot }
@@ -43,7 +43,11 @@ pub fn open_lots(edit tx: Tx, product_id: Int) -> List<StoredLot> {
 pub data NewLot { product_id: Int, lot: Lot }
 
 // Returns the stored lots, in the same order.
-pub fn add_lots(edit tx: Tx, clerk: Clerk, new: [NewLot]) -> List<StoredLot> {
+pub fn add_lots(
+  edit tx: Tx,
+  rows: sql.Writable<Lots, sql.Everyone>,
+  new: [NewLot],
+) -> List<StoredLot> {
   if new.is_empty() { return [] }
 
   ids = tx.execute_all<Int>("select nextval('lot_id_seq') from generate_series(1, {new.size})")
@@ -53,7 +57,7 @@ pub fn add_lots(edit tx: Tx, clerk: Clerk, new: [NewLot]) -> List<StoredLot> {
     lot: new[i].lot,
   })
 
-  _ = tx.insert_all(access.lots_for(clerk), stored)
+  _ = tx.insert_all(rows, stored)
 
   crowded = tx.one<Int>("""
     select product_id from {access.lots()}
@@ -76,7 +80,8 @@ data NewOrder is Json { units: PositiveUnits, due_on: Date }
 fn add_order(buyer: Buyer, edit tx: Tx, id: Int, new: NewOrder) -> Created<LotView> {
   _ = products.find(edit tx, id)
   lot = Lot.ordered(new.units, calendar.today(), new.due_on)
-  Created(add_lots(edit tx, buyer.caller, [NewLot { product_id: id, lot }])[0].view())
+  stored = add_lots(edit tx, access.lots_for(buyer.caller), [NewLot { product_id: id, lot }])
+  Created(stored[0].view())
 }
 
 fn list_lots(_: Clerk, edit tx: Tx, id: Int, paging: owned.Wanted<100>) -> Page<LotView> {

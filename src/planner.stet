@@ -4,7 +4,7 @@ import sql { Row }
 import time { Date }
 import ./appraisals { Prospect }
 import ./forecast { Limit }
-import ./room { Room }
+import ./room { Need, Room, Shortage }
 import ./sharing { Bid, Rivals }
 
 // What to buy under one notice. `limited_by` says why no more than `worthwhile_pallets` are worth
@@ -71,4 +71,34 @@ pub fn recommend(prospects: [Prospect], room: Room) -> Recommendation {
   }
 
   Recommendation { lines, is_best: shares.is_best }
+}
+
+pub data Choice { prospect: Prospect, pallets: Size }
+
+pub type Refusal = not_worthwhile(notice_id: Int) | short_of(Shortage)
+
+// Decides whether all of the choices may be bought together, and returns a line for each if so.
+pub fn confirm(choices: [Choice], room: Room) -> List<Line> {
+  claim succeeds
+    == (choices.all(choice => choice.pallets <= choice.prospect.appraise().pallets.size)
+      and choices.sum(choice => choice.pallets) <= room.spaces
+      and choices.sum(choice => {
+        choice.pallets * (choice.prospect.offer.old_price * choice.prospect.offer.units_per_pallet)
+      }) <= room.cents)
+
+  var lines = List<Line>()
+  for choice in choices {
+    lines.push(
+      line_for(choice.prospect, choice.pallets)
+        else fail Refusal.not_worthwhile(choice.prospect.notice_id)
+    )
+  }
+
+  needs = choices.map(choice => Need {
+    pallets: choice.pallets,
+    pallet_cost: choice.prospect.offer.pallet_cost(),
+  })
+
+  if room.shortage(needs) is some(shortage) { fail Refusal.short_of(shortage) }
+  lines
 }

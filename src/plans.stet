@@ -79,7 +79,7 @@ data NewLine is Row { plan_id: Int, line: Line }
 fn save_plan(buyer: Buyer, edit tx: Tx, recommended: Recommendation) -> Created<PlanView> {
   plan = row.required(tx.execute_one<Plan>("""
     insert into {access.plans_for(buyer)} (made_on, made_by, is_best)
-    values ({calendar.today()}, {access.account_id(buyer.caller)}, {recommended.is_best})
+    values ({calendar.today()}, {access.account_id(buyer.caller.id)}, {recommended.is_best})
     returning *
     """))
 

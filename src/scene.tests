@@ -86,3 +86,6 @@ pub fn set_limits(budget_cents: Int, pallet_spaces: Int) -> Reply {
   body = json.object().put("budget_cents", budget_cents).put("pallet_spaces", pallet_spaces)
   admin().put("/limits", body.finish())
 }
+
+pub fn make_plan() -> Int { admin().post("/plans", "").int_at("id") }
+pub fn approve(plan: Int) -> Reply { admin().post("/plans/{plan}/approve", "") }

@@ -252,6 +252,7 @@ fn Search.take_step(edit self) -> Bool {
 
 // Tries each promising award for the product at `depth`. A bid's surplus only falls on the way out
 // from its ideal number, so the first hopeless number in each direction is the last that's tried.
+// allow(may-not-terminate): each call goes one level deeper, and there is a level for each product.
 fn Search.decide(edit self, depth: Size, left: Room, gain: Int) {
   if depth == @levels.size {
     if gain > @best_gain {

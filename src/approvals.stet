@@ -1,0 +1,117 @@
+// A manager's approval turns a plan into purchases. This is the only way that one is made.
+import error
+import json { Json }
+import sql { Row }
+import time { Date }
+import server/db { Tx }
+import server/http
+import server/verbs { Verbs }
+import ./access { Manager }
+import ./amounts { Price, StorageRate, UnitsPerPallet }
+import ./appraisals
+import ./calendar
+import ./forecast { Offer }
+import ./limits
+import ./lots { Lot }
+import ./notices { Notice }
+import ./orders { NewLot }
+import ./planner { Choice, Line, Refusal }
+import ./plans { Plan }
+
+pub fn add_routes(edit router: http.Router<Text>) {
+  router.with(http.Options { cpu: 20s }, group => group.change("POST /plans/:id/approve", approve))
+}
+
+// The terms and the forecast on the day of approval. The lot says what became of the units.
+pub data Purchase {
+  lot_id: Int,
+  plan_id: Int,
+  notice_id: Int,
+  pallets: Int,
+  units_per_pallet: UnitsPerPallet,
+  unit_price_cents: Price,
+  storage_rate: StorageRate,
+  projected_saving_cents: Int,
+  projected_holding_cents: Int,
+  projected_sold_out_on: Date,
+}
+
+pub Purchase is Row
+pub Purchase is Json { storage_rate as "storage_cents_per_pallet_day" }
+
+data Approved is Json { purchases: List<Purchase> }
+
+// Buys all of the plan or none of it. Stock, sales and limits may have changed since it was made,
+// so it's judged again as things stand now.
+fn approve(manager: Manager, edit tx: Tx, id: Int) -> Approved {
+  today = calendar.today()
+  plan = error.found(tx.find<Plan>(access.plans(), id))
+  if plan.approved_on is not none {
+    fail error.conflict("that plan has been approved already", code: "already_approved")
+  }
+
+  choices = load_choices(edit tx, id, today)
+  lines = planner.confirm(choices, limits.free_room(edit tx)) catch Refusal(why) {
+    fail refused(why)
+  }
+
+  new_lots = choices.map(choice => lot_for(choice, today))
+  stored = orders.add_lots(edit tx, access.lots_to_buy(manager), new_lots)
+  purchases = List.filled_by(
+    lines.size,
+    at => purchase_of(id, stored[at].id, choices[at].prospect.offer, lines[at]),
+  )
+  _ = tx.insert_all(access.purchases_for(manager), purchases)
+
+  approved_by = access.account_id(manager.id)
+  tx.save(access.plans_to_approve(manager), plan, Plan { ..plan, approved_on: today, approved_by })
+  Approved { purchases }
+}
+
+fn load_choices(edit tx: Tx, plan_id: Int, today: Date) -> List<Choice> {
+  lines = plans.lines_of(edit tx, plan_id).filter(line => line.pallets > 0)
+  pallets = Map.of(lines, line => (line.notice_id, line.pallets))
+  open = tx.all<Notice>(
+    "select * from {notices.open_notices(today)} where id = any({pallets.keys()}) order by id"
+  )
+
+  if open.size < lines.size {
+    fail error.conflict("one of the plan's notices is no longer open", code: "notice_closed")
+  }
+
+  appraisals.load(edit tx, open, today)
+    .map(prospect => Choice { prospect, pallets: pallets[prospect.notice_id] })
+}
+
+fn refused(why: Refusal) -> error.Error {
+  match why {
+    :not_worthwhile(notice_id) => error.conflict(
+      "that much is no longer worth buying under notice {notice_id}",
+      code: "not_worthwhile",
+    )
+    :short_of(:money) => error.conflict("too little of the budget is left", code: "over_budget")
+    :short_of(:space) => error.conflict("too few pallet spaces are free", code: "no_space")
+  }
+}
+
+fn lot_for(choice: Choice, today: Date) -> NewLot {
+  offer = choice.prospect.offer
+  units = choice.pallets * offer.units_per_pallet
+  lot = Lot.ordered(units, today, offer.arrives_on, offer.rises_on, offer.expires_on)
+  NewLot { product_id: choice.prospect.product_id, lot }
+}
+
+fn purchase_of(plan_id: Int, lot_id: Int, offer: Offer, line: Line) -> Purchase {
+  Purchase {
+    lot_id,
+    plan_id,
+    notice_id: line.notice_id,
+    pallets: line.pallets,
+    units_per_pallet: offer.units_per_pallet,
+    unit_price_cents: offer.old_price,
+    storage_rate: offer.storage_rate,
+    projected_saving_cents: line.saving_cents,
+    projected_holding_cents: line.holding_cents,
+    projected_sold_out_on: line.sold_out_on else panic("a line that's bought has a pallet"),
+  }
+}

@@ -1,0 +1,97 @@
+import keys { KeyChecks }
+import server/scenarios { day, move_clock }
+import ./scene {
+  add_account, add_notice, add_steady_seller, admin, make_plan, movement, record, set_limits,
+  with_server,
+}
+
+with scenarios
+with Keys, KeyChecks = scene.fake_keys()
+
+fn in_use() -> (Int, Int) {
+  reply = admin().get("/limits")
+  (reply.int_at("spent_cents"), reply.int_at("spaces_in_use"))
+}
+
+test "only a manager approves a plan, and only once" {
+  with_server(() => {
+    peas = add_steady_seller("peas")
+    _ = (add_notice(peas, 220), set_limits(80_000, 4))
+    plan = make_plan()
+    expect add_account("ann", "buyer").post("/plans/{plan}/approve", "").status() == 403
+    expect in_use() == (0, 0)
+
+    expect scene.approve(plan).int_at("purchases.0.pallets") == 4
+    expect scene.approve(plan).text_at("code") == "already_approved"
+    expect in_use() == (80_000, 4)
+    expect admin().get("/plans/{plan}").int_at("approved_by") == 1
+    expect admin().get("/products/{peas}/lots").int_at("items.1.awaited") == 400
+  })
+}
+
+test "a plan is judged again when it's approved" {
+  with_server(() => {
+    peas = add_steady_seller("peas")
+    (notice, _) = (add_notice(peas, 220), set_limits(80_000, 4))
+    plan = make_plan()
+
+    _ = set_limits(79_999, 4)
+    expect scene.approve(plan).text_at("code") == "over_budget"
+    _ = set_limits(80_000, 3)
+    expect scene.approve(plan).text_at("code") == "no_space"
+    _ = set_limits(80_000, 4)
+
+    order = scene.add_order(peas, 1, "2027-03-02")
+    expect scene.approve(plan).text_at("code") == "not_worthwhile"
+    _ = admin().post("/lots/{order}/cancel", "")
+
+    if each(true, false) {
+      move_clock(day * 10)
+    } else {
+      _ = admin().post("/notices/{notice}/withdraw", "")
+    }
+
+    expect scene.approve(plan).text_at("code") == "notice_closed"
+    expect in_use() == (0, 0)
+  })
+}
+
+test "what's been bought counts as stock ahead, and against the supplier's limit" {
+  with_server(() => {
+    peas = add_steady_seller("peas", left: 0)
+    (limited, _) = (add_notice(peas, 230, `"max_pallets":3`), set_limits(1_000_000, 2))
+    (plan, twin) = (make_plan(), make_plan())
+    lot = scene.approve(plan).int_at("purchases.0.lot_id")
+    _ = set_limits(1_000_000, 100)
+    expect scene.approve(twin).text_at("code") == "not_worthwhile"
+
+    appraisal = admin().get("/notices/{limited}/appraisal")
+    expect appraisal.int_at("pallets.size") == 1 and appraisal.int_at("pallets.0.days_held") == 29
+
+    // An early delivery still waits for the rise.
+    _ = record(peas, [movement("receipt", 200, "2027-03-01", lot)])
+    expect admin().get("/notices/{limited}/appraisal").body == appraisal.body
+  })
+}
+
+test "a space is free once its pallet is empty, and money only comes back by canceling" {
+  with_server(() => {
+    peas = add_steady_seller("peas")
+    _ = (add_notice(peas, 220), set_limits(80_000, 4))
+    lot = scene.approve(make_plan()).int_at("purchases.0.lot_id")
+    expect set_limits(79_999, 4).text_at("code") == "already_committed"
+    expect set_limits(80_000, 3).text_at("code") == "already_committed"
+
+    move_clock(day * 10)
+    _ = record(peas, [
+      movement("receipt", 250, "2027-03-11", lot),
+      movement("sale", 189, "2027-03-11"),
+    ])
+    expect in_use() == (80_000, 4)
+    _ = record(peas, [movement("sale", 1, "2027-03-11")])
+    expect in_use() == (80_000, 3)
+    _ = admin().post("/lots/{lot}/cancel", "")
+    expect in_use() == (50_000, 2)
+    expect admin().get("/limits").json_at("free") == `{"cents":30000,"spaces":2}`
+  })
+}
