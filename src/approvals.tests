@@ -1,5 +1,7 @@
 import keys { KeyChecks }
-import server/scenarios { day, move_clock }
+import tasks
+import server/scenarios { day, move_clock, start }
+import server/test_db
 import ./scene {
   add_account, add_notice, add_steady_seller, admin, make_plan, movement, record, set_limits,
   with_server,
@@ -93,5 +95,47 @@ test "a space is free once its pallet is empty, and money only comes back by can
     _ = admin().post("/lots/{lot}/cancel", "")
     expect in_use() == (50_000, 2)
     expect admin().get("/limits").json_at("free") == `{"cents":30000,"spaces":2}`
+  })
+}
+
+// Each plan takes all of the room, for a different product.
+fn two_rival_plans(budget: Int, spaces: Int) -> [Int; 2] {
+  _ = (add_notice(add_steady_seller("peas"), 220), set_limits(budget, spaces))
+  first = make_plan()
+  _ = add_notice(add_steady_seller("beans"), 300)
+  [first, make_plan()]
+}
+
+test "managers who approve at once can't share out the same money or space" {
+  with_server(() => {
+    (budget, spaces) = each((60_000, 100), (1_000_000, 3))
+    plans = two_rival_plans(budget, spaces)
+    statuses = tasks.map_index(4, i => scene.approve(plans[i % 2]).status())
+    expect statuses.sorted() == [200, 409, 409, 409] and in_use() == (60_000, 3)
+  })
+}
+
+test "a cut in the budget that races an approval either wins or is refused" {
+  with_server(() => {
+    plan = two_rival_plans(60_000, 3)[0]
+    statuses = tasks.map_index(2, i => {
+      if i == 0 { scene.approve(plan).status() } else { set_limits(1, 3).status() }
+    })
+
+    expect statuses.sorted() == [200, 409]
+    expect in_use() == if statuses[0] == 200 { (60_000, 3) } else { (0, 0) }
+  })
+}
+
+test "an approval that's cut off and sent again buys the plan once" {
+  set_time_limit(5m)
+  with_server(() => {
+    plan = two_rival_plans(1_000_000, 3)[0]
+    _ = set_limits(1_000_000, 100)
+    _ = simulate(() => scene.approve(plan))
+    start([])
+    _ = scene.approve(plan)
+    expect in_use() == (60_000, 3)
+      and test_db.rows("select id from lot where awaited > 0").size == 1
   })
 }

@@ -1,6 +1,17 @@
 // The tables, and the rules that the database keeps by itself.
 import server/db
+import server/db_rules
 import server/idempotency_sql
+
+// Steps that have run use this, so don't edit it.
+const purchases_fit: Literal = """
+  (select limits.budget_cents from limits) >= (
+    select coalesce(sum((lot.units - lot.canceled) * purchase.unit_price_cents), 0)
+    from purchase join lot on lot.id = purchase.lot_id)
+  and (select limits.pallet_spaces from limits) >= (
+    select coalesce(sum(ceil((lot.awaited + lot.on_hand)::numeric / purchase.units_per_pallet)), 0)
+    from purchase join lot on lot.id = purchase.lot_id)
+  """
 
 pub type Migrations {}
 
@@ -142,6 +153,25 @@ pub Migrations is db.Schema {
           foreign key (plan_id, notice_id) references plan_line);
         create index purchase_by_notice on purchase (notice_id);
         create unique index one_notice_per_product on plan_line (plan_id, product_id) where pallets > 0
+        """,
+    ),
+
+    // The handlers refuse all of these first. The rules are for a route that forgets to. They
+    // aren't `always` rules, because then every sale would add up all of the purchases.
+    db_rules.on_update("approval_fits", "plan", purchases_fit),
+    db_rules.on_update("limits_cover_purchases", "limits", purchases_fit),
+    db_rules.on_update("approval_is_final", "plan", "old.approved_on is null"),
+    db_rules.on_insert(
+      "purchase_is_approved",
+      "purchase",
+      "exists (select 1 from plan where plan.id = new.plan_id and plan.approved_on is not null)",
+    ),
+    db_rules.on_update(
+      "lot_never_grows",
+      "lot",
+      """
+        new.units = old.units and new.canceled >= old.canceled
+          and new.awaited + new.on_hand <= old.awaited + old.on_hand
         """,
     ),
   ]
