@@ -174,5 +174,9 @@ pub Migrations is db.Schema {
           and new.awaited + new.on_hand <= old.awaited + old.on_hand
         """,
     ),
+    db.step(
+      "add_actual_price",
+      "alter table notice add actual_price_cents bigint check (actual_price_cents > 0)",
+    ),
   ]
 }

@@ -19,6 +19,7 @@ import ./notices
 import ./orders
 import ./plans
 import ./products
+import ./savings
 
 fn add_routes(edit router: http.Router<Text>) {
   accounts.add_routes(edit router)
@@ -30,6 +31,7 @@ fn add_routes(edit router: http.Router<Text>) {
   limits.add_routes(edit router)
   plans.add_routes(edit router)
   approvals.add_routes(edit router)
+  savings.add_routes(edit router)
   router.health("/healthz", () => true)
 }
 

@@ -18,6 +18,7 @@ pub fn add_routes(edit router: http.Router<Text>) {
   router.change("POST /notices", add_notice)
   router.read("GET /notices", list_notices)
   router.change("POST /notices/:id/withdraw", withdraw)
+  router.change("PUT /notices/:id/actual-price", set_actual_price)
 }
 
 pub data Notice {
@@ -31,6 +32,7 @@ pub data Notice {
   expires_on: Date?,
   max_pallets: Pallets,
   is_withdrawn: Bool,
+  actual_price_cents: Price?,
 }
 
 pub Notice is Row
@@ -90,4 +92,19 @@ fn withdraw(buyer: Buyer, edit tx: Tx, id: Int) -> Notice {
       "update {access.notices_for(buyer)} set is_withdrawn = true where id = {id} returning *"
     )
   )
+}
+
+data ActualPrice is Json { cents: Price }
+
+// Records what the price really became, which savings are then measured against. An open notice is
+// refused, since plans would go on trusting its announced price.
+fn set_actual_price(buyer: Buyer, edit tx: Tx, id: Int, actual: ActualPrice) -> Notice {
+  if tx.find<Notice>(open_notices(calendar.today()), id) is not none {
+    fail error.conflict("withdraw the notice, or wait for the rise", code: "notice_open")
+  }
+
+  error.found(tx.execute_one<Notice>("""
+    update {access.notices_for(buyer)} set actual_price_cents = {actual.cents} where id = {id}
+    returning *
+    """))
 }

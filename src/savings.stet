@@ -1,0 +1,115 @@
+// Reports what the purchases achieved, beside what was projected for them.
+import error
+import format
+import json { Json }
+import sql { Row }
+import time { Date }
+import server/db { Page }
+import server/http
+import server/owned
+import server/verbs { Verbs }
+import ./access { Clerk }
+import ./amounts { Price }
+import ./approvals { Purchase }
+import ./calendar
+import ./lots { Lot }
+import ./outcome { Achieved, Terms, Verdict }
+
+pub fn add_routes(edit router: http.Router<Text>) {
+  router.read("GET /purchases", list_purchases)
+  router.read("GET /purchases/:lot_id", show_purchase)
+  router.read("GET /savings", show_savings)
+}
+
+data Followed is Row { purchase: Purchase, product_id: Int, later_price_cents: Price, lot: Lot }
+
+fn followed() -> sql.Rows<Followed> {
+  """
+    select purchase.*, lot.*,
+      coalesce(notice.actual_price_cents, notice.new_price_cents) as later_price_cents
+    from {access.purchases()}
+      join {access.lots()} on lot.id = purchase.lot_id
+      join {access.notices()} on notice.id = purchase.notice_id
+    """
+}
+
+data Report is Json {
+  purchase: format.Flat<Purchase>,
+  product_id: Int,
+  later_price_cents: Int,
+  lot: Lot,
+  achieved: Achieved,
+  verdict: Verdict,
+}
+
+fn Followed.report(self, today: Date) -> Report {
+  terms = Terms {
+    price_paid: @purchase.unit_price_cents,
+    later_price: @later_price_cents,
+    units_per_pallet: @purchase.units_per_pallet,
+    storage_rate: @purchase.storage_rate,
+  }
+
+  achieved = outcome.achieved(@lot, terms, today)
+  Report {
+    purchase: format.Flat(@purchase),
+    product_id: @product_id,
+    later_price_cents: @later_price_cents,
+    lot: @lot,
+    achieved,
+    verdict: outcome.verdict(@lot, achieved),
+  }
+}
+
+data Filter is http.Query { plan_id: Int? = none, product_id: Int? = none }
+
+fn Filter.rows(self) -> sql.Rows<Followed> {
+  var rows = followed()
+  if @plan_id is some(id) { rows = rows.where("plan_id = {id}") }
+  if @product_id is some(id) { rows = rows.where("product_id = {id}") }
+  rows
+}
+
+fn list_purchases(_: Clerk, filter: Filter, paging: owned.Wanted<100>) -> Page<Report> {
+  today = calendar.today()
+  page = db.page<Followed>(filter.rows(), "lot_id", paging.page())
+  Page { items: page.items.map(each => each.report(today)), next: page.next }
+}
+
+fn show_purchase(_: Clerk, lot_id: Int) -> Report {
+  found = db.one<Followed>("select * from {followed()} where lot_id = {lot_id}")
+  error.found(found).report(calendar.today())
+}
+
+data Totals is Json {
+  purchases: Int = 0,
+  projected_net_cents: Int = 0,
+  achieved: Achieved = Achieved {},
+}
+
+fn Totals.add(edit self, report: Report) {
+  purchase = report.purchase.value
+  @purchases += 1
+  @projected_net_cents += purchase.projected_saving_cents - purchase.projected_holding_cents
+  @achieved.add(report.achieved)
+}
+
+// Open purchases are kept apart, since they've paid for storage that they have yet to earn back.
+data Savings is Json { finished: Totals, still_open: Totals }
+
+fn show_savings(_: Clerk, filter: Filter) -> Savings {
+  today = calendar.today()
+  var savings = Savings { finished: Totals {}, still_open: Totals {} }
+  db.each_batch<Followed>("select * from {filter.rows()}", batch => {
+    for each in batch {
+      report = each.report(today)
+      match report.verdict {
+        :paid | :did_not_pay => savings.finished.add(report)
+        :still_open => savings.still_open.add(report)
+        :canceled => {}
+      }
+    }
+  })
+
+  savings
+}

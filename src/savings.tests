@@ -1,0 +1,77 @@
+import keys { KeyChecks }
+import server/scenarios { day, move_clock }
+import ./scene {
+  add_notice, add_steady_seller, admin, approve, make_plan, movement, record, set_limits,
+  with_server,
+}
+
+with scenarios
+with Keys, KeyChecks = scene.fake_keys()
+
+test "a purchase is followed out the door, behind older stock and ahead of newer" {
+  with_server(() => {
+    peas = add_steady_seller("peas")
+    (notice, _) = (add_notice(peas, 220), set_limits(1_000_000, 2))
+    lot = approve(make_plan()).int_at("purchases.0.lot_id")
+    (path, price_path) = ("/purchases/{lot}", "/notices/{notice}/actual-price")
+    expect admin().put(price_path, `{"cents":205}`).text_at("code") == "notice_open"
+
+    // A later change to the storage cost isn't part of this gamble.
+    _ = admin().patch("/products/{peas}", `{"storage_cents_per_pallet_day":999}`)
+    move_clock(day * 15)
+    _ = record(peas, [
+      movement("receipt", 200, "2027-03-11", lot),
+      movement("receipt", 500, "2027-03-12"),
+      movement("sale", 190, "2027-03-14"),
+    ])
+
+    expect admin().get(path).text_at("verdict") == "still_open"
+    expect admin().get(path).json_at("achieved")
+      == `{"saving_cents":2000,"holding_cents":400,"loss_cents":0,"net_cents":1600}`
+
+    _ = record(peas, [movement("sale", 300, "2027-03-16")])
+    move_clock(day * 30)
+    expect admin().get(path).text_at("verdict") == "paid"
+    expect admin().get(path).int_at("achieved.net_cents") == 3_600
+
+    // The supplier raised the price by just 2 cents, which only pays for the storage.
+    expect admin().put(price_path, `{"cents":202}`).status() == 200
+    expect admin().get(path).text_at("verdict") == "did_not_pay"
+    expect admin().get(path).int_at("achieved.net_cents") == 0
+  })
+}
+
+test "the totals keep finished purchases apart from open ones, and leave out canceled ones" {
+  with_server(() => {
+    products = ["peas", "beans", "okra", "corn"].map(sku => add_steady_seller(sku))
+    for product in products { _ = add_notice(product, 220, `"max_pallets":1`) }
+    _ = set_limits(1_000_000, 100)
+    approved = approve(make_plan())
+    lots = List.filled_by(4, at => approved.int_at("purchases.{at}.lot_id"))
+
+    move_clock(day * 12)
+    for at in 0..3 {
+      _ = record(products[at], [movement("receipt", 100, "2027-03-11", lots[at])])
+    }
+
+    _ = record(products[0], [movement("sale", 190, "2027-03-12")])
+    _ = record(products[1], [
+      movement("write_off", 1, "2027-03-13", lots[1]),
+      movement("sale", 189, "2027-03-13"),
+    ])
+    _ = admin().post("/lots/{lots[3]}/cancel", "")
+
+    savings = admin().get("/savings")
+    expect savings.int_at("finished.purchases") == 2 and savings.int_at("still_open.purchases") == 1
+    expect savings.int_at("finished.projected_net_cents") == 2 * 1_550
+    expect savings.json_at("finished.achieved")
+      == `{"saving_cents":3980,"holding_cents":150,"loss_cents":200,"net_cents":3630}`
+    expect savings.int_at("still_open.achieved.net_cents") == -100
+
+    expect admin().get("/savings?product_id={products[0]}").int_at("finished.achieved.net_cents")
+      == 1_950
+    expect admin().get("/purchases?plan_id=1").text_at("items.3.verdict") == "canceled"
+    expect admin().get("/purchases?plan_id=2").int_at("items.size") == 0
+    expect admin().get("/purchases/1").status() == 404
+  })
+}
