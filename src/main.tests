@@ -1,4 +1,6 @@
 import keys { KeyChecks }
+import server/access_test { Customer }
+import server/request_search
 import server/scenarios { anonymous }
 import ./scene { add_account, admin, with_server }
 
@@ -13,4 +15,42 @@ test "only a manager hands out tokens, and a new token ends the last one" {
     expect admin().post("/accounts/2/token", "").status() == 201
     expect ann.get("/products").status() == 401
   })
+}
+
+// Takes a product through a purchase, and leaves a plan to approve.
+fn set_up_team(name: Str) -> Customer {
+  manager = add_account("{name} manager", "manager")
+  (buyer, clerk) = (add_account("{name} buyer", "buyer"), add_account("{name} clerk", "clerk"))
+  product = scene.add_steady_seller(name)
+  (_, closed) = (scene.add_notice(product, 260, `"max_pallets":2`), scene.add_notice(product, 210))
+  _ = buyer.post("/notices/{closed}/withdraw", "")
+  _ = buyer.put("/notices/{closed}/actual-price", `{"cents":205}`)
+  _ = scene.set_limits(10_000_000, 100)
+
+  // The plan may also buy under the other team's notice, which comes first.
+  approved = scene.approve(scene.make_plan())
+  lot = approved.int_at("purchases.{approved.int_at("purchases.size") - 1}.lot_id")
+  _ = scene.record(product, [scene.movement("receipt", 100, "2027-03-01", lot)])
+  _ = scene.add_order(product, 10, "2027-03-05")
+  _ = buyer.patch("/products/{product}", `{"storage_cents_per_pallet_day":40}`)
+  _ = buyer.post("/notices", scene.notice_body(product, 300))
+  _ = buyer.post("/plans", "")
+
+  Customer {
+    people: [manager, buyer, clerk],
+    refused: [
+      (clerk, "POST PUT PATCH DELETE /* except /products/:id/movements"),
+      (buyer, "POST PUT /accounts/* /limits /plans/:id/approve"),
+    ],
+  }
+}
+
+test "no route lets in a stranger, or a role that's too low" {
+  set_time_limit(5m)
+  access_test.run(with_server, set_up_team, [:shared("/*")])
+}
+
+test "no sequence of requests breaks a rule or gets a 500" (seed: request_search.Seed) {
+  set_time_limit(5m)
+  request_search.run(with_server, seed, set_up_team)
 }

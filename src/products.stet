@@ -18,8 +18,8 @@ pub fn add_routes(edit router: http.Router<Text>) {
 
 pub data Product {
   id: Id<Products>,
-  sku: Text,
-  name: Text,
+  sku: Name,
+  name: Name,
   units_per_pallet: UnitsPerPallet,
   storage_cents_per_pallet_day: StorageRate,
 }
