@@ -15,7 +15,11 @@ import ./orders { NewLot, StoredLot }
 import ./products
 
 pub fn add_routes(edit router: http.Router<Text>) {
-  router.change("POST /products/:id/movements", record_movements)
+  // A full batch against the most lots that are allowed comes near the usual limit.
+  router.with(http.Options { cpu: 5s }, group => {
+    group.change("POST /products/:id/movements", record_movements)
+  })
+
   router.query("GET /products/:id/movements", list_movements)
 }
 

@@ -110,12 +110,22 @@ fn ceiling(products: [List<Ladder>], room: Room, rents: Rents) -> F64 {
   total
 }
 
-// Returns about where a convex function is lowest between 0 and `limit`.
+// Returns about where a convex function is lowest between 0 and `limit`, by a golden-section
+// search.
 fn lowest_point(limit: F64, f: fn(F64) -> F64) -> F64 {
+  ratio = 0.618_033_988_749_895
   var low = 0.0, high = limit
-  for _ in 0..40 {
-    third = (high - low) / 3
-    if f(low + third) <= f(high - third) { high -= third } else { low += third }
+  var at_left = f(limit * (1 - ratio)), at_right = f(limit * ratio)
+  for _ in 0..34 {
+    if at_left <= at_right {
+      high = low + (high - low) * ratio
+      at_right = at_left
+      at_left = f(high - (high - low) * ratio)
+    } else {
+      low = high - (high - low) * ratio
+      at_left = at_right
+      at_right = f(low + (high - low) * ratio)
+    }
   }
 
   high
