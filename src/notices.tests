@@ -1,5 +1,5 @@
 import keys { KeyChecks }
-import server/scenarios { day, move_clock }
+import server/scenarios { anonymous, day, move_clock }
 import ./scene { add_account, admin, notice_body, with_server }
 
 with scenarios
@@ -36,5 +36,6 @@ test "a notice has to be of a rise that's still to come" {
 
     expect admin().post("/notices", notice_body(peas + 1, 220)).status() == 404
     expect add_account("cy", "clerk").post("/notices", notice_body(peas, 220)).status() == 403
+    expect anonymous().post("/notices", notice_body(peas, 220)).status() == 401
   })
 }
