@@ -8,6 +8,11 @@ SPEC.md is silent on these. Each has the answer that the service uses until the 
 - **Who says how many spaces are free?** A manager sets how many spaces are left over for buying
   ahead, after ordinary stock. An approved pallet takes one until its last unit has gone.
 - **Does holding cost include interest?** Only if it's put in the product's daily storage cost.
+- **Can a movement be corrected, or entered late?** Movements are final, and one can't be dated
+  before its product's latest, so import history first. A mistake is offset by a return, a receipt
+  or a write-off. That mends the stock, but not what a purchase has already reported.
+- **Is demand steady?** It's taken to be. There's no allowance for seasons, trends or days out of
+  stock, and no safety margin before expiry.
 
 ## Rules that must always hold
 1. I'm never told to buy a pallet that costs as much to hold as it saves.
@@ -16,3 +21,37 @@ SPEC.md is silent on these. Each has the answer that the service uses until the 
 4. Approved purchases never exceed my budget, by even a cent, or my free pallet spaces.
 5. Nothing is bought until a manager approves it, and no plan is bought twice.
 6. Every unit is accounted for once, and only a unit that was really sold counts as a saving.
+
+## Other rules
+**Forecasts**
+- Days change at midnight UTC.
+- The pace is sales less returns in the 84 days before today. For a newer product it's over the
+  days since its first movement, but never fewer than 28.
+- Projected sales start tomorrow. An order can't sell before it's due, and an overdue one is taken
+  to come tomorrow. A far-off order therefore holds up extra pallets until it has sold.
+- Extra pallets aren't projected to sell before the rise, since ordinary buying covers that time.
+- A pallet costs a full day's storage for each night from its delivery until its last unit goes.
+- Goods have expired from the start of their `expires_on`.
+
+**Notices and plans**
+- A notice is open until it's withdrawn or its `rises_on` begins. To change one, withdraw it and
+  enter another. `arrives_on` defaults to `rises_on`, and `max_pallets` counts across all plans.
+- The actual price can only be recorded once the notice has closed. Withdrawing doesn't change it.
+- A plan buys under at most one notice for each product. A later plan may use another.
+- A plan whose `is_best` is false ran out of search. It keeps every rule, but a better one may exist.
+- An approval buys all of a plan or none, judged by that day's stock, sales and limits. The purchase
+  keeps that day's projection and storage cost.
+- The limits start at zero, and can't be set below what purchases already take.
+
+**Stock and savings**
+- A batch of movements is recorded whole or not at all. None may be in the future, take more than
+  is on hand, deliver more than is awaited, or deliver before the day that its order was entered.
+- Unless they name a lot, goods leave from the delivered lot that was ordered first. A purchase goes
+  behind ordinary stock until its rise. Once expired, it's sold last and written off first.
+- A return is a new lot. It doesn't undo a purchase's sale.
+- A unit that sells before the rise saves nothing. One that's written off, or has expired on hand,
+  loses its price. A purchase has paid if it's finished and its net saving is above zero.
+
+**Sizes**
+- There may be 5,000 open notices, 1,000 pallets under a notice, 5,000 open lots of a product and
+  500 movements in a batch. src/amounts.stet has the ranges of the other numbers.

@@ -2,3 +2,97 @@
 
 An HTTP service on Postgres that decides how many extra pallets a wholesaler should buy ahead of
 announced price rises, and then follows those units to see whether the gamble paid.
+
+Clerks record stock movements, and buyers enter suppliers' notices. A *plan* works out how long each
+extra pallet would sit, and shares the budget and the floor space for the greatest saving after
+storage. Once a manager approves it, each purchase becomes a *lot*, which sales draw down.
+NOTES.md has the open questions and the finer rules.
+
+## Running it
+It needs Postgres 14 or later. Set DATABASE_URL, or leave it unset for a development database.
+
+    stet build
+    export ADMIN_TOKEN=$(openssl rand -hex 16)
+    kit/bin/with-database tmp/main &    # listens on 127.0.0.1:8080, or HOST and PORT
+
+ADMIN_TOKEN signs in as the first manager. On an empty database, this buys four pallets of peas:
+
+    api() { curl -s -X "$1" "127.0.0.1:8080$2" -H "Authorization: Bearer $ADMIN_TOKEN" --json "$3"; echo; }
+    day() { date -u -d "$1 days" +%F; }
+
+    api POST /products '{"sku":"peas","name":"Peas","units_per_pallet":100,"storage_cents_per_pallet_day":50}'
+    api POST /products/1/movements '{"movements":[
+      {"kind":"receipt","units":370,"day":"'$(day -28)'"},
+      {"kind":"sale","units":280,"day":"'$(day -1)'"}]}'
+    api POST /notices '{"product_id":1,"supplier":"Acme","old_price_cents":200,"new_price_cents":220,
+      "rises_on":"'$(day 10)'"}'
+    api PUT /limits '{"budget_cents":100000,"pallet_spaces":10}'
+    api GET /notices/1/appraisal
+    api POST /plans
+    api POST /plans/1/approve
+    api GET /purchases
+
+Peas sell 10 a day, and a pallet saves 2,000 cents, which pays for 40 days of storage. The first
+four would sit for 9, 19, 29 and 39 days, so a fifth isn't bought.
+
+## Routes
+Anyone who's signed in may read everything. A buyer may do all that a clerk may, and a manager all
+that a buyer may. Prices are whole cents for one unit, and `?` marks an optional field.
+
+| Write | Role | Body |
+|-|-|-|
+| `POST /accounts` | manager | `name`, `role` |
+| `POST /accounts/:id/token` | manager | None. It returns a new token, and ends the last |
+| `PUT /limits` | manager | `budget_cents`, `pallet_spaces` |
+| `POST /products` | buyer | `sku`, `name`, `units_per_pallet`, `storage_cents_per_pallet_day` |
+| `PATCH /products/:id` | buyer | `name?`, `storage_cents_per_pallet_day?` |
+| `POST /products/:id/movements` | clerk | `movements`, oldest first. Each has `units`, `day`, `lot_id?` and a `kind` of `receipt`, `sale`, `customer_return` or `write_off` |
+| `POST /products/:id/orders` | buyer | `units`, `due_on`. This is an ordinary order, outside the budget |
+| `POST /lots/:id/cancel` | buyer | None. It cancels the undelivered part of an order or a purchase |
+| `POST /notices` | buyer | `product_id`, `supplier`, `old_price_cents`, `new_price_cents`, `rises_on`, `arrives_on?`, `expires_on?`, `max_pallets?` |
+| `POST /notices/:id/withdraw` | buyer | None |
+| `PUT /notices/:id/actual-price` | buyer | `cents`, if the rise wasn't as announced |
+| `POST /plans` | buyer | None |
+| `POST /plans/:id/approve` | manager | None |
+
+**To record the delivery of an order or a purchase, give its `lot_id` in the receipt.** A receipt
+without one is new stock, and leaves the order outstanding.
+
+| Read | Shows |
+|-|-|
+| `GET /products?sku=`, `/products/:id/movements`, `/products/:id/lots` | Products and their stock |
+| `GET /notices?only_open=`, `/notices/:id/appraisal` | Notices, and each pallet that's worth buying under one |
+| `GET /limits` | What's allowed, used and free |
+| `GET /plans`, `/plans/:id` | Plans, and one's lines |
+| `GET /purchases?plan_id=&product_id=`, `/purchases/:lot_id` | What each purchase was projected to save, what it has achieved, and whether it paid |
+| `GET /savings?plan_id=&product_id=` | The totals, for finished and for open purchases |
+| `GET /healthz` | Whether it's up. This needs no token |
+
+Lists take `limit` and `after`, which is the last page's `next`. A write that's sent again with the
+same `Idempotency-Key` header is done once. A refusal has an `error`, and a 409 also has a `code`.
+
+## How sure it is
+**Proved,** for any pace of sales, stock and limits that these functions are given:
+- A pallet is only found worth buying if its saving exceeds the cost of holding it until its
+  projected last sale, and that sale is before its expiry (src/forecast.stet).
+- By that date, projected demand covers all the stock that's held or ordered, the earlier pallets
+  and the pallet itself.
+- An approval's check passes exactly when all of its pallets are still worth buying, and together
+  fit the free cents and spaces (src/planner.stet).
+- A lot's units always add up, and a sale takes exactly its units from the lots (src/lots.stet).
+- A purchase that has sold nothing never shows a profit. Once it's gone, its net saving is what its
+  sold units would have cost, less what was paid for the goods and its counted days of storage
+  (src/outcome.stet).
+
+**Checked at run time:** every plan is checked against the free money and space, and against the
+pallets that are worth buying. The database also refuses an approval or a change of limits that
+would leave purchases over the limits, a second approval, and a purchase with no approval.
+
+**Only tested:**
+- Finding the pace, the stock and the free room in SQL, and saving what was decided.
+- That no worthwhile pallet is missed, and that orders wait for their due dates, against a model
+  that sells a day at a time.
+- That a plan is the best one, against trying every choice on small cases.
+- Which lot a sale takes from, and the count of days in storage.
+- Roles, racing approvals and sales, and an approval that's cut off by a crash.
+- The largest input, in test/largest.py. A plan for 5,000 notices takes about 2 seconds.
