@@ -1,5 +1,5 @@
 import keys { KeyChecks }
-import server/scenarios { Reply }
+import server/scenarios { Reply, day, move_clock }
 import ./scene { add_notice, add_steady_seller, admin, movement, record, with_server }
 
 with scenarios
@@ -49,6 +49,32 @@ test "the pace is sales less returns, in the twelve weeks before today" {
     ])
 
     expect appraisal_of(add_notice(peas, 220)).json_at("pace") == `{"units":117,"days":84}`
+  })
+}
+
+test "a new product's pace doesn't depend on the age or the sales of the others" {
+  with_server(() => {
+    (peas, beans) = (scene.add_product("peas"), scene.add_product("beans"))
+    _ = record(peas, [movement("receipt", 900, "2026-01-01"), movement("sale", 840, "2027-02-01")])
+    _ = record(beans, [movement("receipt", 400, "2027-01-20"), movement("sale", 400, "2027-02-01")])
+    expect appraisal_of(add_notice(peas, 220)).json_at("pace") == `{"units":840,"days":84}`
+    expect appraisal_of(add_notice(beans, 220)).json_at("pace") == `{"units":400,"days":40}`
+  })
+}
+
+test "once the day of delivery has passed, storage is only counted from today" {
+  with_server(() => {
+    peas = add_steady_seller("peas", left: 0)
+    notice = add_notice(peas, 220, `"arrives_on":"2027-03-02","max_pallets":1`)
+    expect days_held(notice) == [18]
+
+    // By March 8 the pace is down to 8 a day, so the pallet lasts from the 11th to the 23rd.
+    move_clock(day * 7)
+    expect days_held(notice) == [15]
+
+    _ = scene.set_limits(20_000, 1)
+    expect scene.approve(scene.make_plan()).int_at("purchases.0.projected_holding_cents") == 15 * 50
+    expect admin().get("/products/{peas}/lots").text_at("items.1.due_on") == "2027-03-08"
   })
 }
 

@@ -76,6 +76,25 @@ test "what's been bought counts as stock ahead, and against the supplier's limit
   })
 }
 
+test "canceled pallets can be bought again, but not one that was partly delivered" {
+  with_server(() => {
+    peas = add_steady_seller("peas", left: 0)
+    (limited, _) = (add_notice(peas, 300, `"max_pallets":3`), set_limits(1_000_000, 100))
+    lot = scene.approve(make_plan()).int_at("purchases.0.lot_id")
+    (delivered, still_offered) = each((0, 3), (1, 2), (100, 2), (101, 1), (300, 0))
+    if delivered > 0 {
+      _ = record(peas, [movement("receipt", delivered, "2027-03-01", lot)])
+    }
+
+    expect admin().get("/notices/{limited}/appraisal").int_at("pallets.size") == 0
+
+    _ = admin().post("/lots/{lot}/cancel", "")
+    expect admin().get("/notices/{limited}/appraisal").int_at("pallets.size") == still_offered
+    expect scene.approve(make_plan()).status() == 200
+    expect in_use() == (200 * delivered + 20_000 * still_offered, 3)
+  })
+}
+
 test "a space is free once its pallet is empty, and money only comes back by canceling" {
   with_server(() => {
     peas = add_steady_seller("peas")

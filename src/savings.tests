@@ -41,6 +41,30 @@ test "a purchase is followed out the door, behind older stock and ahead of newer
   })
 }
 
+test "a purchase that's still on hand when it expires is reported as a loss" {
+  with_server(() => {
+    peas = add_steady_seller("peas")
+    _ = (add_notice(peas, 220, `"expires_on":"2027-03-25"`), set_limits(1_000_000, 100))
+    lot = approve(make_plan()).int_at("purchases.0.lot_id")
+
+    move_clock(day * 23)
+    _ = record(peas, [
+      movement("receipt", 100, "2027-03-11", lot),
+      movement("sale", 120, "2027-03-20"),
+    ])
+    expect admin().get("/purchases/{lot}").int_at("achieved.loss_cents") == 0
+
+    move_clock(day)
+    expired = `{"saving_cents":600,"holding_cents":700,"loss_cents":14000,"net_cents":-14100}`
+    expect admin().get("/purchases/{lot}").json_at("achieved") == expired
+    expect admin().get("/savings").json_at("still_open.achieved") == expired
+
+    _ = record(peas, [movement("write_off", 70, "2027-03-25")])
+    expect admin().get("/purchases/{lot}").text_at("verdict") == "did_not_pay"
+    expect admin().get("/savings").json_at("finished.achieved") == expired
+  })
+}
+
 test "the totals keep finished purchases apart from open ones, and leave out canceled ones" {
   with_server(() => {
     products = ["peas", "beans", "okra", "corn"].map(sku => add_steady_seller(sku))
