@@ -33,7 +33,13 @@ fn set_up_team(name: Str) -> Customer {
   _ = scene.record(product, [scene.movement("receipt", 100, "2027-03-01", lot)])
   _ = scene.add_order(product, 10, "2027-03-05")
   _ = buyer.patch("/products/{product}", `{"storage_cents_per_pallet_day":40}`)
-  _ = buyer.post("/notices", scene.notice_body(product, 300))
+
+  // The access test makes and approves plans on its way to other routes, and needs each to buy
+  // something. A plan only uses one of these notices, so there's enough for several.
+  for _ in 0..4 {
+    _ = buyer.post("/notices", scene.notice_body(product, 900, `"max_pallets":1`))
+  }
+
   _ = buyer.post("/plans", "")
 
   Customer {
