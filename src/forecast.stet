@@ -48,6 +48,44 @@ pub Limit is Row
 // The pallets that are worth buying, in the order that they'd sell.
 pub data Appraisal { pallets: List<Pallet>, limited_by: Limit }
 
+// The units of `ahead` that can't sell until this many days from today, or later.
+spec fn units_waiting(ahead: [Batch], today: Date, days: Int) -> Int {
+  ahead.sum(batch => if days_between(today, batch.sells_from) >= days { batch.units } else { 0 })
+}
+
+// Whether the demand from day `first` through day `last` comes to `units`. Today is day 0.
+spec fn demand_covers(pace: Pace, units: Int, first: Int, last: Int) -> Bool {
+  units * pace.days <= (last - first + 1) * pace.units
+}
+
+// Whether this many extra pallets will all have sold by the end of `day`. They sell last, so from
+// any day on, there has to be demand for them and for all the stock that's yet to come in.
+spec fn have_sold_by(
+  day: Date,
+  pallets: Int,
+  offer: Offer,
+  ahead: [Batch],
+  pace: Pace,
+  today: Date,
+) -> Bool {
+  opaque
+  (extra, last) = (pallets * offer.units_per_pallet, days_between(today, day))
+  demand_covers(pace, ahead.sum(batch => batch.units) + extra, 1, last)
+    and demand_covers(pace, extra, days_between(today, offer.arrives_on), last)
+    and demand_covers(pace, extra, days_between(today, offer.rises_on), last)
+    and every first: Int {
+      waiting = units_waiting(ahead, today, first)
+      if waiting > 0 { demand_covers(pace, waiting + extra, first, last) }
+    }
+}
+
+// Whether a pallet that's emptied on `day` is still fresh, and has saved more than it cost to hold.
+spec fn pays_if_sold_on(day: Date, offer: Offer) -> Bool {
+  (offer.expires_on is not some(expiry) or days_between(day, expiry) > 0)
+    and (offer.new_price - offer.old_price) * offer.units_per_pallet
+      > offer.storage_rate * days_between(offer.arrives_on, day)
+}
+
 // Time is counted in ticks from the start of today. A day has `pace.units` ticks and a unit takes
 // `pace.days` ticks to sell, so both are whole numbers.
 fn Pace.ticks_in(self, days: Int) -> i128 { i128(days) * @units }
@@ -57,33 +95,85 @@ fn Pace.ticks_to_sell(self, units: Size) -> i128 { i128(units) * @days }
 // already, so selling starts tomorrow. Demand on a day with no stock isn't made up later.
 fn cleared_at(ahead: [Batch], pace: Pace, today: Date) -> i128 {
   claim result >= pace.units + ahead.sum(batch => batch.units) * pace.days
+  claim every first: Int {
+    waiting = units_waiting(ahead, today, first)
+    if waiting > 0 { result >= first * pace.units + waiting * pace.days }
+  }
+
+  // It's no later than one of those bounds makes it.
+  claim result == pace.units + ahead.sum(batch => batch.units) * pace.days or any first: Int {
+    waiting = units_waiting(ahead, today, first)
+    waiting > 0 and result == first * pace.units + waiting * pace.days
+  }
 
   var tick = pace.ticks_in(1)
+  spec var restarted_on: Int? = none  // The latest day on which sales had to wait for stock.
   in_order = ahead.sorted_by(batch => batch.sells_from.day_number())
   for at, batch in in_order {
     invariant tick >= pace.units + in_order[..at].sum(each => each.units) * pace.days
+    invariant every first: Int {
+      waiting = units_waiting(in_order[..at], today, first)
+      waiting >= 0 and if waiting > 0 { tick >= first * pace.units + waiting * pace.days }
+    }
+
+    invariant if restarted_on is some(first) {
+      waiting = units_waiting(in_order[..at], today, first)
+      waiting > 0
+        and tick <= first * pace.units + waiting * pace.days
+        and every later in in_order[at..] { days_between(today, later.sells_from) >= first }
+    } else {
+      tick == pace.units + in_order[..at].sum(each => each.units) * pace.days
+    }
 
     if batch.units == 0 { continue }
-    tick = max(tick, pace.ticks_in(days_between(today, batch.sells_from)))
+    ready_in = days_between(today, batch.sells_from)
+    spec restarted_on = if tick < ready_in * pace.units { some(ready_in) } else { restarted_on }
+    tick = max(tick, pace.ticks_in(ready_in))
     tick += pace.ticks_to_sell(batch.units)
   }
 
   tick
 }
 
+// Returns the tick at which the extra pallets start to sell. That's after all of `ahead`, and not
+// before the rise, since ordinary buying gets the old price until then.
+fn extra_sales_start(offer: Offer, ahead: [Batch], pace: Pace, today: Date) -> i128 {
+  claim result >= pace.units + ahead.sum(batch => batch.units) * pace.days
+  claim result >= days_between(today, offer.arrives_on) * pace.units
+  claim result >= days_between(today, offer.rises_on) * pace.units
+  claim every day: Date {
+    every pallets: Int {
+      have_sold_by(day, pallets, offer, ahead, pace, today)
+        == (result + pallets * offer.units_per_pallet * pace.days
+          <= (days_between(today, day) + 1) * pace.units)
+    }
+  }
+
+  first_day = max(days_between(today, offer.arrives_on), days_between(today, offer.rises_on))
+  max(cleared_at(ahead, pace, today), pace.ticks_in(first_day))
+}
+
 // Returns the day of the sale that ends at `tick`, or none if that day never comes.
 fn day_of(tick: i128, pace: Pace, today: Date) -> Date? {
   require tick >= 1
+  claim if result is some(found) {
+    every day: Date {
+      (tick <= (days_between(today, day) + 1) * pace.units) == (days_between(found, day) >= 0)
+    }
+  }
+
   claim if result is some(day) {
     days_between(today, day) * pace.units < tick <= (days_between(today, day) + 1) * pace.units
+  }
+
+  claim if result is none {
+    every day: Date { (days_between(today, day) + 1) * pace.units < tick }
   }
 
   if pace.units == 0 { return none }
   today.plus_days(try Int.of((tick - 1) / pace.units))
 }
 
-// The extra pallets sell after all of `ahead`, and not before the rise, since ordinary buying gets
-// the old price until then.
 pub fn appraise(offer: Offer, ahead: [Batch], pace: Pace, today: Date) -> Appraisal {
   claim result.pallets.size <= offer.pallets
 
@@ -112,11 +202,52 @@ pub fn appraise(offer: Offer, ahead: [Batch], pace: Pace, today: Date) -> Apprai
       <= (days_between(offer.arrives_on, pallet.sold_out_on) + 1) * pace.units
   }
 
-  first_day = max(days_between(today, offer.arrives_on), days_between(today, offer.rises_on))
-  start = max(cleared_at(ahead, pace, today), pace.ticks_in(first_day))
+  // It also comes after the rise, since ordinary buying covers the days until then.
+  claim every at, pallet in result.pallets {
+    (at + 1) * offer.units_per_pallet * pace.days
+      <= (days_between(offer.rises_on, pallet.sold_out_on) + 1) * pace.units
+  }
 
+  // A pallet's date is the first by which it can have sold, once each order has come in and sold.
+  claim every at, pallet in result.pallets {
+    have_sold_by(pallet.sold_out_on, at + 1, offer, ahead, pace, today)
+  }
+
+  claim every at, pallet in result.pallets {
+    every day: Date {
+      if have_sold_by(day, at + 1, offer, ahead, pace, today) {
+        days_between(pallet.sold_out_on, day) >= 0
+      }
+    }
+  }
+
+  // No saving is passed up: if there's one more on offer, it can't be sold while it still pays.
+  claim if result.pallets.size < offer.pallets {
+    every day: Date {
+      not (have_sold_by(day, result.pallets.size + 1, offer, ahead, pace, today)
+        and pays_if_sold_on(day, offer))
+    }
+  }
+
+  claim every pallet in result.pallets {
+    pallet.days_held == days_between(offer.arrives_on, pallet.sold_out_on)
+  }
+
+  // Each sits at least as long as the one before, which the search for the best plan relies on.
+  claim every at in 1..result.pallets.size {
+    result.pallets[at].days_held >= result.pallets[at - 1].days_held
+  }
+
+  start = extra_sales_start(offer, ahead, pace, today)
   var pallets = List<Pallet>()
   for count in 1..=offer.pallets {
+    invariant pallets.size == count - 1
+    invariant every at, pallet in pallets {
+      days_between(today, pallet.sold_out_on) * pace.units
+        < start + (at + 1) * offer.units_per_pallet * pace.days
+        <= (days_between(today, pallet.sold_out_on) + 1) * pace.units
+    }
+
     tick = start + pace.ticks_to_sell(count * offer.units_per_pallet)
     sold_out_on = day_of(tick, pace, today)
       else return Appraisal { pallets, limited_by: :would_not_sell }
