@@ -60,7 +60,7 @@ spec fn demand_covers(pace: Pace, units: Int, first: Int, last: Int) -> Bool {
 
 // Whether this many extra pallets will all have sold by the end of `day`. They sell last, so from
 // any day on, there has to be demand for them and for all the stock that's yet to come in.
-spec fn have_sold_by(
+pub spec fn have_sold_by(
   day: Date,
   pallets: Int,
   offer: Offer,
@@ -80,7 +80,7 @@ spec fn have_sold_by(
 }
 
 // Whether a pallet that's emptied on `day` is still fresh, and has saved more than it cost to hold.
-spec fn pays_if_sold_on(day: Date, offer: Offer) -> Bool {
+pub spec fn pays_if_sold_on(day: Date, offer: Offer) -> Bool {
   (offer.expires_on is not some(expiry) or days_between(day, expiry) > 0)
     and (offer.new_price - offer.old_price) * offer.units_per_pallet
       > offer.storage_rate * days_between(offer.arrives_on, day)

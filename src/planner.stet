@@ -3,9 +3,9 @@ import json { Json }
 import sql { Row }
 import time { Date }
 import ./appraisals { Prospect }
-import ./forecast { Limit }
+import ./forecast { Limit, have_sold_by, pays_if_sold_on }
 import ./room { Need, Room, Shortage }
-import ./sharing { Bid, Rivals }
+import ./sharing { Award, Bid, Rivals }
 
 // What to buy under one notice. `limited_by` says why no more than `worthwhile_pallets` are worth
 // buying. If `pallets` is fewer, the money or the space went to another notice or wasn't there.
@@ -24,12 +24,37 @@ pub data Line {
 pub Line is Row
 pub Line is Json { writes_null = true }
 
+// Whether a buyer can trust the line: it's at the notice's prices, and even its last pallet sells
+// while it's fresh and saves more than it costs to hold.
+pub spec fn Line.is_sound_for(self, prospect: Prospect) -> Bool {
+  opaque
+  offer = prospect.offer
+  @notice_id == prospect.notice_id
+    and @product_id == prospect.product_id
+    and @pallets <= offer.pallets
+    and @cost_cents == @pallets * (offer.old_price * offer.units_per_pallet)
+    and @saving_cents == @pallets * ((offer.new_price - offer.old_price) * offer.units_per_pallet)
+    and if @sold_out_on is some(day) {
+      @pallets > 0
+        and @saving_cents > @holding_cents
+        and have_sold_by(day, @pallets, offer, prospect.ahead, prospect.pace, prospect.today)
+        and pays_if_sold_on(day, offer)
+    } else {
+      @pallets == 0 and @holding_cents == 0
+    }
+}
+
 // Returns none unless that many pallets are all worth buying.
 pub fn line_for(prospect: Prospect, pallets: Size) -> Line? {
   claim (result is not none) == (pallets <= prospect.appraise().pallets.size)
   claim if result is some(line) {
     line.pallets == pallets
       and line.cost_cents == pallets * prospect.offer.old_price * prospect.offer.units_per_pallet
+  }
+
+  claim if result is some(line) { line.is_sound_for(prospect) }
+  claim if result is some(line) {
+    line.holding_cents == prospect.appraise().pallets[..pallets].sum(each => each.holding_cents)
   }
 
   appraisal = prospect.appraise()
@@ -52,22 +77,108 @@ pub fn line_for(prospect: Prospect, pallets: Size) -> Line? {
 pub data Recommendation { lines: List<Line>, is_best: Bool }
 
 fn bid_of(prospect: Prospect) -> Bid {
+  claim result.pallet_cost == prospect.offer.old_price * prospect.offer.units_per_pallet
+
   gains = prospect.appraise().pallets.map(pallet => pallet.gain())
   Bid { pallet_cost: prospect.offer.pallet_cost(), gains }
 }
 
+fn grouped_by_product(prospects: [Prospect]) -> List<List<Prospect>> {
+  claim every prospect in prospects {
+    any group in result { group.has(prospect) }
+  }
+
+  claim every group in result {
+    group.size > 0 and every prospect in group {
+      prospects.has(prospect) and prospect.product_id == group[0].product_id
+    }
+  }
+
+  claim every a in 0..result.size {
+    every b in 0..a { result[a][0].product_id != result[b][0].product_id }
+  }
+
+  prospects.group_by(prospect => prospect.product_id).values()
+}
+
+// Returns a line for each of one product's prospects. Only the one that won has any pallets.
+fn awarded_lines(rivals: [Prospect], award: Award) -> List<Line> {
+  require award.bid < rivals.size
+  claim result.size == rivals.size
+  claim every at, line in result {
+    line.is_sound_for(rivals[at]) and line.product_id == rivals[at].product_id
+  }
+
+  claim every at, line in result { at == award.bid or line.pallets == 0 }
+  claim result.sum(line => line.pallets) == award.pallets
+  claim result.sum(line => line.cost_cents) == award.pallets * rivals[award.bid].offer.pallet_cost()
+
+  var lines = List<Line>()
+  for at, prospect in rivals {
+    invariant lines.size == at
+    invariant lines.sum(line => line.pallets) == if at > award.bid { award.pallets } else { 0 }
+    invariant lines.sum(line => line.cost_cents)
+      == if at > award.bid { award.pallets * rivals[award.bid].offer.pallet_cost() } else { 0 }
+
+    pallets = if at == award.bid { award.pallets } else { 0 }
+    lines.push(line_for(prospect, pallets) else panic("only worthwhile pallets were bid"))
+  }
+
+  lines
+}
+
+spec fn buy_each_product_once(lines: [Line]) -> Bool {
+  every at, line in lines {
+    every earlier in lines[..at] {
+      line.pallets == 0 or earlier.pallets == 0 or line.product_id != earlier.product_id
+    }
+  }
+}
+
 // Returns a line for each prospect, grouped by product.
 pub fn recommend(prospects: [Prospect], room: Room) -> Recommendation {
-  by_product = prospects.group_by(prospect => prospect.product_id).values()
+  claim every line in result.lines {
+    any prospect in prospects { line.is_sound_for(prospect) }
+  }
+
+  claim every prospect in prospects {
+    any line in result.lines { line.is_sound_for(prospect) }
+  }
+
+  claim result.lines.sum(line => line.cost_cents) <= room.cents
+  claim result.lines.sum(line => line.pallets) <= room.spaces
+
+  // No two lines count on the same sales.
+  claim buy_each_product_once(result.lines)
+
+  by_product = grouped_by_product(prospects)
   bids: List<Rivals> = by_product.map(rivals => rivals.map(bid_of))
   shares = sharing.share(bids, room)
 
   var lines = List<Line>()
   for product, award in shares.awards {
-    for at, prospect in by_product[product] {
-      pallets = if at == award.bid { award.pallets } else { 0 }
-      lines.push(line_for(prospect, pallets) else panic("only worthwhile pallets were bid"))
+    invariant every line in lines {
+      any prospect in prospects { line.is_sound_for(prospect) }
     }
+
+    invariant every group in by_product[..product] {
+      every prospect in group {
+        any line in lines { line.is_sound_for(prospect) }
+      }
+    }
+
+    invariant lines.sum(line => line.pallets) == shares.awards[..product].sum(each => each.pallets)
+    invariant lines.sum(line => line.cost_cents) == range_list(0, product).sum(at => {
+      shares.awards[at].pallets * bids[at][shares.awards[at].bid].pallet_cost
+    })
+
+    invariant every line in lines {
+      every group in by_product[product..] { line.product_id != group[0].product_id }
+    }
+
+    invariant buy_each_product_once(lines)
+
+    lines.append(awarded_lines(by_product[product], award))
   }
 
   Recommendation { lines, is_best: shares.is_best }
@@ -85,6 +196,17 @@ pub fn confirm(choices: [Choice], room: Room) -> List<Line> {
       and choices.sum(choice => {
         choice.pallets * (choice.prospect.offer.old_price * choice.prospect.offer.units_per_pallet)
       }) <= room.cents)
+
+  claim if succeeds {
+    result.size == choices.size and every at, line in result {
+      line.pallets == choices[at].pallets and line.is_sound_for(choices[at].prospect)
+    }
+  }
+
+  claim if succeeds {
+    result.sum(line => line.cost_cents) <= room.cents
+      and result.sum(line => line.pallets) <= room.spaces
+  }
 
   var lines = List<Line>()
   for choice in choices {

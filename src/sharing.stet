@@ -29,6 +29,10 @@ pub fn share(products: [Rivals], room: Room, max_steps: Size = usual_steps) -> S
   }
 
   claim room.shortage(needs_of(products, result.awards)) is none
+  claim result.awards.sum(award => award.pallets) <= room.spaces
+  claim range_list(0, products.size).sum(at => {
+    result.awards[at].pallets * products[at][result.awards[at].bid].pallet_cost
+  }) <= room.cents
 
   shares = choose(products, room, max_steps)
   if not is_allowed(products, shares.awards, room) { panic("the choice kept within the limits") }
