@@ -85,6 +85,21 @@ fn load_bought(edit tx: Tx, notice_ids: [Int]) -> Map<Int, Int> {
 
 // Returns a prospect for each of `open`, in the same order.
 pub fn load(edit tx: Tx, open: [Notice], today: Date) -> List<Prospect> {
+  claim if succeeds {
+    result.size == open.size and every at, prospect in result {
+      (notice, offer) = (open[at], prospect.offer)
+      prospect.notice_id == notice.id.value
+        and prospect.product_id == notice.product_id
+        and prospect.today == today
+        and offer.old_price == notice.old_price_cents
+        and offer.new_price == notice.new_price_cents
+        and offer.rises_on == notice.rises_on
+        and offer.expires_on == notice.expires_on
+        // Nothing is stored before it's bought.
+        and offer.arrives_on == if notice.arrives_on < today { today } else { notice.arrives_on }
+    }
+  }
+
   product_ids = Set.of(open.map(notice => notice.product_id)).keys()
   histories = load_histories(edit tx, product_ids, today)
   stock = load_stock(edit tx, product_ids, today)

@@ -41,9 +41,84 @@ pub Purchase is Json { storage_rate as "storage_cents_per_pallet_day" }
 
 data Approved is Json { purchases: List<Purchase> }
 
+// Whether the lot is an order for just what was chosen, with the dates that it was judged by.
+spec fn is_order_for(product_id: Int, lot: Lot, choice: Choice) -> Bool {
+  offer = choice.prospect.offer
+  product_id == choice.prospect.product_id
+    and lot.units == choice.pallets * offer.units_per_pallet
+    and lot.awaited == lot.units
+    and lot.pallet_days == 0
+    and lot.due_on == offer.arrives_on
+    and lot.rises_on == some(offer.rises_on)
+    and lot.expires_on == offer.expires_on
+}
+
+// Whether the purchase has the terms that were checked, and the projection that they gave.
+spec fn Purchase.is_as_confirmed(self, choice: Choice, line: Line) -> Bool {
+  offer = choice.prospect.offer
+  @notice_id == choice.prospect.notice_id
+    and @pallets == choice.pallets
+    and @units_per_pallet == offer.units_per_pallet
+    and @unit_price_cents == offer.old_price
+    and @storage_rate == offer.storage_rate
+    and @projected_saving_cents == line.saving_cents
+    and @projected_holding_cents == line.holding_cents
+    and some(@projected_sold_out_on) == line.sold_out_on
+}
+
 // Buys all of the plan or none of it. Stock, sales and limits may have changed since it was made,
 // so it's judged again as things stand now.
 fn approve(manager: Manager, edit tx: Tx, id: Int) -> Approved {
+  // It's this plan that's judged, against the room that's free now.
+  claim before planner.confirm(choices, room) {
+    (last load_choices(_, plan_id, _) returned loaded
+        and plan_id == id
+        and identical(loaded, choices))
+      and (last limits.free_room(_) returned free and free == room)
+  }
+
+  // The lots and the purchases that are saved are the ones that passed.
+  claim before orders.add_lots(_, _, new) {
+    any planner.confirm(choices, _) returned _ {
+      new.size == choices.size
+        and every at, each in new { is_order_for(each.product_id, each.lot, choices[at]) }
+    }
+  }
+
+  claim before db.Tx.insert_all<access.Purchases, sql.Everyone, Purchase>(_, _, saved, _) {
+    any planner.confirm(choices, _) returned lines {
+      any orders.add_lots(_, _, _) returned stored {
+        saved.size == choices.size
+          and stored.size == choices.size
+          and lines.size == choices.size
+          and every at, purchase in saved {
+            purchase.plan_id == id
+              and purchase.lot_id == stored[at].id
+              and purchase.is_as_confirmed(choices[at], lines[at])
+              and is_order_for(stored[at].product_id, stored[at].lot, choices[at])
+          }
+      }
+    }
+  }
+
+  // What's saved can't take more than was free.
+  claim before db.Tx.insert_all<access.Purchases, sql.Everyone, Purchase>(_, _, saved, _) {
+    any limits.free_room(_) returned free {
+      saved.sum(each => each.pallets * (each.unit_price_cents * each.units_per_pallet))
+          <= free.cents
+        and saved.sum(each => each.pallets) <= free.spaces
+    }
+  }
+
+  // They're saved once, and the reply shows them.
+  claim orders.add_lots.calls.size <= 1
+  claim db.Tx.insert_all<access.Purchases, sql.Everyone, Purchase>.calls.size <= 1
+  claim if succeeds {
+    any db.Tx.insert_all<access.Purchases, sql.Everyone, Purchase>(_, _, saved, _) returned _ {
+      saved == result.purchases
+    }
+  }
+
   today = calendar.today()
   plan = error.found(tx.find<Plan>(access.plans(), id))
   if plan.approved_on is not none {

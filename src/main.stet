@@ -21,6 +21,9 @@ import ./plans
 import ./products
 import ./savings
 
+// A purchase can only be written by a manager's approval.
+claim never uses access.purchases_for except [approvals.approve]
+
 fn add_routes(edit router: http.Router<Text>) {
   accounts.add_routes(edit router)
   products.add_routes(edit router)

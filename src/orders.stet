@@ -48,6 +48,18 @@ pub fn add_lots(
   rows: sql.Writable<Lots, sql.Everyone>,
   new: [NewLot],
 ) -> List<StoredLot> {
+  claim if succeeds {
+    result.size == new.size and every at, each in result {
+      each.product_id == new[at].product_id and each.lot == new[at].lot
+    }
+  }
+
+  claim if succeeds and not new.is_empty() {
+    any db.Tx.insert_all<Lots, sql.Everyone, StoredLot>(_, _, saved, _) returned _ {
+      saved == result
+    }
+  }
+
   if new.is_empty() { return [] }
 
   ids = tx.execute_all<Int>("select nextval('lot_id_seq') from generate_series(1, {new.size})")
