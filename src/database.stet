@@ -178,5 +178,28 @@ pub Migrations is db.Schema {
       "add_actual_price",
       "alter table notice add actual_price_cents bigint check (actual_price_cents > 0)",
     ),
+
+    // `purchases_fit` trusts a purchase's price and its lot's units, so those are held to the plan.
+    db_rules.on_insert(
+      "purchase_is_as_planned",
+      "purchase",
+      """
+        exists (
+          select 1 from plan_line
+            join notice on notice.id = plan_line.notice_id
+            join product on product.id = notice.product_id
+            join lot on lot.id = new.lot_id
+          where plan_line.plan_id = new.plan_id and plan_line.notice_id = new.notice_id
+            and plan_line.pallets = new.pallets
+            and notice.old_price_cents = new.unit_price_cents
+            and product.units_per_pallet = new.units_per_pallet
+            and lot.product_id = product.id
+            and lot.units = new.pallets * new.units_per_pallet
+            and lot.rises_on = notice.rises_on
+            and lot.expires_on is not distinct from notice.expires_on)
+        """,
+    ),
+    db_rules.on_update("purchase_is_final", "purchase", "false"),
+    db_rules.on_delete("purchase_is_kept", "purchase", "false"),
   ]
 }

@@ -21,14 +21,28 @@ fn outcome_of(statements: [Statement]) -> Text {
   }
 }
 
-// Buys one pallet of 100 units under plan 2. The last statement is the approval.
-fn buying_at(price: Int) -> List<Statement> {
+// The rows of a purchase. As it stands, it's the one pallet of peas that plan 2 recommends.
+data Buying {
+  product: Int = 1,
+  units: Int = 100,
+  rises_on: Text? = "2027-03-11",
+  expires_on: Text? = none,
+  pallets: Int = 1,
+  per_pallet: Int = 100,
+  price: Int = 200,
+}
+
+// The last statement is the approval.
+fn Buying.statements(self) -> List<Statement> {
   [
     """
-      insert into lot values
-        (99, 1, '2027-03-01', '2027-03-11', null, null, 100, 100, 0, 0, 0, 0, 0, 0, '2027-03-01')
+      insert into lot values (99, {@product}, '2027-03-01', '2027-03-11', {@rises_on}::text::date,
+        {@expires_on}::text::date, {@units}, {@units}, 0, 0, 0, 0, 0, 0, '2027-03-01')
       """,
-    "insert into purchase values (99, 2, 1, 1, 100, {price}, 50, 1, 0, '2027-04-01')",
+    """
+      insert into purchase
+      values (99, 2, 1, {@pallets}, {@per_pallet}, {@price}, 50, 1, 0, '2027-04-01')
+      """,
     "update plan set approved_on = '2027-03-01', approved_by = 1 where id = 2",
   ]
 }
@@ -46,10 +60,35 @@ test "the database refuses a write that would break the limits" {
     breaks("lot_never_grows", ["update lot set on_hand = 91, sold = 279 where id = 1"])
     breaks("lot_adds_up", ["update lot set on_hand = 89 where id = 1"])
 
-    breaks("approval_fits", buying_at(200))
-    expect outcome_of(["update limits set pallet_spaces = 2"]) == "saved"
-    breaks("approval_fits", buying_at(201))
-    breaks("purchase_is_approved", buying_at(200)[..2])
-    expect outcome_of(buying_at(200)) == "saved"
+    buying = Buying {}.statements()
+    breaks("approval_fits", buying)
+    expect set_limits(39_999, 2).status() == 200
+    breaks("approval_fits", buying)
+    expect set_limits(40_000, 2).status() == 200
+    breaks("purchase_is_approved", buying[..2])
+    expect outcome_of(buying) == "saved"
+  })
+}
+
+test "the database refuses a purchase that differs from its plan, or that's changed later" {
+  with_server(() => {
+    _ = (add_notice(add_steady_seller("peas"), 220), scene.add_product("beans"))
+    _ = (set_limits(40_000, 1), make_plan(), make_plan(), set_limits(1_000_000, 100))
+
+    for wrong in [
+      Buying { product: 2 },
+      Buying { units: 99 },
+      Buying { rises_on: none },
+      Buying { expires_on: "2027-09-01" },
+      Buying { pallets: 2, units: 200 },
+      Buying { per_pallet: 200, units: 200 },
+      Buying { price: 199 },
+    ] {
+      breaks("purchase_is_as_planned", wrong.statements())
+    }
+
+    expect outcome_of(Buying {}.statements()) == "saved"
+    breaks("purchase_is_final", ["update purchase set unit_price_cents = 1"])
+    breaks("purchase_is_kept", ["delete from purchase"])
   })
 }
