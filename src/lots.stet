@@ -54,9 +54,44 @@ pub fn Lot.arrived(units: Units, day: Date) -> Lot {
 pub fn Lot.has_expired(self, day: Date) -> Bool { @expires_on is some(expiry) and day >= expiry }
 fn Lot.is_before_rise(self, day: Date) -> Bool { @rises_on is some(rise) and day < rise }
 
+// The nights that the lot's pallets will have been stored by `day`, if nothing moves before then.
+pub spec fn Lot.nights_by(self, day: Date, per_pallet: UnitsPerPallet) -> Int {
+  pallets = @on_hand / per_pallet + if @on_hand % per_pallet > 0 { 1 } else { 0 }
+  @pallet_days + pallets * time.days_between(@counted_on, day)
+}
+
+// Whether it's the same order as `before`, with the same dates and the same cancellation.
+spec fn Lot.has_terms_of(self, before: Lot) -> Bool {
+  (@units, @canceled, @placed_on, @due_on, @rises_on, @expires_on)
+    == (
+      before.units,
+      before.canceled,
+      before.placed_on,
+      before.due_on,
+      before.rises_on,
+      before.expires_on,
+    )
+}
+
+// Whether all that has happened since `before` is that some units, or none, left by `exit` on
+// `day`.
+spec fn Lot.follows(self, before: Lot, exit: Exit, day: Date, per_pallet: UnitsPerPallet) -> Bool {
+  gone = before.on_hand - @on_hand
+  sold = if exit is :sale { gone } else { 0 }
+  is_early = @rises_on is some(rise) and day < rise
+  gone >= 0
+    and @has_terms_of(before)
+    and @awaited == before.awaited
+    and @sold == before.sold + sold
+    and @sold_early == before.sold_early + (if is_early { sold } else { 0 })
+    and @nights_by(day, per_pallet) == before.nights_by(day, per_pallet)
+    and (gone == 0 or @counted_on == day)
+}
+
 // A pallet is paid for each night until it's empty, and a lot's pallets are emptied one at a time.
 pub fn Lot.pallet_days_by(self, day: Date, per_pallet: UnitsPerPallet) -> Size {
   require day >= @counted_on
+  claim result == @nights_by(day, per_pallet)
 
   @pallet_days + @on_hand.ceil_div(per_pallet) * time.days_between(@counted_on, day)
 }
@@ -65,6 +100,10 @@ pub fn Lot.receive(edit self, units: Units, day: Date, per_pallet: UnitsPerPalle
   require units <= @awaited, day >= @counted_on
   claim @on_hand == old @on_hand + units and @awaited == old @awaited - units
   claim @sold == old @sold and @written_off == old @written_off
+  claim @sold_early == old @sold_early and @has_terms_of(old self)
+
+  // The new units are stored from `day`, and no earlier.
+  claim @counted_on == day and @pallet_days == (old self).nights_by(day, per_pallet)
 
   @pallet_days = @pallet_days_by(day, per_pallet)
   @counted_on = day
@@ -73,6 +112,8 @@ pub fn Lot.receive(edit self, units: Units, day: Date, per_pallet: UnitsPerPalle
 }
 
 pub fn Lot.cancel_awaited(edit self) {
+  claim self == Lot { ..old self, awaited: 0, canceled: old @canceled + old @awaited }
+
   @canceled += @awaited
   @awaited = 0
 }
@@ -81,6 +122,7 @@ pub fn Lot.remove(edit self, exit: Exit, units: Units, day: Date, per_pallet: Un
   require units <= @on_hand, day >= @counted_on
   claim @on_hand == old @on_hand - units and @awaited == old @awaited
   claim @sold == old @sold + if exit is :sale { units } else { 0 }
+  claim @follows(old self, exit, day, per_pallet)
 
   @pallet_days = @pallet_days_by(day, per_pallet)
   @counted_on = day
@@ -107,6 +149,33 @@ fn Lot.place_in_queue(self, exit: Exit, day: Date) -> (Int, Int) {
   (turn(exit, @has_expired(day), @is_before_rise(day)), @placed_on.day_number())
 }
 
+// Whether `first` has to be empty before any unit is taken from `second`.
+spec fn goes_before(first: Lot, second: Lot, is_listed_first: Bool, exit: Exit, day: Date) -> Bool {
+  first_expired = first.expires_on is some(expiry) and expiry <= day
+  second_expired = second.expires_on is some(expiry) and expiry <= day
+  if first_expired != second_expired { return first_expired == (exit is :write_off) }
+
+  first_waits = first.rises_on is some(rise) and rise > day
+  second_waits = second.rises_on is some(rise) and rise > day
+  if not first_expired and first_waits != second_waits { return second_waits }
+
+  if first.placed_on == second.placed_on {
+    is_listed_first
+  } else {
+    first.placed_on < second.placed_on
+  }
+}
+
+spec fn none_jumped_the_queue(before: [Lot], after: [Lot], exit: Exit, day: Date) -> Bool {
+  after.size == before.size and every a, first in before {
+    every b, second in before {
+      if goes_before(first, second, a < b, exit, day) and after[b].on_hand < second.on_hand {
+        after[a].on_hand == 0
+      }
+    }
+  }
+}
+
 // Takes units from the front of the queue. Lots that were placed on one day go in the list's order.
 pub fn remove_in_turn(
   edit lots: List<Lot>,
@@ -119,6 +188,10 @@ pub fn remove_in_turn(
   claim lots.sum(lot => Int(lot.on_hand)) == (old lots).sum(lot => Int(lot.on_hand)) - units
   claim lots.sum(lot => Int(lot.sold))
     == (old lots).sum(lot => Int(lot.sold)) + if exit is :sale { units } else { 0 }
+  claim lots.size == (old lots).size
+    and every at, lot in lots { lot.follows((old lots)[at], exit, day, per_pallet) }
+
+  claim none_jumped_the_queue(old lots, lots, exit, day)
 
   var left = units
   while left > 0 {
@@ -126,6 +199,9 @@ pub fn remove_in_turn(
       == (old lots).sum(lot => Int(lot.on_hand)) - (units - left)
     invariant lots.sum(lot => Int(lot.sold))
       == (old lots).sum(lot => Int(lot.sold)) + if exit is :sale { units - left } else { 0 }
+    invariant lots.size == (old lots).size
+      and every i, lot in lots { lot.follows((old lots)[i], exit, day, per_pallet) }
+    invariant none_jumped_the_queue(old lots, lots, exit, day)
 
     at = lots.find_min_by(lot => (lot.on_hand == 0, lot.place_in_queue(exit, day)))
       else panic("some lot has the units that are left")
