@@ -37,6 +37,12 @@ pub fn achieved(lot: Lot, terms: Terms, today: Date) -> Achieved {
   claim result.saving_cents == (lot.sold - lot.sold_early) * (terms.later_price - terms.price_paid)
   claim result.net_cents == result.saving_cents - result.holding_cents - result.loss_cents
 
+  // Open or not, it has paid for each night so far, and lost what's written off or has expired.
+  spec as_of = if today < lot.counted_on { lot.counted_on } else { today }
+  spec expired = if lot.expires_on is some(expiry) and expiry <= as_of { lot.on_hand } else { 0 }
+  claim result.holding_cents == lot.nights_by(as_of, terms.units_per_pallet) * terms.storage_rate
+  claim result.loss_cents == (lot.written_off + expired) * terms.price_paid
+
   // Stock that hasn't sold never shows a profit.
   claim if lot.sold == 0 { result.net_cents <= 0 }
 
@@ -65,8 +71,36 @@ pub fn achieved(lot: Lot, terms: Terms, today: Date) -> Achieved {
   }
 }
 
+// Until something moves, a cost that has been reported never shrinks.
+pub proof fn costs_never_shrink(lot: Lot, terms: Terms, day: Date, later: Date) {
+  require day <= later
+  claim if achieved(lot, terms, day) returns before and achieved(lot, terms, later) returns after {
+    after.holding_cents >= before.holding_cents and after.loss_cents >= before.loss_cents
+  }
+}
+
 pub fn verdict(lot: Lot, achieved: Achieved) -> Verdict {
+  spec delivered = lot.on_hand + lot.sold + lot.written_off
+  spec is_finished = lot.awaited == 0 and lot.on_hand == 0
+  claim (result is :still_open) == not is_finished
+  claim (result is :canceled) == (is_finished and delivered == 0)
+  claim (result is :paid) == (is_finished and delivered > 0 and achieved.net_cents > 0)
+
   if lot.awaited + lot.on_hand > 0 { return :still_open }
   if lot.canceled == lot.units { return :canceled }
   if achieved.net_cents > 0 { :paid } else { :did_not_pay }
+}
+
+// A gamble is only said to have paid if the price really rose, and units were sold after it did.
+pub proof fn only_a_real_rise_pays(lot: Lot, terms: Terms, today: Date) {
+  claim if achieved(lot, terms, today) returns report and verdict(lot, report) is :paid {
+    terms.later_price > terms.price_paid and lot.sold > lot.sold_early
+  }
+}
+
+// Once a purchase has its verdict, time doesn't change its report.
+pub proof fn a_finished_report_is_final(lot: Lot, terms: Terms, day: Date, other: Date) {
+  claim if achieved(lot, terms, day) returns report and achieved(lot, terms, other) returns again {
+    verdict(lot, report) is :still_open or again == report
+  }
 }
