@@ -1,0 +1,240 @@
+// Takes the server and a plain ledger through the same drawn history, and compares them.
+import json
+import keys { KeyChecks }
+import random { Rng }
+import time { Date }
+import server/scenarios { Reply, day, move_clock }
+import ./ledger { Deal, Kind, Ledger, Lot, Movement, Notice, Product }
+import ./scene { admin, with_server }
+
+with scenarios
+with Keys, KeyChecks = scene.fake_keys()
+
+fn date_of(days: Int) -> Date {
+  Date.of(2027, 3, 1)?.plus_days(days) else panic("that's a date")
+}
+
+// The server numbers its lots from 1, in the order that they're added.
+fn id_of(lot: Size) -> Int { lot + 1 }
+
+fn code_of(reply: Reply) -> Text? {
+  if reply.status() < 300 { none } else { reply.text_at("code") }
+}
+
+// ## Steps
+
+fn add_product(edit books: Ledger, per_pallet: Int) {
+  body = json.object()
+    .put("sku", "by {per_pallet}")
+    .put("name", "Peas")
+    .put("units_per_pallet", per_pallet)
+    .put("storage_cents_per_pallet_day", 2)
+
+  id = admin().post("/products", body.finish()).int_at("id")
+  books.products.push(Product { id, per_pallet, storage_rate: 2 })
+}
+
+fn change_storage_rate(edit books: Ledger, product: Size, rate: Int) {
+  body = json.object().put("storage_cents_per_pallet_day", rate).finish()
+  expect admin().patch("/products/{books.products[product].id}", body).status() == 200
+  books.products[product].storage_rate = rate
+}
+
+fn move(edit books: Ledger, movement: Movement) {
+  Movement { product, kind, units, day: when, lot } = movement
+  sent = scene.movement(kind.name, units, "{date_of(when)}", lot.map(at => id_of(at)))
+  refusal = books.refusal_of(movement)
+  expect code_of(scene.record(books.products[product].id, [sent])) == refusal
+  if refusal is none { books.record(movement) }
+}
+
+fn order(edit books: Ledger, product: Size, units: Int, due_on: Int) {
+  id = scene.add_order(books.products[product].id, units, "{date_of(due_on)}")
+  expect id == id_of(books.lots.size)
+  books.lots.push(Lot { product, placed_on: books.today, due_on, units })
+}
+
+fn cancel(edit books: Ledger, lot: Size) {
+  expect admin().post("/lots/{id_of(lot)}/cancel", "").status() == 200
+  books.lots[lot].canceled += books.lots[lot].awaited()
+}
+
+fn add_notice(edit books: Ledger, product: Size, edit rng: Rng) {
+  old_price = 10 + rng.below(20)
+  notice = Notice {
+    id: books.notices.size + 1,
+    product,
+    old_price,
+    new_price: old_price + 1 + rng.below(30),
+    arrives_on: books.today + rng.below(6),
+    rises_on: books.today + 1 + rng.below(10),
+    expires_on: if rng.below(3) == 0 { none } else { books.today + 8 + rng.below(16) },
+    max_pallets: 1 + rng.below(4),
+  }
+
+  var body = json.object()
+    .put("product_id", books.products[product].id)
+    .put("supplier", "Acme")
+    .put("old_price_cents", notice.old_price)
+    .put("new_price_cents", notice.new_price)
+    .put("arrives_on", "{date_of(notice.arrives_on)}")
+    .put("rises_on", "{date_of(notice.rises_on)}")
+    .put("max_pallets", notice.max_pallets)
+
+  if notice.expires_on is some(expiry) { body = body.put("expires_on", "{date_of(expiry)}") }
+  expect admin().post("/notices", body.finish()).int_at("id") == notice.id
+  books.notices.push(notice)
+}
+
+// Withdraws the notice, and says what its price really became.
+fn settle(edit notice: Notice, cents: Int) {
+  expect admin().post("/notices/{notice.id}/withdraw", "").status() == 200
+  body = json.object().put("cents", cents).finish()
+  expect admin().put("/notices/{notice.id}/actual-price", body).status() == 200
+  notice.is_withdrawn = true
+  notice.actual_price = cents
+}
+
+fn add_purchase(edit books: Ledger, notice_id: Int, pallets: Int) {
+  notice = copy books.notices[notice_id - 1]
+  product = books.products[notice.product]
+  books.lots.push(Lot {
+    product: notice.product,
+    placed_on: books.today,
+    due_on: max(notice.arrives_on, books.today),
+    units: pallets * product.per_pallet,
+    deal: Deal { notice, storage_rate: product.storage_rate },
+  })
+}
+
+fn buy(edit books: Ledger) {
+  reply = scene.approve(scene.make_plan())
+  for at in 0..reply.int_at("purchases.size") {
+    path = "purchases.{at}"
+    add_purchase(edit books, reply.int_at("{path}.notice_id"), reply.int_at("{path}.pallets"))
+  }
+}
+
+// Draws a movement, which is sometimes dated a day or two ago, and sometimes too large.
+fn draw_movement(books: Ledger, kind: Kind, lot: Size?, edit rng: Rng) -> Movement {
+  product = if lot is some(at) { books.lots[at].product } else { rng.below(2) }
+  when = books.today - if rng.below(4) == 0 { rng.below(3) } else { 0 }
+  var units = 1 + rng.below(if kind is :sale { 9 } else { 4 })
+  if kind is :receipt and lot is some(at) and rng.below(2) == 0 {
+    units = max(books.lots[at].awaited(), 1)
+  }
+
+  Movement { product, kind, units, day: when, lot }
+}
+
+// Usually draws a lot that's wanted, and now and then any lot.
+fn draw_lot(books: Ledger, edit rng: Rng, is_wanted: fn(Lot) -> Bool) -> Size {
+  all: List<Size> = List.filled_by(books.lots.size, at => at)
+  wanted = all.filter(at => is_wanted(books.lots[at]))
+  if wanted.is_empty() or rng.below(10) == 0 { return rng.below(all.size) }
+  wanted[rng.below(wanted.size)]
+}
+
+fn take_a_step(edit books: Ledger, edit rng: Rng) {
+  product: Size = rng.below(2)
+  awaited = draw_lot(books, edit rng, lot => lot.awaited() > 0)
+  stocked = draw_lot(books, edit rng, lot => lot.on_hand() > 0)
+  leaving = if rng.below(4) == 0 { some(stocked) } else { none }
+  match rng.below(32) {
+    0..=5 => {
+      days = 1 + rng.below(5)
+      move_clock(day * days)
+      books.today += days
+    }
+    6..=11 => move(edit books, draw_movement(books, :sale, leaving, edit rng))
+    12..=13 => move(edit books, draw_movement(books, :write_off, leaving, edit rng))
+    14..=18 => move(edit books, draw_movement(books, :receipt, awaited, edit rng))
+    19 => move(edit books, draw_movement(books, :receipt, none, edit rng))
+    20 => move(edit books, draw_movement(books, :customer_return, none, edit rng))
+    21 => order(edit books, product, 1 + rng.below(6), books.today - 2 + rng.below(10))
+    22..=23 => cancel(edit books, awaited)
+    24..=25 => add_notice(edit books, product, edit rng)
+    26 => settle(edit books.notices[rng.below(books.notices.size)], 1 + rng.below(50))
+    27 => change_storage_rate(edit books, product, 1 + rng.below(4))
+    else => buy(edit books)
+  }
+}
+
+// ## Comparisons
+
+fn compare_lots(books: Ledger) {
+  for at, product in books.products {
+    reply = admin().get("/products/{product.id}/lots")
+    shown = List.filled_by(reply.int_at("items.size"), i => {
+      ["awaited", "canceled", "on_hand", "sold", "sold_early", "written_off"].map(
+        field => reply.int_at("items.{i}.{field}")
+      )
+    })
+
+    expect shown == books.lots.filter(lot => lot.product == at).map(lot => {
+      counts: List<Int> = [
+        lot.awaited(),
+        lot.canceled,
+        lot.on_hand(),
+        lot.sold.size,
+        lot.sold_early(),
+        lot.written_off.size,
+      ]
+      counts
+    })
+  }
+}
+
+fn achieved_json(reports: [ledger.Report]) -> Text {
+  json.object()
+    .put("saving_cents", reports.sum(report => report.saving))
+    .put("holding_cents", reports.sum(report => report.holding))
+    .put("loss_cents", reports.sum(report => report.loss))
+    .put("net_cents", reports.sum(report => report.saving - report.holding - report.loss))
+    .finish()
+}
+
+fn compare_reports(books: Ledger) {
+  reports = books.lots.filter_map(lot => lot.deal.map(deal => books.report(lot, deal)))
+  listed = admin().get("/purchases")
+  expect listed.int_at("items.size") == reports.size
+  for at, report in reports {
+    expect listed.json_at("items.{at}.achieved") == achieved_json([report])
+    expect listed.text_at("items.{at}.verdict") == report.verdict
+  }
+
+  savings = admin().get("/savings")
+  open = reports.filter(report => report.verdict == "still_open")
+  finished = reports.filter(report => report.verdict is "paid" | "did_not_pay")
+  expect savings.json_at("still_open.achieved") == achieved_json(open)
+  expect savings.json_at("finished.achieved") == achieved_json(finished)
+  expect savings.int_at("finished.purchases") == finished.size
+}
+
+// An old product and a new one, which each sell about two units a day, and each have a notice.
+fn opening_books(edit rng: Rng) -> Ledger {
+  var books = Ledger {}
+  for product, (per_pallet, first_day, sold) in [(4, -100, 168), (5, -25, 56)] {
+    add_product(edit books, per_pallet)
+    move(edit books, Movement { product, kind: :receipt, units: sold + 3, day: first_day })
+    move(edit books, Movement { product, kind: :sale, units: sold, day: -2 })
+    add_notice(edit books, product, edit rng)
+  }
+
+  expect scene.set_limits(1_000_000, 100).status() == 200
+  books
+}
+
+test "the server agrees with a plain ledger through a drawn history" (seed: u32) {
+  set_time_limit(5m)
+  with_server(() => {
+    var rng = random.new(seed)
+    var books = opening_books(edit rng)
+    buy(edit books)
+    for _ in 0..40 {
+      take_a_step(edit books, edit rng)
+      compare_lots(books)
+      compare_reports(books)
+    }
+  })
+}

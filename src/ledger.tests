@@ -1,0 +1,147 @@
+// A slow, plain account of a wholesaler's stock and purchases, written from NOTES.md. Units leave
+// one at a time, and storage is added up night by night. Day 0 is the first day of a scene.
+
+pub type Kind = receipt | customer_return | sale | write_off
+
+pub data Product { id: Int, per_pallet: Int, storage_rate: Int }
+
+// `product` and `lot` are positions in the ledger's lists, here and below.
+pub data Movement { product: Size, kind: Kind, units: Int, day: Int, lot: Size? = none }
+
+pub data Notice {
+  id: Int,
+  product: Size,
+  old_price: Int,
+  new_price: Int,
+  arrives_on: Int,
+  rises_on: Int,
+  expires_on: Int?,
+  max_pallets: Int,
+  is_withdrawn: Bool = false,
+  actual_price: Int? = none,
+}
+
+// What's known of a lot that was bought ahead.
+pub data Deal { notice: Notice, storage_rate: Int }
+
+// Each list has the day on which each unit came or went.
+pub data Lot {
+  product: Size,
+  placed_on: Int,
+  due_on: Int,
+  units: Int,
+  deal: Deal? = none,
+  canceled: Int = 0,
+  received: List<Int> = [],
+  sold: List<Int> = [],
+  written_off: List<Int> = [],
+}
+
+pub fn Lot.awaited(self) -> Int { @units - @canceled - @received.size }
+pub fn Lot.on_hand(self) -> Int { @received.size - @sold.size - @written_off.size }
+pub fn Lot.is_open(self) -> Bool { @awaited() + @on_hand() > 0 }
+
+fn Lot.has_expired(self, day: Int) -> Bool {
+  @deal is some(deal) and deal.notice.expires_on is some(expiry) and expiry <= day
+}
+
+fn Lot.waits_for_rise(self, day: Int) -> Bool { @deal is some(deal) and day < deal.notice.rises_on }
+pub fn Lot.sold_early(self) -> Int { @sold.count(day => @waits_for_rise(day)) }
+
+fn Lot.pallet_nights(self, per_pallet: Int, today: Int) -> Int {
+  var nights = 0
+  for night in @placed_on..today {
+    gone = @sold.count(day => day <= night) + @written_off.count(day => day <= night)
+    nights += (@received.count(day => day <= night) - gone).ceil_div(per_pallet)
+  }
+
+  nights
+}
+
+pub data Ledger {
+  today: Int = 0,
+  products: List<Product> = [],
+  movements: List<Movement> = [],
+  notices: List<Notice> = [],
+  lots: List<Lot> = [],
+}
+
+// The lot that the next unit leaves from, if any of the product is on hand.
+fn Ledger.front_of_queue(self, movement: Movement) -> Size? {
+  day = movement.day
+  var stocked = List<Size>()
+  for at, lot in @lots {
+    if lot.product == movement.product and lot.on_hand() > 0 { stocked.push(at) }
+  }
+
+  stocked.sort_by(at => @lots[at].placed_on)
+  expired = stocked.filter(at => @lots[at].has_expired(day))
+  fresh = stocked.filter(at => not @lots[at].has_expired(day))
+  waiting = fresh.filter(at => @lots[at].waits_for_rise(day))
+  ready = fresh.filter(at => not @lots[at].waits_for_rise(day))
+  queue = if movement.kind is :sale { ready + waiting + expired } else { expired + ready + waiting }
+  queue.first()
+}
+
+// Returns the code that the movement is refused with, if it is.
+pub fn Ledger.refusal_of(self, movement: Movement) -> Text? {
+  if @movements.any(each => each.product == movement.product and each.day > movement.day) {
+    return "out_of_order"
+  }
+
+  is_leaving = movement.kind is :sale | :write_off
+  at = movement.lot else {
+    on_hand = @lots.filter(lot => lot.product == movement.product).sum(lot => lot.on_hand())
+    return if is_leaving and movement.units > on_hand { "not_enough_stock" } else { none }
+  }
+
+  lot = @lots[at]
+  if not lot.is_open() { return "no_such_lot" }
+  if is_leaving {
+    return if movement.units > lot.on_hand() { "not_enough_stock" } else { none }
+  }
+
+  if movement.units > lot.awaited() or movement.day < lot.placed_on { "not_awaited" } else { none }
+}
+
+pub fn Ledger.record(edit self, movement: Movement) {
+  Movement { product, kind, units, day, lot } = movement
+  @movements.push(movement)
+  if kind is :receipt | :customer_return {
+    if lot is none {
+      @lots.push(Lot { product, placed_on: day, due_on: day, units })
+    }
+
+    @lots[lot else @lots.size - 1].received.grow_by(units, day)
+    return
+  }
+
+  for _ in 0..units {
+    at = lot else @front_of_queue(movement) else panic("the movement wasn't refused")
+    if kind is :sale { @lots[at].sold.push(day) } else { @lots[at].written_off.push(day) }
+  }
+}
+
+pub data Report { saving: Int, holding: Int, loss: Int, verdict: Text }
+
+pub fn Ledger.report(self, lot: Lot, deal: Deal) -> Report {
+  notice = @notices.first_where(each => each.id == deal.notice.id) else panic("notices are kept")
+  rise = (notice.actual_price else notice.new_price) - notice.old_price
+  saving = rise * lot.sold.count(day => day >= notice.rises_on)
+  holding = deal.storage_rate * lot.pallet_nights(@products[lot.product].per_pallet, @today)
+
+  var loss = notice.old_price * lot.written_off.size
+  if lot.has_expired(@today) { loss += notice.old_price * lot.on_hand() }
+
+  verdict = if lot.is_open() {
+    "still_open"
+  } else if lot.received.is_empty() {
+    "canceled"
+  } else if saving > holding + loss {
+    "paid"
+  } else {
+    "did_not_pay"
+  }
+
+  Report { saving, holding, loss, verdict }
+}
