@@ -2,17 +2,12 @@
 import json
 import keys { KeyChecks }
 import random { Rng }
-import time { Date }
 import server/scenarios { Reply, day, move_clock }
-import ./ledger { Deal, Kind, Ledger, Lot, Movement, Notice, Product }
+import ./ledger { Kind, Ledger, Line, Lot, Movement, Notice, Plan, Product, date_of }
 import ./scene { admin, with_server }
 
 with scenarios
 with Keys, KeyChecks = scene.fake_keys()
-
-fn date_of(days: Int) -> Date {
-  Date.of(2027, 3, 1)?.plus_days(days) else panic("that's a date")
-}
 
 // The server numbers its lots from 1, in the order that they're added.
 fn id_of(lot: Size) -> Int { lot + 1 }
@@ -95,24 +90,49 @@ fn settle(edit notice: Notice, cents: Int) {
   notice.actual_price = cents
 }
 
-fn add_purchase(edit books: Ledger, notice_id: Int, pallets: Int) {
-  notice = copy books.notices[notice_id - 1]
-  product = books.products[notice.product]
-  books.lots.push(Lot {
-    product: notice.product,
-    placed_on: books.today,
-    due_on: max(notice.arrives_on, books.today),
-    units: pallets * product.per_pallet,
-    deal: Deal { notice, storage_rate: product.storage_rate },
-  })
+fn set_limits(edit books: Ledger, budget: Int, spaces: Int) {
+  is_enough = budget >= books.spent() and spaces >= books.spaces_in_use()
+  refusal: Text? = if is_enough { none } else { "already_committed" }
+  expect code_of(scene.set_limits(budget, spaces)) == refusal
+  if is_enough {
+    books.budget = budget
+    books.spaces = spaces
+  }
+}
+
+// Whatever the server recommends has to be something that could be approved straight away.
+fn make_plan(edit books: Ledger) {
+  reply = admin().post("/plans", "")
+  open = books.notices.filter(notice => books.is_open(notice))
+  expect reply.int_at("lines.size") == open.size
+
+  var lines = List<Line>()
+  for at, notice in open {
+    (pallets, worthwhile) = (reply.int_at("lines.{at}.pallets"), books.worthwhile(notice))
+    expect reply.int_at("lines.{at}.worthwhile_pallets") == worthwhile.size
+    expect reply.int_at("lines.{at}.holding_cents")
+      == worthwhile.first_items(pallets).sum(pallet => pallet.holding_cents)
+    if pallets > 0 { lines.push(Line { notice: notice.id - 1, pallets }) }
+  }
+
+  plan = Plan { id: reply.int_at("id"), lines }
+  expect books.refusal_of_plan(plan) is none
+  books.plans.push(plan)
+}
+
+fn approve(edit books: Ledger, at: Size) {
+  plan = copy books.plans[at]
+  refusal = books.refusal_of_plan(plan)
+  expect code_of(scene.approve(plan.id)) == refusal
+  if refusal is none {
+    books.buy(plan)
+    books.plans[at].is_approved = true
+  }
 }
 
 fn buy(edit books: Ledger) {
-  reply = scene.approve(scene.make_plan())
-  for at in 0..reply.int_at("purchases.size") {
-    path = "purchases.{at}"
-    add_purchase(edit books, reply.int_at("{path}.notice_id"), reply.int_at("{path}.pallets"))
-  }
+  make_plan(edit books)
+  approve(edit books, books.plans.size - 1)
 }
 
 // Draws a movement, which is sometimes dated a day or two ago, and sometimes too large.
@@ -140,7 +160,7 @@ fn take_a_step(edit books: Ledger, edit rng: Rng) {
   awaited = draw_lot(books, edit rng, lot => lot.awaited() > 0)
   stocked = draw_lot(books, edit rng, lot => lot.on_hand() > 0)
   leaving = if rng.below(4) == 0 { some(stocked) } else { none }
-  match rng.below(32) {
+  match rng.below(40) {
     0..=5 => {
       days = 1 + rng.below(5)
       move_clock(day * days)
@@ -153,9 +173,15 @@ fn take_a_step(edit books: Ledger, edit rng: Rng) {
     20 => move(edit books, draw_movement(books, :customer_return, none, edit rng))
     21 => order(edit books, product, 1 + rng.below(6), books.today - 2 + rng.below(10))
     22..=23 => cancel(edit books, awaited)
-    24..=25 => add_notice(edit books, product, edit rng)
-    26 => settle(edit books.notices[rng.below(books.notices.size)], 1 + rng.below(50))
-    27 => change_storage_rate(edit books, product, 1 + rng.below(4))
+    24..=26 => add_notice(edit books, product, edit rng)
+    27 => settle(edit books.notices[rng.below(books.notices.size)], 1 + rng.below(50))
+    28 => change_storage_rate(edit books, product, 1 + rng.below(4))
+    29..=31 => {
+      budget = max(books.spent() - 50 + rng.below(600), 0)
+      set_limits(edit books, budget, max(books.spaces_in_use() - 1 + rng.below(7), 0))
+    }
+    32..=34 => make_plan(edit books)
+    35..=37 => approve(edit books, max(books.plans.size - 1 - rng.below(2), 0))
     else => buy(edit books)
   }
 }
@@ -211,6 +237,21 @@ fn compare_reports(books: Ledger) {
   expect savings.int_at("finished.purchases") == finished.size
 }
 
+fn compare_appraisals(books: Ledger) {
+  for notice in books.notices.filter(each => books.is_open(each)) {
+    reply = admin().get("/notices/{notice.id}/appraisal")
+    expect reply.json_at("pace") == json.encode(books.pace(notice.product))
+    expect reply.json_at("pallets") == json.encode(books.worthwhile(notice))
+  }
+}
+
+fn compare_limits(books: Ledger) {
+  reply = admin().get("/limits")
+  expect reply.int_at("spent_cents") == books.spent() and books.spent() <= books.budget
+  expect reply.int_at("spaces_in_use") == books.spaces_in_use()
+  expect books.spaces_in_use() <= books.spaces
+}
+
 // An old product and a new one, which each sell about two units a day, and each have a notice.
 fn opening_books(edit rng: Rng) -> Ledger {
   var books = Ledger {}
@@ -221,7 +262,7 @@ fn opening_books(edit rng: Rng) -> Ledger {
     add_notice(edit books, product, edit rng)
   }
 
-  expect scene.set_limits(1_000_000, 100).status() == 200
+  set_limits(edit books, 300 + rng.below(900), 3 + rng.below(6))
   books
 }
 
@@ -231,10 +272,12 @@ test "the server agrees with a plain ledger through a drawn history" (seed: u32)
     var rng = random.new(seed)
     var books = opening_books(edit rng)
     buy(edit books)
-    for _ in 0..40 {
+    for _ in 0..50 {
       take_a_step(edit books, edit rng)
       compare_lots(books)
       compare_reports(books)
+      compare_appraisals(books)
+      compare_limits(books)
     }
   })
 }

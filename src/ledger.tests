@@ -1,5 +1,11 @@
 // A slow, plain account of a wholesaler's stock and purchases, written from NOTES.md. Units leave
 // one at a time, and storage is added up night by night. Day 0 is the first day of a scene.
+import time { Date }
+import ./forecast { Batch, Offer, Pace, Pallet }
+
+pub fn date_of(days: Int) -> Date {
+  Date.of(2027, 3, 1)?.plus_days(days) else panic("that's a date")
+}
 
 pub type Kind = receipt | customer_return | sale | write_off
 
@@ -58,13 +64,21 @@ fn Lot.pallet_nights(self, per_pallet: Int, today: Int) -> Int {
   nights
 }
 
+pub data Line { notice: Size, pallets: Int }
+pub data Plan { id: Int, lines: List<Line>, is_approved: Bool = false }
+
 pub data Ledger {
   today: Int = 0,
   products: List<Product> = [],
   movements: List<Movement> = [],
   notices: List<Notice> = [],
   lots: List<Lot> = [],
+  plans: List<Plan> = [],
+  budget: Int = 0,
+  spaces: Int = 0,
 }
+
+// ## Stock
 
 // The lot that the next unit leaves from, if any of the product is on hand.
 fn Ledger.front_of_queue(self, movement: Movement) -> Size? {
@@ -121,6 +135,92 @@ pub fn Ledger.record(edit self, movement: Movement) {
     if kind is :sale { @lots[at].sold.push(day) } else { @lots[at].written_off.push(day) }
   }
 }
+
+// ## Buying
+
+pub fn Ledger.is_open(self, notice: Notice) -> Bool {
+  not notice.is_withdrawn and @today < notice.rises_on
+}
+
+pub fn Ledger.pace(self, product: Size) -> Pace {
+  own = @movements.filter(movement => movement.product == product)
+  recent = own.filter(movement => @today - 84 <= movement.day < @today)
+  sold = recent.filter(movement => movement.kind is :sale).sum(movement => movement.units)
+  returned = recent.filter(movement => movement.kind is :customer_return).sum(each => each.units)
+  Pace { units: max(sold - returned, 0), days: (@today - own[0].day).clamp(28, 84) }
+}
+
+fn Ledger.stock(self, product: Size) -> List<Batch> {
+  var batches = List<Batch>()
+  for lot in @lots.filter(each => each.product == product) {
+    ready_on = if lot.deal is some(deal) { deal.notice.rises_on } else { @today }
+    batches.push(Batch { sells_from: date_of(ready_on), units: lot.on_hand() })
+    batches.push(Batch { sells_from: date_of(max(ready_on, lot.due_on)), units: lot.awaited() })
+  }
+
+  batches
+}
+
+// The forecast is proved, so this only has to find what it should be given.
+pub fn Ledger.worthwhile(self, notice: Notice) -> List<Pallet> {
+  product = @products[notice.product]
+  bought = @lots
+    .filter(lot => lot.deal is some(deal) and deal.notice.id == notice.id)
+    .sum(lot => (lot.units - lot.canceled).ceil_div(product.per_pallet))
+
+  offer = Offer {
+    old_price: notice.old_price,
+    new_price: notice.new_price,
+    units_per_pallet: product.per_pallet,
+    storage_rate: product.storage_rate,
+    arrives_on: date_of(max(notice.arrives_on, @today)),
+    rises_on: date_of(notice.rises_on),
+    expires_on: notice.expires_on.map(day => date_of(day)),
+    pallets: notice.max_pallets - bought,
+  }
+
+  forecast.appraise(offer, @stock(notice.product), @pace(notice.product), date_of(@today)).pallets
+}
+
+pub fn Ledger.spent(self) -> Int {
+  @lots.sum(lot => (lot.units - lot.canceled) * (lot.deal?.notice.old_price else 0))
+}
+
+pub fn Ledger.spaces_in_use(self) -> Int {
+  @lots
+    .filter(lot => lot.deal is not none)
+    .sum(lot => (lot.awaited() + lot.on_hand()).ceil_div(@products[lot.product].per_pallet))
+}
+
+// Returns the code that the plan's approval is refused with, if it is.
+pub fn Ledger.refusal_of_plan(self, plan: Plan) -> Text? {
+  if plan.is_approved { return "already_approved" }
+  if plan.lines.any(line => not @is_open(@notices[line.notice])) { return "notice_closed" }
+  if plan.lines.any(line => line.pallets > @worthwhile(@notices[line.notice]).size) {
+    return "not_worthwhile"
+  }
+
+  var after = copy self
+  after.buy(plan)
+  if after.spent() > @budget { return "over_budget" }
+  if after.spaces_in_use() > @spaces { "no_space" } else { none }
+}
+
+pub fn Ledger.buy(edit self, plan: Plan) {
+  for line in plan.lines {
+    notice = copy @notices[line.notice]
+    product = @products[notice.product]
+    @lots.push(Lot {
+      product: notice.product,
+      placed_on: @today,
+      due_on: max(notice.arrives_on, @today),
+      units: line.pallets * product.per_pallet,
+      deal: Deal { notice, storage_rate: product.storage_rate },
+    })
+  }
+}
+
+// ## Reports
 
 pub data Report { saving: Int, holding: Int, loss: Int, verdict: Text }
 
