@@ -94,3 +94,22 @@ test "an appraisal says why it stops" {
     }
   })
 }
+
+test "dates at the ends of the calendar are appraised like any other" {
+  with_server(() => {
+    peas = add_steady_seller("peas")
+    for (dates, limit) in [
+      (`"expires_on":"0001-01-01"`, "would_expire"),
+      (`"expires_on":"9999-12-31"`, "holding_cost"),
+      (`"arrives_on":"9999-12-31"`, "would_not_sell"),
+    ] {
+      expect appraisal_of(add_notice(peas, 220, dates)).text_at("limited_by") == limit
+    }
+
+    notice = add_notice(peas, 220)
+    _ = scene.add_order(peas, 10, "0001-01-01")
+    expect days_held(notice) == [10, 20, 30]
+    _ = scene.add_order(peas, 10, "9999-12-31")
+    expect appraisal_of(notice).text_at("limited_by") == "would_not_sell"
+  })
+}

@@ -134,6 +134,15 @@ test "managers who approve at once can't share out the same money or space" {
   })
 }
 
+test "managers who approve at once can't count on the same sales, even with room for both" {
+  with_server(() => {
+    _ = (add_notice(add_steady_seller("peas"), 220), set_limits(1_000_000, 100))
+    plans = [make_plan(), make_plan(), make_plan()]
+    statuses = tasks.map_index(3, i => scene.approve(plans[i]).status())
+    expect statuses.sorted() == [200, 409, 409] and in_use() == (80_000, 4)
+  })
+}
+
 test "a cut in the budget that races an approval either wins or is refused" {
   with_server(() => {
     plan = two_rival_plans(60_000, 3)[0]

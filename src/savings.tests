@@ -96,6 +96,7 @@ test "the totals keep finished purchases apart from open ones, and leave out can
       == 1_950
     expect admin().get("/purchases?plan_id=1").text_at("items.3.verdict") == "canceled"
     expect admin().get("/purchases?plan_id=2").int_at("items.size") == 0
+    expect admin().get("/purchases?plan_id=0").int_at("items.size") == 0
     expect admin().get("/purchases/1").status() == 404
   })
 }
