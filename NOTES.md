@@ -11,6 +11,8 @@ SPEC.md is silent on these. Each has the answer that the service uses until the 
 - **Can a movement be corrected, or entered late?** Movements are final, and one can't be dated
   before its product's latest, so import history first. A mistake is offset by a return, a receipt
   or a write-off. That mends the stock, but not what a purchase has already reported.
+- **Can expired goods be sold?** Yes, once nothing else is on hand or if the sale names their lot.
+  They then count as a saving, and no longer as a loss.
 - **Is demand steady?** It's taken to be. There's no allowance for seasons, trends or days out of
   stock, and no safety margin before expiry.
 
@@ -36,6 +38,8 @@ SPEC.md is silent on these. Each has the answer that the service uses until the 
 **Notices and plans**
 - A notice is open until it's withdrawn or its `rises_on` begins. To change one, withdraw it and
   enter another. `arrives_on` defaults to `rises_on`, and `max_pallets` counts across all plans.
+  Canceled pallets can be bought again, unless they were partly delivered.
+- If a notice's `arrives_on` has passed, its pallets are taken to come on the day they're bought.
 - The actual price can only be recorded once the notice has closed. Withdrawing doesn't change it.
 - A plan buys under at most one notice for each product. A later plan may use another.
 - A plan whose `is_best` is false ran out of search. It keeps every rule, but a better one may exist.

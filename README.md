@@ -72,27 +72,43 @@ Lists take `limit` and `after`, which is the last page's `next`. A write that's 
 same `Idempotency-Key` header is done once. A refusal has an `error`, and a 409 also has a `code`.
 
 ## How sure it is
-**Proved,** for any pace of sales, stock and limits that these functions are given:
-- A pallet is only found worth buying if its saving exceeds the cost of holding it until its
-  projected last sale, and that sale is before its expiry (src/forecast.stet).
-- By that date, projected demand covers all the stock that's held or ordered, the earlier pallets
-  and the pallet itself.
-- An approval's check passes exactly when all of its pallets are still worth buying, and together
-  fit the free cents and spaces (src/planner.stet).
-- A lot's units always add up, and a sale takes exactly its units from the lots (src/lots.stet).
-- A purchase that has sold nothing never shows a profit. Once it's gone, its net saving is what its
-  sold units would have cost, less what was paid for the goods and its counted days of storage
-  (src/outcome.stet).
+**Proved,** for any pace of sales, stock and limits that these functions are given. The proofs cover
+calls that return, and stop at the database, since they can't see what a statement reads or changes.
+- *Appraisals* (src/forecast.stet). A pallet's date is the first by which projected demand covers
+  all that's held or ordered, the earlier pallets and itself. Orders wait for the day that they can
+  sell, and extra pallets wait for their delivery and for the rise. A pallet is found worth buying
+  only if that date is before its expiry, and its saving exceeds the cost of holding it until then.
+  The list stops only when no more are offered, or the next one wouldn't pay.
+- *Offers* (src/appraisals.stet). A notice is appraised at its own prices and dates, and never with
+  a delivery before today.
+- *Plans* (src/planner.stet). Each notice gets a line at its own prices. A line's last pallet is
+  projected to sell fresh and pay for its storage, and no product is bought under two notices. A plan
+  that bought nothing would meet all of this, so how much it buys is only tested.
+- *Approvals* (src/planner.stet, src/approvals.stet). The check passes exactly when all the pallets
+  are still worth buying, and together fit the free cents and spaces. The lots and purchases that
+  are sent to the database have the pallets, price, dates and projection that passed, and take no
+  more than was free. No other route has the right to write a purchase.
+- *Lots* (src/lots.stet). A lot's units always add up. A sale or a write-off that names no lot takes
+  exactly its units, in the order that NOTES.md gives. When units come or go, their lot's counts of
+  early sales and of nights in storage are kept right.
+- *Reports* (src/outcome.stet). Open or finished, a purchase's saving, holding cost, loss and
+  verdict follow from its lot and its terms. It never shows a profit before a sale, and is only
+  called paid if the price really rose and units sold afterward. Once it's gone, its net saving is
+  what its sold units would have cost, less what was paid for the goods and for storage.
 
-**Checked at run time:** every plan is checked against the free money and space, and against the
-pallets that are worth buying. The database also refuses an approval or a change of limits that
-would leave purchases over the limits, a second approval, and a purchase with no approval.
+**Checked at run time:**
+- The search for a plan isn't proved. Its answer is checked on every call against the free money and
+  space, and against the pallets that are worth buying. The proofs about plans rest on that check.
+- The database refuses an approval or a change of limits that would leave purchases over the limits,
+  and a second approval. It refuses a purchase that has no approval, that differs from its plan's
+  pallets or its notice's price, rise and expiry, or that's changed or deleted later.
 
 **Only tested:**
-- Finding the pace, the stock and the free room in SQL, and saving what was decided.
-- That no worthwhile pallet is missed, and that orders wait for their due dates, against a model
-  that sells a day at a time.
+- Finding the open notices, the pace, the stock, the pallets left on offer and the free room.
+- Refusing a bad movement, and passing a good one to the right lots.
+- Loading and saving plans and lots, loading a purchase's terms, and adding up the totals.
+- For all of those, src/history.tests takes the server and a plain ledger through drawn histories.
+  They have part deliveries, late entries, returns, write-offs, cancellations, expiry and stale plans.
 - That a plan is the best one, against trying every choice on small cases.
-- Which lot a sale takes from, and the count of days in storage.
-- Roles, racing approvals and sales, and an approval that's cut off by a crash.
+- Each route's roles, racing approvals and sales, and an approval that's cut off by a crash.
 - The largest input, in test/largest.py. A plan for 5,000 notices takes about 2 seconds.
