@@ -58,3 +58,18 @@ test "a plan is kept as it was made, and buys nothing" {
     expect admin().get("/products/{peas}/lots").int_at("items.size") == 1
   })
 }
+
+// Each flavor has a notice for goods that expire too soon, and one for a pallet that gains 1550.
+test "a range of like products fills the free spaces" {
+  set_time_limit(5m)
+  with_server(() => {
+    for number in 0..60 {
+      flavor = add_steady_seller("flavor {number}")
+      _ = add_notice(flavor, 220, `"expires_on":"2027-03-13"`)
+      _ = add_notice(flavor, 220, `"max_pallets":1`)
+    }
+
+    _ = set_limits(100_000_000, 40)
+    expect planned_pallets().sum() == 40
+  })
+}

@@ -51,6 +51,19 @@ test "the search passes over the best ratio to fill the budget, unless it's cut 
   expect total_gain(products, cut_short) == 66 and not cut_short.is_best
 }
 
+test "like products don't all take a small bid, and leave the room empty" {
+  products: List<Rivals> = List.filled(100, [bid(10, [100]), bid(10, [60, 60, 60, 60, 60])])
+  shares = share(products, Room { cents: 100_000, spaces: 300 })
+  expect total_gain(products, shares) >= 49 * 100 + 49 * 300
+}
+
+test "one range of like products doesn't take all the space, and leave the money unspent" {
+  cheap: List<Rivals> = List.filled(100, [bid(10, [60])])
+  products = cheap + List.filled(100, [bid(100, [150])])
+  shares = share(products, Room { cents: 5_500, spaces: 100 })
+  expect total_gain(products, shares) >= 49 * 60 + 49 * 150
+}
+
 fn best_by_trying_everything(products: [Rivals], cents: Int, spaces: Int) -> Int {
   rivals = products.first() else return 0
   var best = 0
