@@ -103,3 +103,42 @@ test "it gains as much as trying everything does" (seed: u32, is_large: Bool) {
   expect total_gain(products, shares)
     == best_by_trying_everything(products, room.cents, room.spaces)
 }
+
+// ## Searches that are cut short
+
+// A product's bids, in which a pallet gains just what the money and space that it takes are worth,
+// and the first gains `bonus` more.
+fn bids_at_par(edit rng: random.Rng, per_cent: Int, per_space: Int, bonus: Int) -> Rivals {
+  List.filled_by(1 + rng.below(3), _ => {
+    cost = 1 + rng.below(100)
+    par = per_cent * cost + per_space
+    bid(cost, List.filled_by(rng.below(6), at => if at == 0 { par + bonus } else { par }))
+  })
+}
+
+// A plan is drawn first, and given just the room that it needs. It takes every bonus, and the rest
+// of its gain is what that room is worth, so no plan is better.
+test "with no search at all, ranges of like products gain nearly the most" (seed: u32) {
+  var rng = random.new(seed)
+  (per_cent, per_space) = [(0, 50), (2, 0), (1, 50), (3, 20)][rng.below(4)]
+  var products = List<Rivals>(), cents = 0, spaces = 0, best = 0
+  for _ in 0..1 + rng.below(3) {
+    bonus = 40 * rng.below(2)
+    rivals = bids_at_par(edit rng, per_cent, per_space, bonus)
+    products.grow_by(100, rivals)
+
+    offered = rivals.filter(each => not each.gains.is_empty())
+    for _ in 0..100 {
+      chosen = rng.choice(offered) else break
+      count = rng.between(if bonus > 0 { 1 } else { 0 }, chosen.gains.size)
+      cents += count * chosen.pallet_cost
+      spaces += count
+      best += chosen.gains[..count].sum()
+    }
+  }
+
+  // It may be 1% short, and leave a gap at each of the two limits that one more bid would overfill.
+  largest = products.flat_map(rivals => rivals.map(each => each.gains.sum())).max() else 0
+  gain = total_gain(products, share(products, Room { cents, spaces }, max_steps: 0))
+  expect best * 99 / 100 - 2 * largest <= gain <= best
+}
