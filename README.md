@@ -109,6 +109,7 @@ calls that return, and stop at the database, since they can't see what a stateme
 - Loading and saving plans and lots, loading a purchase's terms, and adding up the totals.
 - For all of those, src/history.tests takes the server and a plain ledger through drawn histories.
   They have part deliveries, late entries, returns, write-offs, cancellations, expiry and stale plans.
-- That a plan is the best one, against trying every choice on small cases.
+- That a plan is the best one, against trying every choice on small cases. For hundreds of like
+  products, where the search may be cut short, that it comes close to a plan that's known to be best.
 - Each route's roles, racing approvals and sales, and an approval that's cut off by a crash.
 - The largest input, in test/largest.py. A plan for 5,000 notices takes about 2 seconds.

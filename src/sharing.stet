@@ -4,6 +4,7 @@
 // space (a Lagrangian relaxation). The rents rank the pallets for a quick answer, and give a
 // ceiling on the gain, which lets a search for the best answer skip most choices. Floats only guide
 // the choice. Whether something fits is decided in whole cents.
+import random
 import ./room { Need, Room }
 
 // `gains` has the gain from each pallet that's worth buying, and never rises.
@@ -39,12 +40,25 @@ pub fn share(products: [Rivals], room: Room, max_steps: Size = usual_steps) -> S
   shares
 }
 
-fn choose(bids: [Rivals], room: Room, max_steps: Size) -> Shares {
-  var products = bids.map(rivals => List.filled_by(rivals.size, at => Ladder(at, rivals[at], room)))
-  rents = fair_rents(products, room)
-  for edit rivals in products { rivals.sort_by(ladder => -ladder.best_surplus(rents)) }
+// Like products tie at the fair rents, so a quick answer treats them all alike, where the best one
+// would mix its choices. There are too many of them for the search to mend that. So there's a
+// second quick answer, in which each bid's gains count for up to this much more, and no two bids
+// tie.
+const tie_breaking_tilt = 0.01
 
-  improve(quick_awards(products, room, rents), products, room, rents, max_steps)
+fn choose(bids: [Rivals], room: Room, max_steps: Size) -> Shares {
+  untied = quick_awards(Market(bids, room, tie_breaking_tilt), room)
+  market = Market(bids, room, tilt: 0)
+  tied = quick_awards(market, room)
+
+  quick = if gain_of(bids, untied) > gain_of(bids, tied) { untied } else { tied }
+  improve(quick, gain_of(bids, quick), market, room, max_steps)
+}
+
+fn gain_of(products: [Rivals], awards: [Award]) -> Int {
+  var gain = 0
+  for at, award in awards { gain += products[at][award.bid].gains[..award.pallets].sum() }
+  gain
 }
 
 fn needs_of(products: [Rivals], awards: [Award]) -> List<Need> {
@@ -70,37 +84,46 @@ data Rents { cent: F64, space: F64 }
 fn Rents.of_room(self, room: Room) -> F64 { @cent * F64(room.cents) + @space * F64(room.spaces) }
 fn Rents.of_pallet(self, cost: Int) -> F64 { @cent * F64(cost) + @space }
 
-// A bid, cut down to what could fit. `totals[n]` is the gain from its first n pallets.
-data Ladder { bid: Size, cost: Int, totals: List<Int> }
+// A bid, cut down to what could fit. `totals[n]` is the gain from its first n pallets. Against
+// rent, a cent of its gain counts for `weight`.
+data Ladder { bid: Size, cost: Int, totals: List<Int>, weight: F64 }
 
-fn Ladder.new(at: Size, bid: Bid, room: Room) -> Ladder {
+fn Ladder.new(at: Size, bid: Bid, room: Room, weight: F64) -> Ladder {
   var totals: List<Int> = [0]
   for i, gain in bid.gains.first_items(room.pallets_at(bid.pallet_cost)) {
     totals.push(totals[i] + gain)
   }
 
-  Ladder { bid: at, cost: bid.pallet_cost, totals }
+  Ladder { bid: at, cost: bid.pallet_cost, totals, weight }
 }
 
 fn Ladder.height(self) -> Size { @totals.size - 1 }
-fn Ladder.gain_after(self, pallets: Size) -> Int { @totals[pallets + 1] - @totals[pallets] }
+
+fn Ladder.gain_after(self, pallets: Size) -> F64 {
+  @weight * F64(@totals[pallets + 1] - @totals[pallets])
+}
 
 // The number of pallets that gain more than their rent.
 fn Ladder.ideal(self, rents: Rents) -> Size {
   var low = 0, high = @height()
   while low < high {
     middle = (low + high) / 2
-    if F64(@gain_after(middle)) > rents.of_pallet(@cost) { low = middle + 1 } else { high = middle }
+    if @gain_after(middle) > rents.of_pallet(@cost) { low = middle + 1 } else { high = middle }
   }
 
   low
 }
 
 fn Ladder.surplus(self, pallets: Size, rents: Rents) -> F64 {
-  F64(@totals[pallets]) - F64(pallets) * rents.of_pallet(@cost)
+  @weight * F64(@totals[pallets]) - F64(pallets) * rents.of_pallet(@cost)
 }
 
 fn Ladder.best_surplus(self, rents: Rents) -> F64 { @surplus(@ideal(rents), rents) }
+
+// The surplus of its best award that isn't empty.
+fn Ladder.promise(self, rents: Rents) -> F64 {
+  if @height() == 0 { -F64.infinity() } else { @surplus(max(@ideal(rents), 1), rents) }
+}
 
 // Whatever the rents are, no answer that fits gains more than this.
 fn ceiling(products: [List<Ladder>], room: Room, rents: Rents) -> F64 {
@@ -154,6 +177,21 @@ fn with_space_rent(products: [List<Ladder>], room: Room, cent: F64, most: F64) -
   Rents { cent, space }
 }
 
+// Each product's ladders, with the most promising first, and the rents that are fair for them.
+data Market { products: List<List<Ladder>>, rents: Rents }
+
+// The weights are scattered between 1 and 1 + `tilt`, in the same way each time.
+fn Market.new(bids: [Rivals], room: Room, tilt: F64) -> Market {
+  var rng = random.new(0)
+  var products = bids.map(rivals => {
+    List.filled_by(rivals.size, at => Ladder(at, rivals[at], room, 1 + tilt * rng.float()))
+  })
+
+  rents = fair_rents(products, room)
+  for edit rivals in products { rivals.sort_by(ladder => -ladder.promise(rents)) }
+  Market { products, rents }
+}
+
 // ## The quick answer
 
 data NextPallet { product: Size, gain_for_rent: F64 }
@@ -161,7 +199,8 @@ data NextPallet { product: Size, gain_for_rent: F64 }
 fn NextPallet.goes_before(self, other: NextPallet) -> Bool { @gain_for_rent > other.gain_for_rent }
 
 // Takes pallets from each product's first bid, those that gain most for their rent first.
-fn quick_awards(products: [List<Ladder>], room: Room, rents: Rents) -> List<Award> {
+fn quick_awards(market: Market, room: Room) -> List<Award> {
+  Market { products, rents } = market
   var awards = products.map(rivals => Award { bid: rivals[0].bid, pallets: 0 })
   var left = room, waiting = Heap<NextPallet>()
   for product, rivals in products { queue_pallet(edit waiting, product, rivals[0], 0, rents) }
@@ -185,7 +224,7 @@ fn queue_pallet(
   rents: Rents,
 ) {
   if taken == ladder.height() { return }
-  gain_for_rent = F64(ladder.gain_after(taken)) / rents.of_pallet(ladder.cost)
+  gain_for_rent = ladder.gain_after(taken) / rents.of_pallet(ladder.cost)
   waiting.push(NextPallet { product, gain_for_rent }, NextPallet.goes_before)
 }
 
@@ -205,16 +244,15 @@ type Search {
   best_gain: Int,
 }
 
+// The search compares surpluses with real gains, so `market` must have no tilt.
 fn improve(
   take quick: List<Award>,
-  products: [List<Ladder>],
+  quick_gain: Int,
+  market: Market,
   room: Room,
-  rents: Rents,
   max_steps: Size,
 ) -> Shares {
-  var best_gain = 0
-  for product, award in quick { best_gain += products[product][0].totals[award.pallets] }
-
+  Market { products, rents } = market
   levels = levels_of(products, rents)
   var search = Search {
     products,
@@ -223,7 +261,7 @@ fn improve(
     steps_left: max_steps,
     chosen: quick,
     best: quick,
-    best_gain,
+    best_gain: quick_gain,
   }
 
   search.decide(0, room, 0)
@@ -248,12 +286,10 @@ fn levels_of(products: [List<Ladder>], rents: Rents) -> List<Level> {
 fn Ladder.margin(self, rents: Rents) -> F64 {
   ideal = @ideal(rents)
   var margin = F64.infinity()
-  if ideal > 0 {
-    margin = F64(@gain_after(ideal - 1)) - rents.of_pallet(@cost)
-  }
+  if ideal > 0 { margin = @gain_after(ideal - 1) - rents.of_pallet(@cost) }
 
   if ideal < @height() {
-    margin = min(margin, rents.of_pallet(@cost) - F64(@gain_after(ideal)))
+    margin = min(margin, rents.of_pallet(@cost) - @gain_after(ideal))
   }
 
   margin
