@@ -24,6 +24,10 @@ import ./savings
 // A purchase can only be written by a manager's approval.
 claim never uses access.purchases_for except [approvals.approve]
 
+// Movements pile up without limit, and a transaction that's slow to read them loses to every sale
+// that's recorded meanwhile. So no decision reads them. These two only take the latest, or a page.
+claim never uses access.movements except [movements.record_movements, movements.list_movements]
+
 fn add_routes(edit router: http.Router<Text>) {
   accounts.add_routes(edit router)
   products.add_routes(edit router)
