@@ -113,3 +113,4 @@ calls that return, and stop at the database, since they can't see what a stateme
   products, where the search may be cut short, that it comes close to a plan that's known to be best.
 - Each route's roles, racing approvals and sales, and an approval that's cut off by a crash.
 - The largest input, in test/largest.py. A plan for 5,000 notices takes about 2 seconds.
+- An approval while sales go on, with four million sales behind it, in slow/busy.py. Run that by hand.

@@ -1,7 +1,7 @@
 #!/usr/bin/env python3
 """Approves a plan for a wholesaler with millions of sales behind it, while its tills go on selling.
 
-It takes a few minutes, and needs psql and an empty database:
+It takes about a minute, and needs psql and an empty database:
 
     stet build && DATA=$(mktemp -d) PORT=8081 kit/bin/with-database slow/busy.py tmp/main
 """
@@ -66,6 +66,7 @@ def add_past_sales():
         select product.id, 'sale', 1, date '{TODAY}' - ago
         from generate_series(1, {DAYS}) ago, generate_series(1, {SALES_A_DAY}) sale, product
         order by ago desc, sale, product.id;
+        set client_min_messages = error;
         analyze"""], check=True)
 
 

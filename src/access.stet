@@ -94,6 +94,12 @@ Movements is tables.Shared { name = "movement" }
 pub fn movements() -> sql.Rows<Movements> { Movements.rows().read_only() }
 pub fn movements_for(_: Clerk) -> sql.Writable<Movements, sql.Everyone> { Movements.rows() }
 
+// The database adds these up from the movements, so no route writes to them.
+pub type TradingDays {}
+TradingDays is tables.Shared { name = "trading_day" }
+
+pub fn trading_days() -> sql.Rows<TradingDays> { TradingDays.rows().read_only() }
+
 pub type Notices {}
 Notices is tables.Shared { name = "notice" }
 

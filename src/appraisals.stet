@@ -1,4 +1,4 @@
-// Gathers what the forecast needs to know about a notice, from its product's movements and lots.
+// Gathers what the forecast needs to know about a notice, from its product's sales and lots.
 import error
 import json { Json }
 import sql { Row }
@@ -40,10 +40,10 @@ fn load_histories(edit tx: Tx, product_ids: [Int], today: Date) -> Map<Int, Hist
   rows = tx.all<History>("""
     select product.id as product_id, units_per_pallet, storage_cents_per_pallet_day as storage_rate,
       coalesce((
-        select sum(case when kind = 'sale' then units else -units end) from {access.movements()}
-        where movement.product_id = product.id and kind in ('sale', 'customer_return')
+        select sum(trading_day.net_sales) from {access.trading_days()}
+        where trading_day.product_id = product.id
           and day >= {today}::date - {history_days}::int and day < {today}), 0)::bigint as net_sales,
-      (select min(day) from {access.movements()} where movement.product_id = product.id)
+      (select min(day) from {access.trading_days()} where trading_day.product_id = product.id)
         as first_moved_on
     from {access.products()} where product.id = any({product_ids})
     """)

@@ -201,5 +201,32 @@ pub Migrations is db.Schema {
     ),
     db_rules.on_update("purchase_is_final", "purchase", "false"),
     db_rules.on_delete("purchase_is_kept", "purchase", "false"),
+
+    // There's a row for each day on which a product moved at all. A trigger keeps them, so they're
+    // right whichever build recorded the movement.
+    db.step(
+      "create_trading_day",
+      """
+        create table trading_day (
+          product_id bigint not null,
+          day date not null,
+          net_sales bigint not null,
+          primary key (product_id, day));
+        create function net_sales_of(kind text, units bigint) returns bigint language sql immutable
+          as $$ select case kind when 'sale' then units when 'customer_return' then -units else 0 end $$;
+        create function add_to_trading_days() returns trigger language plpgsql as $$
+          begin
+            insert into trading_day
+            select product_id, day, sum(net_sales_of(kind, units)) from added group by product_id, day
+            on conflict (product_id, day)
+              do update set net_sales = trading_day.net_sales + excluded.net_sales;
+            return null;
+          end $$;
+        create trigger add_to_trading_days after insert on movement referencing new table as added
+          for each statement execute function add_to_trading_days();
+        insert into trading_day
+        select product_id, day, sum(net_sales_of(kind, units)) from movement group by product_id, day
+        """,
+    ).ignorable(),
   ]
 }

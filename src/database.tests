@@ -1,8 +1,9 @@
-// Writes that no route should make, sent straight to the database.
+// Writes that no route should make, sent straight to the database, and migrations of old rows.
 import keys { KeyChecks }
 import sql { Statement }
 import server/scenarios
 import server/test_db
+import ./main as program
 import ./scene { add_notice, add_steady_seller, make_plan, set_limits, with_server }
 
 with scenarios
@@ -90,5 +91,23 @@ test "the database refuses a purchase that differs from its plan, or that's chan
     expect outcome_of(Buying {}.statements()) == "saved"
     breaks("purchase_is_final", ["update purchase set unit_price_cents = 1"])
     breaks("purchase_is_kept", ["delete from purchase"])
+  })
+}
+
+test "movements from before there were daily totals still count in the pace" {
+  old_rows: Sql = """
+    insert into product (sku, name, units_per_pallet, storage_cents_per_pallet_day)
+    values ('peas', 'Peas', 100, 50);
+    insert into movement (product_id, kind, units, day)
+    values (1, 'receipt', 900, '2027-01-20'), (1, 'sale', 300, '2027-02-01'),
+      (1, 'write_off', 50, '2027-02-01'), (1, 'sale', 100, '2027-02-28'),
+      (1, 'customer_return', 7, '2027-02-28')
+    """
+
+  // The server runs create_trading_day, and any later steps, as it starts.
+  test_db.run(program.main, Migrations.steps[..19], inserts: [old_rows], () => {
+    _ = scene.record(1, [scene.movement("customer_return", 3, "2027-02-28")])
+    appraisal = scene.admin().get("/notices/{add_notice(1, 220)}/appraisal")
+    expect appraisal.json_at("pace") == `{"units":390,"days":40}`
   })
 }
