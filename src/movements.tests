@@ -80,3 +80,22 @@ test "a sale that's sent again under its key counts once, even if a reply is los
     expect till.post(path, body).status() == 201 and on_hand(peas) == [15]
   })
 }
+
+// Many JSON libraries indent by four spaces.
+test "a full batch is taken however it's indented, and one more movement isn't" {
+  with_server(() => {
+    peas = scene.add_product("peas")
+    indent = " ".repeat(each(0, 2, 4, 8))
+    fields = [
+      `"kind": "customer_return"`,
+      `"units": 100000000`,
+      `"day": "2027-03-01"`,
+      `"lot_id": null`,
+    ]
+    lines = fields.map(field => "{indent.repeat(3)}{field}").join(",\r\n")
+    entry = "\r\n{indent.repeat(2)}\{\r\n{lines}\r\n{indent.repeat(2)}}"
+
+    expect record(peas, List.filled(500, entry)).status() == 201
+    expect record(peas, List.filled(501, entry)).status() == 400
+  })
+}
