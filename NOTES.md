@@ -58,4 +58,4 @@ SPEC.md is silent on these. Each has the answer that the service uses until the 
 
 **Sizes**
 - There may be 5,000 open notices, 1,000 pallets under a notice, 5,000 open lots of a product and
-  500 movements in a batch. src/amounts.stet has the ranges of the other numbers.
+  500 movements or 256 KiB in a batch. src/amounts.stet has the ranges of the other numbers.

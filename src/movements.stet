@@ -15,8 +15,9 @@ import ./orders { NewLot, StoredLot }
 import ./products
 
 pub fn add_routes(edit router: http.Router<Text>) {
-  // A full batch against the most lots that are allowed comes near the usual limit.
-  router.with(http.Options { cpu: 5s }, group => {
+  // A full batch against the most lots that are allowed comes near the usual limit on CPU time,
+  // and one that's indented is over the usual limit on a body.
+  router.with(http.Options { cpu: 5s, max_body: 256 << 10 }, group => {
     group.change("POST /products/:id/movements", record_movements)
   })
 
