@@ -3,6 +3,12 @@
 ## Open questions
 SPEC.md is silent on these. Each has the answer that the service uses until the owner gives another.
 
+- **Are a product's suppliers compared?** No. A saving is measured against the same notice's new
+  price. So a plan prefers a rise from 300 to 330 cents to one from 200 to 220, and reports a saving
+  though the other supplier was cheaper throughout. Enter only the notices that you'd buy under.
+- **What if a rise is called off or put off?** Its purchases report savings at the announced price
+  and date, even if the notice is withdrawn. Recording the actual price mends the first, and nothing
+  mends the date.
 - **Does the budget renew?** No. It's one running total, which a manager raises to allow more.
   Selling the goods doesn't refill it, but canceling undelivered units does.
 - **Who says how many spaces are free?** A manager sets how many spaces are left over for buying
@@ -10,9 +16,15 @@ SPEC.md is silent on these. Each has the answer that the service uses until the 
 - **Does holding cost include interest?** Only if it's put in the product's daily storage cost.
 - **Can a movement be corrected, or entered late?** Movements are final, and one can't be dated
   before its product's latest, so import history first. A mistake is offset by a return, a receipt
-  or a write-off. That mends the stock, but not what a purchase has already reported.
+  or a write-off. That mends the stock, but not what a purchase has already reported. So a sale that's
+  keyed in by mistake and returned still counts as a saving, and frees its pallets' spaces.
 - **Can expired goods be sold?** Yes, once nothing else is on hand or if the sale names their lot.
   They then count as a saving, and no longer as a loss.
+- **Does canceling part of a purchase shrink its projection?** No. If the canceled pallets are bought
+  again, the projected totals count them twice. What's achieved is counted once.
+- **How is a manager shut out?** Only by replacing every account's token. A manager can add accounts,
+  and can take a token for any account and approve in its name. That includes the admin's, where the
+  token outlasts a change of ADMIN_TOKEN. Accounts can't be listed or removed.
 - **Is demand steady?** It's taken to be. There's no allowance for seasons, trends or days out of
   stock, and no safety margin before expiry.
 
@@ -38,7 +50,8 @@ SPEC.md is silent on these. Each has the answer that the service uses until the 
 **Notices and plans**
 - A notice is open until it's withdrawn or its `rises_on` begins. To change one, withdraw it and
   enter another. `arrives_on` defaults to `rises_on`, and `max_pallets` counts across all plans.
-  Canceled pallets can be bought again, unless they were partly delivered.
+  Canceled pallets can be bought again, unless they were partly delivered. A notice that's entered
+  again starts a new count, so leave out of its `max_pallets` what was bought under the old one.
 - If a notice's `arrives_on` has passed, its pallets are taken to come on the day they're bought.
 - The actual price can only be recorded once the notice has closed. Withdrawing doesn't change it.
 - A plan buys under at most one notice for each product. A later plan may use another.

@@ -42,7 +42,7 @@ that a buyer may. Prices are whole cents for one unit, and `?` marks an optional
 | Write | Role | Body |
 |-|-|-|
 | `POST /accounts` | manager | `name`, `role` |
-| `POST /accounts/:id/token` | manager | None. It returns a new token, and ends the last |
+| `POST /accounts/:id/token` | manager | None. It returns a new token, and ends the last, but never ADMIN_TOKEN |
 | `PUT /limits` | manager | `budget_cents`, `pallet_spaces` |
 | `POST /products` | buyer | `sku`, `name`, `units_per_pallet`, `storage_cents_per_pallet_day` |
 | `PATCH /products/:id` | buyer | `name?`, `storage_cents_per_pallet_day?` |
@@ -69,7 +69,8 @@ without one is new stock, and leaves the order outstanding.
 | `GET /healthz` | Whether it's up. This needs no token |
 
 Lists take `limit` and `after`, which is the last page's `next`. A write that's sent again with the
-same `Idempotency-Key` header is done once. A refusal has an `error`, and a 409 also has a `code`.
+same `Idempotency-Key` header within a day is done once, except that each request for a token makes
+a new one. A refusal has an `error`, and a 409 also has a `code`.
 
 ## How sure it is
 **Proved,** for any pace of sales, stock and limits that these functions are given. The proofs cover
@@ -93,8 +94,9 @@ calls that return, and stop at the database, since they can't see what a stateme
   early sales and of nights in storage are kept right.
 - *Reports* (src/outcome.stet). Open or finished, a purchase's saving, holding cost, loss and
   verdict follow from its lot and its terms. It never shows a profit before a sale, and is only
-  called paid if the price really rose and units sold afterward. Once it's gone, its net saving is
-  what its sold units would have cost, less what was paid for the goods and for storage.
+  called paid if the later price is higher and units sold after the announced rise. Once it's gone,
+  its net saving is what its sold units would have cost, less what was paid for the goods and for
+  storage. The later price is the announced one until a buyer records the actual price.
 
 **Checked at run time:**
 - The search for a plan isn't proved. Its answer is checked on every call against the free money and
@@ -104,7 +106,8 @@ calls that return, and stop at the database, since they can't see what a stateme
   pallets or its notice's price, rise and expiry, or that's changed or deleted later.
 
 **Only tested:**
-- Finding the open notices, the pace, the stock, the pallets left on offer and the free room.
+- Finding the open notices, a product's pallet size and storage cost, the pace, the stock, the pallets
+  left on offer and the free room.
 - Refusing a bad movement, and passing a good one to the right lots.
 - Loading and saving plans and lots, loading a purchase's terms, and adding up the totals.
 - For all of those, src/history.tests takes the server and a plain ledger through drawn histories.
