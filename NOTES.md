@@ -6,27 +6,10 @@ SPEC.md is silent on these. Each has the answer that the service uses until the 
 - **Are a product's suppliers compared?** No. A saving is measured against the same notice's new
   price. So a plan prefers a rise from 300 to 330 cents to one from 200 to 220, and reports a saving
   though the other supplier was cheaper throughout. Enter only the notices that you'd buy under.
-- **What if a rise is called off or put off?** Its purchases report savings at the announced price
-  and date, even if the notice is withdrawn. Recording the actual price mends the first, and nothing
-  mends the date.
-- **Does the budget renew?** No. It's one running total, which a manager raises to allow more.
-  Selling the goods doesn't refill it, but canceling undelivered units does.
-- **Who says how many spaces are free?** A manager sets how many spaces are left over for buying
-  ahead, after ordinary stock. An approved pallet takes one until its last unit has gone.
-- **Does holding cost include interest?** Only if it's put in the product's daily storage cost.
-- **Can a movement be corrected, or entered late?** Movements are final, and one can't be dated
-  before its product's latest, so import history first. A mistake is offset by a return, a receipt
-  or a write-off. That mends the stock, but not what a purchase has already reported. So a sale that's
-  keyed in by mistake and returned still counts as a saving, and frees its pallets' spaces.
+- **What if a rise is called off?** Its purchases report savings at the announced price, even if the
+  notice is withdrawn, until the actual price is recorded.
 - **Can expired goods be sold?** Yes, once nothing else is on hand or if the sale names their lot.
   They then count as a saving, and no longer as a loss.
-- **Does canceling part of a purchase shrink its projection?** No. If the canceled pallets are bought
-  again, the projected totals count them twice. What's achieved is counted once.
-- **How is a manager shut out?** Only by replacing every account's token. A manager can add accounts,
-  and can take a token for any account and approve in its name. That includes the admin's, where the
-  token outlasts a change of ADMIN_TOKEN. Accounts can't be listed or removed.
-- **Is demand steady?** It's taken to be. There's no allowance for seasons, trends or days out of
-  stock, and no safety margin before expiry.
 
 ## Rules that must always hold
 1. I'm never told to buy a pallet that costs as much to hold as it saves.
@@ -35,16 +18,36 @@ SPEC.md is silent on these. Each has the answer that the service uses until the 
 4. Approved purchases never exceed my budget, by even a cent, or my free pallet spaces.
 5. Nothing is bought until a manager approves it, and no plan is bought twice.
 6. Every unit is accounted for once, and only a unit that was really sold counts as a saving.
+7. A disabled account can do nothing, and only the admin can get a token that approves in another's
+   name.
 
 ## Other rules
+**Accounts**
+- Disabling an account ends its access at once and for good. Its past plans and approvals stand.
+  Disabling it again changes nothing, and asking for its token gets 409 `account_disabled`.
+- Only the admin may add a manager, disable one, or get a token for another manager. Others get 403,
+  before any 409. A manager may replace their own token, but can't disable their own account.
+- Only ADMIN_TOKEN signs in to the admin's account. The admin who asks to disable it, or for its
+  token, gets 409 `admin_account`.
+
+**Limits**
+- The budget is one running total, which a manager raises to allow more. Selling the goods doesn't
+  refill it, but canceling undelivered units does.
+- A manager sets how many spaces are left over for buying ahead, after ordinary stock. An approved
+  pallet takes one until its last unit has gone.
+- The limits start at zero, and can't be set below what purchases already take.
+
 **Forecasts**
 - Days change at midnight UTC.
 - The pace is sales less returns in the 84 days before today. For a newer product it's over the
   days since its first movement, but never fewer than 28.
+- Demand is taken to be steady. There's no allowance for seasons, trends or days out of stock, and
+  no safety margin before expiry.
 - Projected sales start tomorrow. An order can't sell before it's due, and an overdue one is taken
   to come tomorrow. A far-off order therefore holds up extra pallets until it has sold.
 - Extra pallets aren't projected to sell before the rise, since ordinary buying covers that time.
 - A pallet costs a full day's storage for each night from its delivery until its last unit goes.
+  Holding cost only includes interest if that's put in the product's daily storage cost.
 - Goods have expired from the start of their `expires_on`.
 
 **Notices and plans**
@@ -58,14 +61,20 @@ SPEC.md is silent on these. Each has the answer that the service uses until the 
 - A plan whose `is_best` is false ran out of search. It keeps every rule, but a better one may exist.
 - An approval buys all of a plan or none, judged by that day's stock, sales and limits. The purchase
   keeps that day's projection and storage cost.
-- The limits start at zero, and can't be set below what purchases already take.
 
 **Stock and savings**
 - A batch of movements is recorded whole or not at all. None may be in the future, take more than
   is on hand, deliver more than is awaited, or deliver before the day that its order was entered.
+- Movements are final, and one can't be dated before its product's latest, so import history first.
+  A mistake is offset by a return, a receipt or a write-off. That mends the stock, but not what a
+  purchase has already reported.
 - Unless they name a lot, goods leave from the delivered lot that was ordered first. A purchase goes
   behind ordinary stock until its rise. Once expired, it's sold last and written off first.
-- A return is a new lot. It doesn't undo a purchase's sale.
+- A return is a new lot. It doesn't undo a purchase's sale, so one that's keyed in by mistake and
+  returned still counts as a saving, and frees its pallets' spaces.
+- If a rise is put off, its purchases still report savings from the announced date.
+- Canceling part of a purchase doesn't shrink its projection. If the canceled pallets are bought
+  again, the projected totals count them twice. What's achieved is counted once.
 - A unit that sells before the rise saves nothing. One that's written off, or has expired on hand,
   loses its price. A purchase has paid if it's finished and its net saving is above zero.
 
