@@ -39,6 +39,24 @@ test "two notices for one product don't count on the same sales" {
   })
 }
 
+test "nothing is bought from a supplier whose old price is above another's new one" {
+  with_server(() => {
+    peas = add_steady_seller("peas")
+    _ = (add_notice(peas, 220), set_limits(1_000_000, 100))
+    bolt = scene.add_rise(peas, "Bolt", 300, 330)
+    expect planned_pallets() == [4, 0]
+
+    plan = admin().get("/plans/1")
+    expect plan.int_at("cost_cents") == 80_000 and plan.int_at("saving_cents") == 8_000
+    expect plan.int_at("holding_cents") == 4_800
+    expect plan.text_at("lines.1.limited_by") == "cheaper_supplier"
+
+    appraisal = admin().get("/notices/{bolt}/appraisal")
+    expect appraisal.int_at("later_price_cents") == 220 and appraisal.int_at("pallets.size") == 0
+    expect appraisal.text_at("limited_by") == "cheaper_supplier"
+  })
+}
+
 test "a plan is kept as it was made, and buys nothing" {
   with_server(() => {
     expect planned_pallets().is_empty()

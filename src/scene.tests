@@ -73,6 +73,33 @@ pub fn add_notice(product: Int, new_price: Int, more: Str = "") -> Int {
   admin().post("/notices", notice_body(product, new_price, more)).int_at("id")
 }
 
+// A notice from any supplier. The price rises, and the goods arrive, on `rises_on`.
+pub fn add_rise(
+  product: Int,
+  supplier: Str,
+  old_price: Int,
+  new_price: Int,
+  rises_on: Str = "2027-03-11",
+) -> Int {
+  body = json.object()
+    .put("product_id", product)
+    .put("supplier", supplier)
+    .put("old_price_cents", old_price)
+    .put("new_price_cents", new_price)
+    .put("rises_on", rises_on)
+
+  admin().post("/notices", body.finish()).int_at("id")
+}
+
+pub fn withdraw(notice: Int) {
+  expect admin().post("/notices/{notice}/withdraw", "").status() == 200
+}
+
+pub fn set_actual_price(notice: Int, cents: Int) {
+  body = json.object().put("cents", cents).finish()
+  expect admin().put("/notices/{notice}/actual-price", body).status() == 200
+}
+
 // Adds a product that sold 10 units a day through February, and has `left` on hand. Of a notice at
 // 220 cents, a pallet then saves 2,000 cents, which pays for 40 days, and takes 10 days to sell.
 pub fn add_steady_seller(sku: Str, left: Int = 90) -> Int {
