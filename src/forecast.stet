@@ -22,9 +22,11 @@ pub fn Pace.of_history(net_sales: Int, first_moved_on: Date, today: Date) -> Pac
 // Units that are already held or ordered, and the first day on which they could sell.
 pub data Batch is Row { sells_from: Date, units: Size }
 
+// `other_price` is the lowest going price of the product's other suppliers, if any has one.
 pub data Offer {
   old_price: Price,
   new_price: Price,
+  other_price: Price? = none,
   units_per_pallet: UnitsPerPallet,
   storage_rate: StorageRate,
   arrives_on: Date,
@@ -176,6 +178,15 @@ fn day_of(tick: i128, pace: Pace, today: Date) -> Date? {
 
 pub fn appraise(offer: Offer, ahead: [Batch], pace: Pace, today: Date) -> Appraisal {
   claim result.pallets.size <= offer.pallets
+
+  // Nobody is told to buy ahead what another supplier will sell them for as little, or promised
+  // more than they'd save over buying it there.
+  claim every pallet in result.pallets {
+    if offer.other_price is some(other) {
+      offer.old_price < other
+        and pallet.saving_cents <= (other - offer.old_price) * offer.units_per_pallet
+    }
+  }
 
   // Each saves more than it costs to hold from its delivery until its last unit goes.
   claim every pallet in result.pallets {

@@ -59,6 +59,7 @@ fn add_notice(edit books: Ledger, product: Size, edit rng: Rng) {
   notice = Notice {
     id: books.notices.size + 1,
     product,
+    supplier: ["Acme", "Bolt", "acme"][rng.below(3)],
     old_price,
     new_price: old_price + 1 + rng.below(30),
     arrives_on: books.today + rng.below(6),
@@ -69,7 +70,7 @@ fn add_notice(edit books: Ledger, product: Size, edit rng: Rng) {
 
   var body = json.object()
     .put("product_id", books.products[product].id)
-    .put("supplier", "Acme")
+    .put("supplier", notice.supplier)
     .put("old_price_cents", notice.old_price)
     .put("new_price_cents", notice.new_price)
     .put("arrives_on", "{date_of(notice.arrives_on)}")
@@ -81,13 +82,16 @@ fn add_notice(edit books: Ledger, product: Size, edit rng: Rng) {
   books.notices.push(notice)
 }
 
-// Withdraws the notice, and says what its price really became.
-fn settle(edit notice: Notice, cents: Int) {
-  expect admin().post("/notices/{notice.id}/withdraw", "").status() == 200
-  body = json.object().put("cents", cents).finish()
-  expect admin().put("/notices/{notice.id}/actual-price", body).status() == 200
+fn withdraw(edit notice: Notice) {
+  scene.withdraw(notice.id)
   notice.is_withdrawn = true
-  notice.actual_price = cents
+}
+
+// A notice that's still open has to be withdrawn first.
+fn set_actual_price(edit books: Ledger, at: Size, cents: Int) {
+  if books.is_open(books.notices[at]) { withdraw(edit books.notices[at]) }
+  scene.set_actual_price(books.notices[at].id, cents)
+  books.notices[at].actual_price = cents
 }
 
 fn set_limits(edit books: Ledger, budget: Int, spaces: Int) {
@@ -160,7 +164,7 @@ fn take_a_step(edit books: Ledger, edit rng: Rng) {
   awaited = draw_lot(books, edit rng, lot => lot.awaited() > 0)
   stocked = draw_lot(books, edit rng, lot => lot.on_hand() > 0)
   leaving = if rng.below(4) == 0 { some(stocked) } else { none }
-  match rng.below(40) {
+  match rng.below(43) {
     0..=5 => {
       days = 1 + rng.below(5)
       move_clock(day * days)
@@ -173,15 +177,16 @@ fn take_a_step(edit books: Ledger, edit rng: Rng) {
     20 => move(edit books, draw_movement(books, :customer_return, none, edit rng))
     21 => order(edit books, product, 1 + rng.below(6), books.today - 2 + rng.below(10))
     22..=23 => cancel(edit books, awaited)
-    24..=26 => add_notice(edit books, product, edit rng)
-    27 => settle(edit books.notices[rng.below(books.notices.size)], 1 + rng.below(50))
-    28 => change_storage_rate(edit books, product, 1 + rng.below(4))
-    29..=31 => {
+    24..=27 => add_notice(edit books, product, edit rng)
+    28 => withdraw(edit books.notices[rng.below(books.notices.size)])
+    29..=30 => set_actual_price(edit books, rng.below(books.notices.size), 1 + rng.below(50))
+    31 => change_storage_rate(edit books, product, 1 + rng.below(4))
+    32..=34 => {
       budget = max(books.spent() - 50 + rng.below(600), 0)
       set_limits(edit books, budget, max(books.spaces_in_use() - 1 + rng.below(7), 0))
     }
-    32..=34 => make_plan(edit books)
-    35..=37 => approve(edit books, max(books.plans.size - 1 - rng.below(2), 0))
+    35..=37 => make_plan(edit books)
+    38..=40 => approve(edit books, max(books.plans.size - 1 - rng.below(2), 0))
     else => buy(edit books)
   }
 }
@@ -226,6 +231,7 @@ fn compare_reports(books: Ledger) {
   expect listed.int_at("items.size") == reports.size
   for at, report in reports {
     expect listed.json_at("items.{at}.achieved") == achieved_json([report])
+    expect listed.int_at("items.{at}.later_price_cents") == report.later_price
     expect listed.text_at("items.{at}.verdict") == report.verdict
   }
 
@@ -242,6 +248,8 @@ fn compare_appraisals(books: Ledger) {
     reply = admin().get("/notices/{notice.id}/appraisal")
     expect reply.json_at("pace") == json.encode(books.pace(notice.product))
     expect reply.json_at("pallets") == json.encode(books.worthwhile(notice))
+    expect (reply.text_at("limited_by") == "cheaper_supplier")
+      == (books.later_price(notice) <= notice.old_price)
   }
 }
 

@@ -17,6 +17,7 @@ pub data Movement { product: Size, kind: Kind, units: Int, day: Int, lot: Size? 
 pub data Notice {
   id: Int,
   product: Size,
+  supplier: Text,
   old_price: Int,
   new_price: Int,
   arrives_on: Int,
@@ -28,7 +29,7 @@ pub data Notice {
 }
 
 // What's known of a lot that was bought ahead.
-pub data Deal { notice: Notice, storage_rate: Int }
+pub data Deal { notice: Notice, other_prices: List<Int>, storage_rate: Int }
 
 // Each list has the day on which each unit came or went.
 pub data Lot {
@@ -161,6 +162,30 @@ fn Ledger.stock(self, product: Size) -> List<Batch> {
   batches
 }
 
+// The going price of each of the product's other suppliers.
+fn Ledger.other_prices(self, own: Notice) -> List<Int> {
+  known = @notices.filter(notice => {
+    notice.product == own.product and not notice.is_withdrawn and @today - notice.rises_on <= 84
+  })
+
+  var prices = List<Int>()
+  for notice in known.filter(each => each.supplier != own.supplier) {
+    is_superseded = known.any(each => {
+      each.supplier == notice.supplier and (each.rises_on, each.id) > (notice.rises_on, notice.id)
+    })
+
+    if not is_superseded { prices.push(notice.actual_price else notice.new_price) }
+  }
+
+  prices
+}
+
+fn lowest(own: Int, others: [Int]) -> Int { min(own, others.min() else own) }
+
+pub fn Ledger.later_price(self, notice: Notice) -> Int {
+  lowest(notice.new_price, @other_prices(notice))
+}
+
 // The forecast is proved, so this only has to find what it should be given.
 pub fn Ledger.worthwhile(self, notice: Notice) -> List<Pallet> {
   product = @products[notice.product]
@@ -170,7 +195,7 @@ pub fn Ledger.worthwhile(self, notice: Notice) -> List<Pallet> {
 
   offer = Offer {
     old_price: notice.old_price,
-    new_price: notice.new_price,
+    new_price: @later_price(notice),
     units_per_pallet: product.per_pallet,
     storage_rate: product.storage_rate,
     arrives_on: date_of(max(notice.arrives_on, @today)),
@@ -215,19 +240,23 @@ pub fn Ledger.buy(edit self, plan: Plan) {
       placed_on: @today,
       due_on: max(notice.arrives_on, @today),
       units: line.pallets * product.per_pallet,
-      deal: Deal { notice, storage_rate: product.storage_rate },
+      deal: Deal {
+        notice,
+        other_prices: @other_prices(notice),
+        storage_rate: product.storage_rate,
+      },
     })
   }
 }
 
 // ## Reports
 
-pub data Report { saving: Int, holding: Int, loss: Int, verdict: Text }
+pub data Report { later_price: Int, saving: Int, holding: Int, loss: Int, verdict: Text }
 
 pub fn Ledger.report(self, lot: Lot, deal: Deal) -> Report {
   notice = @notices.first_where(each => each.id == deal.notice.id) else panic("notices are kept")
-  rise = (notice.actual_price else notice.new_price) - notice.old_price
-  saving = rise * lot.sold.count(day => day >= notice.rises_on)
+  later_price = lowest(notice.actual_price else notice.new_price, deal.other_prices)
+  saving = (later_price - notice.old_price) * lot.sold.count(day => day >= notice.rises_on)
   holding = deal.storage_rate * lot.pallet_nights(@products[lot.product].per_pallet, @today)
 
   var loss = notice.old_price * lot.written_off.size
@@ -243,5 +272,5 @@ pub fn Ledger.report(self, lot: Lot, deal: Deal) -> Report {
     "did_not_pay"
   }
 
-  Report { saving, holding, loss, verdict }
+  Report { later_price, saving, holding, loss, verdict }
 }
