@@ -3,9 +3,6 @@
 ## Open questions
 SPEC.md is silent on these. Each has the answer that the service uses until the owner gives another.
 
-- **Are a product's suppliers compared?** No. A saving is measured against the same notice's new
-  price. So a plan prefers a rise from 300 to 330 cents to one from 200 to 220, and reports a saving
-  though the other supplier was cheaper throughout. Enter only the notices that you'd buy under.
 - **What if a rise is called off?** Its purchases report savings at the announced price, even if the
   notice is withdrawn, until the actual price is recorded.
 - **Can expired goods be sold?** Yes, once nothing else is on hand or if the sale names their lot.
@@ -20,6 +17,7 @@ SPEC.md is silent on these. Each has the answer that the service uses until the 
 6. Every unit is accounted for once, and only a unit that was really sold counts as a saving.
 7. A disabled account can do nothing, and only the admin can get a token that approves in another's
    name.
+8. I'm never told to buy ahead at or above another supplier's going price.
 
 ## Other rules
 **Accounts**
@@ -50,6 +48,17 @@ SPEC.md is silent on these. Each has the answer that the service uses until the 
   Holding cost only includes interest if that's put in the product's daily storage cost.
 - Goods have expired from the start of their `expires_on`.
 
+**Comparing suppliers**
+- A supplier's going price for a product comes from its notice with the latest `rises_on`, and then
+  the highest id. It's the actual price if one is recorded, and else the new price. Notices that are
+  withdrawn, or that rose over 84 days ago, are left out. Suppliers are told apart by exact name.
+- A notice's later price is the lowest of its own new price and the other suppliers' going prices.
+  Appraisals, plans and approvals measure savings against it. If it isn't above the old price, there
+  are no pallets, and `limited_by` is `cheaper_supplier`, whatever else applies.
+- A purchase keeps the other suppliers' lowest going price as it was at approval. Its report uses the
+  lower of that and its own notice's actual or announced price. Purchases from before suppliers were
+  compared have no such price.
+
 **Notices and plans**
 - A notice is open until it's withdrawn or its `rises_on` begins. To change one, withdraw it and
   enter another. `arrives_on` defaults to `rises_on`, and `max_pallets` counts across all plans.
@@ -59,8 +68,8 @@ SPEC.md is silent on these. Each has the answer that the service uses until the 
 - The actual price can only be recorded once the notice has closed. Withdrawing doesn't change it.
 - A plan buys under at most one notice for each product. A later plan may use another.
 - A plan whose `is_best` is false ran out of search. It keeps every rule, but a better one may exist.
-- An approval buys all of a plan or none, judged by that day's stock, sales and limits. The purchase
-  keeps that day's projection and storage cost.
+- An approval buys all of a plan or none, judged by that day's stock, sales, prices and limits. The
+  purchase keeps that day's projection and storage cost.
 
 **Stock and savings**
 - A batch of movements is recorded whole or not at all. None may be in the future, take more than

@@ -6,7 +6,11 @@ announced price rises, and then follows those units to see whether the gamble pa
 Clerks record stock movements, and buyers enter suppliers' notices. A *plan* works out how long each
 extra pallet would sit, and shares the budget and the floor space for the greatest saving after
 storage. Once a manager approves it, each purchase becomes a *lot*, which sales draw down.
-NOTES.md has the open questions and the finer rules.
+NOTES.md has the finer rules.
+
+A saving is measured against the *later price*, which is the notice's new price, or another
+supplier's going price if that's lower. **Only prices after an entered rise are compared.** A supplier
+who has given no notice, or whose last rise was over 84 days ago, isn't known to be cheaper.
 
 ## Running it
 It needs Postgres 14 or later. Set DATABASE_URL, or leave it unset for a development database.

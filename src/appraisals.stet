@@ -1,4 +1,5 @@
-// Gathers what the forecast needs to know about a notice, from its product's sales and lots.
+// Gathers what the forecast needs to know about a notice, from its product's sales, lots and other
+// notices.
 import error
 import json { Json }
 import sql { Row }
@@ -7,7 +8,7 @@ import server/db { Tx }
 import server/http
 import server/verbs { Verbs }
 import ./access { Clerk }
-import ./amounts { StorageRate, UnitsPerPallet }
+import ./amounts { Price, StorageRate, UnitsPerPallet }
 import ./calendar
 import ./forecast { Appraisal, Batch, Limit, Offer, Pace, Pallet, history_days }
 import ./notices { Notice }
@@ -83,6 +84,33 @@ fn load_bought(edit tx: Tx, notice_ids: [Int]) -> Map<Int, Int> {
   Map.of(rows, bought => (bought.notice_id, bought.pallets))
 }
 
+// A notice says what its supplier charges for this many days after the rise.
+const going_price_days = 84
+
+data GoingPrice is Row { product_id: Int, supplier: Text, cents: Price }
+
+// Returns each product's two lowest going prices. They're from different suppliers, so whichever
+// supplier is left out, the lowest of the rest is among them.
+fn load_going_prices(edit tx: Tx, product_ids: [Int], today: Date) -> Map<Int, List<GoingPrice>> {
+  rows = tx.all<GoingPrice>("""
+    select product_id, supplier, cents from (
+      select *, row_number() over (partition by product_id order by cents) as place from (
+        select distinct on (product_id, supplier)
+          product_id, supplier, coalesce(actual_price_cents, new_price_cents) as cents
+        from {access.notices()}
+        where product_id = any({product_ids}) and not is_withdrawn
+          and rises_on >= {today}::date - {going_price_days}::int
+        order by product_id, supplier, rises_on desc, id desc) going) ranked
+    where place <= 2
+    """)
+
+  rows.group_by(price => price.product_id)
+}
+
+fn lowest_of_others(prices: [GoingPrice], supplier: Str) -> Price? {
+  prices.filter(price => price.supplier != supplier).map(price => price.cents).min()
+}
+
 // Returns a prospect for each of `open`, in the same order.
 pub fn load(edit tx: Tx, open: [Notice], today: Date) -> List<Prospect> {
   claim if succeeds {
@@ -103,6 +131,7 @@ pub fn load(edit tx: Tx, open: [Notice], today: Date) -> List<Prospect> {
   product_ids = Set.of(open.map(notice => notice.product_id)).keys()
   histories = load_histories(edit tx, product_ids, today)
   stock = load_stock(edit tx, product_ids, today)
+  going_prices = load_going_prices(edit tx, product_ids, today)
   bought = load_bought(edit tx, open.map(notice => notice.id.value))
 
   open.map(notice => {
@@ -110,6 +139,7 @@ pub fn load(edit tx: Tx, open: [Notice], today: Date) -> List<Prospect> {
     offer = Offer {
       old_price: notice.old_price_cents,
       new_price: notice.new_price_cents,
+      other_price: lowest_of_others(going_prices[notice.product_id], notice.supplier),
       units_per_pallet: history.units_per_pallet,
       storage_rate: history.storage_rate,
       arrives_on: max(notice.arrives_on, today),
@@ -132,6 +162,7 @@ pub fn load(edit tx: Tx, open: [Notice], today: Date) -> List<Prospect> {
 data AppraisalView is Json {
   pace: Pace,
   units_ahead: Int,
+  later_price_cents: Int,
   pallet_cost_cents: Int,
   pallets: List<Pallet>,
   limited_by: Limit,
@@ -149,6 +180,7 @@ fn show_appraisal(_: Clerk, edit tx: Tx, id: Int) -> AppraisalView {
   AppraisalView {
     pace: prospect.pace,
     units_ahead: prospect.ahead.sum(batch => batch.units),
+    later_price_cents: prospect.offer.later_price(),
     pallet_cost_cents: prospect.offer.pallet_cost(),
     pallets,
     limited_by,

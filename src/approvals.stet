@@ -5,6 +5,7 @@ import sql { Row }
 import time { Date }
 import server/db { Tx }
 import server/http
+import server/row_ids
 import server/verbs { Verbs }
 import ./access { Manager }
 import ./amounts { Price, StorageRate, UnitsPerPallet }
@@ -30,6 +31,7 @@ pub data Purchase {
   pallets: Int,
   units_per_pallet: UnitsPerPallet,
   unit_price_cents: Price,
+  other_price_cents: Price?,
   storage_rate: StorageRate,
   projected_saving_cents: Int,
   projected_holding_cents: Int,
@@ -37,7 +39,12 @@ pub data Purchase {
 }
 
 pub Purchase is Row
-pub Purchase is Json { storage_rate as "storage_cents_per_pallet_day" }
+pub Purchase is row_ids.Searchable { skip other_price_cents }
+
+pub Purchase is Json {
+  storage_rate as "storage_cents_per_pallet_day"
+  skip other_price_cents
+}
 
 data Approved is Json { purchases: List<Purchase> }
 
@@ -60,6 +67,7 @@ spec fn Purchase.is_as_confirmed(self, choice: Choice, line: Line) -> Bool {
     and @pallets == choice.pallets
     and @units_per_pallet == offer.units_per_pallet
     and @unit_price_cents == offer.old_price
+    and @other_price_cents == offer.other_price
     and @storage_rate == offer.storage_rate
     and @projected_saving_cents == line.saving_cents
     and @projected_holding_cents == line.holding_cents
@@ -184,6 +192,7 @@ fn purchase_of(plan_id: Int, lot_id: Int, offer: Offer, line: Line) -> Purchase 
     pallets: line.pallets,
     units_per_pallet: offer.units_per_pallet,
     unit_price_cents: offer.old_price,
+    other_price_cents: offer.other_price,
     storage_rate: offer.storage_rate,
     projected_saving_cents: line.saving_cents,
     projected_holding_cents: line.holding_cents,

@@ -228,5 +228,21 @@ pub Migrations is db.Schema {
         select product_id, day, sum(net_sales_of(kind, units)) from movement group by product_id, day
         """,
     ).ignorable(),
+
+    // The lowest going price of the other suppliers, on the day of approval.
+    db.step(
+      "add_other_price",
+      """
+        alter table purchase add other_price_cents bigint
+          constraint bought_below_other_price check (other_price_cents > unit_price_cents)
+        """,
+    ),
+    db.step(
+      "index_notice_by_product",
+      """
+        create index concurrently if not exists notice_by_product on notice (product_id, rises_on)
+        where not is_withdrawn
+        """,
+    ),
   ]
 }

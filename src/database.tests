@@ -31,6 +31,7 @@ data Buying {
   pallets: Int = 1,
   per_pallet: Int = 100,
   price: Int = 200,
+  other_price: Int? = none,
 }
 
 // The last statement is the approval.
@@ -42,7 +43,7 @@ fn Buying.statements(self) -> List<Statement> {
       """,
     """
       insert into purchase
-      values (99, 2, 1, {@pallets}, {@per_pallet}, {@price}, 50, 1, 0, '2027-04-01')
+      values (99, 2, 1, {@pallets}, {@per_pallet}, {@price}, 50, 1, 0, '2027-04-01', {@other_price})
       """,
     "update plan set approved_on = '2027-03-01', approved_by = 1 where id = 2",
   ]
@@ -88,6 +89,7 @@ test "the database refuses a purchase that differs from its plan, or that's chan
       breaks("purchase_is_as_planned", wrong.statements())
     }
 
+    breaks("bought_below_other_price", Buying { other_price: 200 }.statements())
     expect outcome_of(Buying {}.statements()) == "saved"
     breaks("purchase_is_final", ["update purchase set unit_price_cents = 1"])
     breaks("purchase_is_kept", ["delete from purchase"])

@@ -26,7 +26,7 @@ pub data Batch is Row { sells_from: Date, units: Size }
 pub data Offer {
   old_price: Price,
   new_price: Price,
-  other_price: Price? = none,
+  other_price: Price?,
   units_per_pallet: UnitsPerPallet,
   storage_rate: StorageRate,
   arrives_on: Date,
@@ -36,14 +36,27 @@ pub data Offer {
 }
 
 pub fn Offer.pallet_cost(self) -> Int { @old_price * @units_per_pallet }
-pub fn Offer.pallet_saving(self) -> Int { (@new_price - @old_price) * @units_per_pallet }
+pub fn Offer.pallet_saving(self) -> Int { (@later_price() - @old_price) * @units_per_pallet }
+
+// What a unit would cost after the rise, from whichever supplier is cheapest.
+pub fn Offer.later_price(self) -> Price {
+  claim result - @old_price == @unit_saving()
+
+  if @other_price is some(other) { min(@new_price, other) } else { @new_price }
+}
+
+// What a unit saves over the best that could be done by waiting.
+pub spec fn Offer.unit_saving(self) -> Int {
+  if @other_price is some(other) and other < @new_price { return other - @old_price }
+  @new_price - @old_price
+}
 
 pub data Pallet is Json { sold_out_on: Date, days_held: Int, saving_cents: Int, holding_cents: Int }
 
 pub fn Pallet.gain(self) -> Int { @saving_cents - @holding_cents }
 
 // Why one more pallet isn't worth buying.
-pub type Limit = no_more_offered | would_not_sell | would_expire | holding_cost
+pub type Limit = no_more_offered | would_not_sell | would_expire | holding_cost | cheaper_supplier
 pub Limit is Json
 pub Limit is Row
 
@@ -84,7 +97,7 @@ pub spec fn have_sold_by(
 // Whether a pallet that's emptied on `day` is still fresh, and has saved more than it cost to hold.
 pub spec fn pays_if_sold_on(day: Date, offer: Offer) -> Bool {
   (offer.expires_on is not some(expiry) or days_between(day, expiry) > 0)
-    and (offer.new_price - offer.old_price) * offer.units_per_pallet
+    and offer.unit_saving() * offer.units_per_pallet
       > offer.storage_rate * days_between(offer.arrives_on, day)
 }
 
@@ -188,9 +201,11 @@ pub fn appraise(offer: Offer, ahead: [Batch], pace: Pace, today: Date) -> Apprai
     }
   }
 
+  claim (result.limited_by is :cheaper_supplier) == (offer.unit_saving() <= 0)
+
   // Each saves more than it costs to hold from its delivery until its last unit goes.
   claim every pallet in result.pallets {
-    pallet.saving_cents == (offer.new_price - offer.old_price) * offer.units_per_pallet
+    pallet.saving_cents == offer.unit_saving() * offer.units_per_pallet
       and pallet.holding_cents
         == offer.storage_rate * days_between(offer.arrives_on, pallet.sold_out_on)
       and pallet.saving_cents > pallet.holding_cents
@@ -247,6 +262,10 @@ pub fn appraise(offer: Offer, ahead: [Batch], pace: Pace, today: Date) -> Apprai
   // Each sits at least as long as the one before, which the search for the best plan relies on.
   claim every at in 1..result.pallets.size {
     result.pallets[at].days_held >= result.pallets[at - 1].days_held
+  }
+
+  if offer.later_price() <= offer.old_price {
+    return Appraisal { pallets: [], limited_by: :cheaper_supplier }
   }
 
   start = extra_sales_start(offer, ahead, pace, today)

@@ -9,6 +9,7 @@ fn peas() -> Offer {
   Offer {
     old_price: 200,
     new_price: 220,
+    other_price: none,
     units_per_pallet: 100,
     storage_rate: 50,
     arrives_on: in_days(10),
@@ -93,6 +94,7 @@ test "it picks exactly the pallets that pay when stock is sold a day at a time" 
   offer = Offer {
     old_price: 100,
     new_price: 100 + 3 * rise,
+    other_price: none,
     units_per_pallet: per_pallet,
     storage_rate: 2,
     arrives_on: in_days(2 * days.0),

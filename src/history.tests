@@ -248,6 +248,7 @@ fn compare_appraisals(books: Ledger) {
     reply = admin().get("/notices/{notice.id}/appraisal")
     expect reply.json_at("pace") == json.encode(books.pace(notice.product))
     expect reply.json_at("pallets") == json.encode(books.worthwhile(notice))
+    expect reply.int_at("later_price_cents") == books.later_price(notice)
     expect (reply.text_at("limited_by") == "cheaper_supplier")
       == (books.later_price(notice) <= notice.old_price)
   }

@@ -196,6 +196,7 @@ pub fn Ledger.worthwhile(self, notice: Notice) -> List<Pallet> {
   offer = Offer {
     old_price: notice.old_price,
     new_price: @later_price(notice),
+    other_price: none,
     units_per_pallet: product.per_pallet,
     storage_rate: product.storage_rate,
     arrives_on: date_of(max(notice.arrives_on, @today)),

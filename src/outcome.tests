@@ -54,6 +54,7 @@ test "if sales keep their pace, a purchase achieves what was projected" (
   offer = Offer {
     old_price: 100,
     new_price: 110,
+    other_price: none,
     units_per_pallet: per_pallet,
     storage_rate: 1,
     arrives_on: in_days(arrival),

@@ -24,8 +24,8 @@ pub data Line {
 pub Line is Row
 pub Line is Json { writes_null = true }
 
-// Whether a buyer can trust the line: it's at the notice's prices, and even its last pallet sells
-// while it's fresh and saves more than it costs to hold.
+// Whether a buyer can trust the line: it's at the offer's prices, no other supplier is as cheap,
+// and even its last pallet sells while it's fresh and saves more than it costs to hold.
 pub spec fn Line.is_sound_for(self, prospect: Prospect) -> Bool {
   opaque
   offer = prospect.offer
@@ -33,9 +33,10 @@ pub spec fn Line.is_sound_for(self, prospect: Prospect) -> Bool {
     and @product_id == prospect.product_id
     and @pallets <= offer.pallets
     and @cost_cents == @pallets * (offer.old_price * offer.units_per_pallet)
-    and @saving_cents == @pallets * ((offer.new_price - offer.old_price) * offer.units_per_pallet)
+    and @saving_cents == @pallets * (offer.unit_saving() * offer.units_per_pallet)
     and if @sold_out_on is some(day) {
       @pallets > 0
+        and (offer.other_price is not some(other) or offer.old_price < other)
         and @saving_cents > @holding_cents
         and have_sold_by(day, @pallets, offer, prospect.ahead, prospect.pace, prospect.today)
         and pays_if_sold_on(day, offer)

@@ -23,10 +23,12 @@ pub fn add_routes(edit router: http.Router<Text>) {
 
 data Followed is Row { purchase: Purchase, product_id: Int, later_price_cents: Price, lot: Lot }
 
+// `least` skips a null, which is what a purchase has if no other supplier had a going price.
 fn followed() -> sql.Rows<Followed> {
   """
     select purchase.*, lot.*,
-      coalesce(notice.actual_price_cents, notice.new_price_cents) as later_price_cents
+      least(coalesce(notice.actual_price_cents, notice.new_price_cents), purchase.other_price_cents)
+        as later_price_cents
     from {access.purchases()}
       join {access.lots()} on lot.id = purchase.lot_id
       join {access.notices()} on notice.id = purchase.notice_id

@@ -1,0 +1,124 @@
+// How other suppliers' prices bear on a notice, from its appraisal to its purchase's report.
+import keys { KeyChecks }
+import server/scenarios { day, move_clock }
+import ./scene {
+  add_notice, add_rise, add_steady_seller, admin, approve, make_plan, movement, record,
+  set_actual_price, set_limits, with_server, withdraw,
+}
+
+with scenarios
+with Keys, KeyChecks = scene.fake_keys()
+
+// Returns the notice's later price, and how many pallets are worth buying under it.
+fn appraised(notice: Int) -> (Int, Int) {
+  reply = admin().get("/notices/{notice}/appraisal")
+  (reply.int_at("later_price_cents"), reply.int_at("pallets.size"))
+}
+
+fn reported_price(lot: Int) -> Int { admin().get("/purchases/{lot}").int_at("later_price_cents") }
+
+test "a saving is measured against the cheapest supplier, and a purchase keeps that price" {
+  with_server(() => {
+    peas = add_steady_seller("peas")
+    (acme, bolt) = (add_notice(peas, 220), add_rise(peas, "Bolt", 205, 212))
+    expect appraised(acme) == (212, 2) and appraised(bolt) == (212, 1)
+
+    _ = set_limits(1_000_000, 100)
+    plan = admin().post("/plans", "")
+    expect plan.int_at("lines.0.pallets") == 2 and plan.int_at("lines.1.pallets") == 0
+    expect plan.int_at("saving_cents") == 2_400 and plan.int_at("holding_cents") == 1_400
+
+    lot = approve(plan.int_at("id")).int_at("purchases.0.lot_id")
+    withdraw(bolt)
+    expect reported_price(lot) == 212
+
+    move_clock(day * 10)
+    set_actual_price(acme, 230)
+    expect reported_price(lot) == 212
+    set_actual_price(acme, 208)
+    expect reported_price(lot) == 208
+  })
+}
+
+test "a dearer supplier's price is kept too, in case the rise is larger than announced" {
+  with_server(() => {
+    peas = add_steady_seller("peas")
+    (acme, _) = (add_notice(peas, 220), add_rise(peas, "Bolt", 300, 330))
+    _ = set_limits(1_000_000, 100)
+    lot = approve(make_plan()).int_at("purchases.0.lot_id")
+    expect reported_price(lot) == 220
+
+    move_clock(day * 10)
+    set_actual_price(acme, 400)
+    expect reported_price(lot) == 330
+  })
+}
+
+test "an approval goes by the other suppliers' prices on its own day" {
+  with_server(() => {
+    peas = add_steady_seller("peas")
+    _ = (add_notice(peas, 220), set_limits(1_000_000, 100))
+    (plan, supplier) = (make_plan(), each("Bolt", "acme", "Acme ", "Acme"))
+    second = add_rise(peas, supplier, 205, 212)
+    if supplier != "Acme" {
+      expect approve(plan).text_at("code") == "not_worthwhile"
+      expect admin().get("/purchases").int_at("items.size") == 0
+      withdraw(second)
+    }
+
+    expect approve(plan).int_at("purchases.0.projected_saving_cents") == 8_000
+  })
+}
+
+test "a past rise gives a going price for 84 days, unless there's later word" {
+  with_server(() => {
+    peas = scene.add_product("peas")
+    bolt = add_rise(peas, "Bolt", 190, 212, "2027-03-02")
+
+    // On May 25, that rise was 84 days ago, and peas sell 10 a day.
+    move_clock(day * 85)
+    _ = record(peas, [movement("receipt", 370, "2027-04-27"), movement("sale", 280, "2027-05-24")])
+    acme = add_rise(peas, "Acme", 200, 220, "2027-06-04")
+    expect appraised(acme) == (212, 2)
+
+    match each(0..3) {
+      0 => set_actual_price(bolt, 240)
+      1 => _ = add_rise(peas, "Bolt", 212, 230, "2027-06-04")
+      else => {
+        _ = record(peas, [movement("sale", 10, "2027-05-25")])
+        move_clock(day)
+      }
+    }
+
+    expect appraised(acme) == (220, 4)
+  })
+}
+
+test "a going price is from the supplier's latest rise, and then its latest notice" {
+  with_server(() => {
+    peas = add_steady_seller("peas")
+    acme = add_notice(peas, 220)
+    _ = add_rise(add_steady_seller("beans"), "Bolt", 100, 101, "2027-04-01")
+    _ = add_rise(peas, "Bolt", 190, 211, "2027-03-20")
+    _ = add_rise(peas, "Bolt", 190, 205, "2027-03-19")
+    expect appraised(acme).0 == 211
+
+    latest = add_rise(peas, "Bolt", 190, 215, "2027-03-20")
+    expect appraised(acme).0 == 215
+
+    withdraw(latest)
+    set_actual_price(latest, 201)
+    expect appraised(acme).0 == 211
+  })
+}
+
+test "a supplier that's just as cheap rules a notice out, whatever else does" {
+  with_server(() => {
+    product = if each(true, false) { add_steady_seller("peas") } else { scene.add_product("okra") }
+    acme = add_notice(product, 900, each("", `"max_pallets":0`, `"expires_on":"2027-03-02"`))
+    _ = (add_rise(product, "Cole", 100, 800), add_rise(product, "Dove", 100, 700))
+    _ = add_rise(product, "Bolt", 100, 200)
+    expect appraised(acme) == (200, 0)
+    expect admin().get("/notices/{acme}/appraisal").text_at("limited_by") == "cheaper_supplier"
+  })
+}
