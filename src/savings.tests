@@ -65,6 +65,36 @@ test "a purchase that's still on hand when it expires is reported as a loss" {
   })
 }
 
+test "a purchase whose rise was called off is unconfirmed until its actual price is recorded" {
+  with_server(() => {
+    peas = add_steady_seller("peas")
+    (notice, _) = (add_notice(peas, 220, `"max_pallets":1`), set_limits(1_000_000, 100))
+    lot = approve(make_plan()).int_at("purchases.0.lot_id")
+    scene.withdraw(notice)
+
+    move_clock(day * 19)
+    _ = record(peas, [
+      movement("sale", 90, "2027-03-10"),
+      movement("receipt", 100, "2027-03-11", lot),
+      movement("sale", 100, "2027-03-20"),
+    ])
+
+    report = admin().get("/purchases/{lot}")
+    expect report.text_at("verdict") == "unconfirmed" and report.int_at("later_price_cents") == 200
+    unconfirmed = `{"saving_cents":0,"holding_cents":450,"loss_cents":0,"net_cents":-450}`
+    expect report.json_at("achieved") == unconfirmed
+    expect admin().get("/savings").json_at("still_open.achieved") == unconfirmed
+    expect admin().get("/savings").int_at("finished.purchases") == 0
+
+    for (cents, verdict, net) in [(220, "paid", 1_550), (200, "did_not_pay", -450)] {
+      scene.set_actual_price(notice, cents)
+      expect admin().get("/purchases/{lot}").text_at("verdict") == verdict
+      expect admin().get("/savings").int_at("finished.achieved.net_cents") == net
+      expect admin().get("/savings").int_at("still_open.purchases") == 0
+    }
+  })
+}
+
 test "the totals keep finished purchases apart from open ones, and leave out canceled ones" {
   with_server(() => {
     products = ["peas", "beans", "okra", "corn"].map(sku => add_steady_seller(sku))
