@@ -236,7 +236,7 @@ fn compare_reports(books: Ledger) {
   }
 
   savings = admin().get("/savings")
-  open = reports.filter(report => report.verdict == "still_open")
+  open = reports.filter(report => report.verdict is "still_open" | "unconfirmed")
   finished = reports.filter(report => report.verdict is "paid" | "did_not_pay")
   expect savings.json_at("still_open.achieved") == achieved_json(open)
   expect savings.json_at("finished.achieved") == achieved_json(finished)

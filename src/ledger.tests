@@ -256,7 +256,10 @@ pub data Report { later_price: Int, saving: Int, holding: Int, loss: Int, verdic
 
 pub fn Ledger.report(self, lot: Lot, deal: Deal) -> Report {
   notice = @notices.first_where(each => each.id == deal.notice.id) else panic("notices are kept")
-  later_price = lowest(notice.actual_price else notice.new_price, deal.other_prices)
+  is_called_off = notice.is_withdrawn and notice.actual_price is none
+  var later_price = lowest(notice.actual_price else notice.new_price, deal.other_prices)
+  if is_called_off { later_price = notice.old_price }
+
   saving = (later_price - notice.old_price) * lot.sold.count(day => day >= notice.rises_on)
   holding = deal.storage_rate * lot.pallet_nights(@products[lot.product].per_pallet, @today)
 
@@ -267,6 +270,8 @@ pub fn Ledger.report(self, lot: Lot, deal: Deal) -> Report {
     "still_open"
   } else if lot.received.is_empty() {
     "canceled"
+  } else if is_called_off {
+    "unconfirmed"
   } else if saving > holding + loss {
     "paid"
   } else {

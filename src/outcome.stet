@@ -4,12 +4,22 @@ import time { Date }
 import ./amounts { Price, StorageRate, UnitsPerPallet }
 import ./lots { Lot }
 
-// `later_price` is what a unit would have cost after the rise. It may be below `price_paid`.
+// What was agreed at approval, and what the notice says now. `other_price` is the lowest going
+// price that the other suppliers had then.
 pub data Terms {
   price_paid: Price,
-  later_price: Price,
+  announced_price: Price,
+  actual_price: Price? = none,
+  other_price: Price? = none,
+  is_withdrawn: Bool = false,
   units_per_pallet: UnitsPerPallet,
   storage_rate: StorageRate,
+}
+
+// What a unit would have cost after the rise. It may be below `price_paid`.
+pub fn Terms.later_price(self) -> Price {
+  own = @actual_price else @announced_price
+  if @other_price is some(other) { min(own, other) } else { own }
 }
 
 pub type Verdict = still_open | paid | did_not_pay | canceled
@@ -34,7 +44,8 @@ pub fn Achieved.add(edit self, other: Achieved) {
 // A unit that sold before the rise saved nothing, since it could still have been bought at the old
 // price. One that has expired is a loss even before it's written off.
 pub fn achieved(lot: Lot, terms: Terms, today: Date) -> Achieved {
-  claim result.saving_cents == (lot.sold - lot.sold_early) * (terms.later_price - terms.price_paid)
+  claim result.saving_cents
+    == (lot.sold - lot.sold_early) * (terms.later_price() - terms.price_paid)
   claim result.net_cents == result.saving_cents - result.holding_cents - result.loss_cents
 
   // Open or not, it has paid for each night so far, and lost what's written off or has expired.
@@ -51,7 +62,7 @@ pub fn achieved(lot: Lot, terms: Terms, today: Date) -> Achieved {
   claim if lot.awaited == 0 and lot.on_hand == 0 {
     result.net_cents
       == lot.sold_early * terms.price_paid
-        + (lot.sold - lot.sold_early) * terms.later_price
+        + (lot.sold - lot.sold_early) * terms.later_price()
         - (lot.units - lot.canceled) * terms.price_paid
         - lot.pallet_days * terms.storage_rate
   }
@@ -60,7 +71,7 @@ pub fn achieved(lot: Lot, terms: Terms, today: Date) -> Achieved {
   day = max(today, lot.counted_on)
   lost_units: Int = lot.written_off + if lot.has_expired(day) { lot.on_hand } else { 0 }
 
-  saving_cents = (lot.sold - lot.sold_early) * (terms.later_price - terms.price_paid)
+  saving_cents = (lot.sold - lot.sold_early) * (terms.later_price() - terms.price_paid)
   holding_cents = lot.pallet_days_by(day, terms.units_per_pallet) * terms.storage_rate
   loss_cents = lost_units * terms.price_paid
   Achieved {
@@ -94,7 +105,15 @@ pub fn verdict(lot: Lot, achieved: Achieved) -> Verdict {
 // A gamble is only said to have paid if the price really rose, and units were sold after it did.
 pub proof fn only_a_real_rise_pays(lot: Lot, terms: Terms, today: Date) {
   claim if achieved(lot, terms, today) returns report and verdict(lot, report) is :paid {
-    terms.later_price > terms.price_paid and lot.sold > lot.sold_early
+    terms.later_price() > terms.price_paid and lot.sold > lot.sold_early
+  }
+}
+
+// Nothing is saved on a rise that was called off, unless someone has seen what the price became.
+pub proof fn a_called_off_rise_saves_nothing(lot: Lot, terms: Terms, today: Date) {
+  require terms.is_withdrawn, terms.actual_price is none
+  claim if achieved(lot, terms, today) returns report {
+    report.saving_cents == 0 and verdict(lot, report) is not :paid | :did_not_pay
   }
 }
 

@@ -5,7 +5,12 @@ fn in_days(days: Int) -> Date {
   Date.of(2027, 3, 1)?.plus_days(days) else panic("that's a date")
 }
 
-const terms = Terms { price_paid: 200, later_price: 220, units_per_pallet: 100, storage_rate: 50 }
+const terms = Terms {
+  price_paid: 200,
+  announced_price: 220,
+  units_per_pallet: 100,
+  storage_rate: 50,
+}
 
 // Two pallets that come on day 5. The price rises on day 10, and they expire on day 30.
 fn delivered() -> Lot {
@@ -79,7 +84,7 @@ test "if sales keep their pace, a purchase achieves what was projected" (
 
   bought = Terms {
     price_paid: 100,
-    later_price: 110,
+    announced_price: 110,
     units_per_pallet: per_pallet,
     storage_rate: 1,
   }

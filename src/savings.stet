@@ -21,14 +21,18 @@ pub fn add_routes(edit router: http.Router<Text>) {
   router.read("GET /savings", show_savings)
 }
 
-data Followed is Row { purchase: Purchase, product_id: Int, later_price_cents: Price, lot: Lot }
+data Followed is Row {
+  purchase: Purchase,
+  product_id: Int,
+  lot: Lot,
+  new_price_cents: Price,
+  actual_price_cents: Price?,
+  is_withdrawn: Bool,
+}
 
-// `least` skips a null, which is what a purchase has if no other supplier had a going price.
 fn followed() -> sql.Rows<Followed> {
   """
-    select purchase.*, lot.*,
-      least(coalesce(notice.actual_price_cents, notice.new_price_cents), purchase.other_price_cents)
-        as later_price_cents
+    select purchase.*, lot.*, notice.new_price_cents, notice.actual_price_cents, notice.is_withdrawn
     from {access.purchases()}
       join {access.lots()} on lot.id = purchase.lot_id
       join {access.notices()} on notice.id = purchase.notice_id
@@ -47,7 +51,10 @@ data Report is Json {
 fn Followed.report(self, today: Date) -> Report {
   terms = Terms {
     price_paid: @purchase.unit_price_cents,
-    later_price: @later_price_cents,
+    announced_price: @new_price_cents,
+    actual_price: @actual_price_cents,
+    other_price: @purchase.other_price_cents,
+    is_withdrawn: @is_withdrawn,
     units_per_pallet: @purchase.units_per_pallet,
     storage_rate: @purchase.storage_rate,
   }
@@ -56,7 +63,7 @@ fn Followed.report(self, today: Date) -> Report {
   Report {
     purchase: format.Flat(@purchase),
     product_id: @product_id,
-    later_price_cents: @later_price_cents,
+    later_price_cents: terms.later_price(),
     lot: @lot,
     achieved,
     verdict: outcome.verdict(@lot, achieved),
