@@ -3,8 +3,6 @@
 ## Open questions
 SPEC.md is silent on these. Each has the answer that the service uses until the owner gives another.
 
-- **What if a rise is called off?** Its purchases report savings at the announced price, even if the
-  notice is withdrawn, until the actual price is recorded.
 - **Can expired goods be sold?** Yes, once nothing else is on hand or if the sale names their lot.
   They then count as a saving, and no longer as a loss.
 
@@ -18,6 +16,7 @@ SPEC.md is silent on these. Each has the answer that the service uses until the 
 7. A disabled account can do nothing, and only the admin can get a token that approves in another's
    name.
 8. I'm never told to buy ahead at or above another supplier's going price.
+9. A unit never counts as a saving if its notice is withdrawn and has no actual price.
 
 ## Other rules
 **Accounts**
@@ -81,6 +80,9 @@ SPEC.md is silent on these. Each has the answer that the service uses until the 
   behind ordinary stock until its rise. Once expired, it's sold last and written off first.
 - A return is a new lot. It doesn't undo a purchase's sale, so one that's keyed in by mistake and
   returned still counts as a saving, and frees its pallets' spaces.
+- While a notice is withdrawn and has no actual price, its purchases' later price is the price paid.
+  One that would be `paid` or `did_not_pay` is `unconfirmed`, and counts under `still_open` in the
+  totals. Recording the actual price settles it.
 - If a rise is put off, its purchases still report savings from the announced date.
 - Canceling part of a purchase doesn't shrink its projection. If the canceled pallets are bought
   again, the projected totals count them twice. What's achieved is counted once.

@@ -55,7 +55,7 @@ that a buyer may. Prices are whole cents for one unit, and `?` marks an optional
 | `POST /lots/:id/cancel` | buyer | None. It cancels the undelivered part of an order or a purchase |
 | `POST /notices` | buyer | `product_id`, `supplier`, `old_price_cents`, `new_price_cents`, `rises_on`, `arrives_on?`, `expires_on?`, `max_pallets?` |
 | `POST /notices/:id/withdraw` | buyer | None |
-| `PUT /notices/:id/actual-price` | buyer | `cents`, if the rise wasn't as announced |
+| `PUT /notices/:id/actual-price` | buyer | `cents`, if the rise wasn't as announced or the notice was withdrawn |
 | `POST /plans` | buyer | None |
 | `POST /plans/:id/approve` | manager | None |
 

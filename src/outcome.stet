@@ -16,13 +16,27 @@ pub data Terms {
   storage_rate: StorageRate,
 }
 
+fn Terms.is_called_off(self) -> Bool { @is_withdrawn and @actual_price is none }
+
 // What a unit would have cost after the rise. It may be below `price_paid`.
 pub fn Terms.later_price(self) -> Price {
+  // A rise that was called off is taken not to have happened. Otherwise it's the best price that
+  // the buyer could have had by waiting.
+  spec known = @actual_price else @announced_price
+  claim if @is_withdrawn and @actual_price is none {
+    result == @price_paid
+  } else {
+    (result == known or @other_price == some(result))
+      and result <= known
+      and (@other_price is not some(other) or result <= other)
+  }
+
+  if @is_called_off() { return @price_paid }
   own = @actual_price else @announced_price
   if @other_price is some(other) { min(own, other) } else { own }
 }
 
-pub type Verdict = still_open | paid | did_not_pay | canceled
+pub type Verdict = still_open | unconfirmed | paid | did_not_pay | canceled
 pub Verdict is Json
 
 pub data Achieved {
@@ -90,21 +104,25 @@ pub proof fn costs_never_shrink(lot: Lot, terms: Terms, day: Date, later: Date) 
   }
 }
 
-pub fn verdict(lot: Lot, achieved: Achieved) -> Verdict {
+pub fn verdict(lot: Lot, terms: Terms, achieved: Achieved) -> Verdict {
   spec delivered = lot.on_hand + lot.sold + lot.written_off
   spec is_finished = lot.awaited == 0 and lot.on_hand == 0
+  spec is_confirmed = not terms.is_withdrawn or terms.actual_price is not none
   claim (result is :still_open) == not is_finished
   claim (result is :canceled) == (is_finished and delivered == 0)
-  claim (result is :paid) == (is_finished and delivered > 0 and achieved.net_cents > 0)
+  claim (result is :unconfirmed) == (is_finished and delivered > 0 and not is_confirmed)
+  claim (result is :paid)
+    == (is_finished and delivered > 0 and is_confirmed and achieved.net_cents > 0)
 
   if lot.awaited + lot.on_hand > 0 { return :still_open }
   if lot.canceled == lot.units { return :canceled }
+  if terms.is_called_off() { return :unconfirmed }
   if achieved.net_cents > 0 { :paid } else { :did_not_pay }
 }
 
 // A gamble is only said to have paid if the price really rose, and units were sold after it did.
 pub proof fn only_a_real_rise_pays(lot: Lot, terms: Terms, today: Date) {
-  claim if achieved(lot, terms, today) returns report and verdict(lot, report) is :paid {
+  claim if achieved(lot, terms, today) returns report and verdict(lot, terms, report) is :paid {
     terms.later_price() > terms.price_paid and lot.sold > lot.sold_early
   }
 }
@@ -113,13 +131,13 @@ pub proof fn only_a_real_rise_pays(lot: Lot, terms: Terms, today: Date) {
 pub proof fn a_called_off_rise_saves_nothing(lot: Lot, terms: Terms, today: Date) {
   require terms.is_withdrawn, terms.actual_price is none
   claim if achieved(lot, terms, today) returns report {
-    report.saving_cents == 0 and verdict(lot, report) is not :paid | :did_not_pay
+    report.saving_cents == 0 and verdict(lot, terms, report) is not :paid | :did_not_pay
   }
 }
 
 // Once a purchase has its verdict, time doesn't change its report.
 pub proof fn a_finished_report_is_final(lot: Lot, terms: Terms, day: Date, other: Date) {
   claim if achieved(lot, terms, day) returns report and achieved(lot, terms, other) returns again {
-    verdict(lot, report) is :still_open or again == report
+    verdict(lot, terms, report) is :still_open or again == report
   }
 }

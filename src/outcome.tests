@@ -25,7 +25,7 @@ test "a unit that sells before the rise saves nothing" {
   lot.remove(:sale, 100, in_days(10), 100)
   final = achieved(lot, terms, in_days(99))
   expect final == Achieved { saving_cents: 2_000, holding_cents: 450, net_cents: 1_550 }
-  expect verdict(lot, final) == :paid
+  expect verdict(lot, terms, final) == :paid
 }
 
 test "stock is a loss from the day it expires, and isn't lost again when it's written off" {
@@ -36,16 +36,29 @@ test "stock is a loss from the day it expires, and isn't lost again when it's wr
   expired = achieved(lot, terms, in_days(30))
   expect expired
     == Achieved { saving_cents: 3_000, holding_cents: 1_500, loss_cents: 10_000, net_cents: -8_500 }
-  expect verdict(lot, expired) == :still_open
+  expect verdict(lot, terms, expired) == :still_open
 
   lot.remove(:write_off, 50, in_days(30), 100)
-  expect achieved(lot, terms, in_days(99)) == expired and verdict(lot, expired) == :did_not_pay
+  expect achieved(lot, terms, in_days(99)) == expired
+    and verdict(lot, terms, expired) == :did_not_pay
 }
 
 test "a purchase that never came is neither a gain nor a loss" {
   var lot = Lot.ordered(200, in_days(0), in_days(5), in_days(10), in_days(30))
   lot.cancel_awaited()
-  expect achieved(lot, terms, in_days(99)) == Achieved {} and verdict(lot, Achieved {}) == :canceled
+  expect achieved(lot, terms, in_days(99)) == Achieved {}
+    and verdict(lot, terms, Achieved {}) == :canceled
+}
+
+test "a rise that was called off only holds up a verdict of paid or not" {
+  called_off = Terms { ..terms, is_withdrawn: true }
+  var (sold, undelivered) = (delivered(), Lot.ordered(200, in_days(0), in_days(5), in_days(10)))
+  expect verdict(sold, called_off, Achieved {}) == :still_open
+
+  sold.remove(each(lots.Exit.all), 200, in_days(10), 100)
+  undelivered.cancel_awaited()
+  expect verdict(sold, called_off, achieved(sold, called_off, in_days(10))) == :unconfirmed
+  expect verdict(undelivered, called_off, Achieved {}) == :canceled
 }
 
 type Small = Int where 1 <= it <= 30

@@ -66,7 +66,7 @@ fn Followed.report(self, today: Date) -> Report {
     later_price_cents: terms.later_price(),
     lot: @lot,
     achieved,
-    verdict: outcome.verdict(@lot, achieved),
+    verdict: outcome.verdict(@lot, terms, achieved),
   }
 }
 
@@ -114,7 +114,7 @@ fn show_savings(_: Clerk, filter: Filter) -> Savings {
       report = each.report(today)
       match report.verdict {
         :paid | :did_not_pay => savings.finished.add(report)
-        :still_open => savings.still_open.add(report)
+        :still_open | :unconfirmed => savings.still_open.add(report)
         :canceled => {}
       }
     }
