@@ -65,6 +65,38 @@ test "a purchase that's still on hand when it expires is reported as a loss" {
   })
 }
 
+test "goods that are sold once they've expired are still a loss, going by the sale's date" {
+  with_server(() => {
+    peas = add_steady_seller("peas")
+    _ = add_notice(peas, 220, `"expires_on":"2027-03-26","max_pallets":1`)
+    _ = set_limits(1_000_000, 100)
+    lot = approve(make_plan()).int_at("purchases.0.lot_id")
+
+    move_clock(day * 26)
+    _ = record(peas, [
+      movement("sale", 90, "2027-03-10"),
+      movement("receipt", 100, "2027-03-11", lot),
+      movement("sale", 40, "2027-03-25"),
+    ])
+
+    (is_late, named) = (each(true, false), each(some(lot), none))
+    last_sale = movement("sale", 60, if is_late { "2027-03-26" } else { "2027-03-25" }, named)
+    expect record(peas, [last_sale]).status() == 201
+
+    report = admin().get("/purchases/{lot}")
+    expect report.text_at("verdict") == if is_late { "did_not_pay" } else { "paid" }
+    expect report.json_at("achieved")
+      == if is_late {
+        `{"saving_cents":800,"holding_cents":750,"loss_cents":12000,"net_cents":-11950}`
+      } else {
+        `{"saving_cents":2000,"holding_cents":700,"loss_cents":0,"net_cents":1300}`
+      }
+
+    expect report.int_at("lot.sold") == 100
+    expect report.int_at("lot.sold_expired") == if is_late { 60 } else { 0 }
+  })
+}
+
 test "a purchase whose rise was called off is unconfirmed until its actual price is recorded" {
   with_server(() => {
     peas = add_steady_seller("peas")
