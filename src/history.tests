@@ -139,6 +139,23 @@ fn buy(edit books: Ledger) {
   approve(edit books, books.plans.size - 1)
 }
 
+fn let_days_pass(edit books: Ledger, days: Int) {
+  move_clock(day * days)
+  books.today += days
+}
+
+// Takes delivery of the rest of a lot, and sells it all a few days later, fresh or not.
+fn sell_off(edit books: Ledger, lot: Size, edit rng: Rng) {
+  (product, awaited) = (books.lots[lot].product, books.lots[lot].awaited())
+  if awaited > 0 {
+    move(edit books, Movement { product, kind: :receipt, units: awaited, day: books.today, lot })
+  }
+
+  let_days_pass(edit books, rng.below(8))
+  units = books.lots[lot].on_hand()
+  move(edit books, Movement { product, kind: :sale, units, day: books.today, lot })
+}
+
 // Draws a movement, which is sometimes dated a day or two ago, and sometimes too large.
 fn draw_movement(books: Ledger, kind: Kind, lot: Size?, edit rng: Rng) -> Movement {
   product = if lot is some(at) { books.lots[at].product } else { rng.below(2) }
@@ -165,11 +182,7 @@ fn take_a_step(edit books: Ledger, edit rng: Rng) {
   stocked = draw_lot(books, edit rng, lot => lot.on_hand() > 0)
   leaving = if rng.below(4) == 0 { some(stocked) } else { none }
   match rng.below(43) {
-    0..=5 => {
-      days = 1 + rng.below(5)
-      move_clock(day * days)
-      books.today += days
-    }
+    0..=5 => let_days_pass(edit books, 1 + rng.below(5))
     6..=11 => move(edit books, draw_movement(books, :sale, leaving, edit rng))
     12..=13 => move(edit books, draw_movement(books, :write_off, leaving, edit rng))
     14..=18 => move(edit books, draw_movement(books, :receipt, awaited, edit rng))
@@ -287,6 +300,14 @@ test "the server agrees with a plain ledger through a drawn history" (seed: u32)
       compare_reports(books)
       compare_appraisals(books)
       compare_limits(books)
+    }
+
+    // Few purchases finish by chance, so see the rest to their verdicts.
+    for lot in 0..books.lots.size {
+      if books.lots[lot].deal is none or not books.lots[lot].is_open() { continue }
+      sell_off(edit books, lot, edit rng)
+      compare_lots(books)
+      compare_reports(books)
     }
   })
 }

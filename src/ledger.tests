@@ -54,6 +54,7 @@ fn Lot.has_expired(self, day: Int) -> Bool {
 
 fn Lot.waits_for_rise(self, day: Int) -> Bool { @deal is some(deal) and day < deal.notice.rises_on }
 pub fn Lot.sold_early(self) -> Int { @sold.count(day => @waits_for_rise(day)) }
+pub fn Lot.sold_expired(self) -> Int { @sold.count(day => @has_expired(day)) }
 
 fn Lot.pallet_nights(self, per_pallet: Int, today: Int) -> Int {
   var nights = 0
@@ -260,10 +261,11 @@ pub fn Ledger.report(self, lot: Lot, deal: Deal) -> Report {
   var later_price = lowest(notice.actual_price else notice.new_price, deal.other_prices)
   if is_called_off { later_price = notice.old_price }
 
-  saving = (later_price - notice.old_price) * lot.sold.count(day => day >= notice.rises_on)
+  saving_units = lot.sold.count(day => day >= notice.rises_on and not lot.has_expired(day))
+  saving = (later_price - notice.old_price) * saving_units
   holding = deal.storage_rate * lot.pallet_nights(@products[lot.product].per_pallet, @today)
 
-  var loss = notice.old_price * lot.written_off.size
+  var loss = notice.old_price * (lot.written_off.size + lot.sold_expired())
   if lot.has_expired(@today) { loss += notice.old_price * lot.on_hand() }
 
   verdict = if lot.is_open() {

@@ -1,8 +1,8 @@
 // Works out what a purchase has really saved so far.
 import json { Json }
 import time { Date }
-import ./amounts { Price, StorageRate, UnitsPerPallet }
-import ./lots { Lot }
+import ./amounts { Price, StorageRate, Units, UnitsPerPallet }
+import ./lots { Exit, Lot }
 
 // What was agreed at approval, and what the notice says now. `other_price` is the lowest going
 // price that the other suppliers had then.
@@ -102,6 +102,17 @@ pub proof fn costs_never_shrink(lot: Lot, terms: Terms, day: Date, later: Date) 
   claim if achieved(lot, terms, day) returns before and achieved(lot, terms, later) returns after {
     after.holding_cents >= before.holding_cents and after.loss_cents >= before.loss_cents
   }
+}
+
+// Once goods have expired, no way of getting rid of them changes what they saved or lost.
+pub fn expiry_is_final(lot: Lot, terms: Terms, exit: Exit, units: Units, day: Date) -> Bool {
+  require lot.expires_on is some(expiry) and expiry <= day
+  require units <= lot.on_hand, day >= lot.counted_on
+  claim result
+
+  var after = copy lot
+  after.remove(exit, units, day, terms.units_per_pallet)
+  achieved(after, terms, day) == achieved(lot, terms, day)
 }
 
 pub fn verdict(lot: Lot, terms: Terms, achieved: Achieved) -> Verdict {
