@@ -1,10 +1,7 @@
 # Notes
 
 ## Open questions
-SPEC.md is silent on these. Each has the answer that the service uses until the owner gives another.
-
-- **Can expired goods be sold?** Yes, once nothing else is on hand or if the sale names their lot.
-  They then count as a saving, and no longer as a loss.
+None.
 
 ## Rules that must always hold
 1. I'm never told to buy a pallet that costs as much to hold as it saves.
@@ -16,7 +13,8 @@ SPEC.md is silent on these. Each has the answer that the service uses until the 
 7. A disabled account can do nothing, and only the admin can get a token that approves in another's
    name.
 8. I'm never told to buy ahead at or above another supplier's going price.
-9. A unit never counts as a saving if its notice is withdrawn and has no actual price.
+9. A unit never counts as a saving if it sold after expiring, or if its notice is withdrawn and has
+   no actual price.
 
 ## Other rules
 **Accounts**
@@ -80,6 +78,9 @@ SPEC.md is silent on these. Each has the answer that the service uses until the 
   behind ordinary stock until its rise. Once expired, it's sold last and written off first.
 - A return is a new lot. It doesn't undo a purchase's sale, so one that's keyed in by mistake and
   returned still counts as a saving, and frees its pallets' spaces.
+- Expired goods can be sold, once nothing else is on hand or if the sale names their lot. A unit whose
+  sale is dated on or after its lot's `expires_on` saves nothing and loses its price. A lot shows these
+  as `sold_expired`, which is part of `sold`. Sales from before that count was kept aren't in it.
 - While a notice is withdrawn and has no actual price, its purchases' later price is the price paid.
   One that would be `paid` or `did_not_pay` is `unconfirmed`, and counts under `still_open` in the
   totals. Recording the actual price settles it.

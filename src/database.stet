@@ -244,5 +244,14 @@ pub Migrations is db.Schema {
         where not is_withdrawn
         """,
     ),
+
+    // Sales that were recorded before this step aren't judged again.
+    db.step(
+      "add_sold_expired",
+      """
+        alter table lot add sold_expired bigint not null default 0
+          constraint sold_expired_is_sold check (sold_expired between 0 and sold - sold_early)
+        """,
+    ),
   ]
 }

@@ -113,3 +113,24 @@ test "movements from before there were daily totals still count in the pace" {
     expect appraisal.json_at("pace") == `{"units":390,"days":40}`
   })
 }
+
+test "a purchase from before suppliers were compared and expired sales counted keeps its report" {
+  old_rows: Sql = """
+    insert into product values (1, 'peas', 'Peas', 100, 50);
+    update limits set budget_cents = 20000, pallet_spaces = 1;
+    insert into notice values
+      (1, 1, 'Acme', 200, 220, '2027-02-01', '2027-02-01', '2027-02-15', 1, false, null),
+      (2, 1, 'Bolt', 100, 110, '2027-02-01', '2027-02-01', null, 1, false, null);
+    insert into plan values (1, '2027-01-20', 1, true, '2027-01-20', 1);
+    insert into plan_line values (1, 1, 1, 1, 'no_more_offered', 1, 20000, 2000, 450, '2027-02-10');
+    insert into lot values (1, 1, '2027-01-20', '2027-02-01', '2027-02-01', '2027-02-15',
+      100, 0, 0, 0, 100, 0, 0, 15, '2027-02-16');
+    insert into purchase values (1, 1, 1, 1, 100, 200, 50, 2000, 450, '2027-02-10')
+    """
+
+  test_db.run(program.main, Migrations.steps[..20], inserts: [old_rows], () => {
+    report = scene.admin().get("/purchases/1")
+    expect report.int_at("later_price_cents") == 220 and report.int_at("lot.sold_expired") == 0
+    expect report.int_at("achieved.net_cents") == 1_250 and report.text_at("verdict") == "paid"
+  })
+}

@@ -210,7 +210,7 @@ fn compare_lots(books: Ledger) {
   for at, product in books.products {
     reply = admin().get("/products/{product.id}/lots")
     shown = List.filled_by(reply.int_at("items.size"), i => {
-      ["awaited", "canceled", "on_hand", "sold", "sold_early", "written_off"].map(
+      ["awaited", "canceled", "on_hand", "sold", "sold_early", "sold_expired", "written_off"].map(
         field => reply.int_at("items.{i}.{field}")
       )
     })
@@ -222,6 +222,7 @@ fn compare_lots(books: Ledger) {
         lot.on_hand(),
         lot.sold.size,
         lot.sold_early(),
+        lot.sold_expired(),
         lot.written_off.size,
       ]
       counts

@@ -20,8 +20,9 @@ pub type Lot {
   pub readonly sold: Units = 0,
   pub readonly written_off: Units = 0,
 
-  // Those of `sold` that went before the price rose.
+  // Those of `sold` that went fresh before the price rose, and those that went once they'd expired.
   pub readonly sold_early: Units = 0,
+  pub readonly sold_expired: Units = 0,
 
   // The storage that the lot had used by the day of its latest movement.
   pub readonly pallet_days: Size = 0,
@@ -29,7 +30,7 @@ pub type Lot {
 }
   // Every unit is accounted for once.
   claim @awaited + @canceled + @on_hand + @sold + @written_off == @units
-  claim @sold_early <= @sold
+  claim @sold_early + @sold_expired <= @sold
 
 pub Lot is Row
 pub Lot is Json { writes_null = true }
@@ -78,12 +79,14 @@ spec fn Lot.has_terms_of(self, before: Lot) -> Bool {
 spec fn Lot.follows(self, before: Lot, exit: Exit, day: Date, per_pallet: UnitsPerPallet) -> Bool {
   gone = before.on_hand - @on_hand
   sold = if exit is :sale { gone } else { 0 }
-  is_early = @rises_on is some(rise) and day < rise
+  is_expired = @expires_on is some(expiry) and expiry <= day
+  is_early = @rises_on is some(rise) and day < rise and not is_expired
   gone >= 0
     and @has_terms_of(before)
     and @awaited == before.awaited
     and @sold == before.sold + sold
     and @sold_early == before.sold_early + (if is_early { sold } else { 0 })
+    and @sold_expired == before.sold_expired + (if is_expired { sold } else { 0 })
     and @nights_by(day, per_pallet) == before.nights_by(day, per_pallet)
     and (gone == 0 or @counted_on == day)
 }
@@ -100,7 +103,8 @@ pub fn Lot.receive(edit self, units: Units, day: Date, per_pallet: UnitsPerPalle
   require units <= @awaited, day >= @counted_on
   claim @on_hand == old @on_hand + units and @awaited == old @awaited - units
   claim @sold == old @sold and @written_off == old @written_off
-  claim @sold_early == old @sold_early and @has_terms_of(old self)
+  claim @sold_early == old @sold_early and @sold_expired == old @sold_expired
+  claim @has_terms_of(old self)
 
   // The new units are stored from `day`, and no earlier.
   claim @counted_on == day and @pallet_days == (old self).nights_by(day, per_pallet)
@@ -130,7 +134,11 @@ pub fn Lot.remove(edit self, exit: Exit, units: Units, day: Date, per_pallet: Un
   match exit {
     :sale => {
       @sold += units
-      if @is_before_rise(day) { @sold_early += units }
+      if @has_expired(day) {
+        @sold_expired += units
+      } else if @is_before_rise(day) {
+        @sold_early += units
+      }
     }
     :write_off => @written_off += units
   }

@@ -49,6 +49,15 @@ test "a pallet is paid for until its last unit goes" {
   expect lot.pallet_days_by(march(31), 10) == 23 and lot.written_off == 10
 }
 
+test "a sale counts as expired from the day of the expiry, even if that's before the rise" {
+  var lot = Lot.ordered(30, march(1), march(1), march(each(10, 25)), march(20))
+  lot.receive(30, march(1), 10)
+  lot.remove(:sale, 1, march(9), 10)
+  lot.remove(:sale, 2, march(20), 10)
+  lot.remove(:write_off, 4, march(20), 10)
+  expect (lot.sold, lot.sold_early, lot.sold_expired) == (3, 1, 2)
+}
+
 test "canceling an order leaves what has been delivered" {
   var lot = Lot.ordered(50, march(1), march(5))
   lot.receive(20, march(5), 10)

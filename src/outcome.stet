@@ -56,36 +56,38 @@ pub fn Achieved.add(edit self, other: Achieved) {
 }
 
 // A unit that sold before the rise saved nothing, since it could still have been bought at the old
-// price. One that has expired is a loss even before it's written off.
+// price. One that has expired is a loss, whether it's on hand, written off or sold.
 pub fn achieved(lot: Lot, terms: Terms, today: Date) -> Achieved {
-  claim result.saving_cents
-    == (lot.sold - lot.sold_early) * (terms.later_price() - terms.price_paid)
+  spec sold_in_time = lot.sold - lot.sold_early - lot.sold_expired
+  claim result.saving_cents == sold_in_time * (terms.later_price() - terms.price_paid)
   claim result.net_cents == result.saving_cents - result.holding_cents - result.loss_cents
 
   // Open or not, it has paid for each night so far, and lost what's written off or has expired.
   spec as_of = if today < lot.counted_on { lot.counted_on } else { today }
   spec expired = if lot.expires_on is some(expiry) and expiry <= as_of { lot.on_hand } else { 0 }
   claim result.holding_cents == lot.nights_by(as_of, terms.units_per_pallet) * terms.storage_rate
-  claim result.loss_cents == (lot.written_off + expired) * terms.price_paid
+  claim result.loss_cents == (lot.written_off + lot.sold_expired + expired) * terms.price_paid
 
-  // Stock that hasn't sold never shows a profit.
-  claim if lot.sold == 0 { result.net_cents <= 0 }
+  // Stock that hasn't sold fresh never shows a profit.
+  claim if lot.sold == lot.sold_expired { result.net_cents <= 0 }
 
-  // Once a lot is gone, the report agrees with the cash: what its sold units would have cost when
-  // they were needed, less what was paid to the supplier and for storage.
+  // Once a lot is gone, the report agrees with the cash: what the units that sold fresh would have
+  // cost when they were needed, less what was paid to the supplier and for storage.
   claim if lot.awaited == 0 and lot.on_hand == 0 {
     result.net_cents
       == lot.sold_early * terms.price_paid
-        + (lot.sold - lot.sold_early) * terms.later_price()
+        + sold_in_time * terms.later_price()
         - (lot.units - lot.canceled) * terms.price_paid
         - lot.pallet_days * terms.storage_rate
   }
 
   // Another server's clock may have reached the next day first.
   day = max(today, lot.counted_on)
-  lost_units: Int = lot.written_off + if lot.has_expired(day) { lot.on_hand } else { 0 }
+  expired_on_hand = if lot.has_expired(day) { lot.on_hand } else { 0 }
+  lost_units: Int = lot.written_off + lot.sold_expired + expired_on_hand
+  saving_units = lot.sold - lot.sold_early - lot.sold_expired
 
-  saving_cents = (lot.sold - lot.sold_early) * (terms.later_price() - terms.price_paid)
+  saving_cents = saving_units * (terms.later_price() - terms.price_paid)
   holding_cents = lot.pallet_days_by(day, terms.units_per_pallet) * terms.storage_rate
   loss_cents = lost_units * terms.price_paid
   Achieved {
@@ -131,10 +133,10 @@ pub fn verdict(lot: Lot, terms: Terms, achieved: Achieved) -> Verdict {
   if achieved.net_cents > 0 { :paid } else { :did_not_pay }
 }
 
-// A gamble is only said to have paid if the price really rose, and units were sold after it did.
+// A gamble is only said to have paid if the price really rose, and fresh units sold after it did.
 pub proof fn only_a_real_rise_pays(lot: Lot, terms: Terms, today: Date) {
   claim if achieved(lot, terms, today) returns report and verdict(lot, terms, report) is :paid {
-    terms.later_price() > terms.price_paid and lot.sold > lot.sold_early
+    terms.later_price() > terms.price_paid and lot.sold > lot.sold_early + lot.sold_expired
   }
 }
 
