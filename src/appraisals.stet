@@ -108,6 +108,14 @@ fn load_going_prices(edit tx: Tx, product_ids: [Int], today: Date) -> Map<Int, L
 }
 
 fn lowest_of_others(prices: [GoingPrice], supplier: Str) -> Price? {
+  claim every price in prices {
+    price.supplier == supplier or (result is some(lowest) and lowest <= price.cents)
+  }
+
+  claim if result is some(lowest) {
+    any price in prices { price.supplier != supplier and price.cents == lowest }
+  }
+
   prices.filter(price => price.supplier != supplier).map(price => price.cents).min()
 }
 
@@ -134,7 +142,8 @@ pub fn load(edit tx: Tx, open: [Notice], today: Date) -> List<Prospect> {
   going_prices = load_going_prices(edit tx, product_ids, today)
   bought = load_bought(edit tx, open.map(notice => notice.id.value))
 
-  open.map(notice => {
+  var prospects = List<Prospect>()
+  for notice in open {
     history = histories[notice.product_id]
     offer = Offer {
       old_price: notice.old_price_cents,
@@ -148,15 +157,17 @@ pub fn load(edit tx: Tx, open: [Notice], today: Date) -> List<Prospect> {
       pallets: notice.max_pallets - (bought.get(notice.id.value) else 0),
     }
 
-    Prospect {
+    prospects.push(Prospect {
       notice_id: notice.id.value,
       product_id: notice.product_id,
       offer,
       ahead: stock[notice.product_id],
       pace: Pace.of_history(history.net_sales, history.first_moved_on else today, today),
       today,
-    }
-  })
+    })
+  }
+
+  prospects
 }
 
 data AppraisalView is Json {

@@ -270,12 +270,22 @@ pub fn appraise(offer: Offer, ahead: [Batch], pace: Pace, today: Date) -> Apprai
 
   start = extra_sales_start(offer, ahead, pace, today)
   var pallets = List<Pallet>()
-  for count in 1..=offer.pallets {
+  for count in 1..offer.pallets + 1 {
     invariant pallets.size == count - 1
     invariant every at, pallet in pallets {
       days_between(today, pallet.sold_out_on) * pace.units
         < start + (at + 1) * offer.units_per_pallet * pace.days
         <= (days_between(today, pallet.sold_out_on) + 1) * pace.units
+    }
+
+    invariant every at, pallet in pallets {
+      (at + 1) * offer.units_per_pallet * pace.days
+        <= (days_between(offer.arrives_on, pallet.sold_out_on) + 1) * pace.units
+    }
+
+    invariant every at, pallet in pallets {
+      (at + 1) * offer.units_per_pallet * pace.days
+        <= (days_between(offer.rises_on, pallet.sold_out_on) + 1) * pace.units
     }
 
     tick = start + pace.ticks_to_sell(count * offer.units_per_pallet)
