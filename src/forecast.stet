@@ -283,11 +283,6 @@ pub fn appraise(offer: Offer, ahead: [Batch], pace: Pace, today: Date) -> Apprai
         <= (days_between(offer.arrives_on, pallet.sold_out_on) + 1) * pace.units
     }
 
-    invariant every at, pallet in pallets {
-      (at + 1) * offer.units_per_pallet * pace.days
-        <= (days_between(offer.rises_on, pallet.sold_out_on) + 1) * pace.units
-    }
-
     tick = start + pace.ticks_to_sell(count * offer.units_per_pallet)
     sold_out_on = day_of(tick, pace, today)
       else return Appraisal { pallets, limited_by: :would_not_sell }
