@@ -19,7 +19,8 @@ It needs Postgres 14 or later. Set DATABASE_URL, or leave it unset for a develop
     export ADMIN_TOKEN=$(openssl rand -hex 16)
     kit/bin/with-database tmp/main &    # listens on 127.0.0.1:8080, or HOST and PORT
 
-ADMIN_TOKEN signs in as the first manager. On an empty database, this buys four pallets of peas:
+ADMIN_TOKEN signs in as the admin, who is the first manager. On an empty database, this buys four
+pallets of peas:
 
     api() { curl -s -X "$1" "127.0.0.1:8080$2" -H "Authorization: Bearer $ADMIN_TOKEN" --json "$3"; echo; }
     day() { date -u -d "$1 days" +%F; }
@@ -45,8 +46,8 @@ that a buyer may. Prices are whole cents for one unit, and `?` marks an optional
 
 | Write | Role | Body |
 |-|-|-|
-| `POST /accounts` | manager | `name`, `role` |
-| `POST /accounts/:id/token` | manager | None. It returns a new token, and ends the last, but never ADMIN_TOKEN |
+| `POST /accounts` | manager, or the admin to add a manager | `name`, `role` |
+| `POST /accounts/:id/token` | manager, or the admin for another manager's | None. It returns a new token, and ends the last |
 | `PUT /limits` | manager | `budget_cents`, `pallet_spaces` |
 | `POST /products` | buyer | `sku`, `name`, `units_per_pallet`, `storage_cents_per_pallet_day` |
 | `PATCH /products/:id` | buyer | `name?`, `storage_cents_per_pallet_day?` |

@@ -24,8 +24,9 @@ pub type Manager = Staff<Text>
 
 expect Int(Role.buyer) == 1
 
-// The first migration adds this account, which is a manager.
-const admin_id: Str = "1"
+// The first migration adds this account, which is a manager. The database keeps it from having a
+// stored token.
+pub const admin_id = 1
 
 data TokenOwner is Row { id: Int, role: Role }
 
@@ -36,7 +37,7 @@ pub fn sign_in(request: http.SignInRequest, admin_token: keys.Key) -> auth.SignI
   }
 
   if proof is not none {
-    return auth.by_proof_lookup(proof, _ => :found(copy admin_id, Int(Role.manager)))
+    return auth.by_proof_lookup(proof, _ => :found("{admin_id}", Int(Role.manager)))
   }
 
   auth.by_hash(request.bearer(), hash => {
@@ -56,6 +57,12 @@ pub type Accounts {}
 Accounts is tables.OfMember {
   name = "account"
   member_column = "id"
+  fixed = ["role"]
+}
+
+pub Accounts is row_ids.Table {
+  Key = Int
+  fn column() -> row_ids.Column { Accounts.whole().ids_in("id") }
 }
 
 pub fn accounts_for(manager: Manager) -> sql.Writable<Accounts, sql.Everyone> {

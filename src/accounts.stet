@@ -1,4 +1,5 @@
 // Managers add accounts, and hand out their tokens.
+import error
 import json { Json }
 import sql { Row }
 import server/auth
@@ -8,6 +9,7 @@ import server/row
 import server/verbs { Verbs }
 import ./access { Manager, Role }
 import ./amounts { Name }
+import ./rights { Account, Refusal }
 
 pub fn add_routes(edit router: http.Router<Text>) {
   router.change("POST /accounts", add_account)
@@ -16,18 +18,44 @@ pub fn add_routes(edit router: http.Router<Text>) {
   router.change("POST /accounts/:id/token", replace_token, key: :ignored)
 }
 
+fn refuse_if(refusal: Refusal?) {
+  claim succeeds == (refusal is none)
+
+  match refusal else return {
+    :not_admin => fail error.forbidden()
+    :admin_account => fail error.conflict("that's the admin's account", code: "admin_account")
+  }
+}
+
+// Fails with 404 if there's no such account.
+fn find(manager: Manager, edit tx: Tx, id: Int) -> Account {
+  error.found(tx.find<Account>(access.accounts_for(manager), id))
+}
+
 data NewAccount is Json { name: Name, role: Role }
 data Added is Json, Row { id: Int }
 
 fn add_account(manager: Manager, edit tx: Tx, new: NewAccount) -> Created<Added> {
+  claim before access.accounts_for(_) {
+    rights.refusal_to_add(access.account_id(manager.id), new.role) is none
+  }
+
+  refuse_if(rights.refusal_to_add(access.account_id(manager.id), new.role))
   Created(row.required(tx.execute_one<Added>("""
     insert into {access.accounts_for(manager)} (name, role) values ({new.name}, {new.role})
     returning *
     """)))
 }
 
-// The account's last token stops working. `must_change` fails with 404 if no row matches.
+// The account's last token stops working.
 fn replace_token(manager: Manager, edit tx: Tx, id: Int) -> http.Response {
+  claim before auth.new_token() {
+    last find(_, _, asked) returned account
+      and asked == id
+      and rights.refusal_of_token(access.account_id(manager.id), account) is none
+  }
+
+  refuse_if(rights.refusal_of_token(access.account_id(manager.id), find(manager, edit tx, id)))
   token = auth.new_token()
   tx.must_change(
     "update {access.accounts_for(manager)} set token_hash = {token.hash} where id = {id}"

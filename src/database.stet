@@ -253,5 +253,14 @@ pub Migrations is db.Schema {
           constraint sold_expired_is_sold check (sold_expired between 0 and sold - sold_early)
         """,
     ),
+
+    // An older build would let any manager take another's token, so it mustn't start.
+    db.step(
+      "end_admin_tokens",
+      """
+        update account set token_hash = null where id = 1;
+        alter table account add constraint admin_has_no_token check (id <> 1 or token_hash is null)
+        """,
+    ).block_rollback(),
   ]
 }

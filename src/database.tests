@@ -134,3 +134,18 @@ test "a purchase from before suppliers were compared and expired sales counted k
     expect report.int_at("achieved.net_cents") == 1_250 and report.text_at("verdict") == "paid"
   })
 }
+
+test "a token that was issued for the admin's account stops working, and others don't" {
+  old_rows: Sql = """
+    update account set token_hash = sha256('the old token of the admin');
+    insert into account (name, role, token_hash)
+    values ('ann', 'manager', sha256('the old token of a manager'))
+    """
+
+  test_db.run(program.main, Migrations.steps[..20], inserts: [old_rows], () => {
+    expect scene.with_token("eve", "the old token of the admin").get("/limits").status() == 401
+    expect scene.with_token("ann", "the old token of a manager").get("/limits").status() == 200
+    expect scene.admin().get("/limits").status() == 200
+    breaks("admin_has_no_token", ["update account set token_hash = 'x' where id = 1"])
+  })
+}
