@@ -41,13 +41,14 @@ Peas sell 10 a day, and a pallet saves 2,000 cents, which pays for 40 days of st
 four would sit for 9, 19, 29 and 39 days, so a fifth isn't bought.
 
 ## Routes
-Anyone who's signed in may read everything. A buyer may do all that a clerk may, and a manager all
-that a buyer may. Prices are whole cents for one unit, and `?` marks an optional field.
+Anyone who's signed in may read everything but the accounts. A buyer may do all that a clerk may, and
+a manager all that a buyer may. Prices are whole cents for one unit, and `?` marks an optional field.
 
 | Write | Role | Body |
 |-|-|-|
 | `POST /accounts` | manager, or the admin to add a manager | `name`, `role` |
 | `POST /accounts/:id/token` | manager, or the admin for another manager's | None. It returns a new token, and ends the last |
+| `POST /accounts/:id/disable` | manager, or the admin to disable a manager | None. It ends the account's access for good |
 | `PUT /limits` | manager | `budget_cents`, `pallet_spaces` |
 | `POST /products` | buyer | `sku`, `name`, `units_per_pallet`, `storage_cents_per_pallet_day` |
 | `PATCH /products/:id` | buyer | `name?`, `storage_cents_per_pallet_day?` |
@@ -65,6 +66,7 @@ without one is new stock, and leaves the order outstanding.
 
 | Read | Shows |
 |-|-|
+| `GET /accounts` | Each account's `id`, `name`, `role` and `is_disabled`. This is for managers |
 | `GET /products?sku=`, `/products/:id/movements`, `/products/:id/lots` | Products and their stock |
 | `GET /notices?only_open=`, `/notices/:id/appraisal` | Notices, and each pallet that's worth buying under one |
 | `GET /limits` | What's allowed, used and free |

@@ -1,10 +1,11 @@
-// Managers add accounts, and hand out their tokens.
+// Managers add accounts, hand out their tokens, and disable them.
 import error
 import json { Json }
 import sql { Row }
 import server/auth
-import server/db { Tx }
+import server/db { Page, Tx }
 import server/http { Created }
+import server/owned
 import server/row
 import server/verbs { Verbs }
 import ./access { Manager, Role }
@@ -13,6 +14,8 @@ import ./rights { Account, Refusal }
 
 pub fn add_routes(edit router: http.Router<Text>) {
   router.change("POST /accounts", add_account)
+  router.read("GET /accounts", list_accounts)
+  router.change("POST /accounts/:id/disable", disable)
 
   // A token is never stored, so a retry can't be sent the same one. It gets a new one.
   router.change("POST /accounts/:id/token", replace_token, key: :ignored)
@@ -24,6 +27,7 @@ fn refuse_if(refusal: Refusal?) {
   match refusal else return {
     :not_admin => fail error.forbidden()
     :admin_account => fail error.conflict("that's the admin's account", code: "admin_account")
+    :account_disabled => fail error.conflict("that account is disabled", code: "account_disabled")
   }
 }
 
@@ -45,6 +49,25 @@ fn add_account(manager: Manager, edit tx: Tx, new: NewAccount) -> Created<Added>
     insert into {access.accounts_for(manager)} (name, role) values ({new.name}, {new.role})
     returning *
     """)))
+}
+
+fn list_accounts(manager: Manager, paging: owned.Wanted<100>) -> Page<Account> {
+  db.page<Account>(access.accounts_for(manager), "id", paging.page())
+}
+
+// The account stays, since its plans and approvals name it.
+fn disable(manager: Manager, edit tx: Tx, id: Int) -> Account {
+  claim if succeeds {
+    any find(_, _, asked) returned account {
+      asked == id and rights.refusal_to_disable(access.account_id(manager.id), account) is none
+    }
+  }
+
+  refuse_if(rights.refusal_to_disable(access.account_id(manager.id), find(manager, edit tx, id)))
+  row.required(tx.execute_one<Account>("""
+    update {access.accounts_for(manager)} set is_disabled = true, token_hash = null where id = {id}
+    returning *
+    """))
 }
 
 // The account's last token stops working.

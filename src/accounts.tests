@@ -1,5 +1,6 @@
 import keys { KeyChecks }
-import server/scenarios { TestClient }
+import tasks
+import server/scenarios { TestClient, kill, start }
 import ./scene { admin, with_server, with_token }
 
 with scenarios
@@ -19,19 +20,91 @@ test "a manager looks after clerks, buyers and their own token, but not other ma
     expect ann.post("/accounts/3/token", "").status() == 403
     expect ann.post("/accounts/1/token", "").status() == 403
     expect ann.post("/accounts/99/token", "").status() == 404
+    for id in 1..=3 {
+      expect ann.post("/accounts/{id}/disable", "").status() == 403
+    }
+
+    expect ann.post("/accounts/99/disable", "").status() == 404
     expect is_let_in(bob)
 
     for body in [`{"name":"cy","role":"clerk"}`, `{"name":"di","role":"buyer"}`] {
-      expect is_let_in(sign_in_to(ann, ann.post("/accounts", body).int_at("id")))
+      id = ann.post("/accounts", body).int_at("id")
+      hired = sign_in_to(ann, id)
+      expect is_let_in(hired) and hired.get("/accounts").status() == 403
+      expect ann.post("/accounts/{id}/disable", "").status() == 200
+      expect hired.get("/limits").status() == 401
+      expect ann.post("/accounts/{id}/token", "").text_at("code") == "account_disabled"
     }
 
     expect is_let_in(sign_in_to(ann, 2)) and ann.get("/limits").status() == 401
   })
 }
 
-test "there's no token for the admin's account" {
+test "the admin's account has no token to take, and can't be disabled" {
   with_server(() => {
-    reply = admin().post("/accounts/1/token", "")
+    reply = admin().post(each("/accounts/1/token", "/accounts/1/disable"), "")
     expect reply.status() == 409 and reply.text_at("code") == "admin_account"
+  })
+}
+
+test "a disabled manager is shut out for good, and their approvals stand" {
+  with_server(() => {
+    (ann, bob) = (scene.add_account("ann", "manager"), scene.add_account("bob", "manager"))
+    _ = (scene.add_notice(scene.add_steady_seller("peas"), 220), scene.set_limits(80_000, 4))
+    expect ann.post("/plans/{scene.make_plan()}/approve", "").status() == 200
+
+    disabled = `{"id":2,"name":"ann","role":"manager","is_disabled":true}`
+    for _ in 0..2 {
+      reply = admin().post("/accounts/2/disable", "")
+      expect reply.status() == 200 and reply.body == disabled
+    }
+
+    if each(false, true) {
+      kill()
+      start([])
+    }
+
+    expect ann.get("/limits").status() == 401
+    expect ann.post("/plans/{scene.make_plan()}/approve", "").status() == 401
+    expect admin().get("/plans/1").int_at("approved_by") == 2
+    expect admin().get("/purchases").int_at("items.size") == 1
+    expect bob.get("/accounts").json_at("items.1") == disabled
+
+    refused = admin().post("/accounts/2/token", "")
+    expect refused.status() == 409 and refused.text_at("code") == "account_disabled"
+    expect bob.post("/accounts/2/token", "").status() == 403
+    expect bob.post("/accounts/2/disable", "").status() == 403
+  })
+}
+
+test "accounts are listed a page at a time" {
+  with_server(() => {
+    _ = (scene.add_account("ann", "buyer"), scene.add_account("cy", "clerk"))
+    first = admin().get("/accounts?limit=2")
+    expect first.int_at("items.size") == 2
+    expect first.json_at("items.0")
+      == `{"id":1,"name":"admin","role":"manager","is_disabled":false}`
+    expect admin().get("/accounts?after={first.text_at("next")}").json_at("items")
+      == `[{"id":3,"name":"cy","role":"clerk","is_disabled":false}]`
+  })
+}
+
+test "a token that's asked for as its account is disabled doesn't outlast it" {
+  with_server(() => {
+    ann = scene.add_account("ann", "manager")
+    disabler = each(0, 1)
+    replies = tasks.map_index(2, i => {
+      if i == disabler {
+        admin().post("/accounts/2/disable", "")
+      } else {
+        ann.post("/accounts/2/token", "")
+      }
+    })
+
+    expect replies[disabler].status() == 200 and ann.get("/limits").status() == 401
+    if replies[1 - disabler].status() == 201 {
+      expect with_token("ann", replies[1 - disabler].text_at("token")).get("/limits").status()
+        == 401
+    }
   })
 }

@@ -262,5 +262,15 @@ pub Migrations is db.Schema {
         alter table account add constraint admin_has_no_token check (id <> 1 or token_hash is null)
         """,
     ).block_rollback(),
+
+    // Signing in only looks for a token, so a disabled account mustn't have one.
+    db.step(
+      "add_is_disabled",
+      """
+        alter table account add is_disabled boolean not null default false
+          constraint disabled_has_no_token check (not is_disabled or token_hash is null)
+        """,
+    ),
+    db_rules.on_update("disabling_is_final", "account", "new.is_disabled or not old.is_disabled"),
   ]
 }

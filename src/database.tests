@@ -96,6 +96,14 @@ test "the database refuses a purchase that differs from its plan, or that's chan
   })
 }
 
+test "the database never lets a disabled account back in" {
+  with_server(() => {
+    _ = (scene.add_account("ann", "manager"), scene.admin().post("/accounts/2/disable", ""))
+    breaks("disabled_has_no_token", ["update account set token_hash = 'x' where id = 2"])
+    breaks("disabling_is_final", ["update account set is_disabled = false where id = 2"])
+  })
+}
+
 test "movements from before there were daily totals still count in the pace" {
   old_rows: Sql = """
     insert into product (sku, name, units_per_pallet, storage_cents_per_pallet_day)

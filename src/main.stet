@@ -24,8 +24,13 @@ import ./savings
 // A purchase can only be written by a manager's approval.
 claim never uses access.purchases_for except [approvals.approve]
 
-// Accounts are only reached by the routes that ask src/rights.stet first.
-claim never uses access.accounts_for except [accounts.add_account, accounts.replace_token]
+// Accounts are only listed, or changed by the routes that ask src/rights.stet first.
+claim never uses access.accounts_for except [
+  accounts.list_accounts,
+  accounts.add_account,
+  accounts.disable,
+  accounts.replace_token,
+]
 
 // Movements pile up without limit, and a transaction that's slow to read them loses to every sale
 // that's recorded meanwhile. So no decision reads them. These two only take the latest, or a page.

@@ -46,6 +46,8 @@ fn set_up_team(name: Str) -> Customer {
     people: [manager, buyer, clerk],
     refused: [
       (clerk, "POST PUT PATCH DELETE /* except /products/:id/movements"),
+      (clerk, "GET /accounts"),
+      (buyer, "GET /accounts"),
       (buyer, "POST PUT /accounts/* /limits /plans/:id/approve"),
     ],
   }
