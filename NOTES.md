@@ -20,6 +20,8 @@ None.
 **Accounts**
 - Disabling an account ends its access at once and for good. Its past plans and approvals stand.
   Disabling it again changes nothing, and asking for its token gets 409 `account_disabled`.
+- Disabling an account, or replacing its token, waits for the writes that it's already saving.
+- The accounts that a disabled manager added, and the tokens that they handed out, go on working.
 - Only the admin may add a manager, disable one, or get a token for another manager. Others get 403,
   before any 409. A manager may replace their own token, but can't disable their own account.
 - Only ADMIN_TOKEN signs in to the admin's account. The admin who asks to disable it, or for its

@@ -1,11 +1,14 @@
 // Who is calling, and which tables they may change. The service is for one wholesaler, so anyone
 // who's signed in may read its business. To write to a table, a handler needs the right caller.
 
+import error
 import json { Json }
 import keys
 import sql { Row }
 import server/auth
+import server/db { Tx }
 import server/http { SignedIn, Staff }
+import server/row
 import server/row_ids { Id }
 import server/tables
 import server/verbs
@@ -18,11 +21,38 @@ pub type Role = clerk | buyer | manager
 pub Role is Json
 pub Role is Row
 
-pub type Clerk = SignedIn<Text>
-pub type Buyer = verbs.HasRole<Text, 1>
-pub type Manager = Staff<Text>
+pub type Reader = SignedIn<Text>
+pub type ReadingManager = Staff<Text>
 
-expect Int(Role.buyer) == 1
+// These may write, so their account is checked again in the transaction.
+pub check Clerk { caller: SignedIn<Text> }
+pub check Buyer { pub readonly clerk: Clerk, pub readonly id: Int }
+pub check Manager { staff: Staff<Text>, pub readonly id: Int }
+
+pub Clerk is verbs.Caller<Text> {
+  checks = ["enabled"]
+  fn admit(take by: SignedIn<Text>, _given: (), edit tx: Tx) -> Clerk {
+    hold_enabled(edit tx, by)
+    Clerk { caller: by }
+  }
+}
+
+pub Buyer is verbs.Caller<Text> {
+  checks = ["enabled"]
+  role = Int(Role.buyer)
+  fn admit(take by: SignedIn<Text>, _given: (), edit tx: Tx) -> Buyer {
+    hold_enabled(edit tx, by)
+    Buyer { id: account_id(by.id), clerk: Clerk { caller: by } }
+  }
+}
+
+pub Manager is verbs.Caller<Text> {
+  checks = ["enabled"]
+  fn admit(take by: Staff<Text>, _given: (), edit tx: Tx) -> Manager {
+    hold_enabled(edit tx, http.caller_of_staff(by))
+    Manager { id: account_id(by.id), staff: by }
+  }
+}
 
 // The first migration adds this account, which is a manager. The database keeps it from having a
 // stored token.
@@ -42,12 +72,43 @@ pub fn sign_in(request: http.SignInRequest, admin_token: keys.Key) -> auth.SignI
 
   auth.by_hash(request.bearer(), hash => {
     owner = Accounts.whole().find_by_token<TokenOwner>("token_hash", hash) else return :unknown
+
+    // The server then reads the body and asks again. Otherwise a caller could hold a request back
+    // until their token had ended.
+    if request.with_body() is none { return :down }
     :found("{owner.id}", Int(owner.role))
   })
 }
 
-pub fn account_id(caller_id: Str) -> Int {
+fn account_id(caller_id: Str) -> Int {
   caller_id.to_int() else panic("sign_in gives each caller their account's id")
+}
+
+data Standing is Row { is_disabled: Bool, is_read_only: Bool }
+
+// Fails with 401 if the account has been disabled since the caller was signed in, and otherwise
+// keeps it enabled until the commit.
+fn hold_enabled(edit tx: Tx, caller: SignedIn<Text>) {
+  id = account_id(caller.id)
+  if id == admin_id { return }
+
+  own = Accounts.writable(caller.owner())
+  standing = row.required(tx.one<Standing>("""
+    select is_disabled, current_setting('transaction_read_only')::boolean as is_read_only
+    from {own}, lateral (select pg_advisory_xact_lock_shared({id})) waited
+    """))
+
+  if standing.is_disabled { fail error.new(401) }
+
+  // That was read as things stood before the wait. If the row has changed since, locking it starts
+  // the transaction again. A caller may also be admitted in a snapshot, which can't lock a row.
+  if not standing.is_read_only { _ = tx.one<Int>("select id from {own} for share") }
+}
+
+// Waits for the account's writes to end, and holds up its new ones, so that it can be changed.
+// Those who share a row's lock don't queue, so without this a busy caller could never be disabled.
+pub fn pause_account(_: Manager, edit tx: Tx, id: Int) {
+  tx.execute("select pg_advisory_xact_lock({id})")
 }
 
 // ## Tables
@@ -65,8 +126,12 @@ pub Accounts is row_ids.Table {
   fn column() -> row_ids.Column { Accounts.whole().ids_in("id") }
 }
 
+pub fn accounts(manager: ReadingManager) -> sql.Rows<Accounts> {
+  Accounts.whole().for_staff(manager).read_only()
+}
+
 pub fn accounts_for(manager: Manager) -> sql.Writable<Accounts, sql.Everyone> {
-  Accounts.whole().for_staff(manager)
+  Accounts.whole().for_staff(manager.staff)
 }
 
 pub type Products {}

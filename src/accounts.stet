@@ -8,7 +8,7 @@ import server/http { Created }
 import server/owned
 import server/row
 import server/verbs { Verbs }
-import ./access { Manager, Role }
+import ./access { Manager, ReadingManager, Role }
 import ./amounts { Name }
 import ./rights { Account, Refusal }
 
@@ -40,30 +40,29 @@ data NewAccount is Json { name: Name, role: Role }
 data Added is Json, Row { id: Int }
 
 fn add_account(manager: Manager, edit tx: Tx, new: NewAccount) -> Created<Added> {
-  claim before access.accounts_for(_) {
-    rights.refusal_to_add(access.account_id(manager.id), new.role) is none
-  }
+  claim before access.accounts_for(_) { rights.refusal_to_add(manager.id, new.role) is none }
 
-  refuse_if(rights.refusal_to_add(access.account_id(manager.id), new.role))
+  refuse_if(rights.refusal_to_add(manager.id, new.role))
   Created(row.required(tx.execute_one<Added>("""
     insert into {access.accounts_for(manager)} (name, role) values ({new.name}, {new.role})
     returning *
     """)))
 }
 
-fn list_accounts(manager: Manager, paging: owned.Wanted<100>) -> Page<Account> {
-  db.page<Account>(access.accounts_for(manager), "id", paging.page())
+fn list_accounts(manager: ReadingManager, paging: owned.Wanted<100>) -> Page<Account> {
+  db.page<Account>(access.accounts(manager), "id", paging.page())
 }
 
 // The account stays, since its plans and approvals name it.
 fn disable(manager: Manager, edit tx: Tx, id: Int) -> Account {
   claim if succeeds {
     any find(_, _, asked) returned account {
-      asked == id and rights.refusal_to_disable(access.account_id(manager.id), account) is none
+      asked == id and rights.refusal_to_disable(manager.id, account) is none
     }
   }
 
-  refuse_if(rights.refusal_to_disable(access.account_id(manager.id), find(manager, edit tx, id)))
+  refuse_if(rights.refusal_to_disable(manager.id, find(manager, edit tx, id)))
+  access.pause_account(manager, edit tx, id)
   row.required(tx.execute_one<Account>("""
     update {access.accounts_for(manager)} set is_disabled = true, token_hash = null where id = {id}
     returning *
@@ -75,10 +74,11 @@ fn replace_token(manager: Manager, edit tx: Tx, id: Int) -> http.Response {
   claim before auth.new_token() {
     last find(_, _, asked) returned account
       and asked == id
-      and rights.refusal_of_token(access.account_id(manager.id), account) is none
+      and rights.refusal_of_token(manager.id, account) is none
   }
 
-  refuse_if(rights.refusal_of_token(access.account_id(manager.id), find(manager, edit tx, id)))
+  refuse_if(rights.refusal_of_token(manager.id, find(manager, edit tx, id)))
+  access.pause_account(manager, edit tx, id)
   token = auth.new_token()
   tx.must_change(
     "update {access.accounts_for(manager)} set token_hash = {token.hash} where id = {id}"

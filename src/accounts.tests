@@ -1,6 +1,6 @@
 import keys { KeyChecks }
 import tasks
-import server/scenarios { TestClient, kill, start }
+import server/scenarios { TestClient, kill, start, wait }
 import ./scene { admin, with_server, with_token }
 
 with scenarios
@@ -106,5 +106,40 @@ test "a token that's asked for as its account is disabled doesn't outlast it" {
       expect with_token("ann", replies[1 - disabler].text_at("token")).get("/limits").status()
         == 401
     }
+  })
+}
+
+test "a request that's still being sent when its account is disabled is refused" {
+  with_server(() => {
+    ann = scene.add_account("ann", "manager").with_slow_body(2s)
+    _ = (scene.add_notice(scene.add_steady_seller("peas"), 220), scene.set_limits(80_000, 4))
+    _ = scene.make_plan()
+    sale = scene.movement("sale", 1, "2027-03-01")
+    (method, path, body): (Text, Text, Text) = each(
+      ("POST", "/plans/1/approve", `{  }`),
+      ("POST", "/plans", `{  }`),
+      ("POST", "/accounts", `{"name":"eve","role":"buyer"}`),
+      ("POST", "/products/1/movements", "\{\"movements\":[{sale}]}"),
+      ("GET", "/plans", `{  }`),
+      ("GET", "/accounts", `{  }`),
+      ("POST", "/products/1/movements", "\{\"movements\":[{sale}]{" ".repeat(100_000)}}"),
+    )
+
+    statuses = tasks.map_index(2, i => {
+      if i == 0 { return ann.call(method, path, body).status() }
+      wait(500ms)
+      admin().post("/accounts/2/disable", "").status()
+    })
+
+    expect statuses == [401, 200]
+  })
+}
+
+test "a slow request is still served if its account stays enabled" {
+  with_server(() => {
+    cy = scene.add_account("cy", "clerk").with_slow_body(20s)
+    receipt = scene.movement("receipt", 1, "2027-03-01")
+    body = "\{\"movements\":[{receipt}]{" ".repeat(each(0, 100_000))}}"
+    expect cy.post("/products/{scene.add_product("peas")}/movements", body).status() == 201
   })
 }

@@ -7,7 +7,7 @@ import time { Date }
 import server/db { Tx }
 import server/http
 import server/verbs { Verbs }
-import ./access { Clerk }
+import ./access { Reader }
 import ./amounts { Price, StorageRate, UnitsPerPallet }
 import ./calendar
 import ./forecast { Appraisal, Batch, Limit, Offer, Pace, Pallet, history_days }
@@ -180,7 +180,7 @@ data AppraisalView is Json {
 }
 
 // Shows what would be worth buying if money and space were no object.
-fn show_appraisal(_: Clerk, edit tx: Tx, id: Int) -> AppraisalView {
+fn show_appraisal(_: Reader, edit tx: Tx, id: Int) -> AppraisalView {
   today = calendar.today()
   _ = error.found(tx.find<Notice>(access.notices(), id))
   notice = tx.find<Notice>(notices.open_notices(today), id)

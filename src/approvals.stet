@@ -146,8 +146,8 @@ fn approve(manager: Manager, edit tx: Tx, id: Int) -> Approved {
   )
   _ = tx.insert_all(access.purchases_for(manager), purchases)
 
-  approved_by = access.account_id(manager.id)
-  tx.save(access.plans_to_approve(manager), plan, Plan { ..plan, approved_on: today, approved_by })
+  approved = Plan { ..plan, approved_on: today, approved_by: manager.id }
+  tx.save(access.plans_to_approve(manager), plan, approved)
   Approved { purchases }
 }
 

@@ -7,7 +7,7 @@ import server/db { Tx }
 import server/http
 import server/row
 import server/verbs { Verbs }
-import ./access { Clerk, Manager }
+import ./access { Manager, Reader }
 import ./amounts { BudgetCents, Spaces }
 import ./room { Room }
 
@@ -42,7 +42,7 @@ data LimitsView is Json { usage: format.Flat<Usage>, free: Room }
 
 fn Usage.view(self) -> LimitsView { LimitsView { usage: format.Flat(self), free: @free() } }
 
-fn show_limits(_: Clerk, edit tx: Tx) -> LimitsView { load_usage(edit tx).view() }
+fn show_limits(_: Reader, edit tx: Tx) -> LimitsView { load_usage(edit tx).view() }
 
 fn set_limits(manager: Manager, edit tx: Tx, new: Limits) -> LimitsView {
   usage = load_usage(edit tx)

@@ -24,9 +24,8 @@ import ./savings
 // A purchase can only be written by a manager's approval.
 claim never uses access.purchases_for except [approvals.approve]
 
-// Accounts are only listed, or changed by the routes that ask src/rights.stet first.
+// Accounts are only changed by the routes that ask src/rights.stet first.
 claim never uses access.accounts_for except [
-  accounts.list_accounts,
   accounts.add_account,
   accounts.disable,
   accounts.replace_token,

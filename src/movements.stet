@@ -7,7 +7,7 @@ import server/db { Page, Tx }
 import server/http { Created }
 import server/owned
 import server/verbs { Verbs }
-import ./access { Clerk }
+import ./access { Clerk, Reader }
 import ./amounts { PositiveUnits, UnitsPerPallet }
 import ./calendar
 import ./lots { Exit, Lot }
@@ -145,7 +145,7 @@ fn named_lot(stored: [StoredLot], movement: Movement) -> Size? {
 
 data Recorded is Json, Row { id: Int, kind: Kind, units: Int, day: Date, lot_id: Int? }
 
-fn list_movements(_: Clerk, edit tx: Tx, id: Int, paging: owned.Wanted<100>) -> Page<Recorded> {
+fn list_movements(_: Reader, edit tx: Tx, id: Int, paging: owned.Wanted<100>) -> Page<Recorded> {
   _ = products.find(edit tx, id)
   tx.page<Recorded>(access.movements().where("product_id = {id}"), "day, id", paging.page())
 }

@@ -9,7 +9,7 @@ import server/owned
 import server/row
 import server/row_ids { Id }
 import server/verbs { Verbs }
-import ./access { Buyer, Clerk, Notices }
+import ./access { Buyer, Notices, Reader }
 import ./amounts { Name, Pallets, Price }
 import ./calendar
 import ./products
@@ -80,7 +80,7 @@ fn add_notice(buyer: Buyer, edit tx: Tx, new: NewNotice) -> Created<Notice> {
 
 data Filter is http.Query { only_open: Bool = false }
 
-fn list_notices(_: Clerk, filter: Filter, paging: owned.Wanted<100>) -> Page<Notice> {
+fn list_notices(_: Reader, filter: Filter, paging: owned.Wanted<100>) -> Page<Notice> {
   rows = if filter.only_open { open_notices(calendar.today()) } else { access.notices() }
   db.page<Notice>(rows, "id", paging.page())
 }

@@ -8,7 +8,7 @@ import server/db { Page, Tx }
 import server/http { Created }
 import server/owned
 import server/verbs { Verbs }
-import ./access { Buyer, Clerk, Lots }
+import ./access { Buyer, Lots, Reader }
 import ./amounts { PositiveUnits }
 import ./calendar
 import ./lots { Lot }
@@ -92,11 +92,11 @@ data NewOrder is Json { units: PositiveUnits, due_on: Date }
 fn add_order(buyer: Buyer, edit tx: Tx, id: Int, new: NewOrder) -> Created<LotView> {
   _ = products.find(edit tx, id)
   lot = Lot.ordered(new.units, calendar.today(), new.due_on)
-  stored = add_lots(edit tx, access.lots_for(buyer.caller), [NewLot { product_id: id, lot }])
+  stored = add_lots(edit tx, access.lots_for(buyer.clerk), [NewLot { product_id: id, lot }])
   Created(stored[0].view())
 }
 
-fn list_lots(_: Clerk, edit tx: Tx, id: Int, paging: owned.Wanted<100>) -> Page<LotView> {
+fn list_lots(_: Reader, edit tx: Tx, id: Int, paging: owned.Wanted<100>) -> Page<LotView> {
   _ = products.find(edit tx, id)
   page = tx.page<StoredLot>(access.lots().where("product_id = {id}"), "id", paging.page())
   Page { items: page.items.map(stored => stored.view()), next: page.next }
@@ -107,6 +107,6 @@ fn cancel(buyer: Buyer, edit tx: Tx, id: Int) -> LotView {
   before = error.found(tx.find<StoredLot>(access.lots(), id))
   var after = copy before
   after.lot.cancel_awaited()
-  tx.save(access.lots_for(buyer.caller), before, after)
+  tx.save(access.lots_for(buyer.clerk), before, after)
   after.view()
 }

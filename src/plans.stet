@@ -9,7 +9,7 @@ import server/http { Created }
 import server/owned
 import server/row
 import server/verbs { Verbs }
-import ./access { Buyer, Clerk }
+import ./access { Buyer, Reader }
 import ./appraisals
 import ./calendar
 import ./limits
@@ -79,7 +79,7 @@ data NewLine is Row { plan_id: Int, line: Line }
 fn save_plan(buyer: Buyer, edit tx: Tx, recommended: Recommendation) -> Created<PlanView> {
   plan = row.required(tx.execute_one<Plan>("""
     insert into {access.plans_for(buyer)} (made_on, made_by, is_best)
-    values ({calendar.today()}, {access.account_id(buyer.caller.id)}, {recommended.is_best})
+    values ({calendar.today()}, {buyer.id}, {recommended.is_best})
     returning *
     """))
 
@@ -88,10 +88,10 @@ fn save_plan(buyer: Buyer, edit tx: Tx, recommended: Recommendation) -> Created<
   Created(plan.view(recommended.lines))
 }
 
-fn list_plans(_: Clerk, paging: owned.Wanted<100>) -> Page<Plan> {
+fn list_plans(_: Reader, paging: owned.Wanted<100>) -> Page<Plan> {
   db.page<Plan>(access.plans(), "id desc", paging.page())
 }
 
-fn show_plan(_: Clerk, edit tx: Tx, id: Int) -> PlanView {
+fn show_plan(_: Reader, edit tx: Tx, id: Int) -> PlanView {
   error.found(tx.find<Plan>(access.plans(), id)).view(lines_of(edit tx, id))
 }

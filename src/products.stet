@@ -7,7 +7,7 @@ import server/http { Created }
 import server/owned
 import server/row_ids { Id }
 import server/verbs { Verbs }
-import ./access { Buyer, Clerk, Products }
+import ./access { Buyer, Products, Reader }
 import ./amounts { Name, StorageRate, UnitsPerPallet }
 
 pub fn add_routes(edit router: http.Router<Text>) {
@@ -52,7 +52,7 @@ fn add_product(buyer: Buyer, edit tx: Tx, new: NewProduct) -> Created<Product> {
 
 data Filter is http.Query { sku: Text? = none }
 
-fn list_products(_: Clerk, filter: Filter, paging: owned.Wanted<100>) -> Page<Product> {
+fn list_products(_: Reader, filter: Filter, paging: owned.Wanted<100>) -> Page<Product> {
   var rows = access.products()
   if filter.sku is some(sku) { rows = rows.where("sku = {sku}") }
   db.page<Product>(rows, "id", paging.page())

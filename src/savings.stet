@@ -8,7 +8,7 @@ import server/db { Page }
 import server/http
 import server/owned
 import server/verbs { Verbs }
-import ./access { Clerk }
+import ./access { Reader }
 import ./amounts { Price }
 import ./approvals { Purchase }
 import ./calendar
@@ -79,13 +79,13 @@ fn Filter.rows(self) -> sql.Rows<Followed> {
   rows
 }
 
-fn list_purchases(_: Clerk, filter: Filter, paging: owned.Wanted<100>) -> Page<Report> {
+fn list_purchases(_: Reader, filter: Filter, paging: owned.Wanted<100>) -> Page<Report> {
   today = calendar.today()
   page = db.page<Followed>(filter.rows(), "lot_id", paging.page())
   Page { items: page.items.map(each => each.report(today)), next: page.next }
 }
 
-fn show_purchase(_: Clerk, lot_id: Int) -> Report {
+fn show_purchase(_: Reader, lot_id: Int) -> Report {
   found = db.one<Followed>("select * from {followed()} where lot_id = {lot_id}")
   error.found(found).report(calendar.today())
 }
@@ -106,7 +106,7 @@ fn Totals.add(edit self, report: Report) {
 // Open purchases are kept apart, since they've paid for storage that they have yet to earn back.
 data Savings is Json { finished: Totals, still_open: Totals }
 
-fn show_savings(_: Clerk, filter: Filter) -> Savings {
+fn show_savings(_: Reader, filter: Filter) -> Savings {
   today = calendar.today()
   var savings = Savings { finished: Totals {}, still_open: Totals {} }
   db.each_batch<Followed>("select * from {filter.rows()}", batch => {
