@@ -1,5 +1,5 @@
 #!/usr/bin/env python3
-"""Takes the most notices, pallets and lots that are allowed through the built server."""
+"""Takes the most notices, suppliers, pallets and lots that are allowed through the built server."""
 import datetime
 import http.client
 import json
@@ -81,6 +81,29 @@ def plan_the_most_notices():
     print(len(purchases), "purchases, is_best:", plan["is_best"])
 
 
+def compare_the_most_suppliers():
+    """Replaces all of the open notices with one product's, each from a different supplier."""
+    for notice in range(1, NOTICES + 2):
+        call("POST", f"/notices/{notice}/withdraw")
+
+    product = add_product("many suppliers")
+    move(product, [("receipt", 28_000, -28), ("sale", 28_000, -2)])
+    for number in range(NOTICES):
+        notice = call("POST", "/notices", {
+            "product_id": product, "supplier": f"{number:200}", "old_price_cents": 2 * NOTICES - number,
+            "new_price_cents": 3 * NOTICES - number, "rises_on": day(10)})["id"]
+
+    assert call("GET", f"/notices/{notice}/appraisal")["later_price_cents"] == 2 * NOTICES + 1
+
+    # The first plan took nearly all of the money and space, so give some of it back.
+    for lot in range(NOTICES + 1, NOTICES + 101):
+        call("POST", f"/lots/{lot}/cancel")
+
+    plan = call("POST", "/plans")
+    assert [line["notice_id"] for line in plan["lines"] if line["pallets"]] == [notice]
+    assert len(call("POST", f"/plans/{plan['id']}/approve")["purchases"]) == 1
+
+
 def sell_from_the_most_lots():
     product = add_product("many lots")
     for _ in range(LOTS // BATCH):
@@ -107,6 +130,7 @@ try:
     plan_the_most_notices()
     sell_from_the_most_lots()
     buy_the_dearest_pallet()
+    compare_the_most_suppliers()
 finally:
     server.terminate()
     server.wait()
