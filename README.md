@@ -40,6 +40,10 @@ pallets of peas:
 Peas sell 10 a day, and a pallet saves 2,000 cents, which pays for 40 days of storage. The first
 four would sit for 9, 19, 29 and 39 days, so a fifth isn't bought.
 
+**If you upgrade from a build that couldn't disable accounts,** any manager may have added other
+managers or taken their tokens, and nothing recorded who holds which. So look through
+`GET /accounts`, and give each manager a new token or disable them. The older build won't start again.
+
 ## Routes
 Anyone who's signed in may read everything but the accounts. A buyer may do all that a clerk may, and
 a manager all that a buyer may. Prices are whole cents for one unit, and `?` marks an optional field.
@@ -85,42 +89,55 @@ calls that return, and stop at the database, since they can't see what a stateme
 - *Appraisals* (src/forecast.stet). A pallet's date is the first by which projected demand covers
   all that's held or ordered, the earlier pallets and itself. Orders wait for the day that they can
   sell, and extra pallets wait for their delivery and for the rise. A pallet is found worth buying
-  only if that date is before its expiry, and its saving exceeds the cost of holding it until then.
-  The list stops only when no more are offered, or the next one wouldn't pay.
+  only if that date is before its expiry, and its saving at the later price exceeds the cost
+  of holding it until then. The list stops only when no more are offered, or the next one wouldn't
+  pay. If the later price isn't above the old one, it's empty and says `cheaper_supplier`.
 - *Offers* (src/appraisals.stet). A notice is appraised at its own prices and dates, and never with
-  a delivery before today.
-- *Plans* (src/planner.stet). Each notice gets a line at its own prices. A line's last pallet is
-  projected to sell fresh and pay for its storage, and no product is bought under two notices. A plan
-  that bought nothing would meet all of this, so how much it buys is only tested.
+  a delivery before today. Finding the other suppliers' going prices is only tested.
+- *Plans* (src/planner.stet). Each notice gets a line at its old and later prices, and none buys at or
+  above the going price that was found for another supplier. A line's last pallet is projected to
+  sell fresh and pay for its storage, and no product is bought under two notices. A plan that bought
+  nothing would meet all of this, so how much it buys is only tested.
 - *Approvals* (src/planner.stet, src/approvals.stet). The check passes exactly when all the pallets
   are still worth buying, and together fit the free cents and spaces. The lots and purchases that
-  are sent to the database have the pallets, price, dates and projection that passed, and take no
+  are sent to the database have the pallets, prices, dates and projection that passed, and take no
   more than was free. No other route has the right to write a purchase.
 - *Lots* (src/lots.stet). A lot's units always add up. A sale or a write-off that names no lot takes
   exactly its units, in the order that NOTES.md gives. When units come or go, their lot's counts of
-  early sales and of nights in storage are kept right.
+  early sales, of expired sales and of nights in storage are kept right.
 - *Reports* (src/outcome.stet). Open or finished, a purchase's saving, holding cost, loss and
-  verdict follow from its lot and its terms. It never shows a profit before a sale, and is only
-  called paid if the later price is higher and units sold after the announced rise. Once it's gone,
-  its net saving is what its sold units would have cost, less what was paid for the goods and for
-  storage. The later price is the announced one until a buyer records the actual price.
+  verdict follow from its lot and its terms. It never shows a profit before a fresh unit has sold, and
+  is only called paid if the later price is higher and fresh units sold after the announced rise.
+  Selling expired goods changes neither its saving nor its loss. Once it's gone, its net saving is
+  what the units that sold fresh would have cost, less what was paid for the goods and for storage.
+  Its later price is the announced or the actual one, or the other suppliers' if that's lower. While
+  its notice is withdrawn and has no actual price, it saves nothing and isn't said to have paid or not.
+- *Accounts* (src/rights.stet, src/accounts.stet). Only the admin is allowed to add or disable a
+  manager, or to get another manager's token. Nobody is allowed a token for the admin's account or a
+  disabled one. The routes that change accounts go ahead only if that check passes for their caller.
 
 **Checked at run time:**
 - The search for a plan isn't proved. Its answer is checked on every call against the free money and
   space, and against the pallets that are worth buying. The proofs about plans rest on that check.
 - The database refuses an approval or a change of limits that would leave purchases over the limits,
   and a second approval. It refuses a purchase that has no approval, that differs from its plan's
-  pallets or its notice's price, rise and expiry, or that's changed or deleted later.
+  pallets or its notice's price, rise and expiry, that isn't below the other suppliers' price that it
+  keeps, or that's changed or deleted later.
+- The database refuses a stored token for the admin's account or a disabled one, and never lets a
+  disabled account be enabled again.
 
 **Only tested:**
 - Finding the open notices, a product's pallet size and storage cost, the pace, the stock, the pallets
-  left on offer and the free room.
+  left on offer, the suppliers' going prices and the free room.
 - Refusing a bad movement, and passing a good one to the right lots.
 - Loading and saving plans and lots, loading a purchase's terms, and adding up the totals.
 - For all of those, src/history.tests takes the server and a plain ledger through drawn histories.
-  They have part deliveries, late entries, returns, write-offs, cancellations, expiry and stale plans.
+  They have part deliveries, late entries, returns, write-offs, cancellations, expiry, stale plans,
+  rival suppliers and rises that are called off.
 - That a plan is the best one, against trying every choice on small cases. For hundreds of like
   products, where the search may be cut short, that it comes close to a plan that's known to be best.
 - Each route's roles, racing approvals and sales, and an approval that's cut off by a crash.
-- The largest input, in test/largest.py. A plan for 5,000 notices takes about 2 seconds.
+- That a disabled account can do nothing, even with requests that were under way. test/shut_out.py
+  disables a manager who is writing as fast as they can. It needs psql.
+- The largest input, in test/largest.py. A plan for 5,000 notices takes 2 to 3 seconds.
 - An approval while sales go on, with four million sales behind it, in slow/busy.py. Run that by hand.
