@@ -111,7 +111,8 @@ calls that return, and stop at the database, since they can't see what a stateme
   Selling expired goods changes neither its saving nor its loss. Once it's gone, its net saving is
   what the units that sold fresh would have cost, less what was paid for the goods and for storage.
   Its later price is the announced or the actual one, or the other suppliers' if that's lower. While
-  its notice is withdrawn and has no actual price, it saves nothing and isn't said to have paid or not.
+  its notice is withdrawn and has no actual price, it saves nothing, and its verdict is neither
+  `paid` nor `did_not_pay`.
 - *Accounts* (src/rights.stet, src/accounts.stet). Only the admin is allowed to add or disable a
   manager, or to get another manager's token. Nobody is allowed a token for the admin's account or a
   disabled one. The routes that change accounts go ahead only if that check passes for their caller.
