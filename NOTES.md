@@ -1,7 +1,9 @@
 # Notes
 
 ## Open questions
-None.
+- In an outlook, who keeps the fraction of a unit that carries over? For now it's the lot whose unit
+  was partly sold. If that unit expires, or an older order comes in ahead of it, the fraction isn't
+  passed to another lot. Passing it on could move a date, or a count by a unit.
 
 ## Rules that must always hold
 1. I'm never told to buy a pallet that costs as much to hold as it saves.
@@ -15,6 +17,11 @@ None.
 8. I'm never told to buy ahead at or above another supplier's going price.
 9. A unit never counts as a saving if it sold after expiring, or if its notice is withdrawn and has
    no actual price.
+10. A product's outlooks never count the same demand twice, or sell a unit that has expired or hasn't
+    come.
+11. A forecast never changes what's reported as achieved, a verdict, the totals, or a purchase's
+    original projection.
+12. With no forecast, I'm told to buy exactly what the pace alone calls for.
 
 ## Other rules
 **Accounts**
@@ -38,8 +45,15 @@ None.
 - Days change at midnight UTC.
 - The pace is sales less returns in the 84 days before today. For a newer product it's over the
   days since its first movement, but never fewer than 28.
-- Demand is taken to be steady. There's no allowance for seasons, trends or days out of stock, and
-  no safety margin before expiry.
+- A day's demand is a seventh of its forecast period's `units_per_week`, unrounded. On a day in no
+  period it's the pace, which makes no allowance for seasons, trends or days out of stock. There's no
+  safety margin before expiry.
+- A forecast's periods include both their days, come in date order, don't overlap, and end no later
+  than 730 days from the day they're set. They may leave gaps, or lie in the past.
+- Setting a forecast replaces all of it. Clearing one counts as setting it, for `set_by` and `set_on`.
+- `worthwhile_without_forecast` is how many pallets would be worth buying on the pace alone, money and
+  space aside. A plan's line keeps the number that it was made with. On lines from before there were
+  forecasts, it equals `worthwhile_pallets`.
 - Projected sales start tomorrow. An order can't sell before it's due, and an overdue one is taken
   to come tomorrow. A far-off order therefore holds up extra pallets until it has sold.
 - Extra pallets aren't projected to sell before the rise, since ordinary buying covers that time.
@@ -67,8 +81,8 @@ None.
 - The actual price can only be recorded once the notice has closed. Withdrawing doesn't change it.
 - A plan buys under at most one notice for each product. A later plan may use another.
 - A plan whose `is_best` is false ran out of search. It keeps every rule, but a better one may exist.
-- An approval buys all of a plan or none, judged by that day's stock, sales, prices and limits. The
-  purchase keeps that day's projection and storage cost.
+- An approval buys all of a plan or none, judged by that day's stock, sales, forecasts, prices and
+  limits. The purchase keeps that day's projection and storage cost.
 
 **Stock and savings**
 - A batch of movements is recorded whole or not at all. None may be in the future, take more than
@@ -92,6 +106,19 @@ None.
 - A unit that sells before the rise saves nothing. One that's written off, or has expired on hand,
   loses its price. A purchase has paid if it's finished and its net saving is above zero.
 
+**Outlooks**
+- An outlook plays all of a product's lots forward for 730 days from tomorrow, with nothing more
+  ordered. Each day, what's due or overdue comes in, what has expired is written off, and the day's
+  demand takes units in the order of real sales, but none from a purchase before its rise. Demand
+  that isn't met is lost.
+- Fractions of a unit carry over from day to day, but a unit that's only partly sold is unsold.
+- Units that are still fresh or awaited on day 730 are unsold, but don't lose their price.
+- An outlook's `net_cents` is what the report would show on day 730, at the purchase's present later
+  price and its own storage cost. It's at risk if any units are unsold, or that isn't above zero.
+- A purchase with nothing on hand or awaited has no outlook, and is never listed as at risk.
+
 **Sizes**
-- There may be 5,000 open notices, 1,000 pallets under a notice, 5,000 open lots of a product and
-  500 movements or 256 KiB in a batch. src/amounts.stet has the ranges of the other numbers.
+- There may be 5,000 open notices, 1,000 pallets under a notice, 5,000 open lots of a product, 104
+  periods in a forecast and 500 movements or 256 KiB in a batch. src/amounts.stet has the ranges of
+  the other numbers.
+- The list of purchases at risk has to answer within a few seconds with 5,000 open purchases.
