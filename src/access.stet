@@ -172,6 +172,12 @@ TradingDays is tables.Shared { name = "trading_day" }
 
 pub fn trading_days() -> sql.Rows<TradingDays> { TradingDays.rows().read_only() }
 
+pub type Forecasts {}
+Forecasts is tables.Shared { name = "forecast" }
+
+pub fn forecasts() -> sql.Rows<Forecasts> { Forecasts.rows().read_only() }
+pub fn forecasts_for(_: Buyer) -> sql.Writable<Forecasts, sql.Everyone> { Forecasts.rows() }
+
 pub type Notices {}
 Notices is tables.Shared { name = "notice" }
 

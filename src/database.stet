@@ -272,5 +272,17 @@ pub Migrations is db.Schema {
         """,
     ),
     db_rules.on_update("disabling_is_final", "account", "new.is_disabled or not old.is_disabled"),
+
+    // The periods are only ever read and replaced together, so they're kept as one JSON list.
+    db.step(
+      "create_forecast",
+      """
+        create table forecast (
+          product_id bigint primary key references product,
+          periods text not null,
+          set_by bigint not null references account,
+          set_on date not null)
+        """,
+    ),
   ]
 }

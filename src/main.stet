@@ -19,6 +19,7 @@ import ./notices
 import ./orders
 import ./plans
 import ./products
+import ./sales_forecasts
 import ./savings
 
 // A purchase can only be written by a manager's approval.
@@ -40,6 +41,7 @@ fn add_routes(edit router: http.Router<Text>) {
   products.add_routes(edit router)
   orders.add_routes(edit router)
   movements.add_routes(edit router)
+  sales_forecasts.add_routes(edit router)
   notices.add_routes(edit router)
   appraisals.add_routes(edit router)
   limits.add_routes(edit router)

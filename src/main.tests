@@ -25,6 +25,7 @@ fn set_up_team(name: Str) -> Customer {
   (_, closed) = (scene.add_notice(product, 260, `"max_pallets":2`), scene.add_notice(product, 210))
   _ = buyer.post("/notices/{closed}/withdraw", "")
   _ = buyer.put("/notices/{closed}/actual-price", `{"cents":205}`)
+  _ = buyer.put("/products/{product}/forecast", scene.forecast_body([(1, 30, 77)]))
   _ = scene.set_limits(10_000_000, 100)
 
   // The plan may also buy under the other team's notice, which comes first.

@@ -6,6 +6,7 @@ import server/db { Schema }
 import server/scenarios { Reply, TestClient, as_user }
 import server/test_db
 import ./database
+import ./ledger { date_of }
 import ./main as program
 
 const admin_token: Str = "the admin's token for tests"
@@ -107,6 +108,23 @@ pub fn add_steady_seller(sku: Str, left: Int = 90) -> Int {
   history = [movement("receipt", 280 + left, "2027-02-01"), movement("sale", 280, "2027-02-28")]
   expect record(product, history).status() == 201
   product
+}
+
+// Each period is its first day, its last day and its units a week. The scene starts on day 0.
+pub fn forecast_body(periods: [(Int, Int, Int)]) -> Text {
+  items = periods.map(((first, last, units)) => {
+    json.object()
+      .put("first_day", "{date_of(first)}")
+      .put("last_day", "{date_of(last)}")
+      .put("units_per_week", units)
+      .finish()
+  })
+
+  "\{\"periods\":[{items.join(",")}]}"
+}
+
+pub fn set_forecast(product: Int, periods: [(Int, Int, Int)]) {
+  expect admin().put("/products/{product}/forecast", forecast_body(periods)).status() == 200
 }
 
 pub fn set_limits(budget_cents: Int, pallet_spaces: Int) -> Reply {

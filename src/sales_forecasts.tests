@@ -1,0 +1,84 @@
+import keys { KeyChecks }
+import tasks
+import server/scenarios { day, kill, move_clock, start }
+import ./scene { add_account, add_steady_seller, admin, forecast_body, set_forecast, with_server }
+
+with scenarios
+with Keys, KeyChecks = scene.fake_keys()
+
+test "a buyer sets a forecast, a clerk reads it, and it outlasts a restart" {
+  with_server(() => {
+    (buyer, clerk) = (add_account("ann", "buyer"), add_account("cy", "clerk"))
+    path = "/products/{add_steady_seller("peas")}/forecast"
+    body = forecast_body([(1, 10, 35), (11, 11, 0)])
+    expect clerk.put(path, body).status() == 403
+    expect clerk.get(path).body == `{"periods":[],"set_by":null,"set_on":null}`
+
+    set = buyer.put(path, body)
+    expect set.status() == 200 and set.int_at("periods.size") == 2
+    expect set.json_at("periods.0")
+      == `{"first_day":"2027-03-02","last_day":"2027-03-11","units_per_week":35}`
+    expect set.int_at("set_by") == 2 and set.text_at("set_on") == "2027-03-01"
+
+    kill()
+    start([])
+    expect clerk.get(path).body == set.body
+  })
+}
+
+test "a forecast replaces all of the last one, and only for its own product" {
+  with_server(() => {
+    (peas, beans) = (add_steady_seller("peas"), add_steady_seller("beans"))
+    set_forecast(peas, [(1, 10, 35), (20, 30, 70)])
+    set_forecast(beans, [(1, 10, 35)])
+    set_forecast(peas, [(5, 6, 7)])
+    path = "/products/{peas}/forecast"
+    expect admin().get(path).json_at("periods")
+      == `[{"first_day":"2027-03-06","last_day":"2027-03-07","units_per_week":7}]`
+
+    move_clock(day)
+    expect add_account("ann", "buyer").put(path, forecast_body([])).status() == 200
+    expect admin().get(path).body == `{"periods":[],"set_by":2,"set_on":"2027-03-02"}`
+    expect admin().get("/products/{beans}/forecast").int_at("periods.size") == 1
+  })
+}
+
+fn single_days(count: Size) -> List<(Int, Int, Int)> { List.filled_by(count, at => (at, at, 7)) }
+
+test "a forecast that breaks a rule is refused, and changes nothing" {
+  with_server(() => {
+    peas = add_steady_seller("peas")
+    set_forecast(peas, [(1, 730, 100_000_000)])
+    path = "/products/{peas}/forecast"
+    before = admin().get(path).body
+    for body in [
+      forecast_body([(1, 10, 7), (10, 20, 7)]),
+      forecast_body([(11, 20, 7), (1, 10, 7)]),
+      forecast_body([(5, 4, 7)]),
+      forecast_body([(1, 731, 7)]),
+      forecast_body([(1, 10, -1)]),
+      forecast_body([(1, 10, 100_000_001)]),
+      forecast_body(single_days(105)),
+      `{"periods":[{"first_day":"2027-03-02","last_day":"2027-03-11"}]}`,
+      `{"periods":null}`,
+      `{}`,
+    ] {
+      expect admin().put(path, body).status() == 400 and admin().get(path).body == before
+    }
+
+    set_forecast(peas, single_days(104))
+    expect admin().put("/products/9/forecast", forecast_body([])).status() == 404
+    expect admin().get("/products/9/forecast").status() == 404
+  })
+}
+
+test "of forecasts that are set at once, one is kept whole" {
+  with_server(() => {
+    path = "/products/{add_steady_seller("peas")}/forecast"
+    buyers = ["ann", "bo", "cy"].map(name => add_account(name, "buyer"))
+    replies = tasks.map_index(3, i => buyers[i].put(path, forecast_body(single_days(i + 1))))
+    kept = admin().get(path).body
+    expect replies.all(reply => reply.status() == 200)
+    expect replies.count(reply => reply.body == kept) == 1
+  })
+}
