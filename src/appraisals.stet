@@ -1,5 +1,5 @@
-// Gathers what the forecast needs to know about a notice, from its product's sales, lots and other
-// notices.
+// Gathers what the forecast needs to know about a notice, from its product's sales, sales forecast,
+// lots and other notices.
 import error
 import json { Json }
 import sql { Row }
@@ -10,7 +10,8 @@ import server/verbs { Verbs }
 import ./access { Reader }
 import ./amounts { Price, StorageRate, UnitsPerPallet }
 import ./calendar
-import ./forecast { Appraisal, Batch, Limit, Offer, Pace, Pallet, history_days }
+import ./demand { Demand, Pace, Periods, history_days }
+import ./forecast { Appraisal, Batch, Limit, Offer, Pallet }
 import ./notices { Notice }
 
 pub fn add_routes(edit router: http.Router<Text>) {
@@ -23,11 +24,11 @@ pub data Prospect {
   product_id: Int,
   offer: Offer,
   ahead: Frozen<List<Batch>>,
-  pace: Pace,
+  demand: Frozen<Demand>,
   today: Date,
 }
 
-pub fn Prospect.appraise(self) -> Appraisal { forecast.appraise(@offer, @ahead, @pace, @today) }
+pub fn Prospect.appraise(self) -> Appraisal { forecast.appraise(@offer, @ahead, @demand, @today) }
 
 data History is Row {
   product_id: Int,
@@ -35,6 +36,11 @@ data History is Row {
   storage_rate: StorageRate,
   net_sales: Int,
   first_moved_on: Date?,
+  periods: json.AsText<Periods>,
+}
+
+fn History.demand(self, today: Date) -> Demand {
+  Demand.of(Pace.of_history(@net_sales, @first_moved_on else today, today), @periods.value, today)
 }
 
 fn load_histories(edit tx: Tx, product_ids: [Int], today: Date) -> Map<Int, History> {
@@ -45,8 +51,10 @@ fn load_histories(edit tx: Tx, product_ids: [Int], today: Date) -> Map<Int, Hist
         where trading_day.product_id = product.id
           and day >= {today}::date - {history_days}::int and day < {today}), 0)::bigint as net_sales,
       (select min(day) from {access.trading_days()} where trading_day.product_id = product.id)
-        as first_moved_on
-    from {access.products()} where product.id = any({product_ids})
+        as first_moved_on,
+      coalesce(forecast.periods, '[]') as periods
+    from {access.products()} left join {access.forecasts()} on forecast.product_id = product.id
+    where product.id = any({product_ids})
     """)
 
   Map.of(rows, history => (history.product_id, history))
@@ -138,6 +146,7 @@ pub fn load(edit tx: Tx, open: [Notice], today: Date) -> List<Prospect> {
 
   product_ids = Set.of(open.map(notice => notice.product_id)).keys()
   histories = load_histories(edit tx, product_ids, today)
+  demands = Map.of(product_ids, id => (id, Frozen.of(histories[id].demand(today))))
   stock = load_stock(edit tx, product_ids, today)
   going_prices = load_going_prices(edit tx, product_ids, today)
   bought = load_bought(edit tx, open.map(notice => notice.id.value))
@@ -162,7 +171,7 @@ pub fn load(edit tx: Tx, open: [Notice], today: Date) -> List<Prospect> {
       product_id: notice.product_id,
       offer,
       ahead: stock[notice.product_id],
-      pace: Pace.of_history(history.net_sales, history.first_moved_on else today, today),
+      demand: demands[notice.product_id],
       today,
     })
   }
@@ -189,7 +198,7 @@ fn show_appraisal(_: Reader, edit tx: Tx, id: Int) -> AppraisalView {
   prospect = load(edit tx, [notice], today)[0]
   Appraisal { pallets, limited_by } = prospect.appraise()
   AppraisalView {
-    pace: prospect.pace,
+    pace: prospect.demand.pace,
     units_ahead: prospect.ahead.sum(batch => batch.units),
     later_price_cents: prospect.offer.later_price(),
     pallet_cost_cents: prospect.offer.pallet_cost(),

@@ -3,21 +3,7 @@ import json { Json }
 import sql { Row }
 import time { Date, days_between }
 import ./amounts { Pallets, Price, StorageRate, UnitsPerPallet }
-
-// Both are whole weeks, so that no weekday counts more than another.
-pub const history_days = 84
-const least_history_days = 28
-
-// A product sells this many units in this many days. It's kept as a fraction, so nothing is
-// rounded.
-pub data Pace is Json { units: Size, days: Int } where 1 <= days <= history_days
-
-// `net_sales` is for the `history_days` before today. A new product's sales are spread over at
-// least `least_history_days`, so that one good week can't fill the warehouse.
-pub fn Pace.of_history(net_sales: Int, first_moved_on: Date, today: Date) -> Pace {
-  days = days_between(first_moved_on, today).clamp(least_history_days, history_days)
-  Pace { units: max(net_sales, 0), days }
-}
+import ./demand { Demand }
 
 // Units that are already held or ordered, and the first day on which they could sell.
 pub data Batch is Row { sells_from: Date, units: Size }
@@ -69,8 +55,8 @@ spec fn units_waiting(ahead: [Batch], today: Date, days: Int) -> Int {
 }
 
 // Whether the demand from day `first` through day `last` comes to `units`. Today is day 0.
-spec fn demand_covers(pace: Pace, units: Int, first: Int, last: Int) -> Bool {
-  units * pace.days <= (last - first + 1) * pace.units
+spec fn demand_covers(demand: Demand, units: Int, first: Int, last: Int) -> Bool {
+  units * demand.ticks_per_unit() <= demand.through(last) - demand.through(first - 1)
 }
 
 // Whether this many extra pallets will all have sold by the end of `day`. They sell last, so from
@@ -80,17 +66,17 @@ pub spec fn have_sold_by(
   pallets: Int,
   offer: Offer,
   ahead: [Batch],
-  pace: Pace,
+  demand: Demand,
   today: Date,
 ) -> Bool {
   opaque
   (extra, last) = (pallets * offer.units_per_pallet, days_between(today, day))
-  demand_covers(pace, ahead.sum(batch => batch.units) + extra, 1, last)
-    and demand_covers(pace, extra, days_between(today, offer.arrives_on), last)
-    and demand_covers(pace, extra, days_between(today, offer.rises_on), last)
+  demand_covers(demand, ahead.sum(batch => batch.units) + extra, 1, last)
+    and demand_covers(demand, extra, days_between(today, offer.arrives_on), last)
+    and demand_covers(demand, extra, days_between(today, offer.rises_on), last)
     and every first: Int {
       waiting = units_waiting(ahead, today, first)
-      if waiting > 0 { demand_covers(pace, waiting + extra, first, last) }
+      if waiting > 0 { demand_covers(demand, waiting + extra, first, last) }
     }
 }
 
@@ -101,50 +87,49 @@ pub spec fn pays_if_sold_on(day: Date, offer: Offer) -> Bool {
       > offer.storage_rate * days_between(offer.arrives_on, day)
 }
 
-// Time is counted in ticks from the start of today. A day has `pace.units` ticks and a unit takes
-// `pace.days` ticks to sell, so both are whole numbers.
-fn Pace.ticks_in(self, days: Int) -> i128 { i128(days) * @units }
-fn Pace.ticks_to_sell(self, units: Size) -> i128 { i128(units) * @days }
+// Time is counted in ticks of demand, so it stands still on a day when nothing would sell.
+fn ticks_to_sell(units: Size, demand: Demand) -> i128 { i128(units) * demand.ticks_per_unit() }
 
 // Returns the tick at which the last of `ahead` has sold. Today's sales may have been recorded
 // already, so selling starts tomorrow. Demand on a day with no stock isn't made up later.
-fn cleared_at(ahead: [Batch], pace: Pace, today: Date) -> i128 {
-  claim result >= pace.units + ahead.sum(batch => batch.units) * pace.days
+fn cleared_at(ahead: [Batch], demand: Demand, today: Date) -> i128 {
+  spec per_unit = demand.ticks_per_unit()
+  claim result >= ahead.sum(batch => batch.units) * per_unit
   claim every first: Int {
     waiting = units_waiting(ahead, today, first)
-    if waiting > 0 { result >= first * pace.units + waiting * pace.days }
+    if waiting > 0 { result >= demand.through(first - 1) + waiting * per_unit }
   }
 
   // It's no later than one of those bounds makes it.
-  claim result == pace.units + ahead.sum(batch => batch.units) * pace.days or any first: Int {
+  claim result == ahead.sum(batch => batch.units) * per_unit or any first: Int {
     waiting = units_waiting(ahead, today, first)
-    waiting > 0 and result == first * pace.units + waiting * pace.days
+    waiting > 0 and result == demand.through(first - 1) + waiting * per_unit
   }
 
-  var tick = pace.ticks_in(1)
+  var tick: i128 = 0
   spec var restarted_on: Int? = none  // The latest day on which sales had to wait for stock.
   in_order = ahead.sorted_by(batch => batch.sells_from.day_number())
   for at, batch in in_order {
-    invariant tick >= pace.units + in_order[..at].sum(each => each.units) * pace.days
+    invariant tick >= in_order[..at].sum(each => each.units) * per_unit
     invariant every first: Int {
       waiting = units_waiting(in_order[..at], today, first)
-      waiting >= 0 and if waiting > 0 { tick >= first * pace.units + waiting * pace.days }
+      waiting >= 0 and if waiting > 0 { tick >= demand.through(first - 1) + waiting * per_unit }
     }
 
     invariant if restarted_on is some(first) {
       waiting = units_waiting(in_order[..at], today, first)
       waiting > 0
-        and tick <= first * pace.units + waiting * pace.days
+        and tick <= demand.through(first - 1) + waiting * per_unit
         and every later in in_order[at..] { days_between(today, later.sells_from) >= first }
     } else {
-      tick == pace.units + in_order[..at].sum(each => each.units) * pace.days
+      tick == in_order[..at].sum(each => each.units) * per_unit
     }
 
     if batch.units == 0 { continue }
     ready_in = days_between(today, batch.sells_from)
-    spec restarted_on = if tick < ready_in * pace.units { some(ready_in) } else { restarted_on }
-    tick = max(tick, pace.ticks_in(ready_in))
-    tick += pace.ticks_to_sell(batch.units)
+    ready_at = demand.ticks_through(ready_in - 1)
+    spec restarted_on = if tick < ready_at { some(ready_in) } else { restarted_on }
+    tick = max(tick, ready_at) + ticks_to_sell(batch.units, demand)
   }
 
   tick
@@ -152,44 +137,43 @@ fn cleared_at(ahead: [Batch], pace: Pace, today: Date) -> i128 {
 
 // Returns the tick at which the extra pallets start to sell. That's after all of `ahead`, and not
 // before the rise, since ordinary buying gets the old price until then.
-fn extra_sales_start(offer: Offer, ahead: [Batch], pace: Pace, today: Date) -> i128 {
-  claim result >= pace.units + ahead.sum(batch => batch.units) * pace.days
-  claim result >= days_between(today, offer.arrives_on) * pace.units
-  claim result >= days_between(today, offer.rises_on) * pace.units
+fn extra_sales_start(offer: Offer, ahead: [Batch], demand: Demand, today: Date) -> i128 {
+  claim result >= ahead.sum(batch => batch.units) * demand.ticks_per_unit()
+  claim result >= demand.through(days_between(today, offer.arrives_on) - 1)
+  claim result >= demand.through(days_between(today, offer.rises_on) - 1)
   claim every day: Date {
     every pallets: Int {
-      have_sold_by(day, pallets, offer, ahead, pace, today)
-        == (result + pallets * offer.units_per_pallet * pace.days
-          <= (days_between(today, day) + 1) * pace.units)
+      have_sold_by(day, pallets, offer, ahead, demand, today)
+        == (result + pallets * offer.units_per_pallet * demand.ticks_per_unit()
+          <= demand.through(days_between(today, day)))
     }
   }
 
   first_day = max(days_between(today, offer.arrives_on), days_between(today, offer.rises_on))
-  max(cleared_at(ahead, pace, today), pace.ticks_in(first_day))
+  max(cleared_at(ahead, demand, today), demand.ticks_through(first_day - 1))
 }
 
 // Returns the day of the sale that ends at `tick`, or none if that day never comes.
-fn day_of(tick: i128, pace: Pace, today: Date) -> Date? {
+fn day_of(tick: i128, demand: Demand, today: Date) -> Date? {
   require tick >= 1
   claim if result is some(found) {
     every day: Date {
-      (tick <= (days_between(today, day) + 1) * pace.units) == (days_between(found, day) >= 0)
+      (tick <= demand.through(days_between(today, day))) == (days_between(found, day) >= 0)
     }
   }
 
   claim if result is some(day) {
-    days_between(today, day) * pace.units < tick <= (days_between(today, day) + 1) * pace.units
+    demand.through(days_between(today, day) - 1) < tick <= demand.through(days_between(today, day))
   }
 
   claim if result is none {
-    every day: Date { (days_between(today, day) + 1) * pace.units < tick }
+    every day: Date { demand.through(days_between(today, day)) < tick }
   }
 
-  if pace.units == 0 { return none }
-  today.plus_days(try Int.of((tick - 1) / pace.units))
+  today.plus_days(try demand.day_reaching(tick))
 }
 
-pub fn appraise(offer: Offer, ahead: [Batch], pace: Pace, today: Date) -> Appraisal {
+pub fn appraise(offer: Offer, ahead: [Batch], demand: Demand, today: Date) -> Appraisal {
   claim result.pallets.size <= offer.pallets
 
   // Nobody is told to buy ahead what another supplier will sell them for as little, or promised
@@ -218,30 +202,32 @@ pub fn appraise(offer: Offer, ahead: [Batch], pace: Pace, today: Date) -> Apprai
   // Nobody is left with stock: by a pallet's date, there's been demand for all that's held or
   // ordered, for the pallets before it, and for the pallet itself.
   claim every at, pallet in result.pallets {
-    (ahead.sum(batch => batch.units) + (at + 1) * offer.units_per_pallet) * pace.days
-      <= days_between(today, pallet.sold_out_on) * pace.units
+    (ahead.sum(batch => batch.units) + (at + 1) * offer.units_per_pallet) * demand.ticks_per_unit()
+      <= demand.through(days_between(today, pallet.sold_out_on))
   }
 
   // The demand for these pallets comes after they've been delivered.
   claim every at, pallet in result.pallets {
-    (at + 1) * offer.units_per_pallet * pace.days
-      <= (days_between(offer.arrives_on, pallet.sold_out_on) + 1) * pace.units
+    (at + 1) * offer.units_per_pallet * demand.ticks_per_unit()
+      <= demand.through(days_between(today, pallet.sold_out_on))
+        - demand.through(days_between(today, offer.arrives_on) - 1)
   }
 
   // It also comes after the rise, since ordinary buying covers the days until then.
   claim every at, pallet in result.pallets {
-    (at + 1) * offer.units_per_pallet * pace.days
-      <= (days_between(offer.rises_on, pallet.sold_out_on) + 1) * pace.units
+    (at + 1) * offer.units_per_pallet * demand.ticks_per_unit()
+      <= demand.through(days_between(today, pallet.sold_out_on))
+        - demand.through(days_between(today, offer.rises_on) - 1)
   }
 
   // A pallet's date is the first by which it can have sold, once each order has come in and sold.
   claim every at, pallet in result.pallets {
-    have_sold_by(pallet.sold_out_on, at + 1, offer, ahead, pace, today)
+    have_sold_by(pallet.sold_out_on, at + 1, offer, ahead, demand, today)
   }
 
   claim every at, pallet in result.pallets {
     every day: Date {
-      if have_sold_by(day, at + 1, offer, ahead, pace, today) {
+      if have_sold_by(day, at + 1, offer, ahead, demand, today) {
         days_between(pallet.sold_out_on, day) >= 0
       }
     }
@@ -250,7 +236,7 @@ pub fn appraise(offer: Offer, ahead: [Batch], pace: Pace, today: Date) -> Apprai
   // No saving is passed up: if there's one more on offer, it can't be sold while it still pays.
   claim if result.pallets.size < offer.pallets {
     every day: Date {
-      not (have_sold_by(day, result.pallets.size + 1, offer, ahead, pace, today)
+      not (have_sold_by(day, result.pallets.size + 1, offer, ahead, demand, today)
         and pays_if_sold_on(day, offer))
     }
   }
@@ -268,23 +254,24 @@ pub fn appraise(offer: Offer, ahead: [Batch], pace: Pace, today: Date) -> Apprai
     return Appraisal { pallets: [], limited_by: :cheaper_supplier }
   }
 
-  start = extra_sales_start(offer, ahead, pace, today)
+  start = extra_sales_start(offer, ahead, demand, today)
   var pallets = List<Pallet>()
   for count in 1..offer.pallets + 1 {
     invariant pallets.size == count - 1
     invariant every at, pallet in pallets {
-      days_between(today, pallet.sold_out_on) * pace.units
-        < start + (at + 1) * offer.units_per_pallet * pace.days
-        <= (days_between(today, pallet.sold_out_on) + 1) * pace.units
+      demand.through(days_between(today, pallet.sold_out_on) - 1)
+        < start + (at + 1) * offer.units_per_pallet * demand.ticks_per_unit()
+        <= demand.through(days_between(today, pallet.sold_out_on))
     }
 
     invariant every at, pallet in pallets {
-      (at + 1) * offer.units_per_pallet * pace.days
-        <= (days_between(offer.arrives_on, pallet.sold_out_on) + 1) * pace.units
+      (at + 1) * offer.units_per_pallet * demand.ticks_per_unit()
+        <= demand.through(days_between(today, pallet.sold_out_on))
+          - demand.through(days_between(today, offer.arrives_on) - 1)
     }
 
-    tick = start + pace.ticks_to_sell(count * offer.units_per_pallet)
-    sold_out_on = day_of(tick, pace, today)
+    tick = start + ticks_to_sell(count * offer.units_per_pallet, demand)
+    sold_out_on = day_of(tick, demand, today)
       else return Appraisal { pallets, limited_by: :would_not_sell }
 
     if offer.expires_on is some(expiry) and days_between(sold_out_on, expiry) <= 0 {

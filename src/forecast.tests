@@ -1,3 +1,5 @@
+import ./demand { Pace, Period }
+
 fn in_days(days: Int) -> Date {
   Date.of(2027, 3, 1)?.plus_days(days) else panic("that's a date")
 }
@@ -22,7 +24,7 @@ fn peas() -> Offer {
 fn held(units: Size, from_day: Int = 0) -> Batch { Batch { sells_from: in_days(from_day), units } }
 
 fn days_held(offer: Offer, ahead: [Batch], pace: Pace = ten_a_day) -> (List<Int>, Limit) {
-  appraisal = appraise(offer, ahead, pace, in_days(0))
+  appraisal = appraise(offer, ahead, Demand.steady(pace), in_days(0))
   (appraisal.pallets.map(pallet => pallet.days_held), appraisal.limited_by)
 }
 
@@ -55,28 +57,25 @@ test "nothing is bought that doesn't sell, or not by the end of the calendar" {
   expect days_held(peas(), [held(1 << 56)], Pace { units: 1, days: 84 }) == ([], :would_not_sell)
 }
 
-test "the pace is spread over four to twelve weeks" {
-  expect Pace.of_history(70, in_days(-7), in_days(0)) == Pace { units: 70, days: 28 }
-  expect Pace.of_history(70, in_days(-40), in_days(0)) == Pace { units: 70, days: 40 }
-  expect Pace.of_history(-5, in_days(-400), in_days(0)) == Pace { units: 0, days: 84 }
-}
-
 type Small = Int where 1 <= it <= 12
 
-// Sells stock a day at a time, in parts of `1 / pace.days` of a unit, and returns the day on which
-// each of the offer's pallets is emptied.
-fn sell_day_by_day(offer: Offer, ahead: [Batch], pace: Pace) -> List<Date> {
-  var left = ahead.map(batch => Batch { ..batch, units: batch.units * pace.days })
+// Sells stock a day at a time, in equal parts of a unit, and returns the day on which each of the
+// offer's pallets is emptied.
+fn sell_day_by_day(offer: Offer, ahead: [Batch], pace: Pace, periods: [Period]) -> List<Date> {
+  parts = 7 * pace.days
+  var left = ahead.map(batch => Batch { ..batch, units: batch.units * parts })
   var emptied = List<Date>(), extra_sold = 0, day = 0
   while emptied.size < offer.pallets {
     day += 1
-    for _ in 0..pace.units {
+    period = periods.first_where(each => each.first_day <= in_days(day) <= each.last_day)
+    wanted = if period is some(found) { found.units_per_week * pace.days } else { 7 * pace.units }
+    for _ in 0..wanted {
       if left.find_where(batch => batch.units > 0 and batch.sells_from <= in_days(day)) is some(i) {
         left[i].units -= 1
       } else if left.all(batch => batch.units == 0)
           and in_days(day) >= max(offer.arrives_on, offer.rises_on) {
         extra_sold += 1
-        if extra_sold % (offer.units_per_pallet * pace.days) == 0 { emptied.push(in_days(day)) }
+        if extra_sold % (offer.units_per_pallet * parts) == 0 { emptied.push(in_days(day)) }
       }
     }
   }
@@ -90,6 +89,7 @@ test "it picks exactly the pallets that pay when stock is sold a day at a time" 
   per_pallet: Small,
   rise: Small,
   days: (Small, Small, Small?),
+  weeks: [(Small, Small, Small); 3],
 ) {
   offer = Offer {
     old_price: 100,
@@ -105,10 +105,19 @@ test "it picks exactly the pallets that pay when stock is sold a day at a time" 
 
   ahead = stock.map(((units, day)) => held(units - 1, 3 * day - 6))
   selling = Pace { units: pace.0, days: (pace.1).ceil_div(3) }
-  paying = sell_day_by_day(offer, ahead, selling).filter(day => {
+  var periods = List<Period>(), free_from = -8
+  for (gap, length, weekly) in weeks[..each(0, 3)] {
+    (first, last) = (free_from + gap / 2, free_from + gap / 2 + length - 1)
+    units_per_week = 5 * (weekly - 1)
+    periods.push(Period { first_day: in_days(first), last_day: in_days(last), units_per_week })
+    free_from = last + 1
+  }
+
+  paying = sell_day_by_day(offer, ahead, selling, periods).filter(day => {
     is_fresh = offer.expires_on is not some(expiry) or day < expiry
     is_fresh and 3 * rise * per_pallet > 2 * days_between(offer.arrives_on, day)
   })
 
-  expect appraise(offer, ahead, selling, in_days(0)).pallets.map(each => each.sold_out_on) == paying
+  appraisal = appraise(offer, ahead, Demand.of(selling, periods, in_days(0)), in_days(0))
+  expect appraisal.pallets.map(each => each.sold_out_on) == paying
 }

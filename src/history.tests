@@ -35,6 +35,20 @@ fn change_storage_rate(edit books: Ledger, product: Size, rate: Int) {
   books.products[product].storage_rate = rate
 }
 
+// Draws up to three periods, which may have begun already, and may have no demand at all.
+fn set_forecast(edit books: Ledger, product: Size, edit rng: Rng) {
+  var periods = List<(Int, Int, Int)>(), free_from = books.today - 5
+  for _ in 0..rng.below(4) {
+    first = free_from + rng.below(6)
+    last = first + rng.below(15)
+    periods.push((first, last, if rng.below(4) == 0 { 0 } else { rng.below(30) }))
+    free_from = last + 1
+  }
+
+  scene.set_forecast(books.products[product].id, periods)
+  books.products[product].forecast = periods
+}
+
 fn move(edit books: Ledger, movement: Movement) {
   Movement { product, kind, units, day: when, lot } = movement
   sent = scene.movement(kind.name, units, "{date_of(when)}", lot.map(at => id_of(at)))
@@ -181,7 +195,7 @@ fn take_a_step(edit books: Ledger, edit rng: Rng) {
   awaited = draw_lot(books, edit rng, lot => lot.awaited() > 0)
   stocked = draw_lot(books, edit rng, lot => lot.on_hand() > 0)
   leaving = if rng.below(4) == 0 { some(stocked) } else { none }
-  match rng.below(43) {
+  match rng.below(47) {
     0..=5 => let_days_pass(edit books, 1 + rng.below(5))
     6..=11 => move(edit books, draw_movement(books, :sale, leaving, edit rng))
     12..=13 => move(edit books, draw_movement(books, :write_off, leaving, edit rng))
@@ -200,6 +214,7 @@ fn take_a_step(edit books: Ledger, edit rng: Rng) {
     }
     35..=37 => make_plan(edit books)
     38..=40 => approve(edit books, max(books.plans.size - 1 - rng.below(2), 0))
+    41..=44 => set_forecast(edit books, product, edit rng)
     else => buy(edit books)
   }
 }

@@ -1,7 +1,8 @@
 // A slow, plain account of a wholesaler's stock and purchases, written from NOTES.md. Units leave
 // one at a time, and storage is added up night by night. Day 0 is the first day of a scene.
 import time { Date }
-import ./forecast { Batch, Offer, Pace, Pallet }
+import ./demand { Demand, Pace, Period }
+import ./forecast { Batch, Offer, Pallet }
 
 pub fn date_of(days: Int) -> Date {
   Date.of(2027, 3, 1)?.plus_days(days) else panic("that's a date")
@@ -9,7 +10,13 @@ pub fn date_of(days: Int) -> Date {
 
 pub type Kind = receipt | customer_return | sale | write_off
 
-pub data Product { id: Int, per_pallet: Int, storage_rate: Int }
+// Each of the forecast's periods is its first day, its last day and its units a week.
+pub data Product {
+  id: Int,
+  per_pallet: Int,
+  storage_rate: Int,
+  forecast: List<(Int, Int, Int)> = [],
+}
 
 // `product` and `lot` are positions in the ledger's lists, here and below.
 pub data Movement { product: Size, kind: Kind, units: Int, day: Int, lot: Size? = none }
@@ -206,7 +213,12 @@ pub fn Ledger.worthwhile(self, notice: Notice) -> List<Pallet> {
     pallets: notice.max_pallets - bought,
   }
 
-  forecast.appraise(offer, @stock(notice.product), @pace(notice.product), date_of(@today)).pallets
+  periods = product.forecast.map(((first, last, units_per_week)) => {
+    Period { first_day: date_of(first), last_day: date_of(last), units_per_week }
+  })
+
+  expected = Demand.of(@pace(notice.product), periods, date_of(@today))
+  forecast.appraise(offer, @stock(notice.product), expected, date_of(@today)).pallets
 }
 
 pub fn Ledger.spent(self) -> Int {

@@ -1,4 +1,5 @@
-import ./forecast { Offer, Pace }
+import ./demand { Demand, Pace }
+import ./forecast { Offer }
 import ./lots
 
 fn in_days(days: Int) -> Date {
@@ -82,7 +83,8 @@ test "if sales keep their pace, a purchase achieves what was projected" (
   }
 
   ahead = [forecast.Batch { sells_from: in_days(0), units: on_hand }]
-  pallets = forecast.appraise(offer, ahead, Pace { units: daily, days: 1 }, in_days(0)).pallets
+  steady = Demand.steady(Pace { units: daily, days: 1 })
+  pallets = forecast.appraise(offer, ahead, steady, in_days(0)).pallets
   units = pallets.size * per_pallet
   var queue: List<Lot> = [
     Lot.arrived(on_hand, in_days(0)),

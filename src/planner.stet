@@ -38,7 +38,7 @@ pub spec fn Line.is_sound_for(self, prospect: Prospect) -> Bool {
       @pallets > 0
         and (offer.other_price is not some(other) or offer.old_price < other)
         and @saving_cents > @holding_cents
-        and have_sold_by(day, @pallets, offer, prospect.ahead, prospect.pace, prospect.today)
+        and have_sold_by(day, @pallets, offer, prospect.ahead, prospect.demand, prospect.today)
         and pays_if_sold_on(day, offer)
     } else {
       @pallets == 0 and @holding_cents == 0

@@ -1,7 +1,11 @@
 import keys { KeyChecks }
 import tasks
-import server/scenarios { day, kill, move_clock, start }
-import ./scene { add_account, add_steady_seller, admin, forecast_body, set_forecast, with_server }
+import server/scenarios { Reply, day, kill, move_clock, start }
+import ./ledger { date_of }
+import ./scene {
+  add_account, add_notice, add_steady_seller, admin, approve, forecast_body, make_plan,
+  set_forecast, set_limits, with_server,
+}
 
 with scenarios
 with Keys, KeyChecks = scene.fake_keys()
@@ -80,5 +84,59 @@ test "of forecasts that are set at once, one is kept whole" {
     kept = admin().get(path).body
     expect replies.all(reply => reply.status() == 200)
     expect replies.count(reply => reply.body == kept) == 1
+  })
+}
+
+fn expect_appraisal(notice: Int, sold_out_on: [Int], limited_by: Str) {
+  reply = admin().get("/notices/{notice}/appraisal")
+  days = List.filled_by(reply.int_at("pallets.size"), i => reply.text_at("pallets.{i}.sold_out_on"))
+  expect days == sold_out_on.map(each => "{date_of(each)}")
+  expect reply.text_at("limited_by") == limited_by
+}
+
+test "a lower forecast cuts what's bought, and an approval goes by the forecast as it stands" {
+  with_server(() => {
+    peas = add_steady_seller("peas")
+    (notice, _) = (add_notice(peas, 220), set_limits(1_000_000, 100))
+    earlier = make_plan()
+
+    set_forecast(peas, [(1, 730, 35)])
+    expect_appraisal(notice, [38], "holding_cost")
+    plan = admin().post("/plans", "")
+    expect plan.int_at("pallets") == 1
+    expect plan.int_at("saving_cents") == 2_000 and plan.int_at("holding_cents") == 1_400
+
+    refused = approve(earlier)
+    expect refused.status() == 409 and refused.text_at("code") == "not_worthwhile"
+    set_forecast(peas, [])
+    expect approve(earlier).int_at("purchases.0.pallets") == 4
+  })
+}
+
+test "pallets sell quickly in a busy period, and wait out a dead one" {
+  with_server(() => {
+    peas = add_steady_seller("peas")
+    set_forecast(peas, [(10, 19, 210), (20, 29, 0)])
+    expect_appraisal(add_notice(peas, 220), [13, 16, 19, 39, 49], "holding_cost")
+
+    perishable = add_notice(peas, 220, "\"expires_on\":\"{date_of(39)}\"")
+    expect_appraisal(perishable, [13, 16, 19], "would_expire")
+  })
+}
+
+test "a product that has never sold is bought on its forecast alone" {
+  with_server(() => {
+    okra = scene.add_product("okra")
+    set_forecast(okra, [(10, 23, 100)])
+    expect_appraisal(add_notice(okra, 220), [16, 23], "would_not_sell")
+  })
+}
+
+test "a forecast for days that have gone, or for another product, changes nothing" {
+  with_server(() => {
+    peas = add_steady_seller("peas")
+    set_forecast(add_steady_seller("beans"), [(1, 730, 7_000)])
+    set_forecast(peas, [(each(-30, -740_000), 0, 7_000)])
+    expect_appraisal(add_notice(peas, 220), [19, 29, 39, 49], "holding_cost")
   })
 }
