@@ -30,6 +30,12 @@ pub data Prospect {
 
 pub fn Prospect.appraise(self) -> Appraisal { forecast.appraise(@offer, @ahead, @demand, @today) }
 
+// How many pallets would be worth buying on the pace alone, so that a manager can see what rests on
+// a buyer's word.
+pub fn Prospect.worthwhile_without_forecast(self) -> Size {
+  forecast.appraise(@offer, @ahead, Demand.steady(@demand.pace), @today).pallets.size
+}
+
 data History is Row {
   product_id: Int,
   units_per_pallet: UnitsPerPallet,
@@ -186,6 +192,7 @@ data AppraisalView is Json {
   pallet_cost_cents: Int,
   pallets: List<Pallet>,
   limited_by: Limit,
+  worthwhile_without_forecast: Int,
 }
 
 // Shows what would be worth buying if money and space were no object.
@@ -204,5 +211,6 @@ fn show_appraisal(_: Reader, edit tx: Tx, id: Int) -> AppraisalView {
     pallet_cost_cents: prospect.offer.pallet_cost(),
     pallets,
     limited_by,
+    worthwhile_without_forecast: prospect.worthwhile_without_forecast(),
   }
 }

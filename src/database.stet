@@ -284,5 +284,11 @@ pub Migrations is db.Schema {
           set_on date not null)
         """,
     ),
+
+    // It's null on a line that was made by a build with no forecasts.
+    db.step(
+      "add_worthwhile_without_forecast",
+      "alter table plan_line add worthwhile_without_forecast bigint",
+    ),
   ]
 }

@@ -157,3 +157,24 @@ test "a token that was issued for the admin's account stops working, and others 
     breaks("admin_has_no_token", ["update account set token_hash = 'x' where id = 1"])
   })
 }
+
+// Three pallets of peas were worth buying, and one was bought. It's due tomorrow.
+const rows_before_forecasts: Sql = """
+  insert into product values (1, 'peas', 'Peas', 100, 50);
+  update limits set budget_cents = 20000, pallet_spaces = 1;
+  insert into notice values (1, 1, 'Acme', 200, 220, '2027-03-02', '2027-03-02', null, 3, false, null);
+  insert into plan values (1, '2027-02-20', 1, true, '2027-02-20', 1);
+  insert into plan_line values (1, 1, 1, 3, 'no_more_offered', 1, 20000, 2000, 450, '2027-03-11');
+  insert into movement (product_id, kind, units, day)
+  values (1, 'receipt', 280, '2027-02-01'), (1, 'sale', 280, '2027-02-19');
+  insert into lot values (1, 1, '2027-02-20', '2027-03-02', '2027-03-02', null,
+    100, 100, 0, 0, 0, 0, 0, 0, '2027-02-20');
+  insert into purchase values (1, 1, 1, 1, 100, 200, 50, 2000, 450, '2027-03-11')
+  """
+
+test "a plan from before there were forecasts owes nothing to one" {
+  test_db.run(program.main, Migrations.steps[..26], inserts: [rows_before_forecasts], () => {
+    scene.set_forecast(1, [(1, 730, 0)])
+    expect scene.admin().get("/plans/1").int_at("lines.0.worthwhile_without_forecast") == 3
+  })
+}

@@ -92,6 +92,13 @@ pub fn Demand.of(pace: Pace, periods: Periods, today: Date) -> Demand {
 
 pub fn Demand.steady(pace: Pace) -> Demand { Demand { pace, totals: [0] } }
 
+// Whether it's the pace alone, with no forecast for any day to come.
+pub fn Demand.is_steady(self) -> Bool {
+  claim result == (self == Demand.steady(@pace))
+
+  @totals.size == 1
+}
+
 pub fn Demand.ticks_through(self, day: Int) -> i128 {
   claim result == @through(day)
 

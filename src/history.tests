@@ -128,6 +128,8 @@ fn make_plan(edit books: Ledger) {
   for at, notice in open {
     (pallets, worthwhile) = (reply.int_at("lines.{at}.pallets"), books.worthwhile(notice))
     expect reply.int_at("lines.{at}.worthwhile_pallets") == worthwhile.size
+    expect reply.int_at("lines.{at}.worthwhile_without_forecast")
+      == books.worthwhile_without_forecast(notice)
     expect reply.int_at("lines.{at}.holding_cents")
       == worthwhile.first_items(pallets).sum(pallet => pallet.holding_cents)
     if pallets > 0 { lines.push(Line { notice: notice.id - 1, pallets }) }
@@ -277,6 +279,7 @@ fn compare_appraisals(books: Ledger) {
     reply = admin().get("/notices/{notice.id}/appraisal")
     expect reply.json_at("pace") == json.encode(books.pace(notice.product))
     expect reply.json_at("pallets") == json.encode(books.worthwhile(notice))
+    expect reply.int_at("worthwhile_without_forecast") == books.worthwhile_without_forecast(notice)
     expect reply.int_at("later_price_cents") == books.later_price(notice)
     expect (reply.text_at("limited_by") == "cheaper_supplier")
       == (books.later_price(notice) <= notice.old_price)

@@ -221,6 +221,12 @@ pub fn Ledger.worthwhile(self, notice: Notice) -> List<Pallet> {
   forecast.appraise(offer, @stock(notice.product), expected, date_of(@today)).pallets
 }
 
+pub fn Ledger.worthwhile_without_forecast(self, notice: Notice) -> Int {
+  var cleared = copy self
+  cleared.products[notice.product].forecast = []
+  cleared.worthwhile(notice).size
+}
+
 pub fn Ledger.spent(self) -> Int {
   @lots.sum(lot => (lot.units - lot.canceled) * (lot.deal?.notice.old_price else 0))
 }

@@ -13,6 +13,7 @@ pub data Line {
   notice_id: Int,
   product_id: Int,
   worthwhile_pallets: Size,
+  worthwhile_without_forecast: Size,
   limited_by: Limit,
   pallets: Size,
   cost_cents: Int,
@@ -58,6 +59,10 @@ pub fn line_for(prospect: Prospect, pallets: Size) -> Line? {
     line.holding_cents == prospect.appraise().pallets[..pallets].sum(each => each.holding_cents)
   }
 
+  claim if result is some(line) {
+    line.worthwhile_without_forecast == prospect.worthwhile_without_forecast()
+  }
+
   appraisal = prospect.appraise()
   if pallets > appraisal.pallets.size { return none }
 
@@ -66,6 +71,11 @@ pub fn line_for(prospect: Prospect, pallets: Size) -> Line? {
     notice_id: prospect.notice_id,
     product_id: prospect.product_id,
     worthwhile_pallets: appraisal.pallets.size,
+    worthwhile_without_forecast: if prospect.demand.is_steady() {
+      appraisal.pallets.size
+    } else {
+      prospect.worthwhile_without_forecast()
+    },
     limited_by: appraisal.limited_by,
     pallets,
     cost_cents: pallets * prospect.offer.pallet_cost(),

@@ -59,7 +59,12 @@ fn Plan.view(self, take lines: List<Line>) -> PlanView {
 }
 
 pub fn lines_of(edit tx: Tx, plan_id: Int) -> List<Line> {
-  tx.all<Line>("select * from {access.plan_lines()} where plan_id = {plan_id} order by notice_id")
+  tx.all<Line>("""
+    select notice_id, product_id, worthwhile_pallets,
+      coalesce(worthwhile_without_forecast, worthwhile_pallets) as worthwhile_without_forecast,
+      limited_by, pallets, cost_cents, saving_cents, holding_cents, sold_out_on
+    from {access.plan_lines()} where plan_id = {plan_id} order by notice_id
+    """)
 }
 
 // The search runs outside any transaction, so it holds nobody up. What it read may change before

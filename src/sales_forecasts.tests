@@ -87,11 +87,12 @@ test "of forecasts that are set at once, one is kept whole" {
   })
 }
 
-fn expect_appraisal(notice: Int, sold_out_on: [Int], limited_by: Str) {
+fn expect_appraisal(notice: Int, sold_out_on: [Int], limited_by: Str, without_forecast: Int) {
   reply = admin().get("/notices/{notice}/appraisal")
   days = List.filled_by(reply.int_at("pallets.size"), i => reply.text_at("pallets.{i}.sold_out_on"))
   expect days == sold_out_on.map(each => "{date_of(each)}")
   expect reply.text_at("limited_by") == limited_by
+  expect reply.int_at("worthwhile_without_forecast") == without_forecast
 }
 
 test "a lower forecast cuts what's bought, and an approval goes by the forecast as it stands" {
@@ -101,7 +102,7 @@ test "a lower forecast cuts what's bought, and an approval goes by the forecast 
     earlier = make_plan()
 
     set_forecast(peas, [(1, 730, 35)])
-    expect_appraisal(notice, [38], "holding_cost")
+    expect_appraisal(notice, [38], "holding_cost", without_forecast: 4)
     plan = admin().post("/plans", "")
     expect plan.int_at("pallets") == 1
     expect plan.int_at("saving_cents") == 2_000 and plan.int_at("holding_cents") == 1_400
@@ -113,14 +114,35 @@ test "a lower forecast cuts what's bought, and an approval goes by the forecast 
   })
 }
 
+test "a plan's line keeps the number that would have been worth buying without the forecast" {
+  with_server(() => {
+    peas = add_steady_seller("peas")
+    _ = (add_notice(peas, 220), set_limits(20_000, 1))
+    set_forecast(peas, [(10, 19, 210), (20, 29, 0)])
+    made = admin().post("/plans", "")
+    expect made.int_at("lines.0.pallets") == 1 and made.int_at("lines.0.worthwhile_pallets") == 5
+    expect made.int_at("lines.0.worthwhile_without_forecast") == 4
+
+    set_forecast(peas, [])
+    _ = scene.add_order(peas, 100, "2027-03-02")
+    expect admin().get("/plans/1").body == made.body
+    expect admin().post("/plans", "").int_at("lines.0.worthwhile_without_forecast") == 3
+  })
+}
+
 test "pallets sell quickly in a busy period, and wait out a dead one" {
   with_server(() => {
     peas = add_steady_seller("peas")
     set_forecast(peas, [(10, 19, 210), (20, 29, 0)])
-    expect_appraisal(add_notice(peas, 220), [13, 16, 19, 39, 49], "holding_cost")
+    expect_appraisal(
+      add_notice(peas, 220),
+      [13, 16, 19, 39, 49],
+      "holding_cost",
+      without_forecast: 4,
+    )
 
     perishable = add_notice(peas, 220, "\"expires_on\":\"{date_of(39)}\"")
-    expect_appraisal(perishable, [13, 16, 19], "would_expire")
+    expect_appraisal(perishable, [13, 16, 19], "would_expire", without_forecast: 2)
   })
 }
 
@@ -128,7 +150,7 @@ test "a product that has never sold is bought on its forecast alone" {
   with_server(() => {
     okra = scene.add_product("okra")
     set_forecast(okra, [(10, 23, 100)])
-    expect_appraisal(add_notice(okra, 220), [16, 23], "would_not_sell")
+    expect_appraisal(add_notice(okra, 220), [16, 23], "would_not_sell", without_forecast: 0)
   })
 }
 
@@ -137,6 +159,6 @@ test "a forecast for days that have gone, or for another product, changes nothin
     peas = add_steady_seller("peas")
     set_forecast(add_steady_seller("beans"), [(1, 730, 7_000)])
     set_forecast(peas, [(each(-30, -740_000), 0, 7_000)])
-    expect_appraisal(add_notice(peas, 220), [19, 29, 39, 49], "holding_cost")
+    expect_appraisal(add_notice(peas, 220), [19, 29, 39, 49], "holding_cost", without_forecast: 4)
   })
 }
