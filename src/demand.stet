@@ -107,6 +107,12 @@ pub fn Demand.ticks_through(self, day: Int) -> i128 {
   @totals[known] + i128(day - known) * @pace.ticks_per_day()
 }
 
+pub fn Demand.ticks_on(self, day: Int) -> Int {
+  claim result == @on(day)
+
+  Int(@ticks_through(day) - @ticks_through(day - 1))
+}
+
 // Returns the first day by the end of which there has been this much demand, if it ever comes.
 pub fn Demand.day_reaching(self, ticks: i128) -> Int? {
   require ticks >= 1

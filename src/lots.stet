@@ -53,7 +53,7 @@ pub fn Lot.arrived(units: Units, day: Date) -> Lot {
 }
 
 pub fn Lot.has_expired(self, day: Date) -> Bool { @expires_on is some(expiry) and day >= expiry }
-fn Lot.is_before_rise(self, day: Date) -> Bool { @rises_on is some(rise) and day < rise }
+pub fn Lot.is_before_rise(self, day: Date) -> Bool { @rises_on is some(rise) and day < rise }
 
 // The nights that the lot's pallets will have been stored by `day`, if nothing moves before then.
 pub spec fn Lot.nights_by(self, day: Date, per_pallet: UnitsPerPallet) -> Int {
