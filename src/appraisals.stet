@@ -36,7 +36,8 @@ pub fn Prospect.worthwhile_without_forecast(self) -> Size {
   forecast.appraise(@offer, @ahead, Demand.steady(@demand.pace), @today).pallets.size
 }
 
-data History is Row {
+// What a product's demand and storage are worked out from.
+pub data History {
   product_id: Int,
   units_per_pallet: UnitsPerPallet,
   storage_rate: StorageRate,
@@ -45,11 +46,13 @@ data History is Row {
   periods: json.AsText<Periods>,
 }
 
-fn History.demand(self, today: Date) -> Demand {
+pub History is Row
+
+pub fn History.demand(self, today: Date) -> Demand {
   Demand.of(Pace.of_history(@net_sales, @first_moved_on else today, today), @periods.value, today)
 }
 
-fn load_histories(edit tx: Tx, product_ids: [Int], today: Date) -> Map<Int, History> {
+pub fn load_histories(edit tx: Tx, product_ids: [Int], today: Date) -> Map<Int, History> {
   rows = tx.all<History>("""
     select product.id as product_id, units_per_pallet, storage_cents_per_pallet_day as storage_rate,
       coalesce((

@@ -178,3 +178,10 @@ test "a plan from before there were forecasts owes nothing to one" {
     expect scene.admin().get("/plans/1").int_at("lines.0.worthwhile_without_forecast") == 3
   })
 }
+
+test "a purchase from before there were outlooks has one" {
+  test_db.run(program.main, Migrations.steps[..26], inserts: [rows_before_forecasts], () => {
+    expect scene.admin().get("/purchases/1").json_at("outlook")
+      == scene.outlook_json(0, 10, 1_550, is_at_risk: false)
+  })
+}

@@ -274,6 +274,22 @@ fn compare_reports(books: Ledger) {
   expect savings.int_at("finished.purchases") == finished.size
 }
 
+fn compare_outlooks(books: Ledger) {
+  played = books.played_forward()
+  bought = List.filled_by(books.lots.size, at => at).filter(at => books.lots[at].deal is not none)
+  listed = admin().get("/purchases")
+  for at, lot in bought {
+    shown = listed.json_at("items.{at}.outlook")
+    outlook = books.outlook(played, lot) else {
+      expect shown == "null"
+      continue
+    }
+
+    expect shown
+      == scene.outlook_json(outlook.unsold, outlook.sold_out_on, outlook.net, outlook.is_at_risk())
+  }
+}
+
 fn compare_appraisals(books: Ledger) {
   for notice in books.notices.filter(each => books.is_open(each)) {
     reply = admin().get("/notices/{notice.id}/appraisal")
@@ -317,6 +333,7 @@ test "the server agrees with a plain ledger through a drawn history" (seed: u32)
       take_a_step(edit books, edit rng)
       compare_lots(books)
       compare_reports(books)
+      compare_outlooks(books)
       compare_appraisals(books)
       compare_limits(books)
     }
@@ -327,6 +344,7 @@ test "the server agrees with a plain ledger through a drawn history" (seed: u32)
       sell_off(edit books, lot, edit rng)
       compare_lots(books)
       compare_reports(books)
+      compare_outlooks(books)
     }
   })
 }

@@ -300,3 +300,63 @@ pub fn Ledger.report(self, lot: Lot, deal: Deal) -> Report {
 
   Report { later_price, saving, holding, loss, verdict }
 }
+
+// ## Outlooks
+
+pub data Outlook { unsold: Int, sold_out_on: Int?, net: Int }
+
+// The day's demand, in parts of which a unit has `7 * pace.days`.
+fn Product.parts_wanted(self, pace: Pace, day: Int) -> Int {
+  for (first, last, units_per_week) in @forecast {
+    if first <= day <= last { return units_per_week * pace.days }
+  }
+
+  7 * pace.units
+}
+
+// Returns the books as they'd be on day 730, if demand came true and nothing more were ordered.
+pub fn Ledger.played_forward(self) -> Ledger {
+  var books = copy self
+  var parts_sold = List.filled(@lots.size, 0)
+  for product in 0..@products.size {
+    pace = @pace(product)
+    own = List.filled_by(@lots.size, at => at).filter(at => @lots[at].product == product)
+    queue = own.sorted_by(at => @lots[at].placed_on)
+    for day in @today + 1..=@today + 730 {
+      for at in queue {
+        edit lot = books.lots[at]
+        if lot.due_on <= day { lot.received.grow_by(lot.awaited(), day) }
+        if lot.has_expired(day) { lot.written_off.grow_by(lot.on_hand(), day) }
+      }
+
+      var wanted = @products[product].parts_wanted(pace, day)
+      for at in queue {
+        edit lot = books.lots[at]
+        while wanted > 0 and lot.on_hand() > 0 and not lot.waits_for_rise(day) {
+          parts = min(wanted, 7 * pace.days - parts_sold[at])
+          wanted -= parts
+          parts_sold[at] += parts
+          if parts_sold[at] == 7 * pace.days {
+            lot.sold.push(day)
+            parts_sold[at] = 0
+          }
+        }
+      }
+    }
+  }
+
+  books.today += 730
+  books
+}
+
+pub fn Ledger.outlook(self, played: Ledger, at: Size) -> Outlook? {
+  (now, then) = (@lots[at], played.lots[at])
+  if not now.is_open() { return none }
+
+  unsold = then.awaited() + then.on_hand() + then.written_off.size - now.written_off.size
+  report = played.report(then, try now.deal)
+  net = report.saving - report.holding - report.loss
+  Outlook { unsold, sold_out_on: if unsold == 0 { then.sold.last() } else { none }, net }
+}
+
+pub fn Outlook.is_at_risk(self) -> Bool { @unsold > 0 or @net <= 0 }

@@ -52,6 +52,7 @@ pub fn Lot.arrived(units: Units, day: Date) -> Lot {
   Lot { placed_on: day, due_on: day, units, awaited: 0, on_hand: units, counted_on: day }
 }
 
+pub fn Lot.is_open(self) -> Bool { @awaited + @on_hand > 0 }
 pub fn Lot.has_expired(self, day: Date) -> Bool { @expires_on is some(expiry) and day >= expiry }
 pub fn Lot.is_before_rise(self, day: Date) -> Bool { @rises_on is some(rise) and day < rise }
 

@@ -20,7 +20,7 @@ fn play_lot(start: Lot, edit days: List<Day>, per_unit: Int, per_pallet: UnitsPe
   var lot = copy start
   var part_sold = 0  // The ticks that have gone of the next unit, which is still on hand.
   for edit day in days {
-    if lot.awaited + lot.on_hand == 0 { break }
+    if not lot.is_open() { break }
 
     // Another server's clock may be ahead of this one's.
     if day.date < lot.counted_on { continue }

@@ -1,10 +1,10 @@
-// Reports what the purchases achieved, beside what was projected for them.
+// Reports what the purchases achieved, beside what was projected for them and how they would end.
 import error
 import format
 import json { Json }
 import sql { Row }
 import time { Date }
-import server/db { Page }
+import server/db { Page, Tx }
 import server/http
 import server/owned
 import server/verbs { Verbs }
@@ -14,10 +14,12 @@ import ./approvals { Purchase }
 import ./calendar
 import ./lots { Lot }
 import ./outcome { Achieved, Terms, Verdict }
+import ./outlook { Outlook }
+import ./outlooks { Endings }
 
 pub fn add_routes(edit router: http.Router<Text>) {
-  router.read("GET /purchases", list_purchases)
-  router.read("GET /purchases/:lot_id", show_purchase)
+  router.query("GET /purchases", list_purchases)
+  router.query("GET /purchases/:lot_id", show_purchase)
   router.read("GET /savings", show_savings)
 }
 
@@ -39,17 +41,8 @@ fn followed() -> sql.Rows<Followed> {
     """
 }
 
-data Report is Json {
-  purchase: format.Flat<Purchase>,
-  product_id: Int,
-  later_price_cents: Int,
-  lot: Lot,
-  achieved: Achieved,
-  verdict: Verdict,
-}
-
-fn Followed.report(self, today: Date) -> Report {
-  terms = Terms {
+fn Followed.terms(self) -> Terms {
+  Terms {
     price_paid: @purchase.unit_price_cents,
     announced_price: @new_price_cents,
     actual_price: @actual_price_cents,
@@ -58,7 +51,27 @@ fn Followed.report(self, today: Date) -> Report {
     units_per_pallet: @purchase.units_per_pallet,
     storage_rate: @purchase.storage_rate,
   }
+}
 
+data Report {
+  purchase: format.Flat<Purchase>,
+  product_id: Int,
+  later_price_cents: Int,
+  lot: Lot,
+  achieved: Achieved,
+  verdict: Verdict,
+  outlook: Outlook?,
+}
+
+Report is Json { writes_null = true }
+
+fn Followed.outlook(self, endings: Endings, today: Date) -> Outlook? {
+  if not @lot.is_open() { return none }
+  Outlook.of(@lot, endings[@purchase.lot_id], @terms(), today)
+}
+
+fn Followed.report(self, endings: Endings, today: Date) -> Report {
+  terms = @terms()
   achieved = outcome.achieved(@lot, terms, today)
   Report {
     purchase: format.Flat(@purchase),
@@ -67,7 +80,14 @@ fn Followed.report(self, today: Date) -> Report {
     lot: @lot,
     achieved,
     verdict: outcome.verdict(@lot, terms, achieved),
+    outlook: @outlook(endings, today),
   }
+}
+
+// Adds the endings that these purchases need. One product's are all added together.
+fn add_endings(edit tx: Tx, edit endings: Endings, purchases: [Followed], today: Date) {
+  missing = purchases.filter(each => each.lot.is_open() and not endings.has(each.purchase.lot_id))
+  outlooks.play_products(edit tx, edit endings, missing.map(each => each.product_id), today)
 }
 
 data Filter is http.Query { plan_id: Int? = none, product_id: Int? = none }
@@ -79,15 +99,25 @@ fn Filter.rows(self) -> sql.Rows<Followed> {
   rows
 }
 
-fn list_purchases(_: Reader, filter: Filter, paging: owned.Wanted<100>) -> Page<Report> {
+fn list_purchases(
+  _: Reader,
+  edit tx: Tx,
+  filter: Filter,
+  paging: owned.Wanted<100>,
+) -> Page<Report> {
   today = calendar.today()
-  page = db.page<Followed>(filter.rows(), "lot_id", paging.page())
-  Page { items: page.items.map(each => each.report(today)), next: page.next }
+  var endings = Endings()
+  page = tx.page<Followed>(filter.rows(), "lot_id", paging.page())
+  add_endings(edit tx, edit endings, page.items, today)
+  Page { items: page.items.map(each => each.report(endings, today)), next: page.next }
 }
 
-fn show_purchase(_: Reader, lot_id: Int) -> Report {
-  found = db.one<Followed>("select * from {followed()} where lot_id = {lot_id}")
-  error.found(found).report(calendar.today())
+fn show_purchase(_: Reader, edit tx: Tx, lot_id: Int) -> Report {
+  today = calendar.today()
+  var endings = Endings()
+  found = error.found(tx.one<Followed>("select * from {followed()} where lot_id = {lot_id}"))
+  add_endings(edit tx, edit endings, [found], today)
+  found.report(endings, today)
 }
 
 data Totals is Json {
@@ -96,25 +126,27 @@ data Totals is Json {
   achieved: Achieved = Achieved {},
 }
 
-fn Totals.add(edit self, report: Report) {
-  purchase = report.purchase.value
+fn Totals.add(edit self, purchase: Purchase, achieved: Achieved) {
   @purchases += 1
   @projected_net_cents += purchase.projected_saving_cents - purchase.projected_holding_cents
-  @achieved.add(report.achieved)
+  @achieved.add(achieved)
 }
 
 // Open purchases are kept apart, since they've paid for storage that they have yet to earn back.
 data Savings is Json { finished: Totals, still_open: Totals }
 
 fn show_savings(_: Reader, filter: Filter) -> Savings {
+  claim never uses access.forecasts
+
   today = calendar.today()
   var savings = Savings { finished: Totals {}, still_open: Totals {} }
   db.each_batch<Followed>("select * from {filter.rows()}", batch => {
     for each in batch {
-      report = each.report(today)
-      match report.verdict {
-        :paid | :did_not_pay => savings.finished.add(report)
-        :still_open | :unconfirmed => savings.still_open.add(report)
+      terms = each.terms()
+      achieved = outcome.achieved(each.lot, terms, today)
+      match outcome.verdict(each.lot, terms, achieved) {
+        :paid | :did_not_pay => savings.finished.add(each.purchase, achieved)
+        :still_open | :unconfirmed => savings.still_open.add(each.purchase, achieved)
         :canceled => {}
       }
     }

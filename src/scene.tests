@@ -134,3 +134,9 @@ pub fn set_limits(budget_cents: Int, pallet_spaces: Int) -> Reply {
 
 pub fn make_plan() -> Int { admin().post("/plans", "").int_at("id") }
 pub fn approve(plan: Int) -> Reply { admin().post("/plans/{plan}/approve", "") }
+
+pub fn outlook_json(unsold: Int, sold_out_on: Int?, net: Int, is_at_risk: Bool) -> Text {
+  date: Text = if sold_out_on is some(day) { json.quote("{date_of(day)}") } else { "null" }
+  counts = "\"units_unsold\":{unsold},\"sold_out_on\":{date},\"net_cents\":{net}"
+  "\{{counts},\"is_at_risk\":{is_at_risk}}"
+}

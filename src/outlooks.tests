@@ -1,0 +1,107 @@
+import keys { KeyChecks }
+import server/scenarios { day, move_clock }
+import ./ledger { date_of }
+import ./scene {
+  add_notice, add_steady_seller, admin, approve, make_plan, movement, record, set_forecast,
+  set_limits, with_server,
+}
+
+with scenarios
+with Keys, KeyChecks = scene.fake_keys()
+
+// Buys all that's worth buying under a new notice, and returns the lot's id.
+fn buy(product: Int, max_pallets: Int = 1_000, expires_on: Int? = none) -> Int {
+  var more: Text = "\"max_pallets\":{max_pallets}"
+  if expires_on is some(expiry) { more.add(",\"expires_on\":\"{date_of(expiry)}\"") }
+  _ = (add_notice(product, 220, more), set_limits(100_000_000, 1_000))
+  approve(make_plan()).int_at("purchases.0.lot_id")
+}
+
+fn expect_outlook(lot: Int, unsold: Int, sold_out_on: Int?, net: Int, is_at_risk: Bool) {
+  expect admin().get("/purchases/{lot}").json_at("outlook")
+    == scene.outlook_json(unsold, sold_out_on, net, is_at_risk)
+}
+
+test "a pallet that's never quite emptied is stored until day 730" {
+  with_server(() => {
+    okra = scene.add_product("okra")
+    set_forecast(okra, [(10, 23, 100)])
+    lot = buy(okra)
+    expect_outlook(lot, 0, 23, 3_050, is_at_risk: false)
+
+    set_forecast(okra, [(10, 23, 99)])
+    expect_outlook(lot, 2, none, -32_390, is_at_risk: true)
+  })
+}
+
+test "a lower forecast puts a purchase at risk, and changes nothing else in its report" {
+  with_server(() => {
+    peas = add_steady_seller("peas")
+    lot = buy(peas, expires_on: 50)
+    expect_outlook(lot, 0, 49, 3_200, is_at_risk: false)
+    (before, savings) = (admin().get("/purchases/{lot}"), admin().get("/savings"))
+
+    set_forecast(peas, [(1, 730, 35)])
+    expect_outlook(lot, 245, none, -53_300, is_at_risk: true)
+    after = admin().get("/purchases/{lot}")
+    expect after.json_at("achieved")
+      == `{"saving_cents":0,"holding_cents":0,"loss_cents":0,"net_cents":0}`
+    expect after.body.replace(after.json_at("outlook"), before.json_at("outlook")) == before.body
+    expect admin().get("/savings").body == savings.body
+  })
+}
+
+test "two purchases share their product's demand, and each has its own later price" {
+  with_server(() => {
+    peas = add_steady_seller("peas")
+    (first, second) = (buy(peas, 2, expires_on: 30), buy(peas, 2))
+    expect_outlook(first, 0, 29, 2_600, is_at_risk: false)
+    expect_outlook(second, 0, 49, 600, is_at_risk: false)
+
+    set_forecast(peas, [(1, 730, 49)])
+    expect_outlook(first, 87, none, -17_040, is_at_risk: true)
+    expect_outlook(second, 0, 58, -100, is_at_risk: true)
+
+    set_forecast(peas, [])
+    scene.withdraw(2)
+    expect_outlook(first, 0, 29, 2_600, is_at_risk: false)
+    expect_outlook(second, 0, 49, -3_400, is_at_risk: true)
+  })
+}
+
+test "an outlook counts what has been achieved, and ends when the goods have gone" {
+  with_server(() => {
+    peas = add_steady_seller("peas")
+    lot = buy(peas, 1, expires_on: 25)
+    move_clock(day * 20)
+    _ = record(peas, [
+      movement("sale", 90, "{date_of(9)}"),
+      movement("receipt", 100, "{date_of(10)}", lot),
+      movement("sale", 14, "{date_of(19)}"),
+    ])
+
+    expect_outlook(lot, 54, none, -10_630, is_at_risk: true)
+    set_forecast(peas, [(21, 24, 100)])
+    expect_outlook(lot, 29, none, -5_130, is_at_risk: true)
+    set_forecast(peas, [(21, 24, 154)])
+    expect_outlook(lot, 0, 24, 1_300, is_at_risk: false)
+
+    move_clock(day * 6)
+    expect_outlook(lot, 86, none, -17_770, is_at_risk: true)
+    _ = record(peas, [movement("write_off", 86, "{date_of(26)}")])
+    expect admin().get("/purchases/{lot}").json_at("outlook") == "null"
+  })
+}
+
+test "stock that was entered late sells ahead of a purchase, if it's dated before it" {
+  with_server(() => {
+    peas = add_steady_seller("peas")
+    lot = buy(peas, 1)
+    _ = record(peas, [
+      movement("receipt", 50, "{date_of(-1)}"),
+      movement("receipt", 500, "{date_of(0)}"),
+    ])
+
+    expect_outlook(lot, 0, 24, 1_300, is_at_risk: false)
+  })
+}
