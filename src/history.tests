@@ -288,6 +288,12 @@ fn compare_outlooks(books: Ledger) {
     expect shown
       == scene.outlook_json(outlook.unsold, outlook.sold_out_on, outlook.net, outlook.is_at_risk())
   }
+
+  warned = admin().get("/purchases?only_at_risk=true")
+  expect List.filled_by(warned.int_at("items.size"), at => warned.int_at("items.{at}.lot_id"))
+    == bought
+      .filter(lot => books.outlook(played, lot) is some(found) and found.is_at_risk())
+      .map(id_of)
 }
 
 fn compare_appraisals(books: Ledger) {

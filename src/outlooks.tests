@@ -1,3 +1,4 @@
+import json
 import keys { KeyChecks }
 import server/scenarios { day, move_clock }
 import ./ledger { date_of }
@@ -22,6 +23,16 @@ fn expect_outlook(lot: Int, unsold: Int, sold_out_on: Int?, net: Int, is_at_risk
     == scene.outlook_json(unsold, sold_out_on, net, is_at_risk)
 }
 
+// Follows the list of purchases at risk to its end, and returns the lots on each page.
+fn pages_at_risk(query: Str = "") -> List<List<Int>> {
+  var pages = List<List<Int>>(), after: Text = ""
+  loop {
+    page = admin().get("/purchases?only_at_risk=true&after={after}&{query}")
+    pages.push(List.filled_by(page.int_at("items.size"), i => page.int_at("items.{i}.lot_id")))
+    after = json.parse(page.body).at("next").opt_text() else return pages
+  }
+}
+
 test "a pallet that's never quite emptied is stored until day 730" {
   with_server(() => {
     okra = scene.add_product("okra")
@@ -39,15 +50,18 @@ test "a lower forecast puts a purchase at risk, and changes nothing else in its 
     peas = add_steady_seller("peas")
     lot = buy(peas, expires_on: 50)
     expect_outlook(lot, 0, 49, 3_200, is_at_risk: false)
+    expect pages_at_risk() == [[]]
     (before, savings) = (admin().get("/purchases/{lot}"), admin().get("/savings"))
 
     set_forecast(peas, [(1, 730, 35)])
     expect_outlook(lot, 245, none, -53_300, is_at_risk: true)
+    expect pages_at_risk() == [[lot]]
     after = admin().get("/purchases/{lot}")
     expect after.json_at("achieved")
       == `{"saving_cents":0,"holding_cents":0,"loss_cents":0,"net_cents":0}`
     expect after.body.replace(after.json_at("outlook"), before.json_at("outlook")) == before.body
     expect admin().get("/savings").body == savings.body
+    expect admin().get("/purchases?only_at_risk=true").json_at("items.0") == after.body
   })
 }
 
@@ -61,11 +75,17 @@ test "two purchases share their product's demand, and each has its own later pri
     set_forecast(peas, [(1, 730, 49)])
     expect_outlook(first, 87, none, -17_040, is_at_risk: true)
     expect_outlook(second, 0, 58, -100, is_at_risk: true)
+    expect pages_at_risk() == [[first, second]]
 
     set_forecast(peas, [])
     scene.withdraw(2)
     expect_outlook(first, 0, 29, 2_600, is_at_risk: false)
     expect_outlook(second, 0, 49, -3_400, is_at_risk: true)
+    expect pages_at_risk() == [[second]]
+
+    // A purchase that's filtered out still takes its share of the demand.
+    expect admin().get("/purchases?only_at_risk=true&plan_id=2").int_at("items.0.outlook.net_cents")
+      == -3_400
   })
 }
 
@@ -90,6 +110,7 @@ test "an outlook counts what has been achieved, and ends when the goods have gon
     expect_outlook(lot, 86, none, -17_770, is_at_risk: true)
     _ = record(peas, [movement("write_off", 86, "{date_of(26)}")])
     expect admin().get("/purchases/{lot}").json_at("outlook") == "null"
+    expect pages_at_risk() == [[]]
   })
 }
 
@@ -103,5 +124,25 @@ test "stock that was entered late sells ahead of a purchase, if it's dated befor
     ])
 
     expect_outlook(lot, 0, 24, 1_300, is_at_risk: false)
+  })
+}
+
+test "the list of those at risk has full pages, and works with the other filters" {
+  with_server(() => {
+    products = List.filled_by(7, number => add_steady_seller("flavor {number}"))
+    for product in products[..6] { _ = add_notice(product, 220, `"max_pallets":1`) }
+    _ = set_limits(1_000_000, 100)
+    approved = approve(make_plan())
+    lots = List.filled_by(6, at => approved.int_at("purchases.{at}.lot_id")) + [buy(products[6])]
+    for at in [0, 2, 3, 4, 6] { set_forecast(products[at], [(1, 730, 0)]) }
+    _ = admin().post("/lots/{lots[3]}/cancel", "")
+
+    expect pages_at_risk("limit=2") == [[lots[0], lots[2]], [lots[4], lots[6]]]
+    expect pages_at_risk("limit=3") == [[lots[0], lots[2], lots[4]], [lots[6]]]
+    expect pages_at_risk("limit=1&plan_id=1") == [[lots[0]], [lots[2]], [lots[4]]]
+    expect pages_at_risk("product_id={products[2]}") == [[lots[2]]]
+    expect pages_at_risk("product_id={products[1]}") == [[]]
+    expect admin().get("/purchases?only_at_risk=false").int_at("items.size") == 7
+    expect admin().get("/purchases?only_at_risk=true&after=nonsense").status() == 400
   })
 }

@@ -4,7 +4,7 @@ import format
 import json { Json }
 import sql { Row }
 import time { Date }
-import server/db { Page, Tx }
+import server/db { Page, PageRequest, Tx }
 import server/http
 import server/owned
 import server/verbs { Verbs }
@@ -99,15 +99,48 @@ fn Filter.rows(self) -> sql.Rows<Followed> {
   rows
 }
 
+// Returns the lots of the next purchases that are at risk. If there are enough, that's more than
+// are wanted, so that the page can tell whether another follows it.
+fn find_at_risk(
+  edit tx: Tx,
+  edit endings: Endings,
+  rows: sql.Rows<Followed>,
+  wanted: PageRequest,
+  today: Date,
+) -> List<Int> {
+  open = rows.where("awaited + on_hand > 0")
+  var at_risk = List<Int>(), after = copy wanted.after
+  loop {
+    batch = tx.page<Followed>(open, "lot_id", PageRequest { after, limit: 250 })
+    add_endings(edit tx, edit endings, batch.items, today)
+    for each in batch.items {
+      if each.outlook(endings, today) is some(outlook) and outlook.is_at_risk {
+        at_risk.push(each.purchase.lot_id)
+      }
+    }
+
+    if at_risk.size > wanted.limit or batch.next is none { return at_risk }
+    after = batch.next
+  }
+}
+
+data RiskFilter is http.Query { only_at_risk: Bool = false }
+
 fn list_purchases(
   _: Reader,
   edit tx: Tx,
   filter: Filter,
+  risk: RiskFilter,
   paging: owned.Wanted<100>,
 ) -> Page<Report> {
   today = calendar.today()
-  var endings = Endings()
-  page = tx.page<Followed>(filter.rows(), "lot_id", paging.page())
+  var rows = filter.rows(), endings = Endings()
+  if risk.only_at_risk {
+    at_risk = find_at_risk(edit tx, edit endings, rows, paging.page(), today)
+    rows = rows.where("lot_id = any({at_risk})")
+  }
+
+  page = tx.page<Followed>(rows, "lot_id", paging.page())
   add_endings(edit tx, edit endings, page.items, today)
   Page { items: page.items.map(each => each.report(endings, today)), next: page.next }
 }
