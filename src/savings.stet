@@ -18,7 +18,9 @@ import ./outlook { Outlook }
 import ./outlooks { Endings }
 
 pub fn add_routes(edit router: http.Router<Text>) {
-  router.query("GET /purchases", list_purchases)
+  // Finding the purchases at risk may take the outlooks of them all.
+  router.with(http.Options { cpu: 20s }, group => group.query("GET /purchases", list_purchases))
+
   router.query("GET /purchases/:lot_id", show_purchase)
   router.read("GET /savings", show_savings)
 }

@@ -119,8 +119,12 @@ def buy_the_dearest_pallet():
     call("POST", "/notices/1/withdraw")
     notice = {"product_id": product, "supplier": "Acme", "old_price_cents": 1,
               "new_price_cents": 10**7, "rises_on": day(10), "expires_on": "9999-12-31"}
-    appraisal = call("GET", f"/notices/{call('POST', '/notices', notice)['id']}/appraisal")
-    assert appraisal["pallets"][-1]["saving_cents"] == (10**7 - 1) * 100_000
+    path = f"/notices/{call('POST', '/notices', notice)['id']}/appraisal"
+    assert call("GET", path)["pallets"][-1]["saving_cents"] == (10**7 - 1) * 100_000
+
+    longest = {"first_day": "0001-01-01", "last_day": day(730), "units_per_week": 10**8}
+    call("PUT", f"/products/{product}/forecast", {"periods": [longest]})
+    assert call("GET", path)["pallets"][PALLETS - 1]["days_held"] == 6
 
 
 server = subprocess.Popen([os.environ["PROGRAM"]], env={**os.environ, "ADMIN_TOKEN": TOKEN},
