@@ -60,8 +60,22 @@ spec fn Period.includes(self, day: Int, today: Date) -> Bool {
   days_between(today, @first_day) <= day <= days_between(today, @last_day)
 }
 
+spec fn are_ticks_on(day: Int, ticks: Int, pace: Pace, periods: [Period], today: Date) -> Bool {
+  (periods.any(period => period.includes(day, today)) or ticks == 7 * pace.units)
+    and every period in periods {
+      if period.includes(day, today) { ticks == period.units_per_week * pace.days }
+    }
+}
+
+proof fn periods_are_apart(periods: Periods) {
+  claim every later in 0..periods.size {
+    every earlier in 0..later { periods[earlier].last_day < periods[later].first_day }
+  }
+}
+
 pub fn Demand.of(pace: Pace, periods: Periods, today: Date) -> Demand {
   claim result.pace == pace
+  claim if periods.is_empty() { result.is_steady() }
 
   // A day's demand is exactly a seventh of its period's week, or the pace if it's in no period.
   claim every day: Int {
@@ -78,11 +92,25 @@ pub fn Demand.of(pace: Pace, periods: Periods, today: Date) -> Demand {
     }
   }
 
+  proof periods_are_apart(periods)
   var totals: List<i128> = [0]
-  for period in periods {
+  for at, period in periods {
+    invariant every done in periods[..at] { days_between(today, done.last_day) < totals.size }
+    invariant totals.size == 1
+      or (at > 0 and totals.size == days_between(today, periods[at - 1].last_day) + 1)
+    invariant every day in 1..totals.size {
+      are_ticks_on(day, totals[day] - totals[day - 1], pace, periods, today)
+    }
+
     (first, last) = (days_between(today, period.first_day), days_between(today, period.last_day))
     for day in totals.size..last + 1 {
+      invariant totals.size == day
+      invariant every done in 1..totals.size {
+        are_ticks_on(done, totals[done] - totals[done - 1], pace, periods, today)
+      }
+
       ticks = if day < first { pace.ticks_per_day() } else { period.units_per_week * pace.days }
+      prove are_ticks_on(day, ticks, pace, periods, today)
       totals.push(totals[day - 1] + ticks)
     }
   }
@@ -108,7 +136,7 @@ pub fn Demand.ticks_through(self, day: Int) -> i128 {
 }
 
 pub fn Demand.ticks_on(self, day: Int) -> Int {
-  claim result == @on(day)
+  claim result == @on(day) and result >= 0
 
   Int(@ticks_through(day) - @ticks_through(day - 1))
 }

@@ -3,7 +3,7 @@ import json { Json }
 import sql { Row }
 import time { Date, days_between }
 import ./amounts { Pallets, Price, StorageRate, UnitsPerPallet }
-import ./demand { Demand }
+import ./demand { Demand, Pace }
 
 // Units that are already held or ordered, and the first day on which they could sell.
 pub data Batch is Row { sells_from: Date, units: Size }
@@ -286,4 +286,42 @@ pub fn appraise(offer: Offer, ahead: [Batch], demand: Demand, today: Date) -> Ap
   }
 
   Appraisal { pallets, limited_by: :no_more_offered }
+}
+
+// The rule from before there were forecasts, when demand always kept to the pace.
+spec fn have_sold_at_pace_by(
+  day: Date,
+  pallets: Int,
+  offer: Offer,
+  ahead: [Batch],
+  pace: Pace,
+  today: Date,
+) -> Bool {
+  (extra, last) = (pallets * offer.units_per_pallet, days_between(today, day))
+  pace_covers(pace, ahead.sum(batch => batch.units) + extra, 1, last)
+    and pace_covers(pace, extra, days_between(today, offer.arrives_on), last)
+    and pace_covers(pace, extra, days_between(today, offer.rises_on), last)
+    and every first: Int {
+      waiting = units_waiting(ahead, today, first)
+      if waiting > 0 { pace_covers(pace, waiting + extra, first, last) }
+    }
+}
+
+spec fn pace_covers(pace: Pace, units: Int, first: Int, last: Int) -> Bool {
+  units * pace.days <= (last - first + 1) * pace.units
+}
+
+// With no forecast, each pallet sells by the day that the pace alone gives. Those days settle which
+// pallets are worth buying.
+pub proof fn no_forecast_changes_nothing(
+  day: Date,
+  pallets: Int,
+  offer: Offer,
+  ahead: [Batch],
+  demand: Demand,
+  today: Date,
+) {
+  require pallets >= 1, demand.is_steady()
+  claim have_sold_by(day, pallets, offer, ahead, demand, today)
+    == have_sold_at_pace_by(day, pallets, offer, ahead, demand.pace, today)
 }

@@ -1,4 +1,4 @@
-import ./demand { Pace, Period }
+import ./demand { Period }
 
 fn in_days(days: Int) -> Date {
   Date.of(2027, 3, 1)?.plus_days(days) else panic("that's a date")

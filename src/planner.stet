@@ -59,8 +59,8 @@ pub fn line_for(prospect: Prospect, pallets: Size) -> Line? {
     line.holding_cents == prospect.appraise().pallets[..pallets].sum(each => each.holding_cents)
   }
 
-  claim if result is some(line) {
-    line.worthwhile_without_forecast == prospect.worthwhile_without_forecast()
+  claim if result is some(line) and prospect.worthwhile_without_forecast() returns count {
+    line.worthwhile_without_forecast == count
   }
 
   appraisal = prospect.appraise()
