@@ -14,7 +14,7 @@ fn bought(units: Int, due_on: Int, rises_on: Int = 1, expires_on: Int? = none) -
 fn outlooks(queue: [Lot], units: Size, days: Int = 1) -> List<(Int, Int?, Int)> {
   endings = play(queue, Demand.steady(Pace { units, days }), 10, in_days(0))
   List.filled_by(queue.size, at => {
-    outlook = Outlook.of(queue[at], endings[at], terms, in_days(0))
+    outlook = Outlook.of(queue[at], endings[at].lot, terms, in_days(0))
     sold_out_on = outlook.sold_out_on.map(day => days_between(in_days(0), day))
     (outlook.units_unsold, sold_out_on, outlook.net_cents)
   })
@@ -54,7 +54,7 @@ test "a purchase is at risk if it only breaks even, or leaves a unit" {
     (bought(10, 1, rises_on: 201), true),
     (bought(11, 730), true),
   ] {
-    ending = play([lot], Demand.steady(Pace { units: 10, days: 1 }), 10, in_days(0))[0]
+    ending = play([lot], Demand.steady(Pace { units: 10, days: 1 }), 10, in_days(0))[0].lot
     expect Outlook.of(lot, ending, terms, in_days(0)).is_at_risk == is_at_risk
   }
 }
