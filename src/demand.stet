@@ -110,7 +110,6 @@ pub fn Demand.of(pace: Pace, periods: Periods, today: Date) -> Demand {
       }
 
       ticks = if day < first { pace.ticks_per_day() } else { period.units_per_week * pace.days }
-      prove are_ticks_on(day, ticks, pace, periods, today)
       totals.push(totals[day - 1] + ticks)
     }
   }

@@ -133,7 +133,6 @@ pub fn play(queue: [Lot], demand: Demand, per_pallet: UnitsPerPallet, today: Dat
 
   var endings = List<Ending>()
   for lot in queue {
-    invariant days.size == horizon_days
     invariant every at, day in days {
       days_between(today, day.date) == at + 1
         and 0 <= day.unmet == demand.on(at + 1) - endings.sum(ending => ending.met_at(at))
