@@ -40,6 +40,30 @@ pallets of peas:
 Peas sell 10 a day, and a pallet saves 2,000 cents, which pays for 40 days of storage. The first
 four would sit for 9, 19, 29 and 39 days, so a fifth isn't bought.
 
+## Forecasts and warnings
+That pace is an average of up to 84 days, so a freak sale or a stock-out misleads it. A buyer who knows
+better can set a *forecast*, which takes its place on the days that it covers. Appraisals and plan
+lines then show in `worthwhile_without_forecast` how many pallets the pace alone would call for.
+
+Each open purchase's report has an `outlook`, which says how it would end over the next 730 days if
+that demand came true and nothing more were ordered. Say that peas will only sell half as fast:
+
+    api PUT /products/1/forecast '{"periods":[
+      {"first_day":"'$(day 1)'","last_day":"'$(day 730)'","units_per_week":35}]}'
+    api GET '/purchases?only_at_risk=true'
+
+The four pallets were to net 3,200 cents. They'd now take until day 98 to sell, so they're listed:
+
+    "outlook":{"units_unsold":0,"sold_out_on":"…","net_cents":-3600,"is_at_risk":true}
+
+A purchase is at risk if any of its units wouldn't sell, or its net saving wouldn't be above zero.
+**An outlook is only as good as the demand behind it.** A hopeful forecast, or a pace that a freak sale
+has raised, both buys too much and hides the warning.
+
+## Upgrading
+A build from before there were forecasts ignores them, even in an approval. So stop any such copies
+before buyers set one.
+
 **If you upgrade from a build that couldn't disable accounts,** any manager may have added other
 managers or taken their tokens, and nothing recorded who holds which. So look through
 `GET /accounts`, and give each manager a new token or disable them. The older build won't start again.
@@ -57,6 +81,7 @@ a manager all that a buyer may. Prices are whole cents for one unit, and `?` mar
 | `POST /products` | buyer | `sku`, `name`, `units_per_pallet`, `storage_cents_per_pallet_day` |
 | `PATCH /products/:id` | buyer | `name?`, `storage_cents_per_pallet_day?` |
 | `POST /products/:id/movements` | clerk | `movements`, oldest first. Each has `units`, `day`, `lot_id?` and a `kind` of `receipt`, `sale`, `customer_return` or `write_off` |
+| `PUT /products/:id/forecast` | buyer | `periods`, at most 104, in date order. Each has `first_day`, `last_day` and `units_per_week`. It replaces the whole forecast, and an empty list clears it |
 | `POST /products/:id/orders` | buyer | `units`, `due_on`. This is an ordinary order, outside the budget |
 | `POST /lots/:id/cancel` | buyer | None. It cancels the undelivered part of an order or a purchase |
 | `POST /notices` | buyer | `product_id`, `supplier`, `old_price_cents`, `new_price_cents`, `rises_on`, `arrives_on?`, `expires_on?`, `max_pallets?` |
@@ -72,10 +97,11 @@ without one is new stock, and leaves the order outstanding.
 |-|-|
 | `GET /accounts` | Each account's `id`, `name`, `role` and `is_disabled`. This is for managers |
 | `GET /products?sku=`, `/products/:id/movements`, `/products/:id/lots` | Products and their stock |
+| `GET /products/:id/forecast` | Its `periods`, and the `set_by` and `set_on` of the last change |
 | `GET /notices?only_open=`, `/notices/:id/appraisal` | Notices, and each pallet that's worth buying under one |
 | `GET /limits` | What's allowed, used and free |
 | `GET /plans`, `/plans/:id` | Plans, and one's lines |
-| `GET /purchases?plan_id=&product_id=`, `/purchases/:lot_id` | What each purchase was projected to save, what it has achieved, and whether it paid |
+| `GET /purchases?plan_id=&product_id=&only_at_risk=`, `/purchases/:lot_id` | What each purchase was projected to save, what it has achieved, whether it paid, and its outlook |
 | `GET /savings?plan_id=&product_id=` | The totals, for finished and for open purchases |
 | `GET /healthz` | Whether it's up. This needs no token |
 
@@ -84,14 +110,18 @@ same `Idempotency-Key` header within a day is done once, except that each reques
 a new one. A refusal has an `error`, and a 409 also has a `code`.
 
 ## How sure it is
-**Proved,** for any pace of sales, stock and limits that these functions are given. The proofs cover
-calls that return, and stop at the database, since they can't see what a statement reads or changes.
+**Proved,** for any pace of sales, forecast, stock and limits that these functions are given. The
+proofs cover calls that return, and stop at the database, since they can't see what a statement reads
+or changes.
+- *Demand* (src/demand.stet). From tomorrow on, a day's demand is exactly a seventh of its period's
+  week, or the pace if it's in no period.
 - *Appraisals* (src/forecast.stet). A pallet's date is the first by which projected demand covers
   all that's held or ordered, the earlier pallets and itself. Orders wait for the day that they can
   sell, and extra pallets wait for their delivery and for the rise. A pallet is found worth buying
   only if that date is before its expiry, and its saving at the later price exceeds the cost
   of holding it until then. The list stops only when no more are offered, or the next one wouldn't
-  pay. If the later price isn't above the old one, it's empty and says `cheaper_supplier`.
+  pay. If the later price isn't above the old one, it's empty and says `cheaper_supplier`. With no
+  forecast, each pallet's date is the one that the pace alone gives, so the same pallets are listed.
 - *Offers* (src/appraisals.stet). A notice is appraised at its own prices and dates, and never with
   a delivery before today. Finding the other suppliers' going prices is only tested.
 - *Plans* (src/planner.stet). Each notice gets a line at its old and later prices, and none buys at or
@@ -113,6 +143,10 @@ calls that return, and stop at the database, since they can't see what a stateme
   Its later price is the announced or the actual one, or the other suppliers' if that's lower. While
   its notice is withdrawn and has no actual price, it saves nothing, and its verdict is neither
   `paid` nor `did_not_pay`.
+- *Outlooks* (src/outlook.stet). When a product's lots are played forward, together they never meet more
+  than a day's demand, and every unit that sells has demand behind it. None sells once it has
+  expired, before its rise, or before it's on hand or due. Selling nothing would meet all of this, so
+  how much sells is only tested. The code for the totals never asks for the table of forecasts.
 - *Accounts* (src/rights.stet, src/accounts.stet). Only the admin is allowed to add or disable a
   manager, or to get another manager's token. Nobody is allowed a token for the admin's account or a
   disabled one. The routes that change accounts go ahead only if that check passes for their caller.
@@ -128,17 +162,22 @@ calls that return, and stop at the database, since they can't see what a stateme
   disabled account be enabled again.
 
 **Only tested:**
-- Finding the open notices, a product's pallet size and storage cost, the pace, the stock, the pallets
-  left on offer, the suppliers' going prices and the free room.
+- Finding the open notices, a product's pallet size and storage cost, the pace, the forecast, the
+  stock, the pallets left on offer, the suppliers' going prices and the free room.
 - Refusing a bad movement, and passing a good one to the right lots.
 - Loading and saving plans and lots, loading a purchase's terms, and adding up the totals.
+- An outlook's figures, the order in which its lots sell, and which purchases are listed as at risk.
+  That a forecast leaves what's achieved and the verdicts alone.
 - For all of those, src/history.tests takes the server and a plain ledger through drawn histories.
   They have part deliveries, late entries, returns, write-offs, cancellations, expiry, stale plans,
-  rival suppliers and rises that are called off.
+  rival suppliers, rises that are called off and forecasts that change.
+- Refusing a bad forecast, and paging through the purchases at risk.
 - That a plan is the best one, against trying every choice on small cases. For hundreds of like
   products, where the search may be cut short, that it comes close to a plan that's known to be best.
 - Each route's roles, racing approvals and sales, and an approval that's cut off by a crash.
 - That a disabled account can do nothing, even with requests that were under way. test/shut_out.py
   disables a manager who is writing as fast as they can. It needs psql.
-- The largest input, in test/largest.py. A plan for 5,000 notices takes 2 to 3 seconds.
+- The largest input, in test/largest.py. A plan for 5,000 notices takes 2 to 5 seconds.
+- 5,000 full forecasts and 5,000 open purchases, in test/largest_forecasts.py, which needs psql. The
+  list of those at risk takes about half a second, and approving 5,000 such lines just over one.
 - An approval while sales go on, with four million sales behind it, in slow/busy.py. Run that by hand.
