@@ -154,11 +154,12 @@ test "a product that has never sold is bought on its forecast alone" {
   })
 }
 
+// Day -740,406 is the first of the calendar.
 test "a forecast for days that have gone, or for another product, changes nothing" {
   with_server(() => {
     peas = add_steady_seller("peas")
     set_forecast(add_steady_seller("beans"), [(1, 730, 7_000)])
-    set_forecast(peas, [(each(-30, -740_000), 0, 7_000)])
+    set_forecast(peas, [(each(-30, -740_406), 0, 7_000)])
     expect_appraisal(add_notice(peas, 220), [19, 29, 39, 49], "holding_cost", without_forecast: 4)
   })
 }
