@@ -1,9 +1,10 @@
 # Notes
 
 ## Open questions
-- In an outlook, who keeps the fraction of a unit that carries over? For now it's the lot whose unit
-  was partly sold. If that unit expires, or an older order comes in ahead of it, the fraction isn't
-  passed to another lot. Passing it on could move a date, or a count by a unit.
+- May an undo take purchases over the pallet spaces? Undoing a sale or a write-off refills a purchase's
+  pallets, whose spaces may since have gone to another purchase or been taken out of the limits. The
+  ticket has the undo go ahead, but rule 4 forbids that. So for now it gets 409 `no_space`, and works
+  once a manager has allowed more spaces, or a buyer has canceled enough.
 
 ## Rules that must always hold
 1. I'm never told to buy a pallet that costs as much to hold as it saves.
@@ -22,6 +23,9 @@
 11. A forecast never changes what's reported as achieved, a verdict, the totals, or a purchase's
     original projection.
 12. With no forecast, I'm told to buy exactly what the pace alone calls for.
+13. An undone movement counts for nothing in my stock, my pace or my savings.
+14. Undoing a movement and entering it again leaves my stock and my reports as they were.
+15. No movement is undone twice, or disappears from the record.
 
 ## Other rules
 **Accounts**
@@ -87,13 +91,12 @@
 **Stock and savings**
 - A batch of movements is recorded whole or not at all. None may be in the future, take more than
   is on hand, deliver more than is awaited, or deliver before the day that its order was entered.
-- Movements are final, and one can't be dated before its product's latest, so import history first.
-  A mistake is offset by a return, a receipt or a write-off. That mends the stock, but not what a
-  purchase has already reported.
+- A product's latest movement is the last in its list that isn't undone. A new one can't be dated
+  before that, so import history first.
 - Unless they name a lot, goods leave from the delivered lot that was ordered first. A purchase goes
   behind ordinary stock until its rise. Once expired, it's sold last and written off first.
-- A return is a new lot. It doesn't undo a purchase's sale, so one that's keyed in by mistake and
-  returned still counts as a saving, and frees its pallets' spaces.
+- A return is a new lot. The sale still counts as a purchase's saving, and frees its pallets' spaces,
+  so one that was keyed in by mistake should be undone instead.
 - Expired goods can be sold, once nothing else is on hand or if the sale names their lot. A unit whose
   sale is dated on or after its lot's `expires_on` saves nothing and loses its price. A lot shows these
   as `sold_expired`, which is part of `sold`. Sales from before that count was kept aren't in it.
@@ -106,12 +109,25 @@
 - A unit that sells before the rise saves nothing. One that's written off, or has expired on hand,
   loses its price. A purchase has paid if it's finished and its net saving is above zero.
 
+**Undoing**
+- Only a product's latest movement can be undone. The refusals, in order, are 404, `already_undone`,
+  `too_old` if a build that couldn't undo recorded it, `not_latest` and `no_space`.
+- Stock, the pace, appraisals, reports, outlooks and totals become what they'd be had the movement never
+  been entered. Orders, cancellations, plans and purchases that were made since all stand, with their
+  projections.
+- An undone delivery is awaited again, even if the rest of its lot was canceled since.
+- A lot that an undone movement created isn't listed, and can't be named or canceled. If as many units
+  come in again for the same day with no `lot_id`, that lot comes back, with its id and its place in
+  the queue.
+- Undoing has to answer within a second or two, however long the product's history is.
+
 **Outlooks**
 - An outlook plays all of a product's lots forward for 730 days from tomorrow, with nothing more
   ordered. Each day, what's due or overdue comes in, what has expired is written off, and the day's
   demand takes units in the order of real sales, but none from a purchase before its rise. Demand
   that isn't met is lost.
-- Fractions of a unit carry over from day to day, but a unit that's only partly sold is unsold.
+- Fractions of a unit carry over from day to day, but a unit that's only partly sold is unsold. The
+  fraction stays with that unit's lot, even if it expires or an older order comes in ahead of it.
 - Units that are still fresh or awaited on day 730 are unsold, but don't lose their price.
 - An outlook's `net_cents` is what the report would show on day 730, at the purchase's present later
   price and its own storage cost. It's at risk if any units are unsold, or that isn't above zero.
@@ -121,4 +137,5 @@
 - There may be 5,000 open notices, 1,000 pallets under a notice, 5,000 open lots of a product, 104
   periods in a forecast and 500 movements or 256 KiB in a batch. src/amounts.stet has the ranges of
   the other numbers.
+- A lot that an undo reopens, or that comes back after one, is never refused for being over the 5,000.
 - The list of purchases at risk has to answer within a few seconds with 5,000 open purchases.
