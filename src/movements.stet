@@ -101,16 +101,24 @@ fn check_days(movements: [Movement], recorded_until: Date?, today: Date) {
 type Batch = List<Movement> where 1 <= it.size <= 500
 data NewMovements is Json { movements: Batch }
 data NewRow is Row { product_id: Int, movement: Movement }
-data Stock is Json { on_hand: Int, awaited: Int }
+
+data Stock { on_hand: Int, awaited: Int, latest_movement_id: Int? }
+Stock is Json { writes_null = true }
+
+data Latest is Row { id: Int, day: Date }
+
+// Returns the last movement in the product's list.
+fn latest_of(edit tx: Tx, product_id: Int) -> Latest? {
+  tx.one<Latest>("""
+    select id, day from {access.movements()} where product_id = {product_id}
+    order by day desc, id desc limit 1
+    """)
+}
 
 // Records all of the movements, or none of them.
 fn record_movements(clerk: Clerk, edit tx: Tx, id: Int, new: NewMovements) -> Created<Stock> {
   product = products.find(edit tx, id)
-  recorded_until = tx.one<Date>(
-    "select day from {access.movements()} where product_id = {id} order by day desc limit 1"
-  )
-
-  check_days(new.movements, recorded_until, calendar.today())
+  check_days(new.movements, latest_of(edit tx, id)?.day, calendar.today())
 
   stored = orders.open_lots(edit tx, id)
   var queue = stored.map(each => each.lot)
@@ -132,6 +140,7 @@ fn record_movements(clerk: Clerk, edit tx: Tx, id: Int, new: NewMovements) -> Cr
   Created(Stock {
     on_hand: queue.sum(lot => Int(lot.on_hand)),
     awaited: queue.sum(lot => Int(lot.awaited)),
+    latest_movement_id: latest_of(edit tx, id)?.id,
   })
 }
 

@@ -35,6 +35,16 @@ test "sales take the oldest units, unless they name a lot" {
   })
 }
 
+test "the answer names the last movement of the batch" {
+  with_server(() => {
+    (peas, _) = (scene.add_steady_seller("peas"), scene.add_steady_seller("beans"))
+    reply = record(peas, [movement("sale", 1, today), movement("sale", 2, today)])
+    listed = admin().get("/products/{peas}/movements")
+    expect listed.int_at("items.3.units") == 2
+    expect reply.int_at("latest_movement_id") == listed.int_at("items.3.id")
+  })
+}
+
 test "one bad movement refuses its whole batch" {
   with_server(() => {
     (peas, beans) = (scene.add_product("peas"), scene.add_product("beans"))
