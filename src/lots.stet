@@ -145,6 +145,53 @@ pub fn Lot.remove(edit self, exit: Exit, units: Units, day: Date, per_pallet: Un
   }
 }
 
+// What a movement can change in a lot, apart from the units that are awaited. Those follow from
+// these, and from what has been canceled.
+pub data Counts {
+  on_hand: Units,
+  sold: Units,
+  written_off: Units,
+  sold_early: Units,
+  sold_expired: Units,
+  pallet_days: Size,
+  counted_on: Date,
+} where sold_early + sold_expired <= sold
+
+pub Counts is Json
+
+pub fn Lot.counts(self) -> Counts {
+  Counts {
+    on_hand: @on_hand,
+    sold: @sold,
+    written_off: @written_off,
+    sold_early: @sold_early,
+    sold_expired: @sold_expired,
+    pallet_days: @pallet_days,
+    counted_on: @counted_on,
+  }
+}
+
+pub fn Counts.delivered(self) -> Int { @on_hand + @sold + @written_off }
+
+// Undoes the movements since the lot had these counts. A cancellation stands, and what has been
+// delivered since is awaited again.
+pub fn Lot.go_back(edit self, earlier: Counts) {
+  require earlier.delivered() <= @counts().delivered()
+  claim @counts() == earlier and @has_terms_of(old self)
+
+  self = Lot {
+    ..self,
+    awaited: @units - @canceled - earlier.delivered(),
+    on_hand: earlier.on_hand,
+    sold: earlier.sold,
+    written_off: earlier.written_off,
+    sold_early: earlier.sold_early,
+    sold_expired: earlier.sold_expired,
+    pallet_days: earlier.pallet_days,
+    counted_on: earlier.counted_on,
+  }
+}
+
 // Lots go in the order that they were placed, with two exceptions. One that was bought ahead is
 // held back until the price rises, and one that has expired is sold last and written off first.
 table turn(exit: Exit, has_expired: Bool, is_before_rise: Bool) -> Int {

@@ -64,3 +64,22 @@ test "canceling an order leaves what has been delivered" {
   lot.cancel_awaited()
   expect (lot.awaited, lot.canceled, lot.on_hand, lot.pallet_days) == (0, 30, 20, 0)
 }
+
+test "a lot goes back to before a sale or a write-off, whether it was early, in time or expired" {
+  var lot = bought_ahead(20)
+  lot.remove(:sale, 3, march(4), 10)
+  before = copy lot
+  lot.remove(each(Exit.all), each(1, 17), march(each(9, 10, 20)), 10)
+  lot.go_back(before.counts())
+  expect lot == before
+}
+
+test "a lot that goes back to before a delivery awaits it again, though the rest was canceled" {
+  var lot = Lot.ordered(50, march(1), march(5))
+  before = lot.counts()
+  lot.receive(20, march(5), 10)
+  lot.cancel_awaited()
+  lot.go_back(before)
+  expect (lot.awaited, lot.canceled, lot.on_hand) == (20, 30, 0)
+  expect lot.pallet_days_by(march(31), 10) == 0
+}
