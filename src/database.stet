@@ -290,5 +290,8 @@ pub Migrations is db.Schema {
       "add_worthwhile_without_forecast",
       "alter table plan_line add worthwhile_without_forecast bigint",
     ),
+
+    // The lots that a movement changed, as a JSON list. It's null if an older build recorded it.
+    db.step("add_lots_before", "alter table movement add lots_before text"),
   ]
 }

@@ -10,7 +10,7 @@ import server/verbs { Verbs }
 import ./access { Clerk, Reader }
 import ./amounts { PositiveUnits, UnitsPerPallet }
 import ./calendar
-import ./lots { Exit, Lot }
+import ./lots { Counts, Exit, Lot }
 import ./orders { NewLot, StoredLot }
 import ./products
 
@@ -81,6 +81,23 @@ fn remove(
   }
 }
 
+// Brings `seen` up to date with `queue`. Returns the position of each lot that's new or has
+// changed, with the counts that it had, if any.
+fn catch_up(edit seen: List<Lot>, queue: [Lot]) -> List<(Size, Counts?)> {
+  var changed = List<(Size, Counts?)>()
+  for at, lot in queue {
+    if at == seen.size {
+      changed.push((at, none))
+      seen.push(lot)
+    } else if lot != seen[at] {
+      changed.push((at, seen[at].counts()))
+      seen[at] = lot
+    }
+  }
+
+  changed
+}
+
 // Storage is counted from one movement to the next, so they have to come in the order of their
 // days.
 fn check_days(movements: [Movement], recorded_until: Date?, today: Date) {
@@ -100,7 +117,15 @@ fn check_days(movements: [Movement], recorded_until: Date?, today: Date) {
 
 type Batch = List<Movement> where 1 <= it.size <= 500
 data NewMovements is Json { movements: Batch }
-data NewRow is Row { product_id: Int, movement: Movement }
+
+// A lot that a movement changed, and its counts until then. It had none if the movement created it.
+data LotBefore is Json { id: Int, counts: Counts? }
+
+data NewRow is Row {
+  product_id: Int,
+  movement: Movement,
+  lots_before: json.AsText<List<LotBefore>>,
+}
 
 data Stock { on_hand: Int, awaited: Int, latest_movement_id: Int? }
 Stock is Json { writes_null = true }
@@ -122,8 +147,10 @@ fn record_movements(clerk: Clerk, edit tx: Tx, id: Int, new: NewMovements) -> Cr
 
   stored = orders.open_lots(edit tx, id)
   var queue = stored.map(each => each.lot)
+  var seen = copy queue, changed = List<List<(Size, Counts?)>>()
   for movement in new.movements {
     apply(edit queue, movement, named_lot(stored, movement), product.units_per_pallet)
+    changed.push(catch_up(edit seen, queue))
   }
 
   rows = access.lots_for(clerk)
@@ -132,9 +159,14 @@ fn record_movements(clerk: Clerk, edit tx: Tx, id: Int, new: NewMovements) -> Cr
   }
 
   arrived = queue[stored.size..].map(lot => NewLot { product_id: id, lot })
-  _ = orders.add_lots(edit tx, rows, arrived)
+  added = orders.add_lots(edit tx, rows, arrived)
 
-  recorded = new.movements.map(movement => NewRow { product_id: id, movement })
+  lot_ids = stored.map(each => each.id) + added.map(each => each.id)
+  recorded = List.filled_by(new.movements.size, i => {
+    lots_before = changed[i].map(((at, counts)) => LotBefore { id: lot_ids[at], counts })
+    NewRow { product_id: id, movement: new.movements[i], lots_before: json.AsText(lots_before) }
+  })
+
   _ = tx.insert_all(access.movements_for(clerk), recorded)
 
   Created(Stock {

@@ -1,6 +1,7 @@
 import keys { KeyChecks }
 import tasks
 import server/scenarios
+import server/test_db
 import ./scene { admin, movement, record, with_server }
 
 with scenarios
@@ -42,6 +43,26 @@ test "the answer names the last movement of the batch" {
     listed = admin().get("/products/{peas}/movements")
     expect listed.int_at("items.3.units") == 2
     expect reply.int_at("latest_movement_id") == listed.int_at("items.3.id")
+  })
+}
+
+test "each movement of a batch keeps what its own lots had on hand before it" {
+  with_server(() => {
+    peas = scene.add_product("peas")
+    _ = (record(peas, [movement("receipt", 10, today)]), scene.add_order(peas, 50, today))
+    _ = record(peas, [
+      movement("sale", 4, today),
+      movement("receipt", 20, today),
+      movement("sale", 9, today),
+    ])
+
+    kept = test_db.rows("select lots_before from movement order by id").map(row => {
+      json.decode<List<LotBefore>>(row[0] else panic("it's kept"))
+        .map(lot => "{lot.id}: {lot.counts?.on_hand else 0}")
+        .join(", ")
+    })
+
+    expect kept == ["1: 0", "1: 10", "3: 0", "1: 6, 3: 20"]
   })
 }
 
