@@ -293,5 +293,48 @@ pub Migrations is db.Schema {
 
     // The lots that a movement changed, as a JSON list. It's null if an older build recorded it.
     db.step("add_lots_before", "alter table movement add lots_before text"),
+    db.step(
+      "add_undone",
+      "alter table movement add undone_by bigint references account, add undone_on date",
+    ),
+    db.step(
+      "index_standing_movement",
+      """
+        create index concurrently if not exists standing_movement_by_day
+        on movement (product_id, day, id) where undone_on is null
+        """,
+    ),
+    db_rules.on_delete("movement_is_kept", "movement", "false"),
+    db_rules.on_update(
+      "movement_is_only_undone_once",
+      "movement",
+      """
+        old.undone_on is null and new.undone_on is not null and new.undone_by is not null
+          and new.id = old.id and new.product_id = old.product_id and new.kind = old.kind
+          and new.units = old.units and new.day = old.day
+          and new.lot_id is not distinct from old.lot_id
+        """,
+    ),
+
+    // A day whose movements have all been undone loses its row, or it could count as the first.
+    db.step(
+      "undo_in_trading_days",
+      """
+        create function take_from_trading_day() returns trigger language plpgsql as $$
+          begin
+            update trading_day set net_sales = net_sales - net_sales_of(new.kind, new.units)
+            where product_id = new.product_id and day = new.day;
+            delete from trading_day
+            where product_id = new.product_id and day = new.day and day is distinct from (
+              select movement.day from movement
+              where movement.product_id = new.product_id and movement.day <= new.day
+                and movement.undone_on is null
+              order by movement.day desc, movement.id desc limit 1);
+            return null;
+          end $$;
+        create trigger take_from_trading_day after update of undone_on on movement
+          for each row execute function take_from_trading_day()
+        """,
+    ),
   ]
 }

@@ -104,6 +104,47 @@ test "the database never lets a disabled account back in" {
   })
 }
 
+fn mark_undone(id: Int) -> Statement {
+  "update movement set undone_by = 1, undone_on = '2027-03-01' where id = {id}"
+}
+
+test "the database never loses or alters a movement, or has one undone twice" {
+  with_server(() => {
+    _ = add_steady_seller("peas")
+    rule = "movement_is_only_undone_once"
+    breaks("movement_is_kept", ["delete from movement where id = 2"])
+    breaks(rule, ["update movement set units = 28 where id = 2"])
+    breaks(rule, ["update movement set undone_by = 1, undone_on = day, units = 28 where id = 2"])
+    breaks(rule, ["update movement set undone_on = day where id = 2"])
+
+    expect outcome_of([mark_undone(2)]) == "saved"
+    breaks(rule, [mark_undone(2)])
+    breaks(rule, ["update movement set undone_by = null, undone_on = null where id = 2"])
+
+    listed = scene.admin().get("/products/1/movements")
+    expect listed.json_at("items.0")
+      == `{"id":1,"kind":"receipt","units":370,"day":"2027-02-01","undone_by":null,"undone_on":null}`
+    expect listed.int_at("items.1.undone_by") == 1
+    expect listed.text_at("items.1.undone_on") == "2027-03-01"
+  })
+}
+
+test "a day counts in the pace until the last of its movements is undone" {
+  with_server(() => {
+    path = "/notices/{add_notice(scene.add_product("peas"), 220)}/appraisal"
+    _ = scene.record(1, [
+      scene.movement("receipt", 90, "2027-01-20"),
+      scene.movement("sale", 30, "2027-01-20"),
+      scene.movement("customer_return", 7, "2027-01-20"),
+    ])
+
+    for (id, units, days) in [(3, 30, 40), (2, 0, 40), (1, 0, 28)] {
+      expect outcome_of([mark_undone(id)]) == "saved"
+      expect scene.admin().get(path).json_at("pace") == "\{\"units\":{units},\"days\":{days}}"
+    }
+  })
+}
+
 test "movements from before there were daily totals still count in the pace" {
   old_rows: Sql = """
     insert into product (sku, name, units_per_pallet, storage_cents_per_pallet_day)

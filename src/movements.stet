@@ -1,5 +1,6 @@
 // Stock that comes in and goes out. Each movement is kept, and applied to its product's lots.
 import error
+import format
 import json { Json }
 import sql { Row }
 import time { Date }
@@ -132,10 +133,10 @@ Stock is Json { writes_null = true }
 
 data Latest is Row { id: Int, day: Date }
 
-// Returns the last movement in the product's list.
+// Returns the last movement in the product's list that isn't undone.
 fn latest_of(edit tx: Tx, product_id: Int) -> Latest? {
   tx.one<Latest>("""
-    select id, day from {access.movements()} where product_id = {product_id}
+    select id, day from {access.movements()} where product_id = {product_id} and undone_on is null
     order by day desc, id desc limit 1
     """)
 }
@@ -184,9 +185,26 @@ fn named_lot(stored: [StoredLot], movement: Movement) -> Size? {
   at
 }
 
-data Recorded is Json, Row { id: Int, kind: Kind, units: Int, day: Date, lot_id: Int? }
+data Undone { undone_by: Int?, undone_on: Date? }
+Undone is Json { writes_null = true }
+
+data Recorded is Json, Row {
+  id: Int,
+  kind: Kind,
+  units: Int,
+  day: Date,
+  lot_id: Int?,
+  undone: format.Flat<Undone>,
+}
 
 fn list_movements(_: Reader, edit tx: Tx, id: Int, paging: owned.Wanted<100>) -> Page<Recorded> {
   _ = products.find(edit tx, id)
-  tx.page<Recorded>(access.movements().where("product_id = {id}"), "day, id", paging.page())
+
+  // This leaves out `lots_before`, which may be long.
+  rows: sql.Rows<Recorded> = """
+    select id, kind, units, day, lot_id, undone_by, undone_on from {access.movements()}
+    where product_id = {id}
+    """
+
+  tx.page<Recorded>(rows, "day, id", paging.page())
 }
