@@ -29,6 +29,8 @@ pub check Clerk { caller: SignedIn<Text> }
 pub check Buyer { pub readonly clerk: Clerk, pub readonly id: Int }
 pub check Manager { staff: Staff<Text>, pub readonly id: Int }
 
+pub fn Clerk.id(self) -> Int { account_id(@caller.id) }
+
 pub Clerk is verbs.Caller<Text> {
   checks = ["enabled"]
   fn admit(take by: SignedIn<Text>, _given: (), edit tx: Tx) -> Clerk {

@@ -336,5 +336,37 @@ pub Migrations is db.Schema {
           for each row execute function take_from_trading_day()
         """,
     ),
+
+    // A lot whose own movement is undone is emptied and hidden, since undone sales may name it.
+    db.step(
+      "add_lot_undone",
+      """
+        alter table lot add last_undone_id bigint, add is_undone boolean not null default false
+          constraint undone_lot_is_empty check (not is_undone or (canceled = units and rises_on is null))
+        """,
+    ),
+
+    // Undoing a sale or a write-off refills lots, which may then take more spaces.
+    db_rules.on_update(
+      "undo_fits",
+      "movement",
+      """
+        new.kind in ('receipt', 'customer_return') or (select limits.pallet_spaces from limits) >= (
+          select coalesce(sum(ceil((lot.awaited + lot.on_hand)::numeric / purchase.units_per_pallet)), 0)
+          from purchase join lot on lot.id = purchase.lot_id)
+        """,
+    ),
+
+    // A hidden lot is never a purchase, so it's free to change.
+    db_rules.on_update(
+      "lot_only_grows_by_undo",
+      "lot",
+      """
+        new.units = old.units and (old.is_undone or (new.canceled >= old.canceled and (
+          new.awaited + new.on_hand <= old.awaited + old.on_hand
+            or new.last_undone_id is distinct from old.last_undone_id)))
+        """,
+    ),
+    db_rules.drop("lot_never_grows"),
   ]
 }

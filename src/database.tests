@@ -59,7 +59,8 @@ test "the database refuses a write that would break the limits" {
     breaks("limits_cover_purchases", ["update limits set budget_cents = 19999"])
     breaks("limits_cover_purchases", ["update limits set pallet_spaces = 0"])
     breaks("approval_is_final", ["update plan set approved_on = null, approved_by = null"])
-    breaks("lot_never_grows", ["update lot set on_hand = 91, sold = 279 where id = 1"])
+    breaks("lot_only_grows_by_undo", ["update lot set on_hand = 91, sold = 279 where id = 1"])
+    breaks("undone_lot_is_empty", ["update lot set is_undone = true where id = 1"])
     breaks("lot_adds_up", ["update lot set on_hand = 89 where id = 1"])
 
     buying = Buying {}.statements()

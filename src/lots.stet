@@ -192,6 +192,14 @@ pub fn Lot.go_back(edit self, earlier: Counts) {
   }
 }
 
+// Empties a lot that was entered by mistake, as if it had been canceled before it came.
+pub fn Lot.discard(edit self) {
+  claim @canceled == @units
+
+  self = Lot.ordered(@units, @placed_on, @due_on)
+  @cancel_awaited()
+}
+
 // Lots go in the order that they were placed, with two exceptions. One that was bought ahead is
 // held back until the price rises, and one that has expired is sold last and written off first.
 table turn(exit: Exit, has_expired: Bool, is_before_rise: Bool) -> Int {

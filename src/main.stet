@@ -21,6 +21,7 @@ import ./plans
 import ./products
 import ./sales_forecasts
 import ./savings
+import ./undoing
 
 // A purchase can only be written by a manager's approval.
 claim never uses access.purchases_for except [approvals.approve]
@@ -33,14 +34,19 @@ claim never uses access.accounts_for except [
 ]
 
 // Movements pile up without limit, and a transaction that's slow to read them loses to every sale
-// that's recorded meanwhile. So no decision reads them. These two only take the latest, or a page.
-claim never uses access.movements except [movements.record_movements, movements.list_movements]
+// that's recorded meanwhile. So no decision reads them. These only take one, or a page.
+claim never uses access.movements except [
+  movements.record_movements,
+  movements.list_movements,
+  undoing.undo_movement,
+]
 
 fn add_routes(edit router: http.Router<Text>) {
   accounts.add_routes(edit router)
   products.add_routes(edit router)
   orders.add_routes(edit router)
   movements.add_routes(edit router)
+  undoing.add_routes(edit router)
   sales_forecasts.add_routes(edit router)
   notices.add_routes(edit router)
   appraisals.add_routes(edit router)

@@ -46,7 +46,7 @@ fn set_up_team(name: Str) -> Customer {
   Customer {
     people: [manager, buyer, clerk],
     refused: [
-      (clerk, "POST PUT PATCH DELETE /* except /products/:id/movements"),
+      (clerk, "POST PUT PATCH DELETE /* except /products/:id/movements /movements/:id/undo"),
       (clerk, "GET /accounts"),
       (buyer, "GET /accounts"),
       (buyer, "POST PUT /accounts/* /limits /plans/:id/approve"),

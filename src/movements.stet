@@ -120,7 +120,7 @@ type Batch = List<Movement> where 1 <= it.size <= 500
 data NewMovements is Json { movements: Batch }
 
 // A lot that a movement changed, and its counts until then. It had none if the movement created it.
-data LotBefore is Json { id: Int, counts: Counts? }
+pub data LotBefore is Json { id: Int, counts: Counts? }
 
 data NewRow is Row {
   product_id: Int,
@@ -128,17 +128,25 @@ data NewRow is Row {
   lots_before: json.AsText<List<LotBefore>>,
 }
 
-data Stock { on_hand: Int, awaited: Int, latest_movement_id: Int? }
-Stock is Json { writes_null = true }
+pub data Stock { on_hand: Int, awaited: Int, latest_movement_id: Int? }
+pub Stock is Json { writes_null = true }
 
-data Latest is Row { id: Int, day: Date }
+pub data Latest is Row { id: Int, day: Date }
 
 // Returns the last movement in the product's list that isn't undone.
-fn latest_of(edit tx: Tx, product_id: Int) -> Latest? {
+pub fn latest_of(edit tx: Tx, product_id: Int) -> Latest? {
   tx.one<Latest>("""
     select id, day from {access.movements()} where product_id = {product_id} and undone_on is null
     order by day desc, id desc limit 1
     """)
+}
+
+pub fn stock_of(edit tx: Tx, product_id: Int, queue: [Lot]) -> Stock {
+  Stock {
+    on_hand: queue.sum(lot => Int(lot.on_hand)),
+    awaited: queue.sum(lot => Int(lot.awaited)),
+    latest_movement_id: latest_of(edit tx, product_id)?.id,
+  }
 }
 
 // Records all of the movements, or none of them.
@@ -170,11 +178,7 @@ fn record_movements(clerk: Clerk, edit tx: Tx, id: Int, new: NewMovements) -> Cr
 
   _ = tx.insert_all(access.movements_for(clerk), recorded)
 
-  Created(Stock {
-    on_hand: queue.sum(lot => Int(lot.on_hand)),
-    awaited: queue.sum(lot => Int(lot.awaited)),
-    latest_movement_id: latest_of(edit tx, id)?.id,
-  })
+  Created(stock_of(edit tx, id, queue))
 }
 
 fn named_lot(stored: [StoredLot], movement: Movement) -> Size? {

@@ -96,15 +96,18 @@ fn add_order(buyer: Buyer, edit tx: Tx, id: Int, new: NewOrder) -> Created<LotVi
   Created(stored[0].view())
 }
 
+// A lot that an undone movement created is empty, so only what reads closed lots has to skip it.
+fn listed_lots() -> sql.Rows<Lots> { access.lots().where("not is_undone") }
+
 fn list_lots(_: Reader, edit tx: Tx, id: Int, paging: owned.Wanted<100>) -> Page<LotView> {
   _ = products.find(edit tx, id)
-  page = tx.page<StoredLot>(access.lots().where("product_id = {id}"), "id", paging.page())
+  page = tx.page<StoredLot>(listed_lots().where("product_id = {id}"), "id", paging.page())
   Page { items: page.items.map(stored => stored.view()), next: page.next }
 }
 
 // Gives up on the units that haven't been delivered.
 fn cancel(buyer: Buyer, edit tx: Tx, id: Int) -> LotView {
-  before = error.found(tx.find<StoredLot>(access.lots(), id))
+  before = error.found(tx.find<StoredLot>(listed_lots(), id))
   var after = copy before
   after.lot.cancel_awaited()
   tx.save(access.lots_for(buyer.clerk), before, after)

@@ -57,6 +57,8 @@ pub fn record(product: Int, movements: [Text]) -> Reply {
   admin().post("/products/{product}/movements", "\{\"movements\":[{movements.join(",")}]}")
 }
 
+pub fn undo(movement_id: Int) -> Reply { admin().post("/movements/{movement_id}/undo", "") }
+
 // The price goes from 200 cents to `new_price` on March 11. `more` has other fields, as JSON.
 pub fn notice_body(product: Int, new_price: Int, more: Str = "") -> Text {
   fields = json.object()

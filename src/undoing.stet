@@ -1,0 +1,75 @@
+// Takes back a movement that was entered by mistake. Only a product's latest can be undone, so
+// nothing has moved in its lots since, and they can go back to the counts that it kept.
+import error
+import json
+import sql { Row }
+import time { Date }
+import server/db { Tx }
+import server/http
+import server/verbs { Verbs }
+import ./access { Clerk }
+import ./calendar
+import ./lots { Counts, Lot }
+import ./movements { LotBefore, Stock }
+import ./orders
+
+pub fn add_routes(edit router: http.Router<Text>) {
+  // One sale may have emptied the most lots that are allowed.
+  router.with(
+    http.Options { cpu: 5s },
+    group => group.change("POST /movements/:id/undo", undo_movement),
+  )
+}
+
+data Entry is Row {
+  id: Int,
+  product_id: Int,
+  lots_before: json.AsText<List<LotBefore>>?,
+  undone_by: Int?,
+  undone_on: Date?,
+}
+
+// The database only lets a lot grow in a write that changes its `last_undone_id`.
+data LotRow is Row { id: Int, lot: Lot, is_undone: Bool, last_undone_id: Int? }
+
+fn LotRow.without(self, movement_id: Int, earlier: Counts?) -> LotRow {
+  var lot = copy @lot
+  match earlier {
+    some(counts) => lot.go_back(counts)
+    none => lot.discard()
+  }
+
+  LotRow { id: @id, lot, is_undone: earlier is none, last_undone_id: movement_id }
+}
+
+// Returns the lots that the movement changed, or fails if it can't be undone.
+fn lots_to_restore(edit tx: Tx, entry: Entry) -> List<LotBefore> {
+  if entry.undone_on is not none {
+    fail error.conflict("that movement has been undone already", code: "already_undone")
+  }
+
+  kept = entry.lots_before
+    else fail error.conflict("that was recorded before movements could be undone", code: "too_old")
+
+  if movements.latest_of(edit tx, entry.product_id)?.id != entry.id {
+    fail error.conflict("only a product's latest movement can be undone", code: "not_latest")
+  }
+
+  kept.value
+}
+
+fn undo_movement(clerk: Clerk, edit tx: Tx, id: Int) -> Stock {
+  entry = error.found(tx.find<Entry>(access.movements(), id))
+  earlier = Map.of(lots_to_restore(edit tx, entry), lot => (lot.id, lot.counts))
+  stored =
+    tx.all<LotRow>("select * from {access.lots()} where id = any({earlier.keys()}) order by id")
+
+  restored = stored.map(row => row.without(id, earlier[row.id]))
+  for at, before in stored { tx.save(access.lots_for(clerk), before, restored[at]) }
+
+  undone = Entry { ..entry, undone_by: clerk.id(), undone_on: calendar.today() }
+  tx.save(access.movements_for(clerk), entry, undone)
+
+  open = orders.open_lots(edit tx, entry.product_id).map(each => each.lot)
+  movements.stock_of(edit tx, entry.product_id, open)
+}

@@ -1,0 +1,222 @@
+// Each scene starts from README.md's peas, notice and limits, on day 0.
+import keys { KeyChecks }
+import tasks
+import server/db { Schema }
+import server/scenarios { Reply, anonymous, day, kill, move_clock, start }
+import server/test_db
+import ./database
+import ./ledger { date_of }
+import ./main as program
+import ./scene { admin, undo, with_server }
+
+with scenarios
+with Keys, KeyChecks = scene.fake_keys()
+
+const peas = 1
+const sale_of_280 = 2
+
+// `more` has the notice's other fields, as JSON.
+fn with_peas(more: Str = "", steps: fn()) {
+  with_server(() => {
+    _ = (
+      scene.add_notice(scene.add_steady_seller("peas"), 220, more),
+      scene.set_limits(100_000, 10),
+    )
+    steps()
+  })
+}
+
+// Returns the purchase's lot.
+fn buy() -> Int {
+  scene.approve(scene.make_plan()).int_at("purchases.0.lot_id")
+}
+
+fn try_to_enter(kind: Str, units: Int, on: Int, lot: Int? = none, product: Int = peas) -> Reply {
+  scene.record(product, [scene.movement(kind, units, "{date_of(on)}", lot)])
+}
+
+// Returns the movement's id.
+fn enter(kind: Str, units: Int, on: Int, lot: Int? = none, product: Int = peas) -> Int {
+  try_to_enter(kind, units, on, lot, product).int_at("latest_movement_id")
+}
+
+fn stock_in(reply: Reply) -> (Int, Int) { (reply.int_at("on_hand"), reply.int_at("awaited")) }
+
+fn on_hand(product: Int = peas) -> List<Int> {
+  reply = admin().get("/products/{product}/lots")
+  List.filled_by(reply.int_at("items.size"), i => reply.int_at("items.{i}.on_hand"))
+}
+
+fn report(lot: Int) -> Reply { admin().get("/purchases/{lot}") }
+
+fn saving_and_holding(lot: Int) -> (Int, Int) {
+  shown = report(lot)
+  (shown.int_at("achieved.saving_cents"), shown.int_at("achieved.holding_cents"))
+}
+
+fn verdict_and_net(lot: Int) -> (Text, Int) {
+  shown = report(lot)
+  (shown.text_at("verdict"), shown.int_at("achieved.net_cents"))
+}
+
+// The pace's units and days, and the pallets that are worth buying.
+fn appraisal(notice: Int = 1) -> (Int, Int, Int) {
+  shown = admin().get("/notices/{notice}/appraisal")
+  (shown.int_at("pace.units"), shown.int_at("pace.days"), shown.int_at("pallets.size"))
+}
+
+test "an undone sale leaves the pace, and stays in the list with who undid it" {
+  with_peas(steps: () => {
+    clerk = scene.add_account("cy", "clerk")
+    slip = enter("sale", 90, -1)
+    expect appraisal() == (370, 28, 5)
+
+    reply = clerk.post("/movements/{slip}/undo", "")
+    expect reply.status() == 200
+    expect reply.body == `{"on_hand":90,"awaited":0,"latest_movement_id":2}`
+
+    for _ in 0..2 {
+      listed = clerk.get("/products/{peas}/movements")
+      expect appraisal() == (280, 28, 4) and listed.int_at("items.size") == 3
+      expect [0, 1, 2].map(at => listed.json_at("items.{at}.undone_by")) == ["null", "null", "2"]
+      expect [0, 1, 2].map(at => listed.json_at("items.{at}.undone_on"))
+        == ["null", "null", `"2027-03-01"`]
+
+      kill()
+      start([])
+    }
+  })
+}
+
+test "a purchase that a mistyped sale finished is open again" {
+  with_peas(steps: () => {
+    lot = buy()
+    move_clock(day * 21)
+    _ = (enter("sale", 90, 9), enter("receipt", 400, 10, lot))
+    slip = enter("sale", 400, 19)
+    expect verdict_and_net(lot) == ("paid", 6_200)
+
+    expect stock_in(undo(slip)) == (400, 0)
+    expect verdict_and_net(lot) == ("still_open", -2_200) and saving_and_holding(lot) == (0, 2_200)
+    expect admin().get("/savings").int_at("finished.purchases") == 0
+    expect report(lot).json_at("outlook") == scene.outlook_json(0, 74, -900, is_at_risk: true)
+
+    _ = enter("sale", 40, 19)
+    expect verdict_and_net(lot) == ("still_open", -1_400)
+  })
+}
+
+test "units go back to the lots that they left" {
+  with_peas(steps: () => {
+    lot = buy()
+    move_clock(day * 12)
+    (_, sale) = (enter("receipt", 400, 10, lot), enter("sale", 250, 11))
+    before = report(lot).body
+    expect saving_and_holding(lot) == (3_200, 350)
+
+    expect undo(sale).status() == 200
+    expect on_hand() == [90, 400] and saving_and_holding(lot) == (0, 400)
+
+    _ = enter("sale", 250, 11)
+    expect report(lot).body == before
+  })
+}
+
+test "an undone receipt's new lot is gone, and an undone delivery is awaited again" {
+  with_peas(steps: () => {
+    lot = buy()
+    move_clock(day * 12)
+    slip = try_to_enter("receipt", 400, 10)
+    expect stock_in(slip) == (490, 400)
+    expect stock_in(undo(slip.int_at("latest_movement_id"))) == (90, 400) and on_hand() == [90, 0]
+    expect admin().post("/lots/{lot + 1}/cancel", "").status() == 404
+    expect try_to_enter("sale", 1, 10, lot + 1).text_at("code") == "no_such_lot"
+
+    delivery = enter("receipt", 150, 10, lot)
+    expect admin().post("/lots/{lot}/cancel", "").status() == 200
+    expect stock_in(undo(delivery)) == (90, 150)
+    expect ["awaited", "canceled", "on_hand"].map(name => report(lot).int_at("lot.{name}"))
+      == [150, 250, 0]
+    expect saving_and_holding(lot) == (0, 0)
+  })
+}
+
+test "once a movement is undone, a new one may be dated before it" {
+  with_peas(steps: () => {
+    sale = enter("sale", 5, 0)
+    expect try_to_enter("receipt", 100, -1).text_at("code") == "out_of_order"
+    expect undo(sale).status() == 200
+    expect try_to_enter("receipt", 100, -2).text_at("code") == "out_of_order"
+    expect try_to_enter("receipt", 100, -1).status() == 201
+    expect stock_in(try_to_enter("sale", 5, 0)) == (185, 0)
+  })
+}
+
+test "a batch is undone from its end, and each movement only once" {
+  with_peas("\"expires_on\":\"{date_of(50)}\"", () => {
+    lot = buy()
+    move_clock(day * 52)
+    _ = (enter("sale", 90, 9), enter("receipt", 400, 10, lot))
+    expiry = "{date_of(50)}"
+    batch = [scene.movement("sale", 30, expiry), scene.movement("write_off", 370, expiry)]
+    write_off = scene.record(peas, batch).int_at("latest_movement_id")
+    sale = write_off - 1
+    expect undo(sale).text_at("code") == "not_latest"
+    expect verdict_and_net(lot) == ("did_not_pay", -88_000)
+
+    expect undo(write_off).int_at("latest_movement_id") == sale
+    expect stock_in(undo(sale)) == (400, 0)
+    for id in [sale, write_off] {
+      expect undo(id).status() == 409 and undo(id).text_at("code") == "already_undone"
+    }
+
+    expect report(lot).int_at("lot.sold_expired") == 0
+    expect verdict_and_net(lot) == ("still_open", -88_400)
+  })
+}
+
+test "an undone first receipt doesn't make a product look old, and an undone return is a sale" {
+  with_peas(steps: () => {
+    beans = scene.add_product("beans")
+    notice = scene.add_notice(beans, 220)
+    expect undo(enter("receipt", 370, -84, product: beans)).body
+      == `{"on_hand":0,"awaited":0,"latest_movement_id":null}`
+    expect on_hand(beans).is_empty()
+
+    _ = (enter("receipt", 370, -28, product: beans), enter("sale", 280, -1, product: beans))
+    returned = enter("customer_return", 28, -1, product: beans)
+    expect appraisal(notice) is (252, 28, _)
+    expect stock_in(undo(returned)) == (90, 0) and appraisal(notice) is (280, 28, _)
+  })
+}
+
+test "an undo needs a token and a movement, and of two that race only one is done" {
+  with_peas(steps: () => {
+    expect anonymous().post("/movements/{sale_of_280}/undo", "").status() == 401
+    expect undo(99).status() == 404
+
+    replies = tasks.map_index(2, _ => undo(sale_of_280)).sorted_by(reply => reply.status())
+    expect replies.map(reply => reply.status()) == [200, 409]
+    expect replies[1].text_at("code") == "already_undone" and on_hand() == [370]
+  })
+}
+
+test "a movement from before this could be done is too old, and a later one isn't" {
+  old_rows: Sql = """
+    insert into product values (1, 'peas', 'Peas', 100, 50);
+    insert into movement (product_id, kind, units, day)
+    values (1, 'receipt', 370, '2027-02-01'), (1, 'sale', 280, '2027-02-28');
+    insert into lot values (1, 1, '2027-02-01', '2027-02-01', null, null,
+      370, 0, 0, 90, 280, 0, 0, 108, '2027-02-28')
+    """
+
+  test_db.run(program.main, database.Migrations.steps[..28], inserts: [old_rows], () => {
+    lots_before = admin().get("/products/{peas}/lots").body
+    for id in 1..=2 {
+      expect undo(id).status() == 409 and undo(id).text_at("code") == "too_old"
+    }
+
+    expect undo(enter("sale", 5, 0)).int_at("latest_movement_id") == sale_of_280
+    expect admin().get("/products/{peas}/lots").body == lots_before
+  })
+}
