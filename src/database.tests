@@ -130,6 +130,24 @@ test "the database never loses or alters a movement, or has one undone twice" {
   })
 }
 
+test "the database refuses an undo that would take purchases over the pallet spaces" {
+  with_server(() => {
+    _ = (add_notice(add_steady_seller("peas"), 220), set_limits(20_000, 1))
+    lot = scene.approve(make_plan()).int_at("purchases.0.lot_id")
+    _ = scene.record(
+      1,
+      ["receipt", "sale"].map(kind => scene.movement(kind, 100, "2027-03-01", lot)),
+    )
+    refill: Statement =
+      "update lot set on_hand = 100, sold = 0, sold_early = 0, last_undone_id = 4 where id = {lot}"
+
+    expect set_limits(20_000, 0).status() == 200
+    breaks("undo_fits", [refill, mark_undone(4)])
+    expect set_limits(20_000, 1).status() == 200
+    expect outcome_of([refill, mark_undone(4)]) == "saved"
+  })
+}
+
 test "a day counts in the pace until the last of its movements is undone" {
   with_server(() => {
     path = "/notices/{add_notice(scene.add_product("peas"), 220)}/appraisal"

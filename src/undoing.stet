@@ -8,10 +8,13 @@ import server/db { Tx }
 import server/http
 import server/verbs { Verbs }
 import ./access { Clerk }
+import ./amounts { UnitsPerPallet }
 import ./calendar
+import ./limits
 import ./lots { Counts, Lot }
 import ./movements { LotBefore, Stock }
 import ./orders
+import ./products
 
 pub fn add_routes(edit router: http.Router<Text>) {
   // One sale may have emptied the most lots that are allowed.
@@ -58,6 +61,25 @@ fn lots_to_restore(edit tx: Tx, entry: Entry) -> List<LotBefore> {
   kept.value
 }
 
+// Only a lot that was bought ahead of a rise counts against the limits.
+fn spaces_taken(rows: [LotRow], per_pallet: UnitsPerPallet) -> Int {
+  rows
+    .filter(row => row.lot.rises_on is not none)
+    .sum(row => (Int(row.lot.awaited) + row.lot.on_hand).ceil_div(per_pallet))
+}
+
+// The spaces that a movement freed may have been given away since.
+fn check_spaces(edit tx: Tx, needed: Int) {
+  if needed <= 0 { return }
+  free = limits.free_room(edit tx).spaces
+  if needed > free {
+    fail error.conflict(
+      "purchases would take {needed} more pallet spaces, and {free} are free",
+      code: "no_space",
+    )
+  }
+}
+
 fn undo_movement(clerk: Clerk, edit tx: Tx, id: Int) -> Stock {
   entry = error.found(tx.find<Entry>(access.movements(), id))
   earlier = Map.of(lots_to_restore(edit tx, entry), lot => (lot.id, lot.counts))
@@ -65,6 +87,9 @@ fn undo_movement(clerk: Clerk, edit tx: Tx, id: Int) -> Stock {
     tx.all<LotRow>("select * from {access.lots()} where id = any({earlier.keys()}) order by id")
 
   restored = stored.map(row => row.without(id, earlier[row.id]))
+  per_pallet = products.find(edit tx, entry.product_id).units_per_pallet
+  check_spaces(edit tx, spaces_taken(restored, per_pallet) - spaces_taken(stored, per_pallet))
+
   for at, before in stored { tx.save(access.lots_for(clerk), before, restored[at]) }
 
   undone = Entry { ..entry, undone_by: clerk.id(), undone_on: calendar.today() }

@@ -220,3 +220,47 @@ test "a movement from before this could be done is too old, and a later one isn'
     expect admin().get("/products/{peas}/lots").body == lots_before
   })
 }
+
+// The purchase's four pallets are delivered, and 250 units go, which empties two. Returns that
+// movement's id.
+fn free_two_spaces(kind: Str) -> Int {
+  lot = buy()
+  _ = enter("receipt", 400, 0, lot)
+  enter(kind, 250, 0, lot)
+}
+
+fn spaces_in_use() -> Int { admin().get("/limits").int_at("spaces_in_use") }
+
+test "an undo waits for a manager if it would take purchases over the pallet spaces" {
+  with_peas(steps: () => {
+    slip = free_two_spaces(each("sale", "write_off"))
+    expect scene.set_limits(100_000, 3).status() == 200
+    expect undo(slip).status() == 409 and undo(slip).text_at("code") == "no_space"
+    expect on_hand() == [90, 150] and spaces_in_use() == 2
+
+    expect scene.set_limits(100_000, 4).status() == 200
+    expect stock_in(undo(slip)) == (490, 0) and spaces_in_use() == 4
+  })
+}
+
+test "with no space free, a movement that emptied none of a purchase's pallets can be undone" {
+  with_peas(steps: () => {
+    lot = buy()
+    expect scene.set_limits(100_000, 4).status() == 200
+    (delivery, sale) = (enter("receipt", 400, 0, lot), enter("sale", 189, 0))
+    expect undo(sale).status() == 200 and undo(delivery).status() == 200
+    expect undo(sale_of_280).status() == 200 and spaces_in_use() == 4
+  })
+}
+
+test "an undo and an approval that race never take the same spaces" {
+  with_peas(steps: () => {
+    slip = free_two_spaces("sale")
+    _ = (scene.withdraw(1), scene.add_notice(scene.add_steady_seller("beans"), 220))
+    _ = scene.set_limits(1_000_000, 4)
+    plan = scene.make_plan()
+    replies = tasks.map_index(2, i => if i == 0 { undo(slip) } else { scene.approve(plan) })
+    refused = replies.filter(reply => reply.status() != 200)
+    expect refused.map(reply => reply.text_at("code")) == ["no_space"] and spaces_in_use() == 4
+  })
+}
