@@ -368,5 +368,12 @@ pub Migrations is db.Schema {
         """,
     ),
     db_rules.drop("lot_never_grows"),
+    db.step(
+      "index_undone_lot",
+      """
+        create index concurrently if not exists undone_lot on lot (product_id, placed_on)
+        where is_undone
+        """,
+    ),
   ]
 }

@@ -36,11 +36,23 @@ data Movement is Json, Row { kind: Kind, units: PositiveUnits, day: Date, lot_id
 // `named` is the position in `queue` of the lot that the movement names.
 fn apply(edit queue: List<Lot>, movement: Movement, named: Size?, per_pallet: UnitsPerPallet) {
   match (movement.kind, named) {
-    (:receipt | :customer_return, none) => queue.push(Lot.arrived(movement.units, movement.day))
+    (:receipt | :customer_return, none) => arrive(edit queue, movement)
     (:receipt, some(at)) => deliver(edit queue[at], movement, per_pallet)
     (:customer_return, some(_)) => fail error.bad_request("a return is a new lot, so it names none")
     (:sale, _) => remove(edit queue, :sale, movement, named, per_pallet)
     (:write_off, _) => remove(edit queue, :write_off, movement, named, per_pallet)
+  }
+}
+
+fn Movement.is_new_stock(self) -> Bool { @kind is :receipt | :customer_return and @lot_id is none }
+
+// Goods that are entered again after an undo get their old place in the queue. At the back, they'd
+// hold up or give way to different lots, and so change those lots' reports.
+fn arrive(edit queue: List<Lot>, movement: Movement) {
+  lot = Lot.arrived(movement.units, movement.day)
+  match queue.find(lot.discarded()) {
+    some(at) => queue[at] = lot
+    none => queue.push(lot)
   }
 }
 
@@ -91,7 +103,7 @@ fn catch_up(edit seen: List<Lot>, queue: [Lot]) -> List<(Size, Counts?)> {
       changed.push((at, none))
       seen.push(lot)
     } else if lot != seen[at] {
-      changed.push((at, seen[at].counts()))
+      changed.push((at, if seen[at].is_all_canceled() { none } else { seen[at].counts() }))
       seen[at] = lot
     }
   }
@@ -154,7 +166,11 @@ fn record_movements(clerk: Clerk, edit tx: Tx, id: Int, new: NewMovements) -> Cr
   product = products.find(edit tx, id)
   check_days(new.movements, latest_of(edit tx, id)?.day, calendar.today())
 
-  stored = orders.open_lots(edit tx, id)
+  // Only the undone lots of this queue are all canceled, since the others are open.
+  days = new.movements.filter(movement => movement.is_new_stock()).map(movement => movement.day)
+  stored = (orders.open_lots(edit tx, id) + orders.undone_lots(edit tx, id, days)).sorted_by(
+    each => each.id
+  )
   var queue = stored.map(each => each.lot)
   var seen = copy queue, changed = List<List<(Size, Counts?)>>()
   for movement in new.movements {
@@ -164,7 +180,8 @@ fn record_movements(clerk: Clerk, edit tx: Tx, id: Int, new: NewMovements) -> Cr
 
   rows = access.lots_for(clerk)
   for at, before in stored {
-    tx.save(rows, before, StoredLot { ..before, lot: queue[at] })
+    lot = queue[at]
+    tx.save(rows, before, StoredLot { ..before, lot, is_undone: lot.is_all_canceled() })
   }
 
   arrived = queue[stored.size..].map(lot => NewLot { product_id: id, lot })
@@ -183,7 +200,7 @@ fn record_movements(clerk: Clerk, edit tx: Tx, id: Int, new: NewMovements) -> Cr
 
 fn named_lot(stored: [StoredLot], movement: Movement) -> Size? {
   lot_id = try movement.lot_id
-  at = stored.find_where(each => each.id == lot_id)
+  at = stored.find_where(each => each.id == lot_id and not each.is_undone)
     else fail error.conflict("{lot_id} isn't an open lot of this product", code: "no_such_lot")
 
   at

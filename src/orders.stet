@@ -20,7 +20,7 @@ pub fn add_routes(edit router: http.Router<Text>) {
   router.change("POST /lots/:id/cancel", cancel)
 }
 
-pub data StoredLot { id: Int, product_id: Int, lot: Lot }
+pub data StoredLot { id: Int, product_id: Int, lot: Lot, is_undone: Bool = false }
 pub StoredLot is Row
 
 data LotView is Json { id: Int, product_id: Int, lot: format.Flat<Lot> }
@@ -37,6 +37,15 @@ pub fn open_lots(edit tx: Tx, product_id: Int) -> List<StoredLot> {
   tx.all<StoredLot>("""
     select * from {access.lots()} where product_id = {product_id} and awaited + on_hand > 0
     order by id
+    """)
+}
+
+// Returns the lots that undone movements of these days had created.
+pub fn undone_lots(edit tx: Tx, product_id: Int, days: [Date]) -> List<StoredLot> {
+  if days.is_empty() { return [] }
+  tx.all<StoredLot>("""
+    select * from {access.lots()}
+    where product_id = {product_id} and is_undone and placed_on = any({days})
     """)
 }
 

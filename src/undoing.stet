@@ -39,7 +39,7 @@ fn LotRow.without(self, movement_id: Int, earlier: Counts?) -> LotRow {
   var lot = copy @lot
   match earlier {
     some(counts) => lot.go_back(counts)
-    none => lot.discard()
+    none => lot = lot.discarded()
   }
 
   LotRow { id: @id, lot, is_undone: earlier is none, last_undone_id: movement_id }

@@ -264,3 +264,48 @@ test "an undo and an approval that race never take the same spaces" {
     expect refused.map(reply => reply.text_at("code")) == ["no_space"] and spaces_in_use() == 4
   })
 }
+
+fn lots_and_reports() -> List<Text> {
+  ["/products/{peas}/lots", "/purchases", "/savings"].map(path => admin().get(path).body)
+}
+
+// Lots of one day sell in the order that they were added, so a new lot would go behind the
+// purchase.
+test "goods that are entered again keep their place ahead of a purchase that was made since" {
+  with_peas(steps: () => {
+    kind = each("receipt", "customer_return")
+    slip = enter(kind, 100, 0)
+    _ = buy()
+    before = lots_and_reports()
+
+    expect undo(slip).status() == 200
+    again = enter(kind, 100, 0)
+    expect lots_and_reports() == before
+    expect stock_in(undo(again)) == (90, 300) and on_hand() == [90, 0]
+  })
+}
+
+test "each undone lot comes back once, and only for its own units and day" {
+  with_peas(steps: () => {
+    slips = [enter("receipt", 10, 0), enter("receipt", 10, 0)]
+    order = scene.add_order(peas, 50, "{date_of(0)}")
+    expect undo(slips[1]).status() == 200 and undo(slips[0]).status() == 200
+
+    (yesterday, today) = ("{date_of(-1)}", "{date_of(0)}")
+    ten = scene.movement("receipt", 10, today)
+    expect scene.record(peas, [ten, scene.movement("sale", 1, today, 3)]).text_at("code")
+      == "no_such_lot"
+
+    _ = scene.record(peas, [
+      scene.movement("receipt", 10, yesterday),
+      scene.movement("receipt", 11, today),
+      scene.movement("receipt", 50, today, order),
+      ten,
+      scene.movement("sale", 113, today),
+      ten,
+      ten,
+    ])
+
+    expect on_hand() == [0, 0, 10, 47, 0, 11, 10]
+  })
+}
