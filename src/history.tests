@@ -9,8 +9,8 @@ import ./scene { admin, with_server }
 with scenarios
 with Keys, KeyChecks = scene.fake_keys()
 
-// The server numbers its lots from 1, in the order that they're added.
-fn id_of(lot: Size) -> Int { lot + 1 }
+// The server numbers its lots and its movements from 1, in the order that they're added.
+fn id_of(at: Size) -> Int { at + 1 }
 
 fn code_of(reply: Reply) -> Text? {
   if reply.status() < 300 { none } else { reply.text_at("code") }
@@ -53,8 +53,41 @@ fn move(edit books: Ledger, movement: Movement) {
   Movement { product, kind, units, day: when, lot } = movement
   sent = scene.movement(kind.name, units, "{date_of(when)}", lot.map(at => id_of(at)))
   refusal = books.refusal_of(movement)
-  expect code_of(scene.record(books.products[product].id, [sent])) == refusal
-  if refusal is none { books.record(movement) }
+  reply = scene.record(books.products[product].id, [sent])
+  expect code_of(reply) == refusal
+  if refusal is none {
+    books.record(movement)
+    compare_stock(books, product, reply)
+  }
+}
+
+// Returns whether the entry was undone.
+fn undo(edit books: Ledger, at: Size) -> Bool {
+  (reply, refusal) = (scene.undo(id_of(at)), books.refusal_of_undo(at))
+  expect code_of(reply) == refusal
+  if refusal is not none { return false }
+
+  books.undo(at)
+  compare_stock(books, books.entries[at].movement.product, reply)
+  true
+}
+
+// Undoes up to `count` of the product's movements, and returns them, oldest first.
+fn work_backwards(edit books: Ledger, product: Size, count: Int) -> List<Movement> {
+  var undone = List<Movement>()
+  while undone.size < count and books.latest_entry(product) is some(at) and undo(edit books, at) {
+    undone.insert(0, books.entries[at].movement)
+  }
+
+  undone
+}
+
+// This doesn't ask the ledger, since nothing that the server shows may change.
+fn undo_and_enter_again(edit books: Ledger, product: Size, count: Int) {
+  paths: List<Text> = ["/products/{books.products[product].id}/lots", "/purchases", "/savings"]
+  before = paths.map(path => admin().get(path).body)
+  for movement in work_backwards(edit books, product, count) { move(edit books, movement) }
+  expect paths.map(path => admin().get(path).body) == before
 }
 
 fn order(edit books: Ledger, product: Size, units: Int, due_on: Int) {
@@ -64,7 +97,8 @@ fn order(edit books: Ledger, product: Size, units: Int, due_on: Int) {
 }
 
 fn cancel(edit books: Ledger, lot: Size) {
-  expect admin().post("/lots/{id_of(lot)}/cancel", "").status() == 200
+  expect admin().post("/lots/{id_of(lot)}/cancel", "").status()
+    == if books.lots[lot].is_listed { 200 } else { 404 }
   books.lots[lot].canceled += books.lots[lot].awaited()
 }
 
@@ -197,7 +231,7 @@ fn take_a_step(edit books: Ledger, edit rng: Rng) {
   awaited = draw_lot(books, edit rng, lot => lot.awaited() > 0)
   stocked = draw_lot(books, edit rng, lot => lot.on_hand() > 0)
   leaving = if rng.below(4) == 0 { some(stocked) } else { none }
-  match rng.below(47) {
+  match rng.below(54) {
     0..=5 => let_days_pass(edit books, 1 + rng.below(5))
     6..=11 => move(edit books, draw_movement(books, :sale, leaving, edit rng))
     12..=13 => move(edit books, draw_movement(books, :write_off, leaving, edit rng))
@@ -217,11 +251,35 @@ fn take_a_step(edit books: Ledger, edit rng: Rng) {
     35..=37 => make_plan(edit books)
     38..=40 => approve(edit books, max(books.plans.size - 1 - rng.below(2), 0))
     41..=44 => set_forecast(edit books, product, edit rng)
+    45..=47 => _ = work_backwards(edit books, product, 1 + rng.below(2))
+    48 => _ = undo(edit books, rng.below(books.entries.size))
+    49..=51 => undo_and_enter_again(edit books, product, 1 + rng.below(4))
     else => buy(edit books)
   }
 }
 
 // ## Comparisons
+
+fn compare_stock(books: Ledger, product: Size, reply: Reply) {
+  own = books.lots.filter(lot => lot.product == product)
+  expect reply.int_at("on_hand") == own.sum(lot => lot.on_hand())
+  expect reply.int_at("awaited") == own.sum(lot => lot.awaited())
+  expect reply.json_at("latest_movement_id") == json.encode(books.latest_entry(product).map(id_of))
+}
+
+fn compare_movements(books: Ledger) {
+  for at, product in books.products {
+    reply = admin().get("/products/{product.id}/movements")
+    shown = List.filled_by(reply.int_at("items.size"), i => {
+      (reply.int_at("items.{i}.units"), reply.json_at("items.{i}.undone_on"))
+    })
+
+    own = books.entries.filter(entry => entry.movement.product == at)
+    expect shown == own.sorted_by(entry => entry.movement.day).map(entry => {
+      (entry.movement.units, json.encode(entry.undone_on.map(when => date_of(when))))
+    })
+  }
+}
 
 fn compare_lots(books: Ledger) {
   for at, product in books.products {
@@ -232,7 +290,7 @@ fn compare_lots(books: Ledger) {
       )
     })
 
-    expect shown == books.lots.filter(lot => lot.product == at).map(lot => {
+    expect shown == books.lots.filter(lot => lot.product == at and lot.is_listed).map(lot => {
       counts: List<Int> = [
         lot.awaited(),
         lot.canceled,
@@ -335,7 +393,7 @@ test "the server agrees with a plain ledger through a drawn history" (seed: u32)
     var rng = random.new(seed)
     var books = opening_books(edit rng)
     buy(edit books)
-    for _ in 0..50 {
+    for _ in 0..58 {
       take_a_step(edit books, edit rng)
       compare_lots(books)
       compare_reports(books)
@@ -344,6 +402,8 @@ test "the server agrees with a plain ledger through a drawn history" (seed: u32)
       compare_limits(books)
     }
 
+    compare_movements(books)
+
     // Few purchases finish by chance, so see the rest to their verdicts.
     for lot in 0..books.lots.size {
       if books.lots[lot].deal is none or not books.lots[lot].is_open() { continue }
@@ -351,6 +411,17 @@ test "the server agrees with a plain ledger through a drawn history" (seed: u32)
       compare_lots(books)
       compare_reports(books)
       compare_outlooks(books)
+    }
+
+    // A manager may since have taken back the spaces that those freed.
+    set_limits(edit books, books.budget, books.spaces_in_use() + rng.below(8))
+    for product in 0..2 {
+      undo_and_enter_again(edit books, product, 1 + rng.below(12))
+      _ = work_backwards(edit books, product, 1 + rng.below(12))
+      compare_lots(books)
+      compare_reports(books)
+      compare_outlooks(books)
+      compare_limits(books)
     }
   })
 }

@@ -21,6 +21,9 @@ pub data Product {
 // `product` and `lot` are positions in the ledger's lists, here and below.
 pub data Movement { product: Size, kind: Kind, units: Int, day: Int, lot: Size? = none }
 
+// A movement on the record. `new_lot` is the lot that it created, if any.
+pub data Entry { movement: Movement, new_lot: Size?, undone_on: Int? = none }
+
 pub data Notice {
   id: Int,
   product: Size,
@@ -49,9 +52,13 @@ pub data Lot {
   received: List<Int> = [],
   sold: List<Int> = [],
   written_off: List<Int> = [],
+  is_listed: Bool = true,
 }
 
-pub fn Lot.awaited(self) -> Int { @units - @canceled - @received.size }
+pub fn Lot.awaited(self) -> Int {
+  if @is_listed { @units - @canceled - @received.size } else { 0 }
+}
+
 pub fn Lot.on_hand(self) -> Int { @received.size - @sold.size - @written_off.size }
 pub fn Lot.is_open(self) -> Bool { @awaited() + @on_hand() > 0 }
 
@@ -79,7 +86,7 @@ pub data Plan { id: Int, lines: List<Line>, is_approved: Bool = false }
 pub data Ledger {
   today: Int = 0,
   products: List<Product> = [],
-  movements: List<Movement> = [],
+  entries: List<Entry> = [],
   notices: List<Notice> = [],
   lots: List<Lot> = [],
   plans: List<Plan> = [],
@@ -88,6 +95,13 @@ pub data Ledger {
 }
 
 // ## Stock
+
+// The product's movements that aren't undone.
+fn Ledger.movements(self, product: Size) -> List<Movement> {
+  @entries
+    .filter(entry => entry.movement.product == product and entry.undone_on is none)
+    .map(entry => entry.movement)
+}
 
 // The lot that the next unit leaves from, if any of the product is on hand.
 fn Ledger.front_of_queue(self, movement: Movement) -> Size? {
@@ -108,9 +122,7 @@ fn Ledger.front_of_queue(self, movement: Movement) -> Size? {
 
 // Returns the code that the movement is refused with, if it is.
 pub fn Ledger.refusal_of(self, movement: Movement) -> Text? {
-  if @movements.any(each => each.product == movement.product and each.day > movement.day) {
-    return "out_of_order"
-  }
+  if @movements(movement.product).any(each => each.day > movement.day) { return "out_of_order" }
 
   is_leaving = movement.kind is :sale | :write_off
   at = movement.lot else {
@@ -127,15 +139,30 @@ pub fn Ledger.refusal_of(self, movement: Movement) -> Text? {
   if movement.units > lot.awaited() or movement.day < lot.placed_on { "not_awaited" } else { none }
 }
 
-pub fn Ledger.record(edit self, movement: Movement) {
-  Movement { product, kind, units, day, lot } = movement
-  @movements.push(movement)
-  if kind is :receipt | :customer_return {
-    if lot is none {
-      @lots.push(Lot { product, placed_on: day, due_on: day, units })
-    }
+// Goods that come in again after an undo get their lot back.
+fn Ledger.lot_for_new_stock(edit self, movement: Movement) -> Size {
+  Movement { product, units, day, .. } = movement
+  new = Lot { product, placed_on: day, due_on: day, units }
+  if @lots.find(Lot { ..new, is_listed: false }) is some(at) { return at }
+  @lots.push(new)
+  @lots.size - 1
+}
 
-    @lots[lot else @lots.size - 1].received.grow_by(units, day)
+pub fn Ledger.record(edit self, movement: Movement) {
+  is_new_stock = movement.kind is :receipt | :customer_return and movement.lot is none
+  new_lot = if is_new_stock { some(@lot_for_new_stock(movement)) } else { none }
+  entry = Entry { movement, new_lot }
+  @entries.push(entry)
+  @post(entry)
+}
+
+fn Ledger.post(edit self, entry: Entry) {
+  movement = entry.movement
+  Movement { kind, units, day, lot, .. } = movement
+  if kind is :receipt | :customer_return {
+    edit filled = @lots[lot else entry.new_lot else panic("goods come into a lot")]
+    filled.is_listed = true
+    filled.received.grow_by(units, day)
     return
   }
 
@@ -145,6 +172,32 @@ pub fn Ledger.record(edit self, movement: Movement) {
   }
 }
 
+// ## Undoing
+
+pub fn Ledger.latest_entry(self, product: Size) -> Size? {
+  @entries.find_last_where(entry => entry.movement.product == product and entry.undone_on is none)
+}
+
+// Returns the code that undoing the entry is refused with, if it is.
+pub fn Ledger.refusal_of_undo(self, at: Size) -> Text? {
+  entry = @entries[at]
+  if entry.undone_on is not none { return "already_undone" }
+  if @latest_entry(entry.movement.product) != at { return "not_latest" }
+
+  var after = copy self
+  after.undo(at)
+  if after.spaces_in_use() > @spaces { "no_space" } else { none }
+}
+
+// Writes the books again from the start, as if the entry had never been made. Orders, purchases and
+// cancellations stand.
+pub fn Ledger.undo(edit self, at: Size) {
+  @entries[at].undone_on = @today
+  if @entries[at].new_lot is some(lot) { @lots[lot].is_listed = false }
+  for edit lot in @lots { lot = Lot { ..lot, received: [], sold: [], written_off: [] } }
+  for entry in @entries.filter(each => each.undone_on is none) { @post(entry) }
+}
+
 // ## Buying
 
 pub fn Ledger.is_open(self, notice: Notice) -> Bool {
@@ -152,11 +205,14 @@ pub fn Ledger.is_open(self, notice: Notice) -> Bool {
 }
 
 pub fn Ledger.pace(self, product: Size) -> Pace {
-  own = @movements.filter(movement => movement.product == product)
+  own = @movements(product)
   recent = own.filter(movement => @today - 84 <= movement.day < @today)
   sold = recent.filter(movement => movement.kind is :sale).sum(movement => movement.units)
   returned = recent.filter(movement => movement.kind is :customer_return).sum(each => each.units)
-  Pace { units: max(sold - returned, 0), days: (@today - own[0].day).clamp(28, 84) }
+  Pace {
+    units: max(sold - returned, 0),
+    days: (@today - (own.first()?.day else @today)).clamp(28, 84),
+  }
 }
 
 fn Ledger.stock(self, product: Size) -> List<Batch> {

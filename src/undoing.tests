@@ -40,6 +40,11 @@ fn enter(kind: Str, units: Int, on: Int, lot: Int? = none, product: Int = peas) 
   try_to_enter(kind, units, on, lot, product).int_at("latest_movement_id")
 }
 
+// Sends both at once. The test is run again with their steps in other orders.
+fn race(first: fn() -> Reply, second: fn() -> Reply) -> List<Reply> {
+  simulate(only: [], () => tasks.map_index(2, i => if i == 0 { first() } else { second() }))
+}
+
 fn stock_in(reply: Reply) -> (Int, Int) { (reply.int_at("on_hand"), reply.int_at("awaited")) }
 
 fn on_hand(product: Int = peas) -> List<Int> {
@@ -195,7 +200,8 @@ test "an undo needs a token and a movement, and of two that race only one is don
     expect anonymous().post("/movements/{sale_of_280}/undo", "").status() == 401
     expect undo(99).status() == 404
 
-    replies = tasks.map_index(2, _ => undo(sale_of_280)).sorted_by(reply => reply.status())
+    replies =
+      race(() => undo(sale_of_280), () => undo(sale_of_280)).sorted_by(reply => reply.status())
     expect replies.map(reply => reply.status()) == [200, 409]
     expect replies[1].text_at("code") == "already_undone" and on_hand() == [370]
   })
@@ -259,7 +265,7 @@ test "an undo and an approval that race never take the same spaces" {
     _ = (scene.withdraw(1), scene.add_notice(scene.add_steady_seller("beans"), 220))
     _ = scene.set_limits(1_000_000, 4)
     plan = scene.make_plan()
-    replies = tasks.map_index(2, i => if i == 0 { undo(slip) } else { scene.approve(plan) })
+    replies = race(() => undo(slip), () => scene.approve(plan))
     refused = replies.filter(reply => reply.status() != 200)
     expect refused.map(reply => reply.text_at("code")) == ["no_space"] and spaces_in_use() == 4
   })
@@ -307,5 +313,28 @@ test "each undone lot comes back once, and only for its own units and day" {
     ])
 
     expect on_hand() == [0, 0, 10, 47, 0, 11, 10]
+  })
+}
+
+test "an undo and a sale that race go one after the other" {
+  with_peas(steps: () => {
+    receipt = enter("receipt", 10, 0)
+    replies = race(() => undo(receipt), () => try_to_enter("sale", 95, 0))
+    if replies[0].status() == 200 {
+      expect replies[1].text_at("code") == "not_enough_stock" and on_hand() == [90]
+    } else {
+      expect replies[0].text_at("code") == "not_latest" and on_hand() == [0, 5]
+    }
+  })
+}
+
+test "an undo that's cut off and sent again is done whole, and once" {
+  set_time_limit(5m)
+  with_peas(steps: () => {
+    slip = enter("sale", 90, -1)
+    _ = simulate(() => undo(slip))
+    start([])
+    _ = undo(slip)
+    expect on_hand() == [90] and appraisal() == (280, 28, 4)
   })
 }
