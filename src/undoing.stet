@@ -33,7 +33,7 @@ data Entry is Row {
 }
 
 // The database only lets a lot grow in a write that changes its `last_undone_id`.
-data LotRow is Row { id: Int, lot: Lot, is_undone: Bool, last_undone_id: Int? }
+data LotRow is Row { id: Int, product_id: Int, lot: Lot, is_undone: Bool, last_undone_id: Int? }
 
 fn LotRow.without(self, movement_id: Int, earlier: Counts?) -> LotRow {
   var lot = copy @lot
@@ -42,7 +42,7 @@ fn LotRow.without(self, movement_id: Int, earlier: Counts?) -> LotRow {
     none => lot = lot.discarded()
   }
 
-  LotRow { id: @id, lot, is_undone: earlier is none, last_undone_id: movement_id }
+  LotRow { ..self, lot, is_undone: earlier is none, last_undone_id: movement_id }
 }
 
 // Returns the lots that the movement changed, or fails if it can't be undone.
@@ -80,6 +80,17 @@ fn check_spaces(edit tx: Tx, needed: Int) {
   }
 }
 
+// This is one statement, since one for each of thousands of lots would take over a second.
+fn save_all(clerk: Clerk, edit tx: Tx, rows: [LotRow]) {
+  _ = tx.insert_all(access.lots_for(clerk), rows, on_conflict: """
+    (id) do update set awaited = excluded.awaited, canceled = excluded.canceled,
+      on_hand = excluded.on_hand, sold = excluded.sold, written_off = excluded.written_off,
+      sold_early = excluded.sold_early, sold_expired = excluded.sold_expired,
+      pallet_days = excluded.pallet_days, counted_on = excluded.counted_on,
+      is_undone = excluded.is_undone, last_undone_id = excluded.last_undone_id
+    """)
+}
+
 fn undo_movement(clerk: Clerk, edit tx: Tx, id: Int) -> Stock {
   entry = error.found(tx.find<Entry>(access.movements(), id))
   earlier = Map.of(lots_to_restore(edit tx, entry), lot => (lot.id, lot.counts))
@@ -90,8 +101,7 @@ fn undo_movement(clerk: Clerk, edit tx: Tx, id: Int) -> Stock {
   per_pallet = products.find(edit tx, entry.product_id).units_per_pallet
   check_spaces(edit tx, spaces_taken(restored, per_pallet) - spaces_taken(stored, per_pallet))
 
-  for at, before in stored { tx.save(access.lots_for(clerk), before, restored[at]) }
-
+  save_all(clerk, edit tx, restored)
   undone = Entry { ..entry, undone_by: clerk.id(), undone_on: calendar.today() }
   tx.save(access.movements_for(clerk), entry, undone)
 
