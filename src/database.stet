@@ -353,7 +353,7 @@ pub Migrations is db.Schema {
       """
         new.kind in ('receipt', 'customer_return') or (select limits.pallet_spaces from limits) >= (
           select coalesce(sum(ceil((lot.awaited + lot.on_hand)::numeric / purchase.units_per_pallet)), 0)
-          from purchase join lot on lot.id = purchase.lot_id)
+          from purchase join lot on lot.id = purchase.lot_id where lot.awaited + lot.on_hand > 0)
         """,
     ),
 

@@ -38,6 +38,17 @@ fn Usage.free(self) -> Room {
 
 pub fn free_room(edit tx: Tx) -> Room { load_usage(edit tx).free() }
 
+// Unlike `free_room`, this skips finished purchases, which pile up.
+pub fn free_spaces(edit tx: Tx) -> Spaces {
+  row.required(tx.one<Spaces>("""
+    select pallet_spaces - used.spaces from {access.limits()}, (
+      select coalesce(sum((awaited + on_hand + units_per_pallet - 1) / units_per_pallet), 0)::bigint
+        as spaces
+      from {access.purchases()} join {access.lots()} on lot.id = purchase.lot_id
+      where awaited + on_hand > 0) used
+    """))
+}
+
 data LimitsView is Json { usage: format.Flat<Usage>, free: Room }
 
 fn Usage.view(self) -> LimitsView { LimitsView { usage: format.Flat(self), free: @free() } }

@@ -71,7 +71,7 @@ fn spaces_taken(rows: [LotRow], per_pallet: UnitsPerPallet) -> Int {
 // The spaces that a movement freed may have been given away since.
 fn check_spaces(edit tx: Tx, needed: Int) {
   if needed <= 0 { return }
-  free = limits.free_room(edit tx).spaces
+  free = limits.free_spaces(edit tx)
   if needed > free {
     fail error.conflict(
       "purchases would take {needed} more pallet spaces, and {free} are free",
