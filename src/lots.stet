@@ -193,6 +193,52 @@ pub fn Lot.go_back(edit self, earlier: Counts) {
   }
 }
 
+// The lot is as if the units had never left, whether or not its order was canceled meanwhile.
+pub fn an_undone_exit_leaves_no_trace(
+  lot: Lot,
+  exit: Exit,
+  units: Units,
+  day: Date,
+  per_pallet: UnitsPerPallet,
+  is_canceled_since: Bool,
+) -> Bool {
+  require units <= lot.on_hand, day >= lot.counted_on
+  claim result
+
+  var undone = copy lot, never_moved = copy lot
+  undone.remove(exit, units, day, per_pallet)
+  if is_canceled_since {
+    undone.cancel_awaited()
+    never_moved.cancel_awaited()
+  }
+
+  undone.go_back(lot.counts())
+  undone == never_moved
+}
+
+// A delivery can always be entered again once it's undone, even if the rest was canceled meanwhile,
+// and the lot is then as it was.
+pub fn an_undone_delivery_can_come_again(
+  lot: Lot,
+  units: Units,
+  day: Date,
+  per_pallet: UnitsPerPallet,
+  is_canceled_since: Bool,
+) -> Bool {
+  require units <= lot.awaited, day >= lot.counted_on
+  claim result
+
+  var delivered = copy lot
+  delivered.receive(units, day, per_pallet)
+  if is_canceled_since { delivered.cancel_awaited() }
+
+  var again = copy delivered
+  again.go_back(lot.counts())
+  if again.awaited != delivered.awaited + units or day < again.counted_on { return false }
+  again.receive(units, day, per_pallet)
+  again == delivered
+}
+
 // What's left of a lot whose arrival is undone. It's as if it had been canceled before it came.
 pub fn Lot.discarded(self) -> Lot {
   claim result.is_all_canceled()

@@ -47,6 +47,13 @@ fn LotRow.without(self, movement_id: Int, earlier: Counts?) -> LotRow {
 
 // Returns the lots that the movement changed, or fails if it can't be undone.
 fn lots_to_restore(edit tx: Tx, entry: Entry) -> List<LotBefore> {
+  claim if succeeds {
+    entry.undone_on is none
+      and (last movements.latest_of(_, product_id) returned some(latest)
+        and product_id == entry.product_id
+        and latest.id == entry.id)
+  }
+
   if entry.undone_on is not none {
     fail error.conflict("that movement has been undone already", code: "already_undone")
   }
@@ -92,6 +99,8 @@ fn save_all(clerk: Clerk, edit tx: Tx, rows: [LotRow]) {
 }
 
 fn undo_movement(clerk: Clerk, edit tx: Tx, id: Int) -> Stock {
+  claim before save_all(_, _, _) { lots_to_restore returned _ and check_spaces returned _ }
+
   entry = error.found(tx.find<Entry>(access.movements(), id))
   earlier = Map.of(lots_to_restore(edit tx, entry), lot => (lot.id, lot.counts))
   stored =
