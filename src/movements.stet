@@ -168,9 +168,9 @@ fn record_movements(clerk: Clerk, edit tx: Tx, id: Int, new: NewMovements) -> Cr
 
   // Only the undone lots of this queue are all canceled, since the others are open.
   days = new.movements.filter(movement => movement.is_new_stock()).map(movement => movement.day)
-  stored = (orders.open_lots(edit tx, id) + orders.undone_lots(edit tx, id, days)).sorted_by(
-    each => each.id
-  )
+  undone = orders.undone_lots(edit tx, id, days)
+  stored = (orders.open_lots(edit tx, id) + undone).sorted_by(each => each.id)
+
   var queue = stored.map(each => each.lot)
   var seen = copy queue, changed = List<List<(Size, Counts?)>>()
   for movement in new.movements {

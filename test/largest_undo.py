@@ -98,9 +98,12 @@ def undo_sales_of_the_most_purchases():
           10, 0, 0, 10, 0, 0, 0, 0, '{TODAY}' from {numbers};
         insert into purchase select {first} + n, n, 1, 1, 10, 200, 1, 200, 0, '{TODAY}' from {numbers}""")
 
-    full = {"on_hand": 10 * LOTS, "awaited": 0, "latest_movement_id": None}
+    full = {"on_hand": 10 * LOTS, "awaited": 7, "latest_movement_id": None}
     sold_out = move(product, [("sale", 10 * LOTS, 0)])
     assert call("GET", "/savings")["finished"]["purchases"] == LOTS
+
+    # An order that's made since stands, though there's then one lot more than could be added.
+    call("POST", f"/products/{product}/orders", {"units": 7, "due_on": day(1)})
     assert undo("one sale of the most purchases", sold_out) == full
 
     stock = move(product, [("sale", 10 * LOTS // BATCH, 0)] * BATCH)
