@@ -60,7 +60,34 @@ A purchase is at risk if any of its units wouldn't sell, or its net saving would
 **An outlook is only as good as the demand behind it.** A hopeful forecast, or a pace that a freak sale
 has raised, both buys too much and hides the warning.
 
+## Correcting a slip
+A clerk can undo a product's latest movement. Stock, the pace and the reports then become what they'd
+be had it never been entered. Say that a sale of 4 peas is keyed in as 40:
+
+    api POST /products/1/movements '{"movements":[{"kind":"sale","units":40,"day":"'$(day 0)'"}]}'
+    # {"on_hand":50,"awaited":400,"latest_movement_id":3}
+    api POST /movements/3/undo
+    # {"on_hand":90,"awaited":400,"latest_movement_id":2}
+    api POST /products/1/movements '{"movements":[{"kind":"sale","units":4,"day":"'$(day 0)'"}]}'
+
+To reach an earlier slip, keep undoing the `latest_movement_id` of each answer, and then enter the good
+movements again. They're still in `GET /products/1/movements`, with their `undone_by` and `undone_on`.
+Don't offset a mistyped sale with a return, since the sale would still count as a saving.
+
+Orders, cancellations, plans and purchases that were made meanwhile all stand. An undo is refused with:
+
+| 409 | If |
+|-|-|
+| `already_undone` | The movement has been undone before |
+| `too_old` | It was recorded by a build that couldn't undo |
+| `not_latest` | A later one of the product's has to be undone first |
+| `no_space` | It would refill a purchase's pallets, and too few spaces are free. A manager can allow more |
+
 ## Upgrading
+A build from before movements could be undone shows undone ones as if they stood, and their lots as
+canceled. What it records can't be undone, and nor can that product's earlier movements. So stop any
+such copies once the new build is up.
+
 A build from before there were forecasts ignores them, even in an approval. So stop any such copies
 before buyers set one.
 
@@ -81,6 +108,7 @@ a manager all that a buyer may. Prices are whole cents for one unit, and `?` mar
 | `POST /products` | buyer | `sku`, `name`, `units_per_pallet`, `storage_cents_per_pallet_day` |
 | `PATCH /products/:id` | buyer | `name?`, `storage_cents_per_pallet_day?` |
 | `POST /products/:id/movements` | clerk | `movements`, oldest first. Each has `units`, `day`, `lot_id?` and a `kind` of `receipt`, `sale`, `customer_return` or `write_off` |
+| `POST /movements/:id/undo` | clerk | None. Like recording movements, it returns the product's `on_hand`, `awaited` and `latest_movement_id` |
 | `PUT /products/:id/forecast` | buyer | `periods`, at most 104, in date order. Each has `first_day`, `last_day` and `units_per_week`. It replaces the whole forecast, and an empty list clears it |
 | `POST /products/:id/orders` | buyer | `units`, `due_on`. This is an ordinary order, outside the budget |
 | `POST /lots/:id/cancel` | buyer | None. It cancels the undelivered part of an order or a purchase |
@@ -135,6 +163,11 @@ or changes.
 - *Lots* (src/lots.stet). A lot's units always add up. A sale or a write-off that names no lot takes
   exactly its units, in the order that NOTES.md gives. When units come or go, their lot's counts of
   early sales, of expired sales and of nights in storage are kept right.
+- *Undoing* (src/lots.stet, src/undoing.stet). A lot that goes back to its counts from before a sale or a
+  write-off is exactly as if the units had never left, even if its order was canceled meanwhile. One that
+  goes back to before a delivery awaits those units again, and is as it was once they're entered again.
+  Lots are only put back if the movement was read as not undone, and as its product's latest. Keeping
+  the right counts with each movement, and saving them back, is only tested.
 - *Reports* (src/outcome.stet). Open or finished, a purchase's saving, holding cost, loss and
   verdict follow from its lot and its terms. It never shows a profit before a fresh unit has sold, and
   is only called paid if the later price is higher and fresh units sold after the announced rise.
@@ -154,10 +187,12 @@ or changes.
 **Checked at run time:**
 - The search for a plan isn't proved. Its answer is checked on every call against the free money and
   space, and against the pallets that are worth buying. The proofs about plans rest on that check.
-- The database refuses an approval or a change of limits that would leave purchases over the limits,
-  and a second approval. It refuses a purchase that has no approval, that differs from its plan's
-  pallets or its notice's price, rise and expiry, that isn't below the other suppliers' price that it
-  keeps, or that's changed or deleted later.
+- The database refuses an approval, an undo or a change of limits that would leave purchases over the
+  limits, and a second approval. It refuses a purchase that has no approval, that differs from its
+  plan's pallets or its notice's price, rise and expiry, that isn't below the other suppliers' price
+  that it keeps, or that's changed or deleted later.
+- The database never lets a movement be deleted or undone twice, or its product, kind, units, day or
+  lot be changed.
 - The database refuses a stored token for the admin's account or a disabled one, and never lets a
   disabled account be enabled again.
 
@@ -168,16 +203,21 @@ or changes.
 - Loading and saving plans and lots, loading a purchase's terms, and adding up the totals.
 - An outlook's figures, the order in which its lots sell, and which purchases are listed as at risk.
   That a forecast leaves what's achieved and the verdicts alone.
+- That an undone movement counts for nothing in the stock, the pace and the reports, and that entering
+  it again leaves the lots, the reports and the totals as they were. Which undos are refused.
 - For all of those, src/history.tests takes the server and a plain ledger through drawn histories.
   They have part deliveries, late entries, returns, write-offs, cancellations, expiry, stale plans,
-  rival suppliers, rises that are called off and forecasts that change.
+  rival suppliers, rises that are called off, forecasts that change and movements that are undone.
 - Refusing a bad forecast, and paging through the purchases at risk.
 - That a plan is the best one, against trying every choice on small cases. For hundreds of like
   products, where the search may be cut short, that it comes close to a plan that's known to be best.
-- Each route's roles, racing approvals and sales, and an approval that's cut off by a crash.
+- Each route's roles, racing approvals, sales and undos, and an approval or an undo that's cut off by a
+  crash.
 - That a disabled account can do nothing, even with requests that were under way. test/shut_out.py
   disables a manager who is writing as fast as they can. It needs psql.
 - The largest input, in test/largest.py. A plan for 5,000 notices takes 2 to 5 seconds.
 - 5,000 full forecasts and 5,000 open purchases, in test/largest_forecasts.py, which needs psql. The
   list of those at risk takes about half a second, and approving 5,000 such lines just over one.
+- Undoing, in test/largest_undo.py, which needs psql. It takes about 0.01 seconds after a million
+  sales, and half a second for a sale that emptied 5,000 purchases.
 - An approval while sales go on, with four million sales behind it, in slow/busy.py. Run that by hand.
