@@ -139,8 +139,8 @@ a new one. A refusal has an `error`, and a 409 also has a `code`.
 
 ## How sure it is
 **Proved,** for any pace of sales, forecast, stock and limits that these functions are given. The
-proofs cover calls that return, and stop at the database, since they can't see what a statement reads
-or changes.
+proofs say that an answer is right if there is one, and a request may still fail. They stop at the
+database, since they can't see what a statement reads or changes.
 - *Demand* (src/demand.stet). From tomorrow on, a day's demand is exactly a seventh of its period's
   week, or the pace if it's in no period.
 - *Appraisals* (src/forecast.stet). A pallet's date is the first by which projected demand covers
@@ -162,12 +162,14 @@ or changes.
   more than was free. No other route has the right to write a purchase.
 - *Lots* (src/lots.stet). A lot's units always add up. A sale or a write-off that names no lot takes
   exactly its units, in the order that NOTES.md gives. When units come or go, their lot's counts of
-  early sales, of expired sales and of nights in storage are kept right.
-- *Undoing* (src/lots.stet, src/undoing.stet). A lot that goes back to its counts from before a sale or a
-  write-off is exactly as if the units had never left, even if its order was canceled meanwhile. One that
-  goes back to before a delivery awaits those units again, and is as it was once they're entered again.
-  Lots are only put back if the movement was read as not undone, and as its product's latest. Keeping
-  the right counts with each movement, and saving them back, is only tested.
+  early sales, of expired sales and of nights in storage are kept right. Which of two lots from the
+  same day counts as the first is only tested.
+- *Undoing* (src/lots.stet, src/undoing.stet). An undo changes no lot unless the database says that the
+  movement is its product's latest, and isn't undone yet. Given its earlier counts, a single lot is put
+  back correctly, even if its order was canceled meanwhile. After a sale or a write-off, it's as if the
+  units had never left. After a delivery, the units are awaited again, and entering them again
+  restores the lot. The rest of an undo is only tested: giving each lot the right counts, saving them,
+  removing a lot that the movement created, and correcting the pace.
 - *Reports* (src/outcome.stet). Open or finished, a purchase's saving, holding cost, loss and
   verdict follow from its lot and its terms. It never shows a profit before a fresh unit has sold, and
   is only called paid if the later price is higher and fresh units sold after the announced rise.
@@ -175,11 +177,11 @@ or changes.
   what the units that sold fresh would have cost, less what was paid for the goods and for storage.
   Its later price is the announced or the actual one, or the other suppliers' if that's lower. While
   its notice is withdrawn and has no actual price, it saves nothing, and its verdict is neither
-  `paid` nor `did_not_pay`.
+  `paid` nor `did_not_pay`. In all of this, a unit that a customer returned still counts as sold.
 - *Outlooks* (src/outlook.stet). When a product's lots are played forward, together they never meet more
   than a day's demand, and every unit that sells has demand behind it. None sells once it has
   expired, before its rise, or before it's on hand or due. Selling nothing would meet all of this, so
-  how much sells is only tested. The code for the totals never asks for the table of forecasts.
+  how much sells is only tested. The totals in `GET /savings` never look up a forecast.
 - *Accounts* (src/rights.stet, src/accounts.stet). Only the admin is allowed to add or disable a
   manager, or to get another manager's token. Nobody is allowed a token for the admin's account or a
   disabled one. The routes that change accounts go ahead only if that check passes for their caller.
@@ -205,6 +207,9 @@ or changes.
   That a forecast leaves what's achieved and the verdicts alone.
 - That an undone movement counts for nothing in the stock, the pace and the reports, and that entering
   it again leaves the lots, the reports and the totals as they were. Which undos are refused.
+  **There's one known exception.** Once a receipt is undone, a later one with the same units and day
+  takes its place in the queue, even ahead of a purchase that was approved after the undo. That can
+  change the purchase's saving and verdict, as REVIEWS.md shows.
 - For all of those, src/history.tests takes the server and a plain ledger through drawn histories.
   They have part deliveries, late entries, returns, write-offs, cancellations, expiry, stale plans,
   rival suppliers, rises that are called off, forecasts that change and movements that are undone.
