@@ -109,6 +109,19 @@ test "a token that's asked for as its account is disabled doesn't outlast it" {
   })
 }
 
+test "a token that's being replaced can't be traded for one that outlasts it" {
+  with_server(() => {
+    ann = scene.add_account("ann", "manager")
+    replies = simulate(only: [], () => {
+      tasks.map([admin(), ann], client => client.post("/accounts/2/token", ""))
+    })
+
+    expect is_let_in(with_token("ann", replies[0].text_at("token"))) and not is_let_in(ann)
+    expect replies[1].status() == 401
+      or not is_let_in(with_token("eve", replies[1].text_at("token")))
+  })
+}
+
 test "a request that's still being sent when its account is disabled is refused" {
   with_server(() => {
     ann = scene.add_account("ann", "manager").with_slow_body(2s)

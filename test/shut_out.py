@@ -1,5 +1,5 @@
 #!/usr/bin/env python3
-"""Disables managers who are writing as fast as they can, through the built server.
+"""Shuts out callers who are writing as fast as they can, through the built server.
 
 A statement takes no time in a scene, so only this has transactions under way at that moment.
 It needs psql.
@@ -12,7 +12,7 @@ import time
 import uuid
 from concurrent.futures import ThreadPoolExecutor
 
-ROUNDS, WRITERS, PATIENCE = 5, 10, 10
+ROUNDS, RENEWAL_ROUNDS, WRITERS, PATIENCE = 5, 40, 10, 10
 TOKEN = "a token that is long enough"
 
 
@@ -41,13 +41,70 @@ def wait_for_server():
     raise SystemExit("the server didn't start")
 
 
+def psql(statements):
+    command = ["psql", os.environ["DATABASE_URL"], "-qAtv", "ON_ERROR_STOP=1", "-c", statements]
+    return subprocess.check_output(command)
+
+
+def add_account(role):
+    account = as_admin("POST", "/accounts", {"name": "ann", "role": role})["id"]
+    return account, as_admin("POST", f"/accounts/{account}/token")["token"]
+
+
+def renew_until_refused(account, token):
+    """Returns the tokens that it was given."""
+    given, deadline = [token], time.monotonic() + PATIENCE
+    while time.monotonic() < deadline:
+        status, answer = call(given[-1], "POST", f"/accounts/{account}/token")
+        if status == 401:
+            return given
+        assert status == 201, (status, answer)
+        given.append(answer["token"])
+    raise AssertionError("the manager's token outlasted its replacement")
+
+
+def replace_a_token_that_keeps_being_renewed(loops):
+    account, token = add_account("manager")
+    with ThreadPoolExecutor(loops) as pool:
+        holders = [pool.submit(renew_until_refused, account, token) for _ in range(loops)]
+        time.sleep(0.1)
+        replacement = as_admin("POST", f"/accounts/{account}/token")["token"]
+
+    for ended in {each for holder in holders for each in holder.result()}:
+        assert call(ended, "GET", "/limits")[0] == 401
+        assert call(ended, "POST", "/plans/1/approve")[0] == 401
+    assert call(replacement, "GET", "/limits")[0] == 200
+
+
+def replace_a_token_during_a_slow_plan():
+    psql("""
+        insert into product (sku, name, units_per_pallet, storage_cents_per_pallet_day)
+          select n, 'Peas', 100, 1 from generate_series(1, 5000) n;
+        insert into movement (product_id, kind, units, day)
+          select id, 'sale', 28000, current_date - 2 from product;
+        insert into notice (product_id, supplier, old_price_cents, new_price_cents, rises_on,
+            arrives_on, max_pallets)
+          select id, 'Acme', 200 + id, 220 + id, current_date + 10, current_date + 10, 1000 from product;
+        update limits set budget_cents = 4e9, pallet_spaces = 100000""")
+
+    (account, token), (_, manager) = add_account("buyer"), add_account("manager")
+    with ThreadPoolExecutor(1) as pool:
+        planning = pool.submit(call, token, "POST", "/plans")
+        time.sleep(0.5)
+        assert call(manager, "POST", f"/accounts/{account}/token")[0] == 201
+        saved = as_admin("GET", "/plans")["items"]
+
+    assert as_admin("GET", "/plans")["items"] == saved, "a plan was saved with an ended token"
+    assert planning.result()[0] == (201 if saved else 401)
+
+
 def slow_down_new_products():
     """Keeps each of those transactions open long enough for several to overlap."""
-    subprocess.run(["psql", os.environ["DATABASE_URL"], "-qc", """
+    psql("""
         create function dawdle() returns trigger language plpgsql
           as $$ begin perform pg_sleep(0.2 + random() / 2); return new; end $$;
         create trigger dawdle before insert on product for each row execute function dawdle()
-        """], check=True)
+        """)
 
 
 def add_products_until_refused(token):
@@ -63,13 +120,11 @@ def add_products_until_refused(token):
 
 
 def count_products():
-    query = ["psql", os.environ["DATABASE_URL"], "-Atc", "select count(*) from product"]
-    return int(subprocess.check_output(query))
+    return int(psql("select count(*) from product"))
 
 
 def disable_a_busy_manager():
-    account = as_admin("POST", "/accounts", {"name": "ann", "role": "manager"})["id"]
-    token = as_admin("POST", f"/accounts/{account}/token")["token"]
+    account, token = add_account("manager")
     with ThreadPoolExecutor(WRITERS) as pool:
         writers = [pool.submit(add_products_until_refused, token) for _ in range(WRITERS)]
         time.sleep(0.5)
@@ -85,6 +140,10 @@ server = subprocess.Popen([os.environ["PROGRAM"]], env={**os.environ, "ADMIN_TOK
                           stderr=open("server.log", "w"))
 try:
     wait_for_server()
+    for loops in (1, 4) * RENEWAL_ROUNDS:
+        replace_a_token_that_keeps_being_renewed(loops)
+
+    replace_a_token_during_a_slow_plan()
     slow_down_new_products()
     for _ in range(ROUNDS):
         disable_a_busy_manager()
