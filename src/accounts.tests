@@ -1,6 +1,7 @@
 import keys { KeyChecks }
 import tasks
-import server/scenarios { TestClient, kill, start, wait }
+import server/scenarios { StoredRow, TestClient, kill, set_peer, start, wait }
+import server/test_db
 import ./scene { admin, with_server, with_token }
 
 with scenarios
@@ -154,5 +155,73 @@ test "a slow request is still served if its account stays enabled" {
     receipt = scene.movement("receipt", 1, "2027-03-01")
     body = "\{\"movements\":[{receipt}]{" ".repeat(each(0, 100_000))}}"
     expect cy.post("/products/{scene.add_product("peas")}/movements", body).status() == 201
+  })
+}
+
+// Every route that writes, with the lowest role that may call it and a body that it would save.
+fn all_writes() -> List<(Text, Text, Text, Text)> {
+  sale = scene.movement("sale", 1, "2027-03-01")
+  [
+    ("clerk", "POST", "/products/1/movements", "\{\"movements\":[{sale}]}"),
+    ("clerk", "POST", "/movements/2/undo", ""),
+    ("buyer", "POST", "/products", scene.product_body("beans")),
+    ("buyer", "PATCH", "/products/1", `{"name":"Beans"}`),
+    ("buyer", "PUT", "/products/1/forecast", scene.forecast_body([(1, 30, 77)])),
+    ("buyer", "POST", "/products/1/orders", `{"units":5,"due_on":"2027-03-02"}`),
+    ("buyer", "POST", "/lots/2/cancel", ""),
+    ("buyer", "POST", "/notices", scene.notice_body(1, 230)),
+    ("buyer", "POST", "/notices/1/withdraw", ""),
+    ("buyer", "PUT", "/notices/2/actual-price", `{"cents":230}`),
+    ("buyer", "POST", "/plans", ""),
+    ("manager", "POST", "/plans/1/approve", ""),
+    ("manager", "PUT", "/limits", `{"budget_cents":1,"pallet_spaces":1}`),
+    ("manager", "POST", "/accounts", `{"name":"eve","role":"buyer"}`),
+    ("manager", "POST", "/accounts/own/token", ""),
+    ("manager", "POST", "/accounts/2/token", ""),
+    ("manager", "POST", "/accounts/2/disable", ""),
+  ]
+}
+
+fn without_account(rows: [StoredRow], id: Int) -> List<StoredRow> {
+  rows.filter(row => row.table != "account" or row.key != "({id})")
+}
+
+// The write is sent earlier and earlier, so that it meets each step of its token's end.
+test "no write is saved once the end of its token has been answered" {
+  set_time_limit(5m)
+  with_server(() => {
+    (ending, (role, method, path, body)) = (each("token", "disable"), each(all_writes()))
+    (peas, _) = (scene.add_steady_seller("peas"), scene.add_account("cy", "clerk"))
+    _ = (scene.add_order(peas, 1, "2027-03-02"), scene.add_notice(peas, 220))
+    scene.withdraw(scene.add_notice(peas, 230))
+    _ = (scene.set_limits(80_000, 4), scene.make_plan())
+
+    round_trip = 10ms
+    set_peer("sql", :slow(round_trip))
+    for id in 3..40 {
+      ann = scene.add_account("ann", role)
+      before = test_db.read_rows()
+      (rows_at_end, written) = tasks.all(
+        () => {
+          wait(round_trip * id)
+          expect admin().post("/accounts/{id}/{ending}", "").status() < 300
+          test_db.read_rows()
+        },
+        () => {
+          wait(round_trip * 10)
+          ann.call(method, path.replace("own", "{id}"), body).status()
+        },
+      )
+
+      expect test_db.read_rows() == rows_at_end
+      if written != 401 {
+        expect id > 3 and written < 300
+        return
+      }
+
+      expect without_account(rows_at_end, id) == without_account(before, id)
+    }
+
+    panic("a write that's early enough is saved")
   })
 }
