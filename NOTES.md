@@ -26,13 +26,16 @@
 13. An undone movement counts for nothing in my stock, my pace or my savings.
 14. Undoing a movement and entering it again leaves my stock and my reports as they were.
 15. No movement is undone twice, or disappears from the record.
+16. Once I've replaced a token, whoever held it can do nothing more, and can't get another with it.
 
 ## Other rules
 **Accounts**
 - Disabling an account ends its access at once and for good. Its past plans and approvals stand.
   Disabling it again changes nothing, and asking for its token gets 409 `account_disabled`.
-- Disabling an account, or replacing its token, waits for the writes that it's already saving.
-- The accounts that a disabled manager added, and the tokens that they handed out, go on working.
+- Disabling an account, or replacing its token, waits for the writes that it's already saving. Any
+  other write that was sent with the ended token gets 401, even if it was under way.
+- The accounts that a manager added, and the tokens that they handed out for them, go on working once
+  that manager is disabled or their own token is replaced.
 - Only the admin may add a manager, disable one, or get a token for another manager. Others get 403,
   before any 409. A manager may replace their own token, but can't disable their own account.
 - Only ADMIN_TOKEN signs in to the admin's account. The admin who asks to disable it, or for its

@@ -84,6 +84,9 @@ Orders, cancellations, plans and purchases that were made meanwhile all stand. A
 | `no_space` | It would refill a purchase's pallets, and too few spaces are free. A manager can allow more |
 
 ## Upgrading
+An older build can let a token outlast its replacement. So stop any such copies once the new build is
+up, and then replace again any token that was replaced to shut someone out.
+
 A build from before movements could be undone shows undone ones as if they stood, and their lots as
 canceled. What it records can't be undone, and nor can that product's earlier movements. So stop any
 such copies once the new build is up.
@@ -218,8 +221,9 @@ database, since they can't see what a statement reads or changes.
   products, where the search may be cut short, that it comes close to a plan that's known to be best.
 - Each route's roles, racing approvals, sales and undos, and an approval or an undo that's cut off by a
   crash.
-- That a disabled account can do nothing, even with requests that were under way. test/shut_out.py
-  disables a manager who is writing as fast as they can. It needs psql.
+- That a disabled account or a replaced token can do nothing, even with requests that were under way.
+  Each write is sent at each step of both. test/shut_out.py, which needs psql, shuts out callers who are
+  writing or renewing their token as fast as they can, and a buyer whose plan is being worked out.
 - The largest input, in test/largest.py. A plan for 5,000 notices takes 2 to 5 seconds.
 - 5,000 full forecasts and 5,000 open purchases, in test/largest_forecasts.py, which needs psql. The
   list of those at risk takes about half a second, and approving 5,000 such lines just over one.

@@ -21,38 +21,42 @@ pub type Role = clerk | buyer | manager
 pub Role is Json
 pub Role is Row
 
-pub type Reader = SignedIn<Text>
-pub type ReadingManager = Staff<Text>
+// An account, and the hash of the token that a request was sent with. The admin's isn't stored.
+pub type Bearer { account_id: Int, token_hash: [u8; 32]? }
 
-// These may write, so their account is checked again in the transaction.
-pub check Clerk { caller: SignedIn<Text> }
+pub type Router = http.Router<Bearer>
+pub type Reader = SignedIn<Bearer>
+pub type ReadingManager = Staff<Bearer>
+
+// These may write, so their token is checked again in the transaction.
+pub check Clerk { caller: SignedIn<Bearer> }
 pub check Buyer { pub readonly clerk: Clerk, pub readonly id: Int }
-pub check Manager { staff: Staff<Text>, pub readonly id: Int }
+pub check Manager { staff: Staff<Bearer>, pub readonly id: Int }
 
-pub fn Clerk.id(self) -> Int { account_id(@caller.id) }
+pub fn Clerk.id(self) -> Int { @caller.id.account_id }
 
-pub Clerk is verbs.Caller<Text> {
-  checks = ["enabled"]
-  fn admit(take by: SignedIn<Text>, _given: (), edit tx: Tx) -> Clerk {
-    hold_enabled(edit tx, by)
+pub Clerk is verbs.Caller<Bearer> {
+  checks = ["enabled", "token"]
+  fn admit(take by: SignedIn<Bearer>, _given: (), edit tx: Tx) -> Clerk {
+    hold_token(edit tx, by)
     Clerk { caller: by }
   }
 }
 
-pub Buyer is verbs.Caller<Text> {
-  checks = ["enabled"]
+pub Buyer is verbs.Caller<Bearer> {
+  checks = ["enabled", "token"]
   role = Int(Role.buyer)
-  fn admit(take by: SignedIn<Text>, _given: (), edit tx: Tx) -> Buyer {
-    hold_enabled(edit tx, by)
-    Buyer { id: account_id(by.id), clerk: Clerk { caller: by } }
+  fn admit(take by: SignedIn<Bearer>, _given: (), edit tx: Tx) -> Buyer {
+    hold_token(edit tx, by)
+    Buyer { id: by.id.account_id, clerk: Clerk { caller: by } }
   }
 }
 
-pub Manager is verbs.Caller<Text> {
-  checks = ["enabled"]
-  fn admit(take by: Staff<Text>, _given: (), edit tx: Tx) -> Manager {
-    hold_enabled(edit tx, http.caller_of_staff(by))
-    Manager { id: account_id(by.id), staff: by }
+pub Manager is verbs.Caller<Bearer> {
+  checks = ["enabled", "token"]
+  fn admit(take by: Staff<Bearer>, _given: (), edit tx: Tx) -> Manager {
+    hold_token(edit tx, http.caller_of_staff(by))
+    Manager { id: by.id.account_id, staff: by }
   }
 }
 
@@ -63,44 +67,49 @@ pub const admin_id = 1
 data TokenOwner is Row { id: Int, role: Role }
 
 // The admin's token is a setting. Every other is stored, as its hash.
-pub fn sign_in(request: http.SignInRequest, admin_token: keys.Key) -> auth.SignIn<Text> {
+pub fn sign_in(request: http.SignInRequest, admin_token: keys.Key) -> auth.SignIn<Bearer> {
   proof = auth.verify_key("ADMIN_TOKEN", request.bearer(), admin_token) catch e {
     return auth.key_unavailable(e)
   }
 
   if proof is not none {
-    return auth.by_proof_lookup(proof, _ => :found("{admin_id}", Int(Role.manager)))
+    admin = Bearer { account_id: admin_id, token_hash: none }
+    return auth.by_proof_lookup_with_id(
+      proof,
+      _ => :found(admin, Int(Role.manager)),
+      Bearer.owner_id,
+    )
   }
 
-  auth.by_hash(request.bearer(), hash => {
+  auth.by_hash_with_id(request.bearer(), hash => {
     owner = Accounts.whole().find_by_token<TokenOwner>("token_hash", hash) else return :unknown
 
     // The server then reads the body and asks again. Otherwise a caller could hold a request back
     // until their token had ended.
     if request.with_body() is none { return :down }
-    :found("{owner.id}", Int(owner.role))
-  })
+    :found(Bearer { account_id: owner.id, token_hash: hash }, Int(owner.role))
+  }, Bearer.owner_id)
 }
 
-fn account_id(caller_id: Str) -> Int {
-  caller_id.to_int() else panic("sign_in gives each caller their account's id")
-}
+// The library keeps idempotency keys under this, so they carry over to the account's next token.
+fn Bearer.owner_id(self) -> Text { "{@account_id}" }
 
-data Standing is Row { is_disabled: Bool, is_read_only: Bool }
+data Standing is Row { has_ended: Bool, is_read_only: Bool }
 
-// Fails with 401 if the account has been disabled since the caller was signed in, and otherwise
-// keeps it enabled until the commit.
-fn hold_enabled(edit tx: Tx, caller: SignedIn<Text>) {
-  id = account_id(caller.id)
-  if id == admin_id { return }
+// Fails with 401 if the token has ended since the caller was signed in, and otherwise keeps it from
+// ending until the commit. Disabling an account ends its token too.
+fn hold_token(edit tx: Tx, caller: SignedIn<Bearer>) {
+  Bearer { account_id, token_hash } = caller.id
+  if account_id == admin_id { return }
 
   own = Accounts.writable(caller.owner())
   standing = row.required(tx.one<Standing>("""
-    select is_disabled, current_setting('transaction_read_only')::boolean as is_read_only
-    from {own}, lateral (select pg_advisory_xact_lock_shared({id})) waited
+    select (token_hash = {token_hash}) is not true as has_ended,
+      current_setting('transaction_read_only')::boolean as is_read_only
+    from {own}, lateral (select pg_advisory_xact_lock_shared({account_id})) waited
     """))
 
-  if standing.is_disabled { fail error.new(401) }
+  if standing.has_ended { fail error.new(401) }
 
   // That was read as things stood before the wait. If the row has changed since, locking it starts
   // the transaction again. A caller may also be admitted in a snapshot, which can't lock a row.
@@ -108,7 +117,7 @@ fn hold_enabled(edit tx: Tx, caller: SignedIn<Text>) {
 }
 
 // Waits for the account's writes to end, and holds up its new ones, so that it can be changed.
-// Those who share a row's lock don't queue, so without this a busy caller could never be disabled.
+// Those who share a row's lock don't queue, so without this a busy caller could never be shut out.
 pub fn pause_account(_: Manager, edit tx: Tx, id: Int) {
   tx.execute("select pg_advisory_xact_lock({id})")
 }

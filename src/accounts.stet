@@ -12,7 +12,7 @@ import ./access { Manager, ReadingManager, Role }
 import ./amounts { Name }
 import ./rights { Account, Refusal }
 
-pub fn add_routes(edit router: http.Router<Text>) {
+pub fn add_routes(edit router: access.Router) {
   router.change("POST /accounts", add_account)
   router.read("GET /accounts", list_accounts)
   router.change("POST /accounts/:id/disable", disable)

@@ -123,6 +123,16 @@ test "a token that's being replaced can't be traded for one that outlasts it" {
   })
 }
 
+test "a write that's sent again with the account's next token is done once" {
+  with_server(() => {
+    first = scene.add_account("ann", "buyer").with_header("idempotency-key", "the first plan")
+    made = first.post("/plans", "")
+    next = sign_in_to(admin(), 2).with_header("idempotency-key", "the first plan")
+    expect first.post("/plans", "").status() == 401 and next.post("/plans", "").body == made.body
+    expect admin().get("/plans").int_at("items.size") == 1
+  })
+}
+
 test "a request that's still being sent when its account is disabled is refused" {
   with_server(() => {
     ann = scene.add_account("ann", "manager").with_slow_body(2s)

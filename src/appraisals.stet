@@ -5,7 +5,6 @@ import json { Json }
 import sql { Row }
 import time { Date }
 import server/db { Tx }
-import server/http
 import server/verbs { Verbs }
 import ./access { Reader }
 import ./amounts { Price, StorageRate, UnitsPerPallet }
@@ -14,7 +13,7 @@ import ./demand { Demand, Pace, Periods, history_days }
 import ./forecast { Appraisal, Batch, Limit, Offer, Pallet }
 import ./notices { Notice }
 
-pub fn add_routes(edit router: http.Router<Text>) {
+pub fn add_routes(edit router: access.Router) {
   router.query("GET /notices/:id/appraisal", show_appraisal)
 }
 

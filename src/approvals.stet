@@ -19,7 +19,7 @@ import ./orders { NewLot }
 import ./planner { Choice, Line, Refusal }
 import ./plans { Plan }
 
-pub fn add_routes(edit router: http.Router<Text>) {
+pub fn add_routes(edit router: access.Router) {
   router.with(http.Options { cpu: 20s }, group => group.change("POST /plans/:id/approve", approve))
 }
 

@@ -4,14 +4,13 @@ import format
 import json { Json }
 import sql { Row }
 import server/db { Tx }
-import server/http
 import server/row
 import server/verbs { Verbs }
 import ./access { Manager, Reader }
 import ./amounts { BudgetCents, Spaces }
 import ./room { Room }
 
-pub fn add_routes(edit router: http.Router<Text>) {
+pub fn add_routes(edit router: access.Router) {
   router.query("GET /limits", show_limits)
   router.change("PUT /limits", set_limits)
 }

@@ -41,7 +41,7 @@ claim never uses access.movements except [
   undoing.undo_movement,
 ]
 
-fn add_routes(edit router: http.Router<Text>) {
+fn add_routes(edit router: access.Router) {
   accounts.add_routes(edit router)
   products.add_routes(edit router)
   orders.add_routes(edit router)

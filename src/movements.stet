@@ -15,7 +15,7 @@ import ./lots { Counts, Exit, Lot }
 import ./orders { NewLot, StoredLot }
 import ./products
 
-pub fn add_routes(edit router: http.Router<Text>) {
+pub fn add_routes(edit router: access.Router) {
   // A full batch against the most lots that are allowed comes near the usual limit on CPU time,
   // and one that's indented is over the usual limit on a body.
   router.with(http.Options { cpu: 5s, max_body: 256 << 10 }, group => {

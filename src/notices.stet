@@ -14,7 +14,7 @@ import ./amounts { Name, Pallets, Price }
 import ./calendar
 import ./products
 
-pub fn add_routes(edit router: http.Router<Text>) {
+pub fn add_routes(edit router: access.Router) {
   router.change("POST /notices", add_notice)
   router.read("GET /notices", list_notices)
   router.change("POST /notices/:id/withdraw", withdraw)

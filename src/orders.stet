@@ -14,7 +14,7 @@ import ./calendar
 import ./lots { Lot }
 import ./products
 
-pub fn add_routes(edit router: http.Router<Text>) {
+pub fn add_routes(edit router: access.Router) {
   router.change("POST /products/:id/orders", add_order)
   router.query("GET /products/:id/lots", list_lots)
   router.change("POST /lots/:id/cancel", cancel)

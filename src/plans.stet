@@ -16,7 +16,7 @@ import ./limits
 import ./notices { Notice }
 import ./planner { Line, Recommendation }
 
-pub fn add_routes(edit router: http.Router<Text>) {
+pub fn add_routes(edit router: access.Router) {
   router.with(http.Options { cpu: 20s }, group => {
     group.change_after("POST /plans", work_out_plan, save_plan)
   })

@@ -10,7 +10,7 @@ import server/verbs { Verbs }
 import ./access { Buyer, Products, Reader }
 import ./amounts { Name, StorageRate, UnitsPerPallet }
 
-pub fn add_routes(edit router: http.Router<Text>) {
+pub fn add_routes(edit router: access.Router) {
   router.change("POST /products", add_product)
   router.read("GET /products", list_products)
   router.change("PATCH /products/:id", change_product)

@@ -4,14 +4,13 @@ import json { Json }
 import sql { Row }
 import time { Date }
 import server/db { Tx }
-import server/http
 import server/verbs { Verbs }
 import ./access { Buyer, Reader }
 import ./calendar
 import ./demand { Periods }
 import ./products
 
-pub fn add_routes(edit router: http.Router<Text>) {
+pub fn add_routes(edit router: access.Router) {
   router.change("PUT /products/:id/forecast", replace_forecast)
   router.query("GET /products/:id/forecast", show_forecast)
 }

@@ -17,7 +17,7 @@ import ./outcome { Achieved, Terms, Verdict }
 import ./outlook { Outlook }
 import ./outlooks { Endings }
 
-pub fn add_routes(edit router: http.Router<Text>) {
+pub fn add_routes(edit router: access.Router) {
   // Finding the purchases at risk may take the outlooks of them all.
   router.with(http.Options { cpu: 20s }, group => group.query("GET /purchases", list_purchases))
 

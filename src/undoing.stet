@@ -16,7 +16,7 @@ import ./movements { LotBefore, Stock }
 import ./orders
 import ./products
 
-pub fn add_routes(edit router: http.Router<Text>) {
+pub fn add_routes(edit router: access.Router) {
   // One sale may have emptied the most lots that are allowed.
   router.with(
     http.Options { cpu: 5s },

@@ -98,42 +98,52 @@ def replace_a_token_during_a_slow_plan():
     assert planning.result()[0] == (201 if saved else 401)
 
 
-def slow_down_new_products():
+def slow_down_writes():
     """Keeps each of those transactions open long enough for several to overlap."""
     psql("""
         create function dawdle() returns trigger language plpgsql
           as $$ begin perform pg_sleep(0.2 + random() / 2); return new; end $$;
-        create trigger dawdle before insert on product for each row execute function dawdle()
+        create trigger dawdle before insert on product for each row execute function dawdle();
+        create trigger dawdle before insert on movement for each row execute function dawdle()
         """)
 
 
-def add_products_until_refused(token):
+def add_product(token, _writer):
+    return call(token, "POST", "/products", {
+        "sku": str(uuid.uuid4()), "name": "Peas", "units_per_pallet": 100,
+        "storage_cents_per_pallet_day": 50})
+
+
+def add_movement(token, writer):
+    receipt = {"kind": "receipt", "units": 1, "day": time.strftime("%F", time.gmtime())}
+    return call(token, "POST", f"/products/{writer + 1}/movements", {"movements": [receipt]})
+
+
+def write_until_refused(write, token, writer):
     deadline = time.monotonic() + PATIENCE
     while time.monotonic() < deadline:
-        status, answer = call(token, "POST", "/products", {
-            "sku": str(uuid.uuid4()), "name": "Peas", "units_per_pallet": 100,
-            "storage_cents_per_pallet_day": 50})
+        status, answer = write(token, writer)
         if status == 401:
             return
         assert status == 201, (status, answer)
-    raise AssertionError("the manager kept the admin from disabling them")
+    raise AssertionError("the caller kept the admin from shutting them out")
 
 
-def count_products():
-    return int(psql("select count(*) from product"))
+def count_rows():
+    return psql("select (select count(*) from product), (select count(*) from movement)")
 
 
-def disable_a_busy_manager():
-    account, token = add_account("manager")
+def shut_out_a_busy_caller(role, write, ending):
+    account, token = add_account(role)
     with ThreadPoolExecutor(WRITERS) as pool:
-        writers = [pool.submit(add_products_until_refused, token) for _ in range(WRITERS)]
+        writers = [pool.submit(write_until_refused, write, token, n) for n in range(WRITERS)]
         time.sleep(0.5)
-        as_admin("POST", f"/accounts/{account}/disable")
-        saved = count_products()
+        as_admin("POST", f"/accounts/{account}/{ending}")
+        saved = count_rows()
 
     for writer in writers:
         writer.result()
-    assert count_products() == saved, "the manager added a product after being disabled"
+    assert count_rows() == saved, f"the {role} added a row after being shut out"
 
 
 server = subprocess.Popen([os.environ["PROGRAM"]], env={**os.environ, "ADMIN_TOKEN": TOKEN},
@@ -144,9 +154,10 @@ try:
         replace_a_token_that_keeps_being_renewed(loops)
 
     replace_a_token_during_a_slow_plan()
-    slow_down_new_products()
+    slow_down_writes()
     for _ in range(ROUNDS):
-        disable_a_busy_manager()
+        shut_out_a_busy_caller("manager", add_product, "disable")
+        shut_out_a_busy_caller("clerk", add_movement, "token")
 finally:
     server.terminate()
     server.wait()
