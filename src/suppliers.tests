@@ -1,6 +1,8 @@
 // How other suppliers' prices bear on a notice, from its appraisal to its purchase's report.
+import json
 import keys { KeyChecks }
 import server/scenarios { day, move_clock }
+import ./ledger { date_of }
 import ./scene {
   add_notice, add_rise, add_steady_seller, admin, approve, make_plan, movement, record,
   set_actual_price, set_limits, with_server, withdraw,
@@ -120,5 +122,54 @@ test "a supplier that's just as cheap rules a notice out, whatever else does" {
     _ = add_rise(product, "Bolt", 100, 200)
     expect appraised(acme) == (200, 0)
     expect admin().get("/notices/{acme}/appraisal").text_at("limited_by") == "cheaper_supplier"
+  })
+}
+
+// README.md's peas, limits and notice, which is returned.
+fn set_up_peas() -> Int {
+  _ = set_limits(100_000, 10)
+  add_notice(add_steady_seller("peas"), 220)
+}
+
+// Nothing can be bought under it. The scene starts on day 0.
+fn add_bolt(old_price: Int, new_price: Int, rises_on: Int) -> Int {
+  body = json.object()
+    .put("product_id", 1)
+    .put("supplier", "Bolt")
+    .put("old_price_cents", old_price)
+    .put("new_price_cents", new_price)
+    .put("rises_on", "{date_of(rises_on)}")
+    .put("max_pallets", 0)
+
+  admin().post("/notices", body.finish()).int_at("id")
+}
+
+fn limited_by(notice: Int) -> Text {
+  admin().get("/notices/{notice}/appraisal").text_at("limited_by")
+}
+
+test "a rise that's over 84 days off doesn't hide a supplier's cheaper price" {
+  with_server(() => {
+    (acme, second_rise) = (set_up_peas(), each(300, 85, 84))
+    _ = (add_bolt(150, 190, 5), add_bolt(190, 260, second_rise))
+    planned = admin().post("/plans", "").int_at("pallets")
+    if second_rise == 84 {
+      expect appraised(acme) == (220, 4) and planned == 4
+    } else {
+      expect appraised(acme) == (190, 0) and limited_by(acme) == "cheaper_supplier" and planned == 0
+    }
+  })
+}
+
+test "a supplier whose rises are all far off goes by the earliest, and then its latest notice" {
+  with_server(() => {
+    acme = set_up_peas()
+    _ = (add_bolt(205, 212, 100), add_bolt(212, 260, 300))
+    plan = admin().post("/plans", "")
+    expect appraised(acme) == (212, 2) and plan.int_at("pallets") == 2
+    expect plan.int_at("saving_cents") == 2_400 and plan.int_at("holding_cents") == 1_400
+
+    _ = add_bolt(205, 215, 100)
+    expect appraised(acme).0 == 215
   })
 }
