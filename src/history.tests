@@ -102,7 +102,8 @@ fn cancel(edit books: Ledger, lot: Size) {
   books.lots[lot].canceled += books.lots[lot].awaited()
 }
 
-fn add_notice(edit books: Ledger, product: Size, edit rng: Rng) {
+// The price rises within ten days after the next `delay`.
+fn add_notice(edit books: Ledger, product: Size, edit rng: Rng, delay: Int = 0) {
   old_price = 10 + rng.below(20)
   notice = Notice {
     id: books.notices.size + 1,
@@ -111,7 +112,7 @@ fn add_notice(edit books: Ledger, product: Size, edit rng: Rng) {
     old_price,
     new_price: old_price + 1 + rng.below(30),
     arrives_on: books.today + rng.below(6),
-    rises_on: books.today + 1 + rng.below(10),
+    rises_on: books.today + delay + 1 + rng.below(10),
     expires_on: if rng.below(3) == 0 { none } else { books.today + 8 + rng.below(16) },
     max_pallets: 1 + rng.below(4),
   }
@@ -128,6 +129,19 @@ fn add_notice(edit books: Ledger, product: Size, edit rng: Rng) {
   if notice.expires_on is some(expiry) { body = body.put("expires_on", "{date_of(expiry)}") }
   expect admin().post("/notices", body.finish()).int_at("id") == notice.id
   books.notices.push(notice)
+}
+
+fn later_price_of(notice: Notice) -> Int {
+  admin().get("/notices/{notice.id}/appraisal").int_at("later_price_cents")
+}
+
+// This doesn't ask the ledger. Word of a rise that's years off, and after all of the others, never
+// makes buying ahead look better.
+fn announce_a_distant_rise(edit books: Ledger, product: Size, edit rng: Rng) {
+  open = books.notices.filter(notice => books.is_open(notice))
+  before = open.map(later_price_of)
+  add_notice(edit books, product, edit rng, delay: 1_000 + 10 * books.notices.size)
+  for at, notice in open { expect later_price_of(notice) <= before[at] }
 }
 
 fn withdraw(edit notice: Notice) {
@@ -422,6 +436,28 @@ test "the server agrees with a plain ledger through a drawn history" (seed: u32)
       compare_reports(books)
       compare_outlooks(books)
       compare_limits(books)
+    }
+  })
+}
+
+// The histories above are too short for a notice to come within 84 days, or to get that old.
+test "going prices agree with the ledger as near and far-off rises come and go" (seed: u32) {
+  set_time_limit(5m)
+  with_server(() => {
+    var rng = random.new(seed)
+    var books = opening_books(edit rng)
+    for _ in 0..30 {
+      notice: Size = rng.below(books.notices.size)
+      match rng.below(12) {
+        0..=4 => add_notice(edit books, 0, edit rng, delay: [0, 80, 80, 300][rng.below(4)])
+        5 => announce_a_distant_rise(edit books, 0, edit rng)
+        6 => withdraw(edit books.notices[notice])
+        7..=8 => set_actual_price(edit books, notice, 1 + rng.below(50))
+        9..=10 => let_days_pass(edit books, 1 + rng.below(3))
+        else => let_days_pass(edit books, 80)
+      }
+
+      compare_appraisals(books)
     }
   })
 }

@@ -226,22 +226,26 @@ fn Ledger.stock(self, product: Size) -> List<Batch> {
   batches
 }
 
-// The going price of each of the product's other suppliers.
-fn Ledger.other_prices(self, own: Notice) -> List<Int> {
+fn Ledger.going_price(self, product: Size, supplier: Str) -> Int? {
   known = @notices.filter(notice => {
-    notice.product == own.product and not notice.is_withdrawn and @today - notice.rises_on <= 84
+    notice.product == product
+      and notice.supplier == supplier
+      and not notice.is_withdrawn
+      and @today - notice.rises_on <= 84
   })
 
-  var prices = List<Int>()
-  for notice in known.filter(each => each.supplier != own.supplier) {
-    is_superseded = known.any(each => {
-      each.supplier == notice.supplier and (each.rises_on, each.id) > (notice.rises_on, notice.id)
-    })
+  near = known.filter(notice => notice.rises_on - @today <= 84)
+  going = near.max_by(notice => (notice.rises_on, notice.id))
+    else try known.min_by(notice => (notice.rises_on, -notice.id))
 
-    if not is_superseded { prices.push(notice.actual_price else notice.new_price) }
-  }
+  going.actual_price else going.new_price
+}
 
-  prices
+// The going price of each of the product's other suppliers.
+fn Ledger.other_prices(self, own: Notice) -> List<Int> {
+  others =
+    Set.of(@notices.map(notice => notice.supplier)).keys().filter(each => each != own.supplier)
+  others.filter_map(supplier => @going_price(own.product, supplier))
 }
 
 fn lowest(own: Int, others: [Int]) -> Int { min(own, others.min() else own) }
