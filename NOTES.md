@@ -72,6 +72,8 @@
 - A supplier's going price for a product comes from its notice with the latest `rises_on`, and then
   the highest id. It's the actual price if one is recorded, and else the new price. Notices that are
   withdrawn, or that rose over 84 days ago, are left out. Suppliers are told apart by exact name.
+- Notices that rise more than 84 days from today are passed over. If the supplier has no other that
+  counts, the earliest of them is used, and then the highest id.
 - A notice's later price is the lowest of its own new price and the other suppliers' going prices.
   Appraisals, plans and approvals measure savings against it. If it isn't above the old price, there
   are no pallets, and `limited_by` is `cheaper_supplier`, whatever else applies.

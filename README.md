@@ -10,7 +10,9 @@ NOTES.md has the finer rules.
 
 A saving is measured against the *later price*, which is the notice's new price, or another
 supplier's going price if that's lower. **Only prices after an entered rise are compared.** A supplier
-who has given no notice, or whose last rise was over 84 days ago, isn't known to be cheaper.
+who has given no notice, or whose last rise was over 84 days ago, isn't known to be cheaper. A going
+price is the one after the supplier's last rise in the next 84 days, even if the pallets would be gone
+before that. Later rises are passed over, unless it has no other, and then the earliest is used.
 
 ## Running it
 It needs Postgres 14 or later. Set DATABASE_URL, or leave it unset for a development database.

@@ -100,7 +100,8 @@ fn load_bought(edit tx: Tx, notice_ids: [Int]) -> Map<Int, Int> {
   Map.of(rows, bought => (bought.notice_id, bought.pallets))
 }
 
-// A notice says what its supplier charges for this many days after the rise.
+// A notice says what its supplier charges if its rise is within this many days of today. A later
+// one only does if there's nothing nearer to go by.
 const going_price_days = 84
 
 data GoingPrice is Row { product_id: Int, supplier: Text, cents: Price }
@@ -116,7 +117,9 @@ fn load_going_prices(edit tx: Tx, product_ids: [Int], today: Date) -> Map<Int, L
         from {access.notices()}
         where product_id = any({product_ids}) and not is_withdrawn
           and rises_on >= {today}::date - {going_price_days}::int
-        order by product_id, supplier, rises_on desc, id desc) going) ranked
+        order by product_id, supplier,
+          case when rises_on > {today}::date + {going_price_days}::int then rises_on end nulls first,
+          rises_on desc, id desc) going) ranked
     where place <= 2
     """)
 
