@@ -173,3 +173,30 @@ test "a supplier whose rises are all far off goes by the earliest, and then its 
     expect appraised(acme).0 == 215
   })
 }
+
+test "a rise that's called off gives a going price once its actual price is recorded" {
+  with_server(() => {
+    (acme, bolt) = (set_up_peas(), add_bolt(150, 190, 5))
+    withdraw(bolt)
+    plan = make_plan()
+    expect admin().get("/plans/{plan}").int_at("pallets") == 4
+
+    set_actual_price(bolt, 150)
+    expect appraised(acme) == (150, 0) and limited_by(acme) == "cheaper_supplier"
+    expect approve(plan).status() == 409 and approve(plan).text_at("code") == "not_worthwhile"
+
+    set_actual_price(bolt, 212)
+    expect appraised(acme) == (212, 2)
+    expect reported_price(approve(make_plan()).int_at("purchases.0.lot_id")) == 212
+  })
+}
+
+test "a purchase keeps its later price, whatever a rival records or announces afterward" {
+  with_server(() => {
+    (_, bolt) = (set_up_peas(), add_bolt(150, 190, 5))
+    withdraw(bolt)
+    lot = approve(make_plan()).int_at("purchases.0.lot_id")
+    if each(true, false) { set_actual_price(bolt, 150) } else { _ = add_bolt(150, 190, 300) }
+    expect reported_price(lot) == 220
+  })
+}
