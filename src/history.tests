@@ -103,12 +103,18 @@ fn cancel(edit books: Ledger, lot: Size) {
 }
 
 // The price rises within ten days after the next `delay`.
-fn add_notice(edit books: Ledger, product: Size, edit rng: Rng, delay: Int = 0) {
+fn add_notice(
+  edit books: Ledger,
+  product: Size,
+  edit rng: Rng,
+  delay: Int = 0,
+  supplier: Text? = none,
+) {
   old_price = 10 + rng.below(20)
   notice = Notice {
     id: books.notices.size + 1,
     product,
-    supplier: ["Acme", "Bolt", "acme"][rng.below(3)],
+    supplier: supplier else ["Acme", "Bolt", "acme"][rng.below(3)],
     old_price,
     new_price: old_price + 1 + rng.below(30),
     arrives_on: books.today + rng.below(6),
@@ -154,6 +160,16 @@ fn set_actual_price(edit books: Ledger, at: Size, cents: Int) {
   if books.is_open(books.notices[at]) { withdraw(edit books.notices[at]) }
   scene.set_actual_price(books.notices[at].id, cents)
   books.notices[at].actual_price = cents
+}
+
+// This doesn't ask the ledger. All that's known of a new rival is that it charges `cents`, so no
+// saving is measured against more than that.
+fn call_off_a_rivals_rise(edit books: Ledger, product: Size, cents: Int, edit rng: Rng) {
+  add_notice(edit books, product, edit rng, supplier: "Rival {books.notices.size}")
+  set_actual_price(edit books, books.notices.size - 1, cents)
+  for notice in books.notices.filter(each => each.product == product and books.is_open(each)) {
+    expect later_price_of(notice) <= cents
+  }
 }
 
 fn set_limits(edit books: Ledger, budget: Int, spaces: Int) {
@@ -448,12 +464,13 @@ test "going prices agree with the ledger as near and far-off rises come and go" 
     var books = opening_books(edit rng)
     for _ in 0..30 {
       notice: Size = rng.below(books.notices.size)
-      match rng.below(12) {
+      match rng.below(13) {
         0..=4 => add_notice(edit books, 0, edit rng, delay: [0, 80, 80, 300][rng.below(4)])
         5 => announce_a_distant_rise(edit books, 0, edit rng)
         6 => withdraw(edit books.notices[notice])
         7..=8 => set_actual_price(edit books, notice, 1 + rng.below(50))
-        9..=10 => let_days_pass(edit books, 1 + rng.below(3))
+        9 => call_off_a_rivals_rise(edit books, 0, 20 + rng.below(30), edit rng)
+        10..=11 => let_days_pass(edit books, 1 + rng.below(3))
         else => let_days_pass(edit books, 80)
       }
 

@@ -230,7 +230,7 @@ fn Ledger.going_price(self, product: Size, supplier: Str) -> Int? {
   known = @notices.filter(notice => {
     notice.product == product
       and notice.supplier == supplier
-      and not notice.is_withdrawn
+      and (not notice.is_withdrawn or notice.actual_price is not none)
       and @today - notice.rises_on <= 84
   })
 
