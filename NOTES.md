@@ -70,8 +70,9 @@
 
 **Comparing suppliers**
 - A supplier's going price for a product comes from its notice with the latest `rises_on`, and then
-  the highest id. It's the actual price if one is recorded, and else the new price. Notices that are
-  withdrawn, or that rose over 84 days ago, are left out. Suppliers are told apart by exact name.
+  the highest id. It's the actual price if one is recorded, and else the new price. Notices that rose
+  over 84 days ago are left out, and so are those that are withdrawn and have no actual price. Suppliers
+  are told apart by exact name.
 - Notices that rise more than 84 days from today are passed over. If the supplier has no other that
   counts, the earliest of them is used, and then the highest id.
 - A notice's later price is the lowest of its own new price and the other suppliers' going prices.

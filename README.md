@@ -9,10 +9,14 @@ storage. Once a manager approves it, each purchase becomes a *lot*, which sales 
 NOTES.md has the finer rules.
 
 A saving is measured against the *later price*, which is the notice's new price, or another
-supplier's going price if that's lower. **Only prices after an entered rise are compared.** A supplier
-who has given no notice, or whose last rise was over 84 days ago, isn't known to be cheaper. A going
-price is the one after the supplier's last rise in the next 84 days, even if the pallets would be gone
-before that. Later rises are passed over, unless it has no other, and then the earliest is used.
+supplier's going price if that's lower. **Only prices after an entered rise are compared,** so:
+- A supplier who has given no notice, or whose last rise was over 84 days ago, isn't known to be cheaper.
+- A going price is the one after the supplier's last rise up to 84 days from today, even if the pallets
+  would be gone before that rise. Later rises are passed over, even if the pallets would outlast them.
+  If the supplier has no other, the earliest of those is used, though it charges less until then.
+- A withdrawn notice only counts once its actual price is recorded. So if a rise is called off, record
+  the price that stays.
+- A purchase keeps the other suppliers' price that it was approved with.
 
 ## Running it
 It needs Postgres 14 or later. Set DATABASE_URL, or leave it unset for a development database.

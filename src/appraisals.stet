@@ -115,7 +115,8 @@ fn load_going_prices(edit tx: Tx, product_ids: [Int], today: Date) -> Map<Int, L
         select distinct on (product_id, supplier)
           product_id, supplier, coalesce(actual_price_cents, new_price_cents) as cents
         from {access.notices()}
-        where product_id = any({product_ids}) and not is_withdrawn
+        where product_id = any({product_ids})
+          and (not is_withdrawn or actual_price_cents is not null)
           and rises_on >= {today}::date - {going_price_days}::int
         order by product_id, supplier,
           case when rises_on > {today}::date + {going_price_days}::int then rises_on end nulls first,

@@ -375,5 +375,16 @@ pub Migrations is db.Schema {
         where is_undone
         """,
     ),
+
+    // These are the notices that a going price can come from.
+    db.step(
+      "index_priced_notice",
+      """
+        create index concurrently if not exists priced_notice_by_product on notice (product_id, rises_on)
+        where (not is_withdrawn or actual_price_cents is not null)
+        """,
+    ),
+    db.step("drop_notice_by_product", "drop index concurrently if exists notice_by_product")
+      .ignorable(),
   ]
 }

@@ -109,8 +109,9 @@ test "a going price is from the supplier's latest rise, and then its latest noti
     expect appraised(acme).0 == 215
 
     withdraw(latest)
-    set_actual_price(latest, 201)
     expect appraised(acme).0 == 211
+    set_actual_price(latest, 201)
+    expect appraised(acme).0 == 201
   })
 }
 
