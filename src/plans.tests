@@ -1,3 +1,4 @@
+import json
 import keys { KeyChecks }
 import server/scenarios
 import ./scene { add_account, add_notice, add_steady_seller, admin, set_limits, with_server }
@@ -89,5 +90,40 @@ test "a range of like products fills the free spaces" {
 
     _ = set_limits(100_000_000, 40)
     expect planned_pallets().sum() == 40
+  })
+}
+
+// The notice is for a product of its own, which sells a pallet a day and costs 10 cents a day.
+fn add_offer(sku: Str, old_price: Int, new_price: Int, max_pallets: Int) {
+  product = scene.add_product(sku)
+  _ = admin().patch("/products/{product}", `{"storage_cents_per_pallet_day":10}`)
+  _ = scene.record(product, [
+    scene.movement("receipt", 2_800, "2027-02-01"),
+    scene.movement("sale", 2_800, "2027-02-28"),
+  ])
+
+  body = json.object()
+    .put("product_id", product)
+    .put("supplier", "Acme")
+    .put("old_price_cents", old_price)
+    .put("new_price_cents", new_price)
+    .put("rises_on", "2027-03-11")
+    .put("max_pallets", max_pallets)
+
+  expect admin().post("/notices", body.finish()).status() == 201
+}
+
+test "many cheap offers don't hide the dear ones that fill the budget" {
+  set_time_limit(5m)
+  with_server(() => {
+    (dear, net): (List<Int>, Int) = each(([2], 109_990), ([1, 1], 110_000))
+    add_offer("best ratio", 5_100, 5_700, 1)
+    for at, pallets in dear { add_offer("dear {at}", 5_000, 5_550, pallets) }
+    for k in 0..20 { add_offer("cheap {k}", 100 + k, 102 + k, 2) }
+
+    _ = set_limits(1_000_000, 100)
+    expect planned_pallets() == [0] + dear + List.filled(20, 0)
+    plan = admin().get("/plans/1")
+    expect plan.int_at("saving_cents") - plan.int_at("holding_cents") == net
   })
 }
