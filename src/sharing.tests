@@ -142,3 +142,88 @@ test "with no search at all, ranges of like products gain nearly the most" (seed
   gain = total_gain(products, share(products, Room { cents, spaces }, max_steps: 0))
   expect best * 99 / 100 - 2 * largest <= gain <= best
 }
+
+// ## Plans of up to 120 pallets
+
+// `most[spaces][cents]` is the best gain, from the products so far, that fits in that much room.
+fn best_by_table(products: [Rivals], room: Room) -> Int {
+  var most = List.filled(room.spaces + 1, List.filled(room.cents + 1, 0))
+  for rivals in products {
+    before = copy most
+    for offered in rivals {
+      for count in 1..=offered.gains.size {
+        (cost, gain) = (count * offered.pallet_cost, offered.gains[..count].sum())
+        for spaces in count..=room.spaces {
+          for cents in cost..=room.cents {
+            most[spaces][cents] =
+              max(most[spaces][cents], before[spaces - count][cents - cost] + gain)
+          }
+        }
+      }
+    }
+  }
+
+  most[room.spaces][room.cents]
+}
+
+// Costs are in thousands of cents, which keeps the table small, and gains are in cents.
+fn rising_bid(edit rng: random.Rng, cost: Int, per_mille: Int) -> Bid {
+  bid(cost, List.filled_by(rng.between(1, 3), at => cost * per_mille - 10 * at))
+}
+
+// The search may run out at any point, so these give it few steps or none.
+fn expect_near_best(products: [Rivals], room: Room, best: Int, edit rng: random.Rng) {
+  shares = share(products, room, max_steps: [0, 1_000, 100_000][rng.below(3)])
+  gain = total_gain(products, shares)
+  expect 99 * best <= 100 * gain and gain <= best
+  expect gain == best or not shares.is_best
+}
+
+test "a few dear offers among cheap ones gain 99% of the best" (seed: u32) {
+  set_time_limit(5m)
+  var rng = random.new(seed)
+  var bids = List<Bid>()
+  for _ in 0..rng.between(2, 5) {
+    bids.push(rising_bid(edit rng, rng.between(200, 600), rng.between(80, 130)))
+  }
+
+  for _ in 0..rng.between(15, 35) {
+    bids.push(rising_bid(edit rng, rng.between(8, 30), rng.between(5, 50)))
+  }
+
+  // Some of them are for the same product.
+  var products = List<Rivals>()
+  for offered in bids {
+    if not products.is_empty() and rng.below(6) == 0 {
+      at = rng.below(products.size)
+      products[at] = products[at] + [offered]
+    } else {
+      products.push([offered])
+    }
+  }
+
+  room = Room { cents: rng.between(700, 2_000), spaces: [3, 10, 30, 100][rng.below(4)] }
+  expect_near_best(products, room, best_by_table(products, room), edit rng)
+}
+
+// Each pallet gains just what its money and space are worth, so none stands out, and a plan that
+// fills the room is the best. One is drawn first, and given just the room that it needs.
+test "120 pallets of any prices gain 99% of the best" (seed: u32) {
+  set_time_limit(5m)
+  var rng = random.new(seed)
+  (dearest, tallest) = (10.pow(rng.between(1, 10)), [1, 3, 40][rng.below(3)])
+  (per_space, one_dear_in) = (dearest * rng.below(2), [1, 4, 20][rng.below(3)])
+  var products = List<Rivals>(), unoffered = 120, cents = 0, spaces = 0
+  while unoffered > 0 {
+    cost = rng.between(1, if rng.below(one_dear_in) == 0 { dearest } else { 1 + dearest / 500 })
+    height = rng.between(1, min(tallest, unoffered))
+    products.push([bid(cost, List.filled(height, cost + per_space))])
+    unoffered -= height
+
+    count = rng.between(0, height)
+    cents += count * cost
+    spaces += count
+  }
+
+  expect_near_best(products, Room { cents, spaces }, cents + spaces * per_space, edit rng)
+}
