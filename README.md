@@ -18,6 +18,10 @@ supplier's going price if that's lower. **Only prices after an entered rise are 
   the price that stays.
 - A purchase keeps the other suppliers' price that it was approved with.
 
+If the open notices have at most 120 pallets worth buying between them, a plan nets at least 99% of the
+best possible. **A larger plan may fall further short,** unless its `is_best` is true, which says that
+no plan is better. The `worthwhile_pallets` of a plan's lines add up to that count.
+
 ## Running it
 It needs Postgres 14 or later. Set DATABASE_URL, or leave it unset for a development database.
 
@@ -225,6 +229,8 @@ database, since they can't see what a statement reads or changes.
 - Refusing a bad forecast, and paging through the purchases at risk.
 - That a plan is the best one, against trying every choice on small cases. For hundreds of like
   products, where the search may be cut short, that it comes close to a plan that's known to be best.
+- That a plan of up to 120 pallets nets 99% of the best, against exact answers for drawn offers.
+  test/hardest_plan.py, which needs psql, makes the hardest that we know of, in about a second.
 - Each route's roles, racing approvals, sales and undos, and an approval or an undo that's cut off by a
   crash.
 - That a disabled account or a replaced token can do nothing, even with requests that were under way.

@@ -4,7 +4,11 @@
 // space (a Lagrangian relaxation). The rents rank the pallets for a quick answer, and give a
 // ceiling on the gain, which lets a search for the best answer skip most choices. Floats only guide
 // the choice. Whether something fits is decided in whole cents.
+//
+// A search that's cut short may be far from the best. If there are few enough pallets,
+// src/near_best.stet then gives a second answer, and the better one is taken.
 import random
+import ./near_best
 import ./room { Need, Room }
 
 // `gains` has the gain from each pallet that's worth buying, and never rises.
@@ -52,7 +56,14 @@ fn choose(bids: [Rivals], room: Room, max_steps: Size) -> Shares {
   tied = quick_awards(market, room)
 
   quick = if gain_of(bids, untied) > gain_of(bids, tied) { untied } else { tied }
-  improve(quick, gain_of(bids, quick), market, room, max_steps)
+  searched = improve(quick, gain_of(bids, quick), market, room, max_steps)
+
+  pallets = bids.sum(rivals => rivals.sum(bid => bid.gains.size))
+  if searched.is_best or pallets > near_best.max_pallets { return searched }
+
+  gain = gain_of(bids, searched.awards)
+  near = near_best.awards(bids, room, gain)
+  if gain_of(bids, near) > gain { Shares { awards: near, is_best: false } } else { searched }
 }
 
 fn gain_of(products: [Rivals], awards: [Award]) -> Int {

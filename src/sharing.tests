@@ -43,12 +43,14 @@ fn total_gain(products: [Rivals], shares: Shares) -> Int {
   total
 }
 
-test "the search passes over the best ratio to fill the budget, unless it's cut short" {
-  products: List<Rivals> = [[bid(60, [66])], [bid(50, [50, 50])]]
+test "the search passes over the best ratio to fill the budget, unless it's large and cut short" {
+  (offered, gain_if_cut_short) = each((121, 66), (120, 100))
+  too_dear = bid(101, List.filled(offered - 3, 1))
+  products: List<Rivals> = [[bid(60, [66])], [bid(50, [50, 50])], [too_dear]]
   room = Room { cents: 100, spaces: 10 }
   (full, cut_short) = (share(products, room), share(products, room, max_steps: 0))
   expect total_gain(products, full) == 100 and full.is_best
-  expect total_gain(products, cut_short) == 66 and not cut_short.is_best
+  expect total_gain(products, cut_short) == gain_if_cut_short and not cut_short.is_best
 }
 
 test "like products don't all take a small bid, and leave the room empty" {
@@ -145,6 +147,13 @@ test "with no search at all, ranges of like products gain nearly the most" (seed
 
 // ## Plans of up to 120 pallets
 
+test "pallets that gain next to nothing are still bought if there's room for them" {
+  dear: List<Rivals> = [[bid(6_000, [6_600_000])], [bid(5_000, [5_000_000, 5_000_000])]]
+  products = dear + List.filled(10, [bid(1, [1])])
+  shares = share(products, Room { cents: 10_007, spaces: 100 }, max_steps: 0)
+  expect total_gain(products, shares) == 10_000_007
+}
+
 // `most[spaces][cents]` is the best gain, from the products so far, that fits in that much room.
 fn best_by_table(products: [Rivals], room: Room) -> Int {
   var most = List.filled(room.spaces + 1, List.filled(room.cents + 1, 0))
@@ -177,6 +186,10 @@ fn expect_near_best(products: [Rivals], room: Room, best: Int, edit rng: random.
   gain = total_gain(products, shares)
   expect 99 * best <= 100 * gain and gain <= best
   expect gain == best or not shares.is_best
+
+  // The search often does well enough to hide a poor second answer.
+  near = near_best.awards(products, room, known_gain: best * rng.below(2))
+  expect is_allowed(products, near, room) and 99 * best <= 100 * gain_of(products, near)
 }
 
 test "a few dear offers among cheap ones gain 99% of the best" (seed: u32) {
@@ -226,4 +239,15 @@ test "120 pallets of any prices gain 99% of the best" (seed: u32) {
   }
 
   expect_near_best(products, Room { cents, spaces }, cents + spaces * per_space, edit rng)
+}
+
+// The poor bids come first, so they'd take any room that was left for the good ones.
+test "many small gains aren't lost one at a time" {
+  small_gain = each(60, 200, 900)
+  poor: List<Rivals> = List.filled(59, [bid(10, [1])])
+  good: List<Rivals> = List.filled(60, [bid(11, [small_gain])])
+  dear: List<Rivals> = [[bid(100_000, [1_000_000])]]
+  products = dear + poor + good
+  awards = near_best.awards(products, Room { cents: 100_000 + 60 * 11, spaces: 61 }, 0)
+  expect 100 * gain_of(products, awards) >= 99 * (1_000_000 + 60 * small_gain)
 }
