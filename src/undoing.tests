@@ -316,6 +316,58 @@ test "each undone lot comes back once, and only for its own units and day" {
   })
 }
 
+fn outlook(lot: Int) -> Text { report(lot).json_at("outlook") }
+
+fn lot_ids() -> List<Int> {
+  reply = admin().get("/products/{peas}/lots")
+  List.filled_by(reply.int_at("items.size"), i => reply.int_at("items.{i}.id"))
+}
+
+test "a slip that was undone before a purchase doesn't put later goods ahead of it" {
+  with_peas(steps: () => {
+    expect undo(enter(each("receipt", "customer_return"), 200, 0)).status() == 200
+    lot = buy()
+    _ = enter("receipt", 200, 0)
+    expect lot_ids() == [1, lot, lot + 1]
+    expect outlook(lot) == scene.outlook_json(0, 49, 3_200, is_at_risk: false)
+
+    move_clock(day * 69)
+    for on in 1..=69 {
+      if on == 10 { _ = enter("receipt", 400, on, lot) }
+      _ = enter("sale", 10, on)
+    }
+
+    expect verdict_and_net(lot) == ("paid", 3_200) and saving_and_holding(lot) == (8_000, 4_800)
+  })
+}
+
+test "an undone lot doesn't come back once its product has been ordered on its day" {
+  with_peas(steps: () => {
+    (slip, lot) = (enter("receipt", 200, 0), buy())
+    expect outlook(lot) == scene.outlook_json(0, 49, 600, is_at_risk: false)
+    expect undo(slip).status() == 200
+
+    ordered = each(peas, scene.add_product("beans"))
+    (order, _) = (scene.add_order(ordered, 50, "{date_of(0)}"), enter("receipt", 200, 0))
+    if ordered == peas {
+      expect lot_ids() == [1, lot, order, order + 1]
+      expect outlook(lot) == scene.outlook_json(0, 29, 2_600, is_at_risk: false)
+    } else {
+      expect lot_ids() == [1, 2, lot]
+      expect outlook(lot) == scene.outlook_json(0, 49, 600, is_at_risk: false)
+    }
+  })
+}
+
+test "an undone lot still comes back after an order on a later day" {
+  with_peas(steps: () => {
+    expect undo(enter("receipt", 200, 0)).status() == 200
+    move_clock(day)
+    (order, _) = (scene.add_order(peas, 50, "{date_of(0)}"), enter("receipt", 200, 0))
+    expect lot_ids() == [1, 2, order]
+  })
+}
+
 test "an undo and a sale that race go one after the other" {
   with_peas(steps: () => {
     receipt = enter("receipt", 10, 0)
