@@ -219,6 +219,21 @@ fn buy(edit books: Ledger) {
   approve(edit books, books.plans.size - 1)
 }
 
+// New stock is undone and then entered again. An order, a purchase or a night comes before each.
+fn order_around_an_undo(edit books: Ledger, product: Size, edit rng: Rng) {
+  movement = Movement { product, kind: :receipt, units: 1 + rng.below(2), day: books.today }
+  move(edit books, movement)
+  for is_undone in [false, true] {
+    match rng.below(5) {
+      0..=1 => order(edit books, rng.below(2), 1 + rng.below(6), books.today)
+      2..=3 => buy(edit books)
+      else => let_days_pass(edit books, 1)
+    }
+
+    if is_undone { move(edit books, movement) } else { _ = work_backwards(edit books, product, 1) }
+  }
+}
+
 fn let_days_pass(edit books: Ledger, days: Int) {
   move_clock(day * days)
   books.today += days
@@ -261,7 +276,7 @@ fn take_a_step(edit books: Ledger, edit rng: Rng) {
   awaited = draw_lot(books, edit rng, lot => lot.awaited() > 0)
   stocked = draw_lot(books, edit rng, lot => lot.on_hand() > 0)
   leaving = if rng.below(4) == 0 { some(stocked) } else { none }
-  match rng.below(54) {
+  match rng.below(56) {
     0..=5 => let_days_pass(edit books, 1 + rng.below(5))
     6..=11 => move(edit books, draw_movement(books, :sale, leaving, edit rng))
     12..=13 => move(edit books, draw_movement(books, :write_off, leaving, edit rng))
@@ -284,6 +299,7 @@ fn take_a_step(edit books: Ledger, edit rng: Rng) {
     45..=47 => _ = work_backwards(edit books, product, 1 + rng.below(2))
     48 => _ = undo(edit books, rng.below(books.entries.size))
     49..=51 => undo_and_enter_again(edit books, product, 1 + rng.below(4))
+    52..=53 => order_around_an_undo(edit books, product, edit rng)
     else => buy(edit books)
   }
 }

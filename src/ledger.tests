@@ -21,8 +21,9 @@ pub data Product {
 // `product` and `lot` are positions in the ledger's lists, here and below.
 pub data Movement { product: Size, kind: Kind, units: Int, day: Int, lot: Size? = none }
 
-// A movement on the record. `new_lot` is the lot that it created, if any.
-pub data Entry { movement: Movement, new_lot: Size?, undone_on: Int? = none }
+// A movement on the record. `new_lot` is the lot that it created, if any, and `lots_at_undo` is how
+// many lots there were when it was undone.
+pub data Entry { movement: Movement, new_lot: Size?, undone_on: Int? = none, lots_at_undo: Size = 0 }
 
 pub data Notice {
   id: Int,
@@ -139,11 +140,27 @@ pub fn Ledger.refusal_of(self, movement: Movement) -> Text? {
   if movement.units > lot.awaited() or movement.day < lot.placed_on { "not_awaited" } else { none }
 }
 
-// Goods that come in again after an undo get their lot back.
+// Whether an order or a purchase of the undone lot's product was made after the undo, on the lot's
+// own day.
+fn Ledger.is_ordered_since_undo(self, undone: Size) -> Bool {
+  entry = @entries.last_where(each => each.new_lot == undone) else panic("a movement created it")
+  for at in entry.lots_at_undo..@lots.size {
+    is_order = not @entries.any(each => each.new_lot == at)
+    is_alike = @lots[at].product == entry.movement.product and @lots[at].placed_on == entry.movement.day
+    if is_order and is_alike { return true }
+  }
+
+  false
+}
+
+// Goods that come in again after an undo get their lot back, if nothing was ordered meanwhile.
 fn Ledger.lot_for_new_stock(edit self, movement: Movement) -> Size {
   Movement { product, units, day, .. } = movement
   new = Lot { product, placed_on: day, due_on: day, units }
-  if @lots.find(Lot { ..new, is_listed: false }) is some(at) { return at }
+  for at, lot in @lots {
+    if lot == Lot { ..new, is_listed: false } and not @is_ordered_since_undo(at) { return at }
+  }
+
   @lots.push(new)
   @lots.size - 1
 }
@@ -193,6 +210,7 @@ pub fn Ledger.refusal_of_undo(self, at: Size) -> Text? {
 // cancellations stand.
 pub fn Ledger.undo(edit self, at: Size) {
   @entries[at].undone_on = @today
+  @entries[at].lots_at_undo = @lots.size
   if @entries[at].new_lot is some(lot) { @lots[lot].is_listed = false }
   for edit lot in @lots { lot = Lot { ..lot, received: [], sold: [], written_off: [] } }
   for entry in @entries.filter(each => each.undone_on is none) { @post(entry) }

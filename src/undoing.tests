@@ -1,5 +1,6 @@
 // Each scene starts from README.md's peas, notice and limits, on day 0.
 import keys { KeyChecks }
+import random
 import tasks
 import server/db { Schema }
 import server/scenarios { Reply, anonymous, day, kill, move_clock, start }
@@ -388,5 +389,48 @@ test "an undo that's cut off and sent again is done whole, and once" {
     start([])
     _ = undo(slip)
     expect on_hand() == [90] and appraisal() == (280, 28, 4)
+  })
+}
+
+// Buys a pallet of each product, at a price that's about to rise steeply.
+fn buy_one_of_each(products: [Int], today: Int) {
+  notices = products.map(product => scene.add_rise(product, "Acme", 1, 900, "{date_of(today + 1)}"))
+  _ = scene.set_limits(1_000_000, admin().get("/limits").int_at("spaces_in_use") + products.size)
+  expect scene.approve(scene.make_plan()).int_at("purchases.size") == products.size
+  for notice in notices {
+    scene.withdraw(notice)
+    scene.set_actual_price(notice, 900)
+  }
+}
+
+fn fates_of_purchases(product: Int) -> List<List<Text>> {
+  listed = admin().get("/purchases?product_id={product}")
+  List.filled_by(listed.int_at("items.size"), i => {
+    ["achieved", "outlook", "verdict"].map(field => listed.json_at("items.{i}.{field}"))
+  })
+}
+
+// Two products have the same history, but one also has slips, which look just like real movements.
+test "slips that are undone straight away make no difference to any purchase" (seed: u32) {
+  set_time_limit(5m)
+  with_server(() => {
+    var rng = random.new(seed), today = 0
+    twins = [scene.add_steady_seller("peas", 900), scene.add_steady_seller("beans", 900)]
+    for _ in 0..25 {
+      kind = ["receipt", "customer_return", "sale", "write_off"][rng.below(4)]
+      units = 10 * rng.between(1, 2)
+      match rng.below(10) {
+        0..=2 => expect undo(enter(kind, units, today, product: twins[0])).status() == 200
+        3..=5 => for product in twins { _ = enter(kind, units, today, product: product) }
+        6 => for product in twins { _ = scene.add_order(product, units, "{date_of(today)}") }
+        7..=8 => buy_one_of_each(twins, today)
+        else => {
+          move_clock(day)
+          today += 1
+        }
+      }
+
+      expect fates_of_purchases(twins[0]) == fates_of_purchases(twins[1])
+    }
   })
 }
