@@ -24,9 +24,11 @@
     original projection.
 12. With no forecast, I'm told to buy exactly what the pace alone calls for.
 13. An undone movement counts for nothing in my stock, my pace or my savings.
-14. Undoing a movement and entering it again leaves my stock and my reports as they were.
+14. Undoing a movement and entering it again leaves my stock and my reports as they were, except
+    where the movement's lot can't come back (see Undoing).
 15. No movement is undone twice, or disappears from the record.
 16. Once I've replaced a token, whoever held it can do nothing more, and can't get another with it.
+17. Goods never sell ahead of a purchase because of a slip that was undone before that purchase was made.
 
 ## Other rules
 **Accounts**
@@ -127,6 +129,8 @@
 - A lot that an undone movement created isn't listed, and can't be named or canceled. If as many units
   come in again for the same day with no `lot_id`, that lot comes back, with its id and its place in
   the queue.
+- It never comes back if an order or a purchase of its product was made after the undo, on the lot's own
+  day, even one that's canceled since. The goods are then a new lot, as for any receipt or return.
 - Undoing has to answer within a second or two, however long the product's history is.
 
 **Outlooks**

@@ -84,6 +84,11 @@ To reach an earlier slip, keep undoing the `latest_movement_id` of each answer, 
 movements again. They're still in `GET /products/1/movements`, with their `undone_by` and `undone_on`.
 Don't offset a mistyped sale with a return, since the sale would still count as a saving.
 
+**Enter the good movements again before anyone orders that product.** An undone receipt or return gets
+its old lot back, and its place in the queue, unless an order or a purchase of the product was made after
+the undo, on that lot's own day. The goods are then a new lot, which sells behind that day's orders and
+purchases, so their reports may change.
+
 Orders, cancellations, plans and purchases that were made meanwhile all stand. An undo is refused with:
 
 | 409 | If |
@@ -94,8 +99,10 @@ Orders, cancellations, plans and purchases that were made meanwhile all stand. A
 | `no_space` | It would refill a purchase's pallets, and too few spaces are free. A manager can allow more |
 
 ## Upgrading
-An older build can let a token outlast its replacement. So stop any such copies once the new build is
-up, and then replace again any token that was replaced to shut someone out.
+An older build can let a token outlast its replacement, or put an undone lot back ahead of a later
+purchase. So stop any such copies before the new build starts, and then replace again any token that was
+replaced to shut someone out. Older builds didn't record whether an order came before or after an undo
+on the same day. Where the upgrade can't tell, as after a restore, that undone lot won't come back.
 
 A build from before movements could be undone shows undone ones as if they stood, and their lots as
 canceled. What it records can't be undone, and nor can that product's earlier movements. So stop any
@@ -219,10 +226,9 @@ database, since they can't see what a statement reads or changes.
 - An outlook's figures, the order in which its lots sell, and which purchases are listed as at risk.
   That a forecast leaves what's achieved and the verdicts alone.
 - That an undone movement counts for nothing in the stock, the pace and the reports, and that entering
-  it again leaves the lots, the reports and the totals as they were. Which undos are refused.
-  **There's one known exception.** Once a receipt is undone, a later one with the same units and day
-  takes its place in the queue, even ahead of a purchase that was approved after the undo. That can
-  change the purchase's saving and verdict, as REVIEWS.md shows.
+  it again leaves the lots, the reports and the totals as they were, within the limit under "Correcting
+  a slip". That a slip which is undone before a purchase makes no difference to it, against a twin
+  product with no slips. Which undos are refused.
 - For all of those, src/history.tests takes the server and a plain ledger through drawn histories.
   They have part deliveries, late entries, returns, write-offs, cancellations, expiry, stale plans,
   rival suppliers, rises that are called off, forecasts that change and movements that are undone.

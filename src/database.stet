@@ -386,5 +386,23 @@ pub Migrations is db.Schema {
     ),
     db.step("drop_notice_by_product", "drop index concurrently if exists notice_by_product")
       .ignorable(),
+
+    // An overtaken lot is an undone one that never comes back. Earlier builds didn't record whether
+    // an order came after an undo, so one counts unless its row was last written before the undone
+    // lot's. A lot is an order if it has ever awaited units.
+    db.step(
+      "add_lot_overtaken",
+      """
+        alter table lot add is_overtaken boolean not null default false;
+        update lot set is_overtaken = true where is_undone and exists (
+          select 1 from lot later
+          where later.product_id = lot.product_id and later.placed_on = lot.placed_on
+            and later.id > lot.id and not later.is_undone and age(later.xmin) <= age(lot.xmin)
+            and (later.awaited + later.canceled > 0 or exists (
+              select 1 from movement
+              where movement.product_id = later.product_id and movement.day >= later.placed_on
+                and movement.lot_id = later.id and movement.kind = 'receipt')))
+        """,
+    ),
   ]
 }

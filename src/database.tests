@@ -245,3 +245,36 @@ test "a purchase from before there were outlooks has one" {
       == scene.outlook_json(0, 10, 1_550, is_at_risk: false)
   })
 }
+
+const old_product: Sql = "insert into product values (1, 'peas', 'Peas', 100, 50)"
+
+const old_undone_lot: Sql = """
+  insert into lot values (91, 1, '2027-02-28', '2027-02-28', null, null,
+    200, 0, 200, 0, 0, 0, 0, 0, '2027-02-28', 0, null, true)
+  """
+
+const old_order: Sql = """
+  insert into lot values (92, 1, '2027-02-28', '2027-03-05', null, null,
+    50, 50, 0, 0, 0, 0, 0, 0, '2027-02-28')
+  """
+
+const old_arrival: Sql = """
+  insert into lot values (92, 1, '2027-02-28', '2027-02-28', null, null,
+    50, 0, 0, 50, 0, 0, 0, 0, '2027-02-28')
+  """
+
+const old_delivery: Sql = "insert into movement (product_id, kind, units, day, lot_id) values (1, 'receipt', 50, '2027-02-28', 92)"
+
+test "a lot that an earlier build undid comes back, unless an order was made since on its day" {
+  (old_rows, comes_back): (List<Sql>, Bool) = each(
+    ([old_product, old_undone_lot, old_order], false),
+    ([old_product, old_undone_lot, old_arrival, old_delivery], false),
+    ([old_product, old_undone_lot, old_arrival], true),
+    ([old_product, old_order, old_undone_lot], true),
+  )
+
+  test_db.run(program.main, Migrations.steps[..39], inserts: old_rows, () => {
+    expect scene.record(1, [scene.movement("receipt", 200, "2027-02-28")]).status() == 201
+    expect (scene.admin().get("/products/1/lots").int_at("items.0.id") == 91) == comes_back
+  })
+}

@@ -23,7 +23,12 @@ pub data Movement { product: Size, kind: Kind, units: Int, day: Int, lot: Size? 
 
 // A movement on the record. `new_lot` is the lot that it created, if any, and `lots_at_undo` is how
 // many lots there were when it was undone.
-pub data Entry { movement: Movement, new_lot: Size?, undone_on: Int? = none, lots_at_undo: Size = 0 }
+pub data Entry {
+  movement: Movement,
+  new_lot: Size?,
+  undone_on: Int? = none,
+  lots_at_undo: Size = 0,
+}
 
 pub data Notice {
   id: Int,
@@ -146,7 +151,8 @@ fn Ledger.is_ordered_since_undo(self, undone: Size) -> Bool {
   entry = @entries.last_where(each => each.new_lot == undone) else panic("a movement created it")
   for at in entry.lots_at_undo..@lots.size {
     is_order = not @entries.any(each => each.new_lot == at)
-    is_alike = @lots[at].product == entry.movement.product and @lots[at].placed_on == entry.movement.day
+    is_alike =
+      @lots[at].product == entry.movement.product and @lots[at].placed_on == entry.movement.day
     if is_order and is_alike { return true }
   }
 

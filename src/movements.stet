@@ -46,8 +46,8 @@ fn apply(edit queue: List<Lot>, movement: Movement, named: Size?, per_pallet: Un
 
 fn Movement.is_new_stock(self) -> Bool { @kind is :receipt | :customer_return and @lot_id is none }
 
-// Goods that are entered again after an undo get their old place in the queue. At the back, they'd
-// hold up or give way to different lots, and so change those lots' reports.
+// Goods that are entered again after an undo get their old place, if their lot is in the queue. At
+// the back, they'd hold up or give way to different lots, and so change those lots' reports.
 fn arrive(edit queue: List<Lot>, movement: Movement) {
   lot = Lot.arrived(movement.units, movement.day)
   match queue.find(lot.discarded()) {

@@ -40,16 +40,32 @@ pub fn open_lots(edit tx: Tx, product_id: Int) -> List<StoredLot> {
     """)
 }
 
-// Returns the lots that undone movements of these days had created.
+// Returns the lots that undone movements of these days had created, and that may still come back.
 pub fn undone_lots(edit tx: Tx, product_id: Int, days: [Date]) -> List<StoredLot> {
   if days.is_empty() { return [] }
   tx.all<StoredLot>("""
     select * from {access.lots()}
-    where product_id = {product_id} and is_undone and placed_on = any({days})
+    where product_id = {product_id} and is_undone and not is_overtaken
+      and placed_on = any({days})
     """)
 }
 
 pub data NewLot { product_id: Int, lot: Lot }
+
+// One day's lots sell in the order of their ids. So an undone lot mustn't come back once an order
+// or a purchase has been placed on its day, or it would go ahead of that.
+fn overtake_undone_lots(edit tx: Tx, rows: sql.Writable<Lots, sql.Everyone>, new: [NewLot]) {
+  ordered = new.filter(each => each.lot.awaited > 0)
+  if ordered.is_empty() { return }
+
+  (product_ids, days) =
+    (ordered.map(each => each.product_id), ordered.map(each => each.lot.placed_on))
+  tx.execute("""
+    update {rows} set is_overtaken = true
+    where is_undone and not is_overtaken
+      and (product_id, placed_on) in (select * from unnest({product_ids}::bigint[], {days}::date[]))
+    """)
+}
 
 // Returns the stored lots, in the same order.
 pub fn add_lots(
@@ -79,6 +95,7 @@ pub fn add_lots(
   })
 
   _ = tx.insert_all(rows, stored)
+  overtake_undone_lots(edit tx, rows, new)
 
   crowded = tx.one<Int>("""
     select product_id from {access.lots()}

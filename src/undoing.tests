@@ -369,6 +369,20 @@ test "an undone lot still comes back after an order on a later day" {
   })
 }
 
+// With the 200 on hand, the plan's four pallets aren't worth buying.
+test "a receipt that races an approval doesn't get an undone lot that's ahead of it" {
+  with_peas(steps: () => {
+    expect undo(enter("receipt", 200, 0)).status() == 200
+    plan = scene.make_plan()
+    replies = race(() => scene.approve(plan), () => try_to_enter("receipt", 200, 0))
+    if replies[0].status() == 200 {
+      expect on_hand() == [90, 0, 200]
+    } else {
+      expect replies[0].text_at("code") == "not_worthwhile" and lot_ids() == [1, 2]
+    }
+  })
+}
+
 test "an undo and a sale that race go one after the other" {
   with_peas(steps: () => {
     receipt = enter("receipt", 10, 0)
