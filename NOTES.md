@@ -1,10 +1,7 @@
 # Notes
 
 ## Open questions
-- May an undo take purchases over the pallet spaces? Undoing a sale or a write-off refills a purchase's
-  pallets, whose spaces may since have gone to another purchase or been taken out of the limits. The
-  ticket has the undo go ahead, but rule 4 forbids that. So for now it gets 409 `no_space`, and works
-  once a manager has allowed more spaces, or a buyer has canceled enough.
+None.
 
 ## Rules that must always hold
 1. I'm never told to buy a pallet that costs as much to hold as it saves.
@@ -122,6 +119,8 @@
 **Undoing**
 - Only a product's latest movement can be undone. The refusals, in order, are 404, `already_undone`,
   `too_old` if a build that couldn't undo recorded it, `not_latest` and `no_space`.
+- An undo may not take purchases over the pallet spaces. It gets `no_space` until a manager has allowed
+  more, or a buyer has canceled enough.
 - Stock, the pace, appraisals, reports, outlooks and totals become what they'd be had the movement never
   been entered. Orders, cancellations, plans and purchases that were made since all stand, with their
   projections.
