@@ -3,7 +3,7 @@ import keys { KeyChecks }
 import random
 import tasks
 import server/db { Schema }
-import server/scenarios { Reply, anonymous, day, kill, move_clock, start }
+import server/scenarios { Reply, anonymous, day, kill, move_clock, set_peer, start, wait }
 import server/test_db
 import ./database
 import ./ledger { date_of }
@@ -374,11 +374,23 @@ test "a receipt that races an approval doesn't get an undone lot that's ahead of
   with_peas(steps: () => {
     expect undo(enter("receipt", 200, 0)).status() == 200
     plan = scene.make_plan()
-    replies = race(() => scene.approve(plan), () => try_to_enter("receipt", 200, 0))
-    if replies[0].status() == 200 {
+
+    // The receipt is sent at each step of the approval.
+    set_peer("sql", :slow(10ms))
+    head_start = 10ms * each(0..20)
+    (approval, receipt) = tasks.all(
+      () => scene.approve(plan),
+      () => {
+        wait(head_start)
+        try_to_enter("receipt", 200, 0)
+      },
+    )
+
+    expect receipt.status() == 201
+    if approval.status() == 200 {
       expect on_hand() == [90, 0, 200]
     } else {
-      expect replies[0].text_at("code") == "not_worthwhile" and lot_ids() == [1, 2]
+      expect approval.text_at("code") == "not_worthwhile" and lot_ids() == [1, 2]
     }
   })
 }
