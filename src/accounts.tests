@@ -235,3 +235,20 @@ test "no write is saved once the end of its token has been answered" {
     panic("a write that's early enough is saved")
   })
 }
+
+test "a token that a manager handed out outlasts the manager's own" {
+  with_server(() => {
+    (peas, ann) = (scene.add_steady_seller("peas"), scene.add_account("ann", "manager"))
+    id = ann.post("/accounts", `{"name":"cy","role":"clerk"}`).int_at("id")
+    cy = sign_in_to(ann, id)
+    sale = "\{\"movements\":[{scene.movement("sale", 1, "2027-03-01")}]}"
+    for ending in ["token", "disable"] {
+      expect admin().post("/accounts/2/{ending}", "").status() < 300
+      expect ann.get("/limits").status() == 401
+      expect cy.post("/products/{peas}/movements", sale).status() == 201
+    }
+
+    _ = sign_in_to(admin(), id)
+    expect cy.post("/products/{peas}/movements", sale).status() == 401
+  })
+}

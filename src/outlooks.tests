@@ -146,3 +146,37 @@ test "the list of those at risk has full pages, and works with the other filters
     expect admin().get("/purchases?only_at_risk=true&after=nonsense").status() == 400
   })
 }
+
+test "pallets that are canceled and bought again are projected twice, and take their room once" {
+  with_server(() => {
+    peas = add_steady_seller("peas")
+    _ = (add_notice(peas, 220), set_limits(100_000, 10))
+    first = approve(make_plan()).int_at("purchases.0.lot_id")
+    _ = record(peas, [movement("receipt", 100, "{date_of(0)}", first)])
+    _ = admin().post("/lots/{first}/cancel", "")
+
+    second = approve(make_plan()).int_at("purchases.0.lot_id")
+    expect admin().get("/purchases/{second}").int_at("pallets") == 3
+    expect_outlook(first, 0, 19, 1_050, is_at_risk: false)
+    expect_outlook(second, 0, 49, 1_650, is_at_risk: false)
+
+    (savings, limits) = (admin().get("/savings"), admin().get("/limits"))
+    expect savings.int_at("still_open.purchases") == 2
+    expect savings.int_at("still_open.projected_net_cents") == 4_850
+    expect limits.int_at("spent_cents") == 80_000 and limits.int_at("spaces_in_use") == 4
+  })
+}
+
+test "pallets that are bought to sell after day 730 are at risk at once" {
+  with_server(() => {
+    peas = add_steady_seller("peas")
+    _ = (add_notice(peas, 220), set_limits(10_000_000, 95))
+    _ = admin().patch("/products/{peas}", `{"storage_cents_per_pallet_day":1}`)
+    lot = approve(make_plan()).int_at("purchases.0.lot_id")
+    report = admin().get("/purchases/{lot}")
+    expect report.int_at("pallets") == 95
+    expect report.text_at("projected_sold_out_on") == "{date_of(959)}"
+    expect_outlook(lot, 2_290, none, 101_432, is_at_risk: true)
+    expect pages_at_risk() == [[lot]]
+  })
+}

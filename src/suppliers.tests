@@ -201,3 +201,17 @@ test "a purchase keeps its later price, whatever a rival records or announces af
     expect reported_price(lot) == 220
   })
 }
+
+test "a far-off rise that's called off gives the going price, until there's a nearer one" {
+  with_server(() => {
+    (acme, far_off) = (set_up_peas(), add_bolt(205, 260, 300))
+    withdraw(far_off)
+    set_actual_price(far_off, 205)
+    expect appraised(acme) == (205, 1)
+
+    nearer = add_bolt(205, 212, 84)
+    expect appraised(acme) == (212, 2)
+    withdraw(nearer)
+    expect appraised(acme) == (205, 1)
+  })
+}

@@ -460,3 +460,78 @@ test "slips that are undone straight away make no difference to any purchase" (s
     }
   })
 }
+
+test "an order that's canceled still keeps an undone lot from coming back" {
+  with_peas(steps: () => {
+    (slip, lot) = (enter("receipt", 200, 0), buy())
+    expect lot == 3 and report(lot).int_at("pallets") == 2 and undo(slip).status() == 200
+
+    order = scene.add_order(peas, 50, "{date_of(0)}")
+    expect order == 4 and admin().post("/lots/{order}/cancel", "").status() == 200
+    _ = enter("receipt", 200, 0)
+    expect lot_ids() == [1, 3, 4, 5] and admin().post("/lots/2/cancel", "").status() == 404
+    expect outlook(lot) == scene.outlook_json(0, 29, 2_600, is_at_risk: false)
+  })
+}
+
+test "a lot that was undone after an order comes back, though one from before it doesn't" {
+  with_peas(steps: () => {
+    expect undo(enter("receipt", 200, 0)).status() == 200
+    expect scene.add_order(peas, 50, "{date_of(0)}") == 3
+    expect undo(enter("receipt", 200, 0)).status() == 200
+    _ = enter("customer_return", 200, 0)
+    expect lot_ids() == [1, 3, 4] and on_hand() == [90, 0, 200]
+  })
+}
+
+test "movements are paged by their days, and an undo that's sent again under its key is done once" {
+  with_peas(steps: () => {
+    expect undo(enter("sale", 5, 0)).status() == 200
+    _ = (enter("sale", 7, -1), enter("sale", 5, 0))
+
+    var after: Text = ""
+    for id in [1, 2, 4, 3, 5] {
+      page = admin().get("/products/{peas}/movements?limit=1&after={after}")
+      expect page.int_at("items.size") == 1 and page.int_at("items.0.id") == id
+      expect (page.json_at("items.0.undone_on") != "null") == (id == 3)
+      if id != 5 { after = page.text_at("next") }
+    }
+
+    for _ in 0..2 {
+      reply = admin().with_header("idempotency-key", "k").post("/movements/5/undo", "")
+      expect reply.status() == 200
+      expect reply.body == `{"on_hand":83,"awaited":0,"latest_movement_id":4}`
+    }
+
+    expect undo(5).status() == 409 and undo(5).text_at("code") == "already_undone"
+  })
+}
+
+test "a purchase, and its lot after an undone delivery, show just these fields" {
+  with_peas(steps: () => {
+    bolt = scene.notice_body(peas, 212, `"max_pallets":0`)
+    _ = admin().post("/notices", bolt.replace("Acme", "Bolt").replace(":200", ":205"))
+    expect scene.approve(scene.make_plan()).json_at("purchases.0")
+      == `{"lot_id":2,"plan_id":1,"notice_id":1,"pallets":2,"units_per_pallet":100,`
+        + `"unit_price_cents":200,"storage_cents_per_pallet_day":50,"projected_saving_cents":2400,`
+        + `"projected_holding_cents":1400,"projected_sold_out_on":"2027-03-30"}`
+
+    expect undo(enter("receipt", 200, 0, 2)).status() == 200
+    expect admin().get("/products/{peas}/lots").json_at("items.1")
+      == `{"id":2,"product_id":1,"placed_on":"2027-03-01","due_on":"2027-03-11",`
+        + `"rises_on":"2027-03-11","expires_on":null,"units":200,"awaited":200,"canceled":0,`
+        + `"on_hand":0,"sold":0,"written_off":0,"sold_early":0,"sold_expired":0,"pallet_days":0,`
+        + `"counted_on":"2027-03-01"}`
+  })
+}
+
+test "a lot that comes back can only be named in a later batch" {
+  with_peas(steps: () => {
+    expect undo(enter("customer_return", 5, 0)).status() == 200
+    today = "{date_of(0)}"
+    batch = [scene.movement("customer_return", 5, today), scene.movement("write_off", 5, today, 2)]
+    expect scene.record(peas, batch).text_at("code") == "no_such_lot"
+    for each in batch { expect scene.record(peas, [each]).status() == 201 }
+    expect lot_ids() == [1, 2] and on_hand() == [90, 0]
+  })
+}
