@@ -15,9 +15,9 @@ import ./forecast { Offer }
 import ./limits
 import ./lots { Lot }
 import ./notices { Notice }
-import ./orders { NewLot }
 import ./planner { Choice, Line, Refusal }
 import ./plans { Plan }
+import ./stored_lots { NewLot }
 
 pub fn add_routes(edit router: access.Router) {
   router.with(http.Options { cpu: 20s }, group => group.change("POST /plans/:id/approve", approve))
@@ -86,7 +86,7 @@ fn approve(manager: Manager, edit tx: Tx, id: Int) -> Approved {
   }
 
   // The lots and the purchases that are saved are the ones that passed.
-  claim before orders.add_lots(_, _, new) {
+  claim before stored_lots.add_lots(_, _, new) {
     any planner.confirm(choices, _) returned _ {
       new.size == choices.size
         and every at, each in new { is_order_for(each.product_id, each.lot, choices[at]) }
@@ -95,7 +95,7 @@ fn approve(manager: Manager, edit tx: Tx, id: Int) -> Approved {
 
   claim before db.Tx.insert_all<access.Purchases, sql.Everyone, Purchase>(_, _, saved, _) {
     any planner.confirm(choices, _) returned lines {
-      any orders.add_lots(_, _, _) returned stored {
+      any stored_lots.add_lots(_, _, _) returned stored {
         saved.size == choices.size
           and stored.size == choices.size
           and lines.size == choices.size
@@ -119,7 +119,7 @@ fn approve(manager: Manager, edit tx: Tx, id: Int) -> Approved {
   }
 
   // They're saved once, and the reply shows them.
-  claim orders.add_lots.calls.size <= 1
+  claim stored_lots.add_lots.calls.size <= 1
   claim db.Tx.insert_all<access.Purchases, sql.Everyone, Purchase>.calls.size <= 1
   claim if succeeds {
     any db.Tx.insert_all<access.Purchases, sql.Everyone, Purchase>(_, _, saved, _) returned _ {
@@ -139,7 +139,7 @@ fn approve(manager: Manager, edit tx: Tx, id: Int) -> Approved {
   }
 
   new_lots = choices.map(choice => lot_for(choice, today))
-  stored = orders.add_lots(edit tx, access.lots_to_buy(manager), new_lots)
+  stored = stored_lots.add_orders(edit tx, access.lots_to_buy(manager), new_lots)
   purchases = List.filled_by(
     lines.size,
     at => purchase_of(id, stored[at].id, choices[at].prospect.offer, lines[at]),

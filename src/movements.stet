@@ -12,8 +12,8 @@ import ./access { Clerk, Reader }
 import ./amounts { PositiveUnits, UnitsPerPallet }
 import ./calendar
 import ./lots { Counts, Exit, Lot }
-import ./orders { NewLot, StoredLot }
 import ./products
+import ./stored_lots { NewLot, StoredLot }
 
 pub fn add_routes(edit router: access.Router) {
   // A full batch against the most lots that are allowed comes near the usual limit on CPU time,
@@ -168,8 +168,8 @@ fn record_movements(clerk: Clerk, edit tx: Tx, id: Int, new: NewMovements) -> Cr
 
   // Only the undone lots of this queue are all canceled, since the others are open.
   days = new.movements.filter(movement => movement.is_new_stock()).map(movement => movement.day)
-  undone = orders.undone_lots(edit tx, id, days)
-  stored = (orders.open_lots(edit tx, id) + undone).sorted_by(each => each.id)
+  undone = stored_lots.undone_lots(edit tx, id, days)
+  stored = (stored_lots.open_lots(edit tx, id) + undone).sorted_by(each => each.id)
 
   var queue = stored.map(each => each.lot)
   var seen = copy queue, changed = List<List<(Size, Counts?)>>()
@@ -185,7 +185,7 @@ fn record_movements(clerk: Clerk, edit tx: Tx, id: Int, new: NewMovements) -> Cr
   }
 
   arrived = queue[stored.size..].map(lot => NewLot { product_id: id, lot })
-  added = orders.add_lots(edit tx, rows, arrived)
+  added = stored_lots.add_lots(edit tx, rows, arrived)
 
   lot_ids = stored.map(each => each.id) + added.map(each => each.id)
   recorded = List.filled_by(new.movements.size, i => {

@@ -5,8 +5,8 @@ import server/db { Tx }
 import ./access
 import ./appraisals
 import ./lots { Lot }
-import ./orders { StoredLot }
 import ./outlook
+import ./stored_lots { StoredLot }
 
 // A product may have 5,000 open lots, and a request's memory has room for this many such products.
 const products_at_once = 25

@@ -11,10 +11,9 @@ import ./access { Clerk }
 import ./amounts { UnitsPerPallet }
 import ./calendar
 import ./limits
-import ./lots { Counts, Lot }
 import ./movements { LotBefore, Stock }
-import ./orders
 import ./products
+import ./stored_lots { StoredLot }
 
 pub fn add_routes(edit router: access.Router) {
   // One sale may have emptied the most lots that are allowed.
@@ -30,19 +29,6 @@ data Entry is Row {
   lots_before: json.AsText<List<LotBefore>>?,
   undone_by: Int?,
   undone_on: Date?,
-}
-
-// The database only lets a lot grow in a write that changes its `last_undone_id`.
-data LotRow is Row { id: Int, product_id: Int, lot: Lot, is_undone: Bool, last_undone_id: Int? }
-
-fn LotRow.without(self, movement_id: Int, earlier: Counts?) -> LotRow {
-  var lot = copy @lot
-  match earlier {
-    some(counts) => lot.go_back(counts)
-    none => lot = lot.discarded()
-  }
-
-  LotRow { ..self, lot, is_undone: earlier is none, last_undone_id: movement_id }
 }
 
 // Returns the lots that the movement changed, or fails if it can't be undone.
@@ -69,7 +55,7 @@ fn lots_to_restore(edit tx: Tx, entry: Entry) -> List<LotBefore> {
 }
 
 // Only a lot that was bought ahead of a rise counts against the limits.
-fn spaces_taken(rows: [LotRow], per_pallet: UnitsPerPallet) -> Int {
+fn spaces_taken(rows: [StoredLot], per_pallet: UnitsPerPallet) -> Int {
   rows
     .filter(row => row.lot.rises_on is not none)
     .sum(row => (Int(row.lot.awaited) + row.lot.on_hand).ceil_div(per_pallet))
@@ -88,7 +74,7 @@ fn check_spaces(edit tx: Tx, needed: Int) {
 }
 
 // This is one statement, since one for each of thousands of lots would take over a second.
-fn save_all(clerk: Clerk, edit tx: Tx, rows: [LotRow]) {
+fn save_all(clerk: Clerk, edit tx: Tx, rows: [StoredLot]) {
   _ = tx.insert_all(access.lots_for(clerk), rows, on_conflict: """
     (id) do update set awaited = excluded.awaited, canceled = excluded.canceled,
       on_hand = excluded.on_hand, sold = excluded.sold, written_off = excluded.written_off,
@@ -104,7 +90,7 @@ fn undo_movement(clerk: Clerk, edit tx: Tx, id: Int) -> Stock {
   entry = error.found(tx.find<Entry>(access.movements(), id))
   earlier = Map.of(lots_to_restore(edit tx, entry), lot => (lot.id, lot.counts))
   stored =
-    tx.all<LotRow>("select * from {access.lots()} where id = any({earlier.keys()}) order by id")
+    tx.all<StoredLot>("select * from {access.lots()} where id = any({earlier.keys()}) order by id")
 
   restored = stored.map(row => row.without(id, earlier[row.id]))
   per_pallet = products.find(edit tx, entry.product_id).units_per_pallet
@@ -114,6 +100,6 @@ fn undo_movement(clerk: Clerk, edit tx: Tx, id: Int) -> Stock {
   undone = Entry { ..entry, undone_by: clerk.id(), undone_on: calendar.today() }
   tx.save(access.movements_for(clerk), entry, undone)
 
-  open = orders.open_lots(edit tx, entry.product_id).map(each => each.lot)
+  open = stored_lots.open_lots(edit tx, entry.product_id).map(each => each.lot)
   movements.stock_of(edit tx, entry.product_id, open)
 }
