@@ -53,7 +53,6 @@ pub fn Lot.arrived(units: Units, day: Date) -> Lot {
 }
 
 pub fn Lot.is_open(self) -> Bool { @awaited + @on_hand > 0 }
-pub fn Lot.is_all_canceled(self) -> Bool { @canceled == @units }
 pub fn Lot.has_expired(self, day: Date) -> Bool { @expires_on is some(expiry) and day >= expiry }
 pub fn Lot.is_before_rise(self, day: Date) -> Bool { @rises_on is some(rise) and day < rise }
 
@@ -237,15 +236,6 @@ pub fn an_undone_delivery_can_come_again(
   if again.awaited != delivered.awaited + units or day < again.counted_on { return false }
   again.receive(units, day, per_pallet)
   again == delivered
-}
-
-// What's left of a lot whose arrival is undone. It's as if it had been canceled before it came.
-pub fn Lot.discarded(self) -> Lot {
-  claim result.is_all_canceled()
-
-  var lot = Lot.ordered(@units, @placed_on, @due_on)
-  lot.cancel_awaited()
-  lot
 }
 
 // Lots go in the order that they were placed, with two exceptions. One that was bought ahead is

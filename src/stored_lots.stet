@@ -4,6 +4,7 @@ import sql { Row }
 import time { Date }
 import server/db { Tx }
 import ./access { Lots }
+import ./amounts { Units }
 import ./lots { Counts, Lot }
 
 pub data StoredLot {
@@ -102,7 +103,11 @@ pub fn StoredLot.without(self, movement_id: Int, earlier: Counts?) -> StoredLot 
   var lot = copy @lot
   match earlier {
     some(counts) => lot.go_back(counts)
-    none => lot = lot.discarded()
+    none => {
+      // A lot's units have to add up, so they're put down as canceled.
+      lot = Lot.ordered(lot.units, lot.placed_on, lot.due_on)
+      lot.cancel_awaited()
+    }
   }
 
   StoredLot { ..self, lot, is_undone: earlier is none, last_undone_id: movement_id }
@@ -121,6 +126,16 @@ pub fn undone_lots(edit tx: Tx, product_id: Int, days: [Date]) -> List<StoredLot
     """)
 
   undone.sorted_by(each => each.id)
+}
+
+// Whether one of `undone_lots` comes back for new stock of this many units on this day.
+pub fn StoredLot.comes_back_for(self, units: Units, day: Date) -> Bool {
+  @lot.units == units and @lot.placed_on == day
+}
+
+// Returns the row for an open lot that movements have changed, or an undone one that has come back.
+pub fn StoredLot.moved_to(self, lot: Lot) -> StoredLot {
+  StoredLot { ..self, lot, is_undone: false }
 }
 
 fn overtake_undone_lots(edit tx: Tx, rows: WritableLots, orders: [NewLot]) {
