@@ -163,7 +163,7 @@ proofs say that an answer is right if there is one, and a request may still fail
 database, since they can't see what a statement reads or changes.
 - *Demand* (src/demand.stet). From tomorrow on, a day's demand is exactly a seventh of its period's
   week, or the pace if it's in no period.
-- *Appraisals* (src/forecast.stet). A pallet's date is the first by which projected demand covers
+- *Appraisals* (src/appraiser.stet). A pallet's date is the first by which projected demand covers
   all that's held or ordered, the earlier pallets and itself. Orders wait for the day that they can
   sell, and extra pallets wait for their delivery and for the rise. A pallet is found worth buying
   only if that date is before its expiry, and its saving at the later price exceeds the cost

@@ -1,5 +1,5 @@
-// Gathers what the forecast needs to know about a notice, from its product's sales, sales forecast,
-// lots and other notices.
+// Gathers what src/appraiser.stet needs to know about a notice, from its product's demand, lots and
+// other notices.
 import error
 import json { Json }
 import sql { Row }
@@ -10,7 +10,7 @@ import ./access { Reader }
 import ./amounts { Price, StorageRate, UnitsPerPallet }
 import ./calendar
 import ./demand { Demand, Pace, Periods, history_days }
-import ./forecast { Appraisal, Batch, Limit, Offer, Pallet }
+import ./appraiser { Appraisal, Batch, Limit, Offer, Pallet }
 import ./notices { Notice }
 
 pub fn add_routes(edit router: access.Router) {
@@ -27,12 +27,12 @@ pub data Prospect {
   today: Date,
 }
 
-pub fn Prospect.appraise(self) -> Appraisal { forecast.appraise(@offer, @ahead, @demand, @today) }
+pub fn Prospect.appraise(self) -> Appraisal { appraiser.appraise(@offer, @ahead, @demand, @today) }
 
 // How many pallets would be worth buying on the pace alone, so that a manager can see what rests on
 // a buyer's word.
 pub fn Prospect.worthwhile_without_forecast(self) -> Size {
-  forecast.appraise(@offer, @ahead, Demand.steady(@demand.pace), @today).pallets.size
+  appraiser.appraise(@offer, @ahead, Demand.steady(@demand.pace), @today).pallets.size
 }
 
 // What a product's demand and storage are worked out from.

@@ -11,7 +11,7 @@ import ./access { Manager }
 import ./amounts { Price, StorageRate, UnitsPerPallet }
 import ./appraisals
 import ./calendar
-import ./forecast { Offer }
+import ./appraiser { Offer }
 import ./limits
 import ./lots { Lot }
 import ./notices { Notice }
@@ -23,7 +23,7 @@ pub fn add_routes(edit router: access.Router) {
   router.with(http.Options { cpu: 20s }, group => group.change("POST /plans/:id/approve", approve))
 }
 
-// The terms and the forecast on the day of approval. The lot says what became of the units.
+// The terms and the projection on the day of approval. The lot says what became of the units.
 pub data Purchase {
   lot_id: Int,
   plan_id: Int,

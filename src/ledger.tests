@@ -2,7 +2,7 @@
 // one at a time, and storage is added up night by night. Day 0 is the first day of a scene.
 import time { Date }
 import ./demand { Demand, Pace, Period }
-import ./forecast { Batch, Offer, Pallet }
+import ./appraiser { Batch, Offer, Pallet }
 
 pub fn date_of(days: Int) -> Date {
   Date.of(2027, 3, 1)?.plus_days(days) else panic("that's a date")
@@ -278,7 +278,7 @@ pub fn Ledger.later_price(self, notice: Notice) -> Int {
   lowest(notice.new_price, @other_prices(notice))
 }
 
-// The forecast is proved, so this only has to find what it should be given.
+// The appraisal is proved, so this only has to find what it should be given.
 pub fn Ledger.worthwhile(self, notice: Notice) -> List<Pallet> {
   product = @products[notice.product]
   bought = @lots
@@ -302,7 +302,7 @@ pub fn Ledger.worthwhile(self, notice: Notice) -> List<Pallet> {
   })
 
   expected = Demand.of(@pace(notice.product), periods, date_of(@today))
-  forecast.appraise(offer, @stock(notice.product), expected, date_of(@today)).pallets
+  appraiser.appraise(offer, @stock(notice.product), expected, date_of(@today)).pallets
 }
 
 pub fn Ledger.worthwhile_without_forecast(self, notice: Notice) -> Int {

@@ -19,7 +19,7 @@ import ./notices
 import ./orders
 import ./plans
 import ./products
-import ./sales_forecasts
+import ./forecasts
 import ./savings
 import ./undoing
 
@@ -47,7 +47,7 @@ fn add_routes(edit router: access.Router) {
   orders.add_routes(edit router)
   movements.add_routes(edit router)
   undoing.add_routes(edit router)
-  sales_forecasts.add_routes(edit router)
+  forecasts.add_routes(edit router)
   notices.add_routes(edit router)
   appraisals.add_routes(edit router)
   limits.add_routes(edit router)

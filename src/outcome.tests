@@ -1,5 +1,5 @@
 import ./demand { Demand, Pace }
-import ./forecast { Offer }
+import ./appraiser { Offer }
 import ./lots
 
 fn in_days(days: Int) -> Date {
@@ -82,9 +82,9 @@ test "if sales keep their pace, a purchase achieves what was projected" (
     pallets: 5,
   }
 
-  ahead = [forecast.Batch { sells_from: in_days(0), units: on_hand }]
+  ahead = [appraiser.Batch { sells_from: in_days(0), units: on_hand }]
   steady = Demand.steady(Pace { units: daily, days: 1 })
-  pallets = forecast.appraise(offer, ahead, steady, in_days(0)).pallets
+  pallets = appraiser.appraise(offer, ahead, steady, in_days(0)).pallets
   units = pallets.size * per_pallet
   var queue: List<Lot> = [
     Lot.arrived(on_hand, in_days(0)),

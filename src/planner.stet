@@ -3,7 +3,7 @@ import json { Json }
 import sql { Row }
 import time { Date }
 import ./appraisals { Prospect }
-import ./forecast { Limit, have_sold_by, pays_if_sold_on }
+import ./appraiser { Limit, have_sold_by, pays_if_sold_on }
 import ./room { Need, Room, Shortage }
 import ./sharing { Award, Bid, Rivals }
 

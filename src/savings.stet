@@ -15,7 +15,7 @@ import ./calendar
 import ./lots { Lot }
 import ./outcome { Achieved, Terms, Verdict }
 import ./outlook { Outlook }
-import ./outlooks { Endings }
+import ./purchase_endings { Endings }
 
 pub fn add_routes(edit router: access.Router) {
   // Finding the purchases at risk may take the outlooks of them all.
@@ -89,7 +89,7 @@ fn Followed.report(self, endings: Endings, today: Date) -> Report {
 // Adds the endings that these purchases need. One product's are all added together.
 fn add_endings(edit tx: Tx, edit endings: Endings, purchases: [Followed], today: Date) {
   missing = purchases.filter(each => each.lot.is_open() and not endings.has(each.purchase.lot_id))
-  outlooks.play_products(edit tx, edit endings, missing.map(each => each.product_id), today)
+  purchase_endings.play_products(edit tx, edit endings, missing.map(each => each.product_id), today)
 }
 
 data Filter is http.Query { plan_id: Int? = none, product_id: Int? = none }
