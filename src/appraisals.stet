@@ -7,11 +7,12 @@ import time { Date }
 import server/db { Tx }
 import server/verbs { Verbs }
 import ./access { Reader }
-import ./amounts { Price, StorageRate, UnitsPerPallet }
 import ./calendar
-import ./demand { Demand, Pace, Periods, history_days }
+import ./demand { Demand, Pace }
 import ./appraiser { Appraisal, Batch, Limit, Offer, Pallet }
 import ./notices { Notice }
+import ./product_histories
+import ./suppliers
 
 pub fn add_routes(edit router: access.Router) {
   router.query("GET /notices/:id/appraisal", show_appraisal)
@@ -33,39 +34,6 @@ pub fn Prospect.appraise(self) -> Appraisal { appraiser.appraise(@offer, @ahead,
 // a buyer's word.
 pub fn Prospect.worthwhile_without_forecast(self) -> Size {
   appraiser.appraise(@offer, @ahead, Demand.steady(@demand.pace), @today).pallets.size
-}
-
-// What a product's demand and storage are worked out from.
-pub data History {
-  product_id: Int,
-  units_per_pallet: UnitsPerPallet,
-  storage_rate: StorageRate,
-  net_sales: Int,
-  first_moved_on: Date?,
-  periods: json.AsText<Periods>,
-}
-
-pub History is Row
-
-pub fn History.demand(self, today: Date) -> Demand {
-  Demand.of(Pace.of_history(@net_sales, @first_moved_on else today, today), @periods.value, today)
-}
-
-pub fn load_histories(edit tx: Tx, product_ids: [Int], today: Date) -> Map<Int, History> {
-  rows = tx.all<History>("""
-    select product.id as product_id, units_per_pallet, storage_cents_per_pallet_day as storage_rate,
-      coalesce((
-        select sum(trading_day.net_sales) from {access.trading_days()}
-        where trading_day.product_id = product.id
-          and day >= {today}::date - {history_days}::int and day < {today}), 0)::bigint as net_sales,
-      (select min(day) from {access.trading_days()} where trading_day.product_id = product.id)
-        as first_moved_on,
-      coalesce(forecast.periods, '[]') as periods
-    from {access.products()} left join {access.forecasts()} on forecast.product_id = product.id
-    where product.id = any({product_ids})
-    """)
-
-  Map.of(rows, history => (history.product_id, history))
 }
 
 data ProductBatch is Row { product_id: Int, batch: Batch }
@@ -100,45 +68,6 @@ fn load_bought(edit tx: Tx, notice_ids: [Int]) -> Map<Int, Int> {
   Map.of(rows, bought => (bought.notice_id, bought.pallets))
 }
 
-// A notice says what its supplier charges if its rise is within this many days of today. A later
-// one only does if there's nothing nearer to go by.
-const going_price_days = 84
-
-data GoingPrice is Row { product_id: Int, supplier: Text, cents: Price }
-
-// Returns each product's two lowest going prices. They're from different suppliers, so whichever
-// supplier is left out, the lowest of the rest is among them.
-fn load_going_prices(edit tx: Tx, product_ids: [Int], today: Date) -> Map<Int, List<GoingPrice>> {
-  rows = tx.all<GoingPrice>("""
-    select product_id, supplier, cents from (
-      select *, row_number() over (partition by product_id order by cents) as place from (
-        select distinct on (product_id, supplier)
-          product_id, supplier, coalesce(actual_price_cents, new_price_cents) as cents
-        from {access.notices()}
-        where product_id = any({product_ids})
-          and (not is_withdrawn or actual_price_cents is not null)
-          and rises_on >= {today}::date - {going_price_days}::int
-        order by product_id, supplier,
-          case when rises_on > {today}::date + {going_price_days}::int then rises_on end nulls first,
-          rises_on desc, id desc) going) ranked
-    where place <= 2
-    """)
-
-  rows.group_by(price => price.product_id)
-}
-
-fn lowest_of_others(prices: [GoingPrice], supplier: Str) -> Price? {
-  claim every price in prices {
-    price.supplier == supplier or (result is some(lowest) and lowest <= price.cents)
-  }
-
-  claim if result is some(lowest) {
-    any price in prices { price.supplier != supplier and price.cents == lowest }
-  }
-
-  prices.filter(price => price.supplier != supplier).map(price => price.cents).min()
-}
-
 // Returns a prospect for each of `open`, in the same order.
 pub fn load(edit tx: Tx, open: [Notice], today: Date) -> List<Prospect> {
   claim if succeeds {
@@ -157,10 +86,10 @@ pub fn load(edit tx: Tx, open: [Notice], today: Date) -> List<Prospect> {
   }
 
   product_ids = Set.of(open.map(notice => notice.product_id)).keys()
-  histories = load_histories(edit tx, product_ids, today)
+  histories = product_histories.load(edit tx, product_ids, today)
   demands = Map.of(product_ids, id => (id, Frozen.of(histories[id].demand(today))))
   stock = load_stock(edit tx, product_ids, today)
-  going_prices = load_going_prices(edit tx, product_ids, today)
+  going_prices = suppliers.load_going_prices(edit tx, product_ids, today)
   bought = load_bought(edit tx, open.map(notice => notice.id.value))
 
   var prospects = List<Prospect>()
@@ -169,7 +98,7 @@ pub fn load(edit tx: Tx, open: [Notice], today: Date) -> List<Prospect> {
     offer = Offer {
       old_price: notice.old_price_cents,
       new_price: notice.new_price_cents,
-      other_price: lowest_of_others(going_prices[notice.product_id], notice.supplier),
+      other_price: suppliers.lowest_of_others(going_prices[notice.product_id], notice.supplier),
       units_per_pallet: history.units_per_pallet,
       storage_rate: history.storage_rate,
       arrives_on: max(notice.arrives_on, today),

@@ -3,9 +3,9 @@ import tasks
 import time { Date }
 import server/db { Tx }
 import ./access
-import ./appraisals
 import ./lots { Lot }
 import ./outlook
+import ./product_histories
 import ./stored_lots { StoredLot }
 
 // A product may have 5,000 open lots, and a request's memory has room for this many such products.
@@ -17,7 +17,7 @@ pub type Endings = Map<Int, Lot>
 // Adds an ending for each open purchase of these products.
 pub fn play_products(edit tx: Tx, edit endings: Endings, product_ids: [Int], today: Date) {
   for ids in Set.of(product_ids).keys().chunks(products_at_once) {
-    histories = appraisals.load_histories(edit tx, ids, today)
+    histories = product_histories.load(edit tx, ids, today)
     open = tx.all<StoredLot>("""
       select * from {access.lots()} where product_id = any({ids}) and awaited + on_hand > 0
       order by product_id, placed_on, id
