@@ -9,7 +9,7 @@ pub type Lot {
   pub readonly placed_on: Date,
   pub readonly due_on: Date,
 
-  // Only a lot that was bought ahead of a price rise has these.
+  // Only a purchase has these.
   pub readonly rises_on: Date? = none,
   pub readonly expires_on: Date? = none,
 
@@ -51,6 +51,9 @@ pub fn Lot.ordered(
 pub fn Lot.arrived(units: Units, day: Date) -> Lot {
   Lot { placed_on: day, due_on: day, units, awaited: 0, on_hand: units, counted_on: day }
 }
+
+// Whether it was bought ahead of a price rise, by an approval, and so counts against the limits.
+pub fn Lot.is_purchase(self) -> Bool { @rises_on is not none }
 
 pub fn Lot.is_open(self) -> Bool { @awaited + @on_hand > 0 }
 pub fn Lot.has_expired(self, day: Date) -> Bool { @expires_on is some(expiry) and day >= expiry }

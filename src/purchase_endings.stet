@@ -33,7 +33,7 @@ pub fn play_products(edit tx: Tx, edit endings: Endings, product_ids: [Int], tod
       )
 
       for at, stored in queue {
-        if stored.lot.rises_on is not none { endings[stored.id] = played[at].lot }
+        if stored.lot.is_purchase() { endings[stored.id] = played[at].lot }
       }
 
       _ = tasks.yield_now()

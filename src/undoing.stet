@@ -8,7 +8,6 @@ import server/db { Tx }
 import server/http
 import server/verbs { Verbs }
 import ./access { Clerk }
-import ./amounts { UnitsPerPallet }
 import ./calendar
 import ./limits
 import ./movements { LotBefore, Stock }
@@ -54,13 +53,6 @@ fn lots_to_restore(edit tx: Tx, entry: Entry) -> List<LotBefore> {
   kept.value
 }
 
-// Only a lot that was bought ahead of a rise counts against the limits.
-fn spaces_taken(rows: [StoredLot], per_pallet: UnitsPerPallet) -> Int {
-  rows
-    .filter(row => row.lot.rises_on is not none)
-    .sum(row => (Int(row.lot.awaited) + row.lot.on_hand).ceil_div(per_pallet))
-}
-
 // The spaces that a movement freed may have been given away since.
 fn check_spaces(edit tx: Tx, needed: Int) {
   if needed <= 0 { return }
@@ -94,7 +86,9 @@ fn undo_movement(clerk: Clerk, edit tx: Tx, id: Int) -> Stock {
 
   restored = stored.map(row => row.without(id, earlier[row.id]))
   per_pallet = products.find(edit tx, entry.product_id).units_per_pallet
-  check_spaces(edit tx, spaces_taken(restored, per_pallet) - spaces_taken(stored, per_pallet))
+  held_now = stored.sum(row => limits.spaces_held_by(row.lot, per_pallet))
+  held_after = restored.sum(row => limits.spaces_held_by(row.lot, per_pallet))
+  check_spaces(edit tx, held_after - held_now)
 
   save_all(clerk, edit tx, restored)
   undone = Entry { ..entry, undone_by: clerk.id(), undone_on: calendar.today() }
