@@ -5,8 +5,8 @@
 // would be exact, but the drafts could double with each pallet. So of those with the same spaces
 // left and nearly the same gain, it only keeps the cheapest. Each product can then lose a little of
 // the best gain, and all of them together no more than a hundredth.
+import ./bidding { Award, Rivals }
 import ./room { Room }
-import ./sharing { Award, Rivals }
 
 // The time grows with the cube of this, and a draft's picks take up to a bit for each pallet.
 pub const max_pallets = 120

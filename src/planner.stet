@@ -4,8 +4,9 @@ import sql { Row }
 import time { Date }
 import ./appraisals { Prospect }
 import ./appraiser { Limit, have_sold_by, pays_if_sold_on }
+import ./bidding { Award, Bid, Rivals }
 import ./room { Need, Room, Shortage }
-import ./sharing { Award, Bid, Rivals }
+import ./sharing
 
 // What to buy under one notice. `limited_by` says why no more than `worthwhile_pallets` are worth
 // buying. If `pallets` is fewer, the money or the space went to another notice or wasn't there.

@@ -8,17 +8,9 @@
 // A search that's cut short may be far from the best. If there are few enough pallets,
 // src/near_best.stet then gives a second answer, and the better one is taken.
 import random
+import ./bidding { Award, Bid, Rivals }
 import ./near_best
 import ./room { Need, Room }
-
-// `gains` has the gain from each pallet that's worth buying, and never rises.
-pub data Bid { pallet_cost: Int, gains: List<Int> } where 1 <= pallet_cost <= 1 << 56
-
-// The bids for one product. At most one of them wins, since each was appraised without the others.
-pub type Rivals = List<Bid> where it.size >= 1
-
-// `bid` is a position among the product's bids.
-pub data Award { bid: Size, pallets: Size }
 
 // There's an award for each product, which may be of no pallets. `is_best` is false if the search
 // was cut short, so that a better answer may exist.
