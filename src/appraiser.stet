@@ -59,8 +59,9 @@ spec fn demand_covers(demand: Demand, units: Int, first: Int, last: Int) -> Bool
   units * demand.ticks_per_unit() <= demand.through(last) - demand.through(first - 1)
 }
 
-// Whether this many extra pallets will all have sold by the end of `day`. They sell last, so from
-// any day on, there has to be demand for them and for all the stock that's yet to come in.
+// Whether this many extra pallets will all have sold by the end of `day`. Their demand has to come
+// after their delivery, and after the rise. They sell last, so from any day on, there also has to
+// be demand for all the stock that's yet to come in.
 pub spec fn have_sold_by(
   day: Date,
   pallets: Int,
@@ -199,28 +200,8 @@ pub fn appraise(offer: Offer, ahead: [Batch], demand: Demand, today: Date) -> Ap
     if offer.expires_on is some(expiry) { days_between(pallet.sold_out_on, expiry) > 0 }
   }
 
-  // Nobody is left with stock: by a pallet's date, there's been demand for all that's held or
-  // ordered, for the pallets before it, and for the pallet itself.
-  claim every at, pallet in result.pallets {
-    (ahead.sum(batch => batch.units) + (at + 1) * offer.units_per_pallet) * demand.ticks_per_unit()
-      <= demand.through(days_between(today, pallet.sold_out_on))
-  }
-
-  // The demand for these pallets comes after they've been delivered.
-  claim every at, pallet in result.pallets {
-    (at + 1) * offer.units_per_pallet * demand.ticks_per_unit()
-      <= demand.through(days_between(today, pallet.sold_out_on))
-        - demand.through(days_between(today, offer.arrives_on) - 1)
-  }
-
-  // It also comes after the rise, since ordinary buying covers the days until then.
-  claim every at, pallet in result.pallets {
-    (at + 1) * offer.units_per_pallet * demand.ticks_per_unit()
-      <= demand.through(days_between(today, pallet.sold_out_on))
-        - demand.through(days_between(today, offer.rises_on) - 1)
-  }
-
-  // A pallet's date is the first by which it can have sold, once each order has come in and sold.
+  // Nobody is left with stock: a pallet's date is the first by which there's been demand for all
+  // that's held or ordered, for the pallets before it, and for the pallet itself.
   claim every at, pallet in result.pallets {
     have_sold_by(pallet.sold_out_on, at + 1, offer, ahead, demand, today)
   }
@@ -262,12 +243,6 @@ pub fn appraise(offer: Offer, ahead: [Batch], demand: Demand, today: Date) -> Ap
       demand.through(days_between(today, pallet.sold_out_on) - 1)
         < start + (at + 1) * offer.units_per_pallet * demand.ticks_per_unit()
         <= demand.through(days_between(today, pallet.sold_out_on))
-    }
-
-    invariant every at, pallet in pallets {
-      (at + 1) * offer.units_per_pallet * demand.ticks_per_unit()
-        <= demand.through(days_between(today, pallet.sold_out_on))
-          - demand.through(days_between(today, offer.arrives_on) - 1)
     }
 
     tick = start + ticks_to_sell(count * offer.units_per_pallet, demand)

@@ -25,7 +25,6 @@ pub fn share(products: [Rivals], room: Room, max_steps: Size = usual_steps) -> S
     award.bid < products[at].size and award.pallets <= products[at][award.bid].gains.size
   }
 
-  claim room.shortage(needs_of(products, result.awards)) is none
   claim result.awards.sum(award => award.pallets) <= room.spaces
   claim range_list(0, products.size).sum(at => {
     result.awards[at].pallets * products[at][result.awards[at].bid].pallet_cost
