@@ -138,7 +138,7 @@ test "a request that's still being sent when its account is disabled is refused"
     ann = scene.add_account("ann", "manager").with_slow_body(2s)
     _ = (scene.add_notice(scene.add_steady_seller("peas"), 220), scene.set_limits(80_000, 4))
     _ = scene.make_plan()
-    sale = scene.movement("sale", 1, "2027-03-01")
+    sale = scene.movement("sale", 1, 0)
     (method, path, body): (Text, Text, Text) = each(
       ("POST", "/plans/1/approve", `{  }`),
       ("POST", "/plans", `{  }`),
@@ -162,7 +162,7 @@ test "a request that's still being sent when its account is disabled is refused"
 test "a slow request is still served if its account stays enabled" {
   with_server(() => {
     cy = scene.add_account("cy", "clerk").with_slow_body(20s)
-    receipt = scene.movement("receipt", 1, "2027-03-01")
+    receipt = scene.movement("receipt", 1, 0)
     body = "\{\"movements\":[{receipt}]{" ".repeat(each(0, 100_000))}}"
     expect cy.post("/products/{scene.add_product("peas")}/movements", body).status() == 201
   })
@@ -170,7 +170,7 @@ test "a slow request is still served if its account stays enabled" {
 
 // Every route that writes, with the lowest role that may call it and a body that it would save.
 fn all_writes() -> List<(Text, Text, Text, Text)> {
-  sale = scene.movement("sale", 1, "2027-03-01")
+  sale = scene.movement("sale", 1, 0)
   [
     ("clerk", "POST", "/products/1/movements", "\{\"movements\":[{sale}]}"),
     ("clerk", "POST", "/movements/2/undo", ""),
@@ -202,7 +202,7 @@ test "no write is saved once the end of its token has been answered" {
   with_server(() => {
     (ending, (role, method, path, body)) = (each("token", "disable"), each(all_writes()))
     (peas, _) = (scene.add_steady_seller("peas"), scene.add_account("cy", "clerk"))
-    _ = (scene.add_order(peas, 1, "2027-03-02"), scene.add_notice(peas, 220))
+    _ = (scene.add_order(peas, 1, 1), scene.add_notice(peas, 220))
     scene.withdraw(scene.add_notice(peas, 230))
     _ = (scene.set_limits(80_000, 4), scene.make_plan())
 
@@ -241,7 +241,7 @@ test "a token that a manager handed out outlasts the manager's own" {
     (peas, ann) = (scene.add_steady_seller("peas"), scene.add_account("ann", "manager"))
     id = ann.post("/accounts", `{"name":"cy","role":"clerk"}`).int_at("id")
     cy = sign_in_to(ann, id)
-    sale = "\{\"movements\":[{scene.movement("sale", 1, "2027-03-01")}]}"
+    sale = "\{\"movements\":[{scene.movement("sale", 1, 0)}]}"
     for ending in ["token", "disable"] {
       expect admin().post("/accounts/2/{ending}", "").status() < 300
       expect ann.get("/limits").status() == 401

@@ -1,5 +1,6 @@
 import keys { KeyChecks }
 import server/scenarios { Reply, day, move_clock }
+import ./days { day_of }
 import ./scene { add_notice, add_steady_seller, admin, movement, record, with_server }
 
 with scenarios
@@ -21,13 +22,13 @@ test "stock that's held or ordered sells first" {
     expect appraisal_of(notice).json_at("pallets.0")
       == `{"sold_out_on":"2027-03-20","days_held":9,"saving_cents":2000,"holding_cents":450}`
 
-    _ = record(peas, [movement("receipt", 50, "2027-03-01")])
+    _ = record(peas, [movement("receipt", 50, 0)])
     expect days_held(notice) == [14, 24, 34]
 
-    order = scene.add_order(peas, 100, "2027-03-21")
+    order = scene.add_order(peas, 100, 20)
     expect days_held(notice) == [29, 39] and appraisal_of(notice).int_at("units_ahead") == 240
 
-    _ = record(peas, [movement("receipt", 50, "2027-03-01", order)])
+    _ = record(peas, [movement("receipt", 50, 0, order)])
     expect days_held(notice) == [24, 34]
 
     _ = admin().post("/lots/{order}/cancel", "")
@@ -39,13 +40,13 @@ test "the pace is sales less returns, in the twelve weeks before today" {
   with_server(() => {
     peas = scene.add_product("peas")
     _ = record(peas, [
-      movement("receipt", 10_000, "2026-01-01"),
-      movement("sale", 4_000, "2026-12-06"),
-      movement("sale", 100, "2026-12-07"),
-      movement("write_off", 2_000, "2027-01-01"),
-      movement("customer_return", 3, "2027-01-02"),
-      movement("sale", 20, "2027-02-28"),
-      movement("sale", 1_000, "2027-03-01"),
+      movement("receipt", 10_000, -424),
+      movement("sale", 4_000, -85),
+      movement("sale", 100, -84),
+      movement("write_off", 2_000, -59),
+      movement("customer_return", 3, -58),
+      movement("sale", 20, -1),
+      movement("sale", 1_000, 0),
     ])
 
     expect appraisal_of(add_notice(peas, 220)).json_at("pace") == `{"units":117,"days":84}`
@@ -55,8 +56,8 @@ test "the pace is sales less returns, in the twelve weeks before today" {
 test "a new product's pace doesn't depend on the age or the sales of the others" {
   with_server(() => {
     (peas, beans) = (scene.add_product("peas"), scene.add_product("beans"))
-    _ = record(peas, [movement("receipt", 900, "2026-01-01"), movement("sale", 840, "2027-02-01")])
-    _ = record(beans, [movement("receipt", 400, "2027-01-20"), movement("sale", 400, "2027-02-01")])
+    _ = record(peas, [movement("receipt", 900, -424), movement("sale", 840, -28)])
+    _ = record(beans, [movement("receipt", 400, -40), movement("sale", 400, -28)])
     expect appraisal_of(add_notice(peas, 220)).json_at("pace") == `{"units":840,"days":84}`
     expect appraisal_of(add_notice(beans, 220)).json_at("pace") == `{"units":400,"days":40}`
   })
@@ -107,9 +108,9 @@ test "dates at the ends of the calendar are appraised like any other" {
     }
 
     notice = add_notice(peas, 220)
-    _ = scene.add_order(peas, 10, "0001-01-01")
+    _ = scene.add_order(peas, 10, day_of(1, 1, 1))
     expect days_held(notice) == [10, 20, 30]
-    _ = scene.add_order(peas, 10, "9999-12-31")
+    _ = scene.add_order(peas, 10, day_of(9999, 12, 31))
     expect appraisal_of(notice).text_at("limited_by") == "would_not_sell"
   })
 }

@@ -1,8 +1,5 @@
+import ./days { date_of }
 import ./demand { Period }
-
-fn in_days(days: Int) -> Date {
-  Date.of(2027, 3, 1)?.plus_days(days) else panic("that's a date")
-}
 
 const ten_a_day = Pace { units: 840, days: 84 }
 
@@ -14,17 +11,17 @@ fn peas() -> Offer {
     other_price: none,
     units_per_pallet: 100,
     storage_rate: 50,
-    arrives_on: in_days(10),
-    rises_on: in_days(10),
+    arrives_on: date_of(10),
+    rises_on: date_of(10),
     expires_on: none,
     pallets: 1_000,
   }
 }
 
-fn held(units: Size, from_day: Int = 0) -> Batch { Batch { sells_from: in_days(from_day), units } }
+fn held(units: Size, from_day: Int = 0) -> Batch { Batch { sells_from: date_of(from_day), units } }
 
 fn days_held(offer: Offer, ahead: [Batch], pace: Pace = ten_a_day) -> (List<Int>, Limit) {
-  appraisal = appraise(offer, ahead, Demand.steady(pace), in_days(0))
+  appraisal = appraise(offer, ahead, Demand.steady(pace), date_of(0))
   (appraisal.pallets.map(pallet => pallet.days_held), appraisal.limited_by)
 }
 
@@ -34,8 +31,8 @@ test "a pallet that only breaks even isn't bought" {
 }
 
 test "a pallet that would sell out on the day it expires isn't bought" {
-  expect days_held(Offer { ..peas(), expires_on: in_days(30) }, []) == ([9, 19], :would_expire)
-  expect days_held(Offer { ..peas(), expires_on: in_days(29) }, []) == ([9], :would_expire)
+  expect days_held(Offer { ..peas(), expires_on: date_of(30) }, []) == ([9, 19], :would_expire)
+  expect days_held(Offer { ..peas(), expires_on: date_of(29) }, []) == ([9], :would_expire)
 }
 
 test "an order that's still to come sells first, from the day it's due" {
@@ -48,7 +45,7 @@ test "an order with nothing left to come holds nothing up" {
 }
 
 test "an early delivery is stored until the rise" {
-  expect days_held(Offer { ..peas(), arrives_on: in_days(0), pallets: 2 }, [])
+  expect days_held(Offer { ..peas(), arrives_on: date_of(0), pallets: 2 }, [])
     == ([19, 29], :no_more_offered)
 }
 
@@ -67,15 +64,15 @@ fn sell_day_by_day(offer: Offer, ahead: [Batch], pace: Pace, periods: [Period]) 
   var emptied = List<Date>(), extra_sold = 0, day = 0
   while emptied.size < offer.pallets {
     day += 1
-    period = periods.first_where(each => each.first_day <= in_days(day) <= each.last_day)
+    period = periods.first_where(each => each.first_day <= date_of(day) <= each.last_day)
     wanted = if period is some(found) { found.units_per_week * pace.days } else { 7 * pace.units }
     for _ in 0..wanted {
-      if left.find_where(batch => batch.units > 0 and batch.sells_from <= in_days(day)) is some(i) {
+      if left.find_where(batch => batch.units > 0 and batch.sells_from <= date_of(day)) is some(i) {
         left[i].units -= 1
       } else if left.all(batch => batch.units == 0)
-          and in_days(day) >= max(offer.arrives_on, offer.rises_on) {
+          and date_of(day) >= max(offer.arrives_on, offer.rises_on) {
         extra_sold += 1
-        if extra_sold % (offer.units_per_pallet * parts) == 0 { emptied.push(in_days(day)) }
+        if extra_sold % (offer.units_per_pallet * parts) == 0 { emptied.push(date_of(day)) }
       }
     }
   }
@@ -97,9 +94,9 @@ test "it picks exactly the pallets that pay when stock is sold a day at a time" 
     other_price: none,
     units_per_pallet: per_pallet,
     storage_rate: 2,
-    arrives_on: in_days(2 * days.0),
-    rises_on: in_days(2 * days.1),
-    expires_on: days.2.map(day => in_days(20 + 4 * day)),
+    arrives_on: date_of(2 * days.0),
+    rises_on: date_of(2 * days.1),
+    expires_on: days.2.map(day => date_of(20 + 4 * day)),
     pallets: 6,
   }
 
@@ -109,7 +106,7 @@ test "it picks exactly the pallets that pay when stock is sold a day at a time" 
   for (gap, length, weekly) in weeks[..each(0, 3)] {
     (first, last) = (free_from + gap / 2, free_from + gap / 2 + length - 1)
     units_per_week = 5 * (weekly - 1)
-    periods.push(Period { first_day: in_days(first), last_day: in_days(last), units_per_week })
+    periods.push(Period { first_day: date_of(first), last_day: date_of(last), units_per_week })
     free_from = last + 1
   }
 
@@ -118,6 +115,6 @@ test "it picks exactly the pallets that pay when stock is sold a day at a time" 
     is_fresh and 3 * rise * per_pallet > 2 * days_between(offer.arrives_on, day)
   })
 
-  appraisal = appraise(offer, ahead, Demand.of(selling, periods, in_days(0)), in_days(0))
+  appraisal = appraise(offer, ahead, Demand.of(selling, periods, date_of(0)), date_of(0))
   expect appraisal.pallets.map(each => each.sold_out_on) == paying
 }

@@ -43,7 +43,7 @@ test "a plan is judged again when it's approved" {
     expect scene.approve(plan).text_at("code") == "no_space"
     _ = set_limits(80_000, 4)
 
-    order = scene.add_order(peas, 1, "2027-03-02")
+    order = scene.add_order(peas, 1, 1)
     expect scene.approve(plan).text_at("code") == "not_worthwhile"
     _ = admin().post("/lots/{order}/cancel", "")
 
@@ -71,7 +71,7 @@ test "what's been bought counts as stock ahead, and against the supplier's limit
     expect appraisal.int_at("pallets.size") == 1 and appraisal.int_at("pallets.0.days_held") == 29
 
     // An early delivery still waits for the rise.
-    _ = record(peas, [movement("receipt", 200, "2027-03-01", lot)])
+    _ = record(peas, [movement("receipt", 200, 0, lot)])
     expect admin().get("/notices/{limited}/appraisal").body == appraisal.body
   })
 }
@@ -82,9 +82,7 @@ test "canceled pallets can be bought again, but not one that was partly delivere
     (limited, _) = (add_notice(peas, 300, `"max_pallets":3`), set_limits(1_000_000, 100))
     lot = scene.approve(make_plan()).int_at("purchases.0.lot_id")
     (delivered, still_offered) = each((0, 3), (1, 2), (100, 2), (101, 1), (300, 0))
-    if delivered > 0 {
-      _ = record(peas, [movement("receipt", delivered, "2027-03-01", lot)])
-    }
+    if delivered > 0 { _ = record(peas, [movement("receipt", delivered, 0, lot)]) }
 
     expect admin().get("/notices/{limited}/appraisal").int_at("pallets.size") == 0
 
@@ -104,12 +102,9 @@ test "a space is free once its pallet is empty, and money only comes back by can
     expect set_limits(80_000, 3).text_at("code") == "already_committed"
 
     move_clock(day * 10)
-    _ = record(peas, [
-      movement("receipt", 250, "2027-03-11", lot),
-      movement("sale", 189, "2027-03-11"),
-    ])
+    _ = record(peas, [movement("receipt", 250, 10, lot), movement("sale", 189, 10)])
     expect in_use() == (80_000, 4)
-    _ = record(peas, [movement("sale", 1, "2027-03-11")])
+    _ = record(peas, [movement("sale", 1, 10)])
     expect in_use() == (80_000, 3)
     _ = admin().post("/lots/{lot}/cancel", "")
     expect in_use() == (50_000, 2)

@@ -134,10 +134,7 @@ test "the database refuses an undo that would take purchases over the pallet spa
   with_server(() => {
     _ = (add_notice(add_steady_seller("peas"), 220), set_limits(20_000, 1))
     lot = scene.approve(make_plan()).int_at("purchases.0.lot_id")
-    _ = scene.record(
-      1,
-      ["receipt", "sale"].map(kind => scene.movement(kind, 100, "2027-03-01", lot)),
-    )
+    _ = scene.record(1, ["receipt", "sale"].map(kind => scene.movement(kind, 100, 0, lot)))
     refill: Statement =
       "update lot set on_hand = 100, sold = 0, sold_early = 0, last_undone_id = 4 where id = {lot}"
 
@@ -152,9 +149,9 @@ test "a day counts in the pace until the last of its movements is undone" {
   with_server(() => {
     path = "/notices/{add_notice(scene.add_product("peas"), 220)}/appraisal"
     _ = scene.record(1, [
-      scene.movement("receipt", 90, "2027-01-20"),
-      scene.movement("sale", 30, "2027-01-20"),
-      scene.movement("customer_return", 7, "2027-01-20"),
+      scene.movement("receipt", 90, -40),
+      scene.movement("sale", 30, -40),
+      scene.movement("customer_return", 7, -40),
     ])
 
     for (id, units, days) in [(3, 30, 40), (2, 0, 40), (1, 0, 28)] {
@@ -176,7 +173,7 @@ test "movements from before there were daily totals still count in the pace" {
 
   // The server runs create_trading_day, and any later steps, as it starts.
   test_db.run(program.main, Migrations.steps[..19], inserts: [old_rows], () => {
-    _ = scene.record(1, [scene.movement("customer_return", 3, "2027-02-28")])
+    _ = scene.record(1, [scene.movement("customer_return", 3, -1)])
     appraisal = scene.admin().get("/notices/{add_notice(1, 220)}/appraisal")
     expect appraisal.json_at("pace") == `{"units":390,"days":40}`
   })
@@ -274,7 +271,7 @@ test "a lot that an earlier build undid comes back, unless an order was made sin
   )
 
   test_db.run(program.main, Migrations.steps[..39], inserts: old_rows, () => {
-    expect scene.record(1, [scene.movement("receipt", 200, "2027-02-28")]).status() == 201
+    expect scene.record(1, [scene.movement("receipt", 200, -1)]).status() == 201
     expect (scene.admin().get("/products/1/lots").int_at("items.0.id") == 91) == comes_back
   })
 }

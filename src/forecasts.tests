@@ -1,7 +1,7 @@
 import keys { KeyChecks }
 import tasks
 import server/scenarios { Reply, day, kill, move_clock, start }
-import ./ledger { date_of }
+import ./days { date_of }
 import ./scene {
   add_account, add_notice, add_steady_seller, admin, approve, forecast_body, make_plan,
   set_forecast, set_limits, with_server,
@@ -124,7 +124,7 @@ test "a plan's line keeps the number that would have been worth buying without t
     expect made.int_at("lines.0.worthwhile_without_forecast") == 4
 
     set_forecast(peas, [])
-    _ = scene.add_order(peas, 100, "2027-03-02")
+    _ = scene.add_order(peas, 100, 1)
     expect admin().get("/plans/1").body == made.body
     expect admin().post("/plans", "").int_at("lines.0.worthwhile_without_forecast") == 3
   })

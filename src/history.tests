@@ -3,7 +3,8 @@ import json
 import keys { KeyChecks }
 import random { Rng }
 import server/scenarios { Reply, day, move_clock }
-import ./ledger { Kind, Ledger, Line, Lot, Movement, Notice, Plan, Product, date_of }
+import ./days { date_of }
+import ./ledger { Kind, Ledger, Line, Lot, Movement, Notice, Plan, Product }
 import ./scene { admin, with_server }
 
 with scenarios
@@ -51,7 +52,7 @@ fn set_forecast(edit books: Ledger, product: Size, edit rng: Rng) {
 
 fn move(edit books: Ledger, movement: Movement) {
   Movement { product, kind, units, day: when, lot } = movement
-  sent = scene.movement(kind.name, units, "{date_of(when)}", lot.map(at => id_of(at)))
+  sent = scene.movement(kind.name, units, when, lot.map(at => id_of(at)))
   refusal = books.refusal_of(movement)
   reply = scene.record(books.products[product].id, [sent])
   expect code_of(reply) == refusal
@@ -91,7 +92,7 @@ fn undo_and_enter_again(edit books: Ledger, product: Size, count: Int) {
 }
 
 fn order(edit books: Ledger, product: Size, units: Int, due_on: Int) {
-  id = scene.add_order(books.products[product].id, units, "{date_of(due_on)}")
+  id = scene.add_order(books.products[product].id, units, due_on)
   expect id == id_of(books.lots.size)
   books.lots.push(Lot { product, placed_on: books.today, due_on, units })
 }

@@ -1,12 +1,8 @@
 // A slow, plain account of a wholesaler's stock and purchases, written from NOTES.md. Units leave
 // one at a time, and storage is added up night by night. Day 0 is the first day of a scene.
-import time { Date }
-import ./demand { Demand, Pace, Period }
 import ./appraiser { Batch, Offer, Pallet }
-
-pub fn date_of(days: Int) -> Date {
-  Date.of(2027, 3, 1)?.plus_days(days) else panic("that's a date")
-}
+import ./days { date_of }
+import ./demand { Demand, Pace, Period }
 
 pub type Kind = receipt | customer_return | sale | write_off
 

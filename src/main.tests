@@ -31,8 +31,8 @@ fn set_up_team(name: Str) -> Customer {
   // The plan may also buy under the other team's notice, which comes first.
   approved = scene.approve(scene.make_plan())
   lot = approved.int_at("purchases.{approved.int_at("purchases.size") - 1}.lot_id")
-  _ = scene.record(product, [scene.movement("receipt", 100, "2027-03-01", lot)])
-  _ = scene.add_order(product, 10, "2027-03-05")
+  _ = scene.record(product, [scene.movement("receipt", 100, 0, lot)])
+  _ = scene.add_order(product, 10, 4)
   _ = buyer.patch("/products/{product}", `{"storage_cents_per_pallet_day":40}`)
 
   // The access test makes and approves plans on its way to other routes, and needs each to buy

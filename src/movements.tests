@@ -7,7 +7,7 @@ import ./scene { admin, movement, record, with_server }
 with scenarios
 with Keys, KeyChecks = scene.fake_keys()
 
-const today: Str = "2027-03-01"
+const today = 0
 
 fn on_hand(product: Int) -> List<Int> {
   reply = admin().get("/products/{product}/lots")
@@ -19,8 +19,8 @@ test "sales take the oldest units, unless they name a lot" {
     peas = scene.add_product("peas")
     order = scene.add_order(peas, 200, today)
     reply = record(peas, [
-      movement("receipt", 100, "2027-02-01"),
-      movement("sale", 30, "2027-02-02"),
+      movement("receipt", 100, -28),
+      movement("sale", 30, -27),
       movement("receipt", 150, today, order),
       movement("customer_return", 5, today),
       movement("sale", 80, today),
@@ -70,22 +70,22 @@ test "one bad movement refuses its whole batch" {
   with_server(() => {
     (peas, beans) = (scene.add_product("peas"), scene.add_product("beans"))
     (order, other) = (scene.add_order(peas, 50, today), scene.add_order(beans, 50, today))
-    _ = record(peas, [movement("receipt", 10, "2027-02-10")])
+    _ = record(peas, [movement("receipt", 10, -19)])
 
-    sale = movement("sale", 1, "2027-02-20")
+    sale = movement("sale", 1, -9)
     for (bad, code) in [
       (movement("sale", 10, today), "not_enough_stock"),
       (movement("sale", 1, today, order), "not_enough_stock"),
-      (movement("sale", 1, "2027-02-19"), "out_of_order"),
+      (movement("sale", 1, -10), "out_of_order"),
       (movement("receipt", 51, today, order), "not_awaited"),
-      (movement("receipt", 1, "2027-02-28", order), "not_awaited"),
+      (movement("receipt", 1, -1, order), "not_awaited"),
       (movement("receipt", 1, today, other), "no_such_lot"),
     ] {
       expect record(peas, [sale, bad]).text_at("code") == code
     }
 
-    expect record(peas, [movement("sale", 1, "2027-02-09")]).text_at("code") == "out_of_order"
-    expect record(peas, [sale, movement("sale", 1, "2027-03-02")]).status() == 400
+    expect record(peas, [movement("sale", 1, -20)]).text_at("code") == "out_of_order"
+    expect record(peas, [sale, movement("sale", 1, 1)]).status() == 400
     expect record(peas, [sale, movement("customer_return", 1, today, order)]).status() == 400
     expect on_hand(peas) == [0, 10]
     expect admin().get("/products/{peas}/movements").int_at("items.size") == 1

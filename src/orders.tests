@@ -8,7 +8,7 @@ with Keys, KeyChecks = scene.fake_keys()
 test "an order is awaited until a buyer cancels it" {
   with_server(() => {
     (peas, beans) = (scene.add_product("peas"), scene.add_product("beans"))
-    order = scene.add_order(peas, 250, "2027-03-08")
+    order = scene.add_order(peas, 250, 7)
     expect admin().get("/products/{peas}/lots").int_at("items.0.awaited") == 250
     expect admin().get("/products/{beans}/lots").int_at("items.size") == 0
 

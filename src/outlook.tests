@@ -1,21 +1,18 @@
+import ./days { date_of }
 import ./demand { Pace }
-
-fn in_days(days: Int) -> Date {
-  Date.of(2027, 3, 1)?.plus_days(days) else panic("that's a date")
-}
 
 const terms = Terms { price_paid: 200, announced_price: 220, units_per_pallet: 10, storage_rate: 1 }
 
 fn bought(units: Int, due_on: Int, rises_on: Int = 1, expires_on: Int? = none) -> Lot {
-  Lot.ordered(units, in_days(0), in_days(due_on), in_days(rises_on), expires_on.map(in_days))
+  Lot.ordered(units, date_of(0), date_of(due_on), date_of(rises_on), expires_on.map(date_of))
 }
 
 // Each lot's unsold units, the day that it sells out, and its net saving.
 fn outlooks(queue: [Lot], units: Size, days: Int = 1) -> List<(Int, Int?, Int)> {
-  endings = play(queue, Demand.steady(Pace { units, days }), 10, in_days(0))
+  endings = play(queue, Demand.steady(Pace { units, days }), 10, date_of(0))
   List.filled_by(queue.size, at => {
-    outlook = Outlook.of(queue[at], endings[at].lot, terms, in_days(0))
-    sold_out_on = outlook.sold_out_on.map(day => days_between(in_days(0), day))
+    outlook = Outlook.of(queue[at], endings[at].lot, terms, date_of(0))
+    sold_out_on = outlook.sold_out_on.map(day => days_between(date_of(0), day))
     (outlook.units_unsold, sold_out_on, outlook.net_cents)
   })
 }
@@ -54,11 +51,11 @@ test "a purchase is at risk if it only breaks even, or leaves a unit" {
     (bought(10, 1, rises_on: 201), true),
     (bought(11, 730), true),
   ] {
-    ending = play([lot], Demand.steady(Pace { units: 10, days: 1 }), 10, in_days(0))[0].lot
-    expect Outlook.of(lot, ending, terms, in_days(0)).is_at_risk == is_at_risk
+    ending = play([lot], Demand.steady(Pace { units: 10, days: 1 }), 10, date_of(0))[0].lot
+    expect Outlook.of(lot, ending, terms, date_of(0)).is_at_risk == is_at_risk
   }
 }
 
 test "a lot that was moved by a server whose clock is ahead is played from that day" {
-  expect outlooks([Lot.arrived(10, in_days(3))], 5) == [(0, 4, 199)]
+  expect outlooks([Lot.arrived(10, date_of(3))], 5) == [(0, 4, 199)]
 }

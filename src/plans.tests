@@ -98,8 +98,8 @@ fn add_offer(sku: Str, old_price: Int, new_price: Int, max_pallets: Int) {
   product = scene.add_product(sku)
   _ = admin().patch("/products/{product}", `{"storage_cents_per_pallet_day":10}`)
   _ = scene.record(product, [
-    scene.movement("receipt", 2_800, "2027-02-01"),
-    scene.movement("sale", 2_800, "2027-02-28"),
+    scene.movement("receipt", 2_800, -28),
+    scene.movement("sale", 2_800, -1),
   ])
 
   body = json.object()

@@ -1,7 +1,7 @@
 import json
 import keys { KeyChecks }
 import server/scenarios { day, move_clock }
-import ./ledger { date_of }
+import ./days { date_of }
 import ./scene {
   add_notice, add_steady_seller, admin, approve, make_plan, movement, record, set_forecast,
   set_limits, with_server,
@@ -95,9 +95,9 @@ test "an outlook counts what has been achieved, and ends when the goods have gon
     lot = buy(peas, 1, expires_on: 25)
     move_clock(day * 20)
     _ = record(peas, [
-      movement("sale", 90, "{date_of(9)}"),
-      movement("receipt", 100, "{date_of(10)}", lot),
-      movement("sale", 14, "{date_of(19)}"),
+      movement("sale", 90, 9),
+      movement("receipt", 100, 10, lot),
+      movement("sale", 14, 19),
     ])
 
     expect_outlook(lot, 54, none, -10_630, is_at_risk: true)
@@ -108,7 +108,7 @@ test "an outlook counts what has been achieved, and ends when the goods have gon
 
     move_clock(day * 6)
     expect_outlook(lot, 86, none, -17_770, is_at_risk: true)
-    _ = record(peas, [movement("write_off", 86, "{date_of(26)}")])
+    _ = record(peas, [movement("write_off", 86, 26)])
     expect admin().get("/purchases/{lot}").json_at("outlook") == "null"
     expect pages_at_risk() == [[]]
   })
@@ -118,10 +118,7 @@ test "stock that was entered late sells ahead of a purchase, if it's dated befor
   with_server(() => {
     peas = add_steady_seller("peas")
     lot = buy(peas, 1)
-    _ = record(peas, [
-      movement("receipt", 50, "{date_of(-1)}"),
-      movement("receipt", 500, "{date_of(0)}"),
-    ])
+    _ = record(peas, [movement("receipt", 50, -1), movement("receipt", 500, 0)])
 
     expect_outlook(lot, 0, 24, 1_300, is_at_risk: false)
   })
@@ -152,7 +149,7 @@ test "pallets that are canceled and bought again are projected twice, and take t
     peas = add_steady_seller("peas")
     _ = (add_notice(peas, 220), set_limits(100_000, 10))
     first = approve(make_plan()).int_at("purchases.0.lot_id")
-    _ = record(peas, [movement("receipt", 100, "{date_of(0)}", first)])
+    _ = record(peas, [movement("receipt", 100, 0, first)])
     _ = admin().post("/lots/{first}/cancel", "")
 
     second = approve(make_plan()).int_at("purchases.0.lot_id")

@@ -20,16 +20,16 @@ test "a purchase is followed out the door, behind older stock and ahead of newer
     _ = admin().patch("/products/{peas}", `{"storage_cents_per_pallet_day":999}`)
     move_clock(day * 15)
     _ = record(peas, [
-      movement("receipt", 200, "2027-03-11", lot),
-      movement("receipt", 500, "2027-03-12"),
-      movement("sale", 190, "2027-03-14"),
+      movement("receipt", 200, 10, lot),
+      movement("receipt", 500, 11),
+      movement("sale", 190, 13),
     ])
 
     expect admin().get(path).text_at("verdict") == "still_open"
     expect admin().get(path).json_at("achieved")
       == `{"saving_cents":2000,"holding_cents":400,"loss_cents":0,"net_cents":1600}`
 
-    _ = record(peas, [movement("sale", 300, "2027-03-16")])
+    _ = record(peas, [movement("sale", 300, 15)])
     move_clock(day * 30)
     expect admin().get(path).text_at("verdict") == "paid"
     expect admin().get(path).int_at("achieved.net_cents") == 3_600
@@ -48,10 +48,7 @@ test "a purchase that's still on hand when it expires is reported as a loss" {
     lot = approve(make_plan()).int_at("purchases.0.lot_id")
 
     move_clock(day * 23)
-    _ = record(peas, [
-      movement("receipt", 100, "2027-03-11", lot),
-      movement("sale", 120, "2027-03-20"),
-    ])
+    _ = record(peas, [movement("receipt", 100, 10, lot), movement("sale", 120, 19)])
     expect admin().get("/purchases/{lot}").int_at("achieved.loss_cents") == 0
 
     move_clock(day)
@@ -59,7 +56,7 @@ test "a purchase that's still on hand when it expires is reported as a loss" {
     expect admin().get("/purchases/{lot}").json_at("achieved") == expired
     expect admin().get("/savings").json_at("still_open.achieved") == expired
 
-    _ = record(peas, [movement("write_off", 70, "2027-03-25")])
+    _ = record(peas, [movement("write_off", 70, 24)])
     expect admin().get("/purchases/{lot}").text_at("verdict") == "did_not_pay"
     expect admin().get("/savings").json_at("finished.achieved") == expired
   })
@@ -74,13 +71,13 @@ test "goods that are sold once they've expired are still a loss, going by the sa
 
     move_clock(day * 26)
     _ = record(peas, [
-      movement("sale", 90, "2027-03-10"),
-      movement("receipt", 100, "2027-03-11", lot),
-      movement("sale", 40, "2027-03-25"),
+      movement("sale", 90, 9),
+      movement("receipt", 100, 10, lot),
+      movement("sale", 40, 24),
     ])
 
     (is_late, named) = (each(true, false), each(some(lot), none))
-    last_sale = movement("sale", 60, if is_late { "2027-03-26" } else { "2027-03-25" }, named)
+    last_sale = movement("sale", 60, if is_late { 25 } else { 24 }, named)
     expect record(peas, [last_sale]).status() == 201
 
     report = admin().get("/purchases/{lot}")
@@ -106,9 +103,9 @@ test "a purchase whose rise was called off is unconfirmed until its actual price
 
     move_clock(day * 19)
     _ = record(peas, [
-      movement("sale", 90, "2027-03-10"),
-      movement("receipt", 100, "2027-03-11", lot),
-      movement("sale", 100, "2027-03-20"),
+      movement("sale", 90, 9),
+      movement("receipt", 100, 10, lot),
+      movement("sale", 100, 19),
     ])
 
     report = admin().get("/purchases/{lot}")
@@ -137,14 +134,11 @@ test "the totals keep finished purchases apart from open ones, and leave out can
 
     move_clock(day * 12)
     for at in 0..3 {
-      _ = record(products[at], [movement("receipt", 100, "2027-03-11", lots[at])])
+      _ = record(products[at], [movement("receipt", 100, 10, lots[at])])
     }
 
-    _ = record(products[0], [movement("sale", 190, "2027-03-12")])
-    _ = record(products[1], [
-      movement("write_off", 1, "2027-03-13", lots[1]),
-      movement("sale", 189, "2027-03-13"),
-    ])
+    _ = record(products[0], [movement("sale", 190, 11)])
+    _ = record(products[1], [movement("write_off", 1, 12, lots[1]), movement("sale", 189, 12)])
     _ = admin().post("/lots/{lots[3]}/cancel", "")
 
     savings = admin().get("/savings")

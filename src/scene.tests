@@ -1,12 +1,12 @@
 // Steps that the scenes share. A scene runs the real server beside an empty database, on a
-// simulated network and clock, which starts on 2027-03-01.
+// simulated network and clock, which starts on day 0 of src/days.tests.
 import json
 import keys { FakeKeys }
 import server/db { Schema }
 import server/scenarios { Reply, TestClient, as_user }
 import server/test_db
 import ./database
-import ./ledger { date_of }
+import ./days { date_of }
 import ./main as program
 
 const admin_token: Str = "the admin's token for tests"
@@ -42,13 +42,13 @@ pub fn product_body(sku: Str) -> Text {
 
 pub fn add_product(sku: Str) -> Int { admin().post("/products", product_body(sku)).int_at("id") }
 
-pub fn add_order(product: Int, units: Int, due_on: Str) -> Int {
-  body = json.object().put("units", units).put("due_on", due_on).finish()
+pub fn add_order(product: Int, units: Int, due_on: Int) -> Int {
+  body = json.object().put("units", units).put("due_on", "{date_of(due_on)}").finish()
   admin().post("/products/{product}/orders", body).int_at("id")
 }
 
-pub fn movement(kind: Str, units: Int, day: Str, lot_id: Int? = none) -> Text {
-  var fields = json.object().put("kind", kind).put("units", units).put("day", day)
+pub fn movement(kind: Str, units: Int, day: Int, lot_id: Int? = none) -> Text {
+  var fields = json.object().put("kind", kind).put("units", units).put("day", "{date_of(day)}")
   if lot_id is some(id) { fields = fields.put("lot_id", id) }
   fields.finish()
 }
@@ -103,16 +103,17 @@ pub fn set_actual_price(notice: Int, cents: Int) {
   expect admin().put("/notices/{notice}/actual-price", body).status() == 200
 }
 
-// Adds a product that sold 10 units a day through February, and has `left` on hand. Of a notice at
-// 220 cents, a pallet then saves 2,000 cents, which pays for 40 days, and takes 10 days to sell.
+// Adds a product that sold 10 units a day for the last four weeks, and has `left` on hand. Of a
+// notice at 220 cents, a pallet then saves 2,000 cents, which pays for 40 days, and takes 10 days
+// to sell.
 pub fn add_steady_seller(sku: Str, left: Int = 90) -> Int {
   product = add_product(sku)
-  history = [movement("receipt", 280 + left, "2027-02-01"), movement("sale", 280, "2027-02-28")]
+  history = [movement("receipt", 280 + left, -28), movement("sale", 280, -1)]
   expect record(product, history).status() == 201
   product
 }
 
-// Each period is its first day, its last day and its units a week. The scene starts on day 0.
+// Each period is its first day, its last day and its units a week.
 pub fn forecast_body(periods: [(Int, Int, Int)]) -> Text {
   items = periods.map(((first, last, units)) => {
     json.object()

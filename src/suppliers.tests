@@ -2,7 +2,7 @@
 import json
 import keys { KeyChecks }
 import server/scenarios { day, move_clock }
-import ./ledger { date_of }
+import ./days { date_of }
 import ./scene {
   add_notice, add_rise, add_steady_seller, admin, approve, make_plan, movement, record,
   set_actual_price, set_limits, with_server, withdraw,
@@ -77,9 +77,9 @@ test "a past rise gives a going price for 84 days, unless there's later word" {
     peas = scene.add_product("peas")
     bolt = add_rise(peas, "Bolt", 190, 212, "2027-03-02")
 
-    // On May 25, that rise was 84 days ago, and peas sell 10 a day.
+    // On day 85, that rise was 84 days ago, and peas sell 10 a day.
     move_clock(day * 85)
-    _ = record(peas, [movement("receipt", 370, "2027-04-27"), movement("sale", 280, "2027-05-24")])
+    _ = record(peas, [movement("receipt", 370, 57), movement("sale", 280, 84)])
     acme = add_rise(peas, "Acme", 200, 220, "2027-06-04")
     expect appraised(acme) == (212, 2)
 
@@ -87,7 +87,7 @@ test "a past rise gives a going price for 84 days, unless there's later word" {
       0 => set_actual_price(bolt, 240)
       1 => _ = add_rise(peas, "Bolt", 212, 230, "2027-06-04")
       else => {
-        _ = record(peas, [movement("sale", 10, "2027-05-25")])
+        _ = record(peas, [movement("sale", 10, 85)])
         move_clock(day)
       }
     }

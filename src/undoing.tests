@@ -6,7 +6,7 @@ import server/db { Schema }
 import server/scenarios { Reply, anonymous, day, kill, move_clock, set_peer, start, wait }
 import server/test_db
 import ./database
-import ./ledger { date_of }
+import ./days { date_of }
 import ./main as program
 import ./scene { admin, undo, with_server }
 
@@ -33,7 +33,7 @@ fn buy() -> Int {
 }
 
 fn try_to_enter(kind: Str, units: Int, on: Int, lot: Int? = none, product: Int = peas) -> Reply {
-  scene.record(product, [scene.movement(kind, units, "{date_of(on)}", lot)])
+  scene.record(product, [scene.movement(kind, units, on, lot)])
 }
 
 // Returns the movement's id.
@@ -163,7 +163,7 @@ test "a batch is undone from its end, and each movement only once" {
     lot = buy()
     move_clock(day * 52)
     _ = (enter("sale", 90, 9), enter("receipt", 400, 10, lot))
-    expiry = "{date_of(50)}"
+    expiry = 50
     batch = [scene.movement("sale", 30, expiry), scene.movement("write_off", 370, expiry)]
     write_off = scene.record(peas, batch).int_at("latest_movement_id")
     sale = write_off - 1
@@ -295,10 +295,10 @@ test "goods that are entered again keep their place ahead of a purchase that was
 test "each undone lot comes back once, and only for its own units and day" {
   with_peas(steps: () => {
     slips = [enter("receipt", 10, 0), enter("receipt", 10, 0)]
-    order = scene.add_order(peas, 50, "{date_of(0)}")
+    order = scene.add_order(peas, 50, 0)
     expect undo(slips[1]).status() == 200 and undo(slips[0]).status() == 200
 
-    (yesterday, today) = ("{date_of(-1)}", "{date_of(0)}")
+    (yesterday, today) = (-1, 0)
     ten = scene.movement("receipt", 10, today)
     expect scene.record(peas, [ten, scene.movement("sale", 1, today, 3)]).text_at("code")
       == "no_such_lot"
@@ -349,7 +349,7 @@ test "an undone lot doesn't come back once its product has been ordered on its d
     expect undo(slip).status() == 200
 
     ordered = each(peas, scene.add_product("beans"))
-    (order, _) = (scene.add_order(ordered, 50, "{date_of(0)}"), enter("receipt", 200, 0))
+    (order, _) = (scene.add_order(ordered, 50, 0), enter("receipt", 200, 0))
     if ordered == peas {
       expect lot_ids() == [1, lot, order, order + 1]
       expect outlook(lot) == scene.outlook_json(0, 29, 2_600, is_at_risk: false)
@@ -364,7 +364,7 @@ test "an undone lot still comes back after an order on a later day" {
   with_peas(steps: () => {
     expect undo(enter("receipt", 200, 0)).status() == 200
     move_clock(day)
-    (order, _) = (scene.add_order(peas, 50, "{date_of(0)}"), enter("receipt", 200, 0))
+    (order, _) = (scene.add_order(peas, 50, 0), enter("receipt", 200, 0))
     expect lot_ids() == [1, 2, order]
   })
 }
@@ -448,7 +448,7 @@ test "slips that are undone straight away make no difference to any purchase" (s
       match rng.below(10) {
         0..=2 => expect undo(enter(kind, units, today, product: twins[0])).status() == 200
         3..=5 => for product in twins { _ = enter(kind, units, today, product: product) }
-        6 => for product in twins { _ = scene.add_order(product, units, "{date_of(today)}") }
+        6 => for product in twins { _ = scene.add_order(product, units, today) }
         7..=8 => buy_one_of_each(twins, today)
         else => {
           move_clock(day)
@@ -466,7 +466,7 @@ test "an order that's canceled still keeps an undone lot from coming back" {
     (slip, lot) = (enter("receipt", 200, 0), buy())
     expect lot == 3 and report(lot).int_at("pallets") == 2 and undo(slip).status() == 200
 
-    order = scene.add_order(peas, 50, "{date_of(0)}")
+    order = scene.add_order(peas, 50, 0)
     expect order == 4 and admin().post("/lots/{order}/cancel", "").status() == 200
     _ = enter("receipt", 200, 0)
     expect lot_ids() == [1, 3, 4, 5] and admin().post("/lots/2/cancel", "").status() == 404
@@ -477,7 +477,7 @@ test "an order that's canceled still keeps an undone lot from coming back" {
 test "a lot that was undone after an order comes back, though one from before it doesn't" {
   with_peas(steps: () => {
     expect undo(enter("receipt", 200, 0)).status() == 200
-    expect scene.add_order(peas, 50, "{date_of(0)}") == 3
+    expect scene.add_order(peas, 50, 0) == 3
     expect undo(enter("receipt", 200, 0)).status() == 200
     _ = enter("customer_return", 200, 0)
     expect lot_ids() == [1, 3, 4] and on_hand() == [90, 0, 200]
@@ -528,8 +528,7 @@ test "a purchase, and its lot after an undone delivery, show just these fields" 
 test "a lot that comes back can only be named in a later batch" {
   with_peas(steps: () => {
     expect undo(enter("customer_return", 5, 0)).status() == 200
-    today = "{date_of(0)}"
-    batch = [scene.movement("customer_return", 5, today), scene.movement("write_off", 5, today, 2)]
+    batch = [scene.movement("customer_return", 5, 0), scene.movement("write_off", 5, 0, 2)]
     expect scene.record(peas, batch).text_at("code") == "no_such_lot"
     for each in batch { expect scene.record(peas, [each]).status() == 201 }
     expect lot_ids() == [1, 2] and on_hand() == [90, 0]
