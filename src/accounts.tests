@@ -2,7 +2,7 @@ import keys { KeyChecks }
 import tasks
 import server/scenarios { StoredRow, TestClient, kill, set_peer, start, wait }
 import server/test_db
-import ./scene { admin, with_server, with_token }
+import ./scene { Rise, admin, with_server, with_token }
 
 with scenarios
 with Keys, KeyChecks = scene.fake_keys()
@@ -51,7 +51,10 @@ test "the admin's account has no token to take, and can't be disabled" {
 test "a disabled manager is shut out for good, and their approvals stand" {
   with_server(() => {
     (ann, bob) = (scene.add_account("ann", "manager"), scene.add_account("bob", "manager"))
-    _ = (scene.add_notice(scene.add_steady_seller("peas"), 220), scene.set_limits(80_000, 4))
+    _ = (
+      scene.add_notice(Rise { product: scene.add_steady_seller("peas") }),
+      scene.set_limits(80_000, 4),
+    )
     expect ann.post("/plans/{scene.make_plan()}/approve", "").status() == 200
 
     disabled = `{"id":2,"name":"ann","role":"manager","is_disabled":true}`
@@ -136,7 +139,10 @@ test "a write that's sent again with the account's next token is done once" {
 test "a request that's still being sent when its account is disabled is refused" {
   with_server(() => {
     ann = scene.add_account("ann", "manager").with_slow_body(2s)
-    _ = (scene.add_notice(scene.add_steady_seller("peas"), 220), scene.set_limits(80_000, 4))
+    _ = (
+      scene.add_notice(Rise { product: scene.add_steady_seller("peas") }),
+      scene.set_limits(80_000, 4),
+    )
     _ = scene.make_plan()
     sale = scene.movement("sale", 1, 0)
     (method, path, body): (Text, Text, Text) = each(
@@ -179,7 +185,7 @@ fn all_writes() -> List<(Text, Text, Text, Text)> {
     ("buyer", "PUT", "/products/1/forecast", scene.forecast_body([(1, 30, 77)])),
     ("buyer", "POST", "/products/1/orders", `{"units":5,"due_on":"2027-03-02"}`),
     ("buyer", "POST", "/lots/2/cancel", ""),
-    ("buyer", "POST", "/notices", scene.notice_body(1, 230)),
+    ("buyer", "POST", "/notices", Rise { new_price: 230 }.body()),
     ("buyer", "POST", "/notices/1/withdraw", ""),
     ("buyer", "PUT", "/notices/2/actual-price", `{"cents":230}`),
     ("buyer", "POST", "/plans", ""),
@@ -202,8 +208,8 @@ test "no write is saved once the end of its token has been answered" {
   with_server(() => {
     (ending, (role, method, path, body)) = (each("token", "disable"), each(all_writes()))
     (peas, _) = (scene.add_steady_seller("peas"), scene.add_account("cy", "clerk"))
-    _ = (scene.add_order(peas, 1, 1), scene.add_notice(peas, 220))
-    scene.withdraw(scene.add_notice(peas, 230))
+    _ = (scene.add_order(peas, 1, 1), scene.add_notice(Rise { product: peas }))
+    scene.withdraw(scene.add_notice(Rise { product: peas, new_price: 230 }))
     _ = (scene.set_limits(80_000, 4), scene.make_plan())
 
     round_trip = 10ms

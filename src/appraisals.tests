@@ -1,7 +1,7 @@
 import keys { KeyChecks }
 import server/scenarios { Reply, day, move_clock }
 import ./days { day_of }
-import ./scene { add_notice, add_steady_seller, admin, movement, record, with_server }
+import ./scene { Rise, add_notice, add_steady_seller, admin, movement, record, with_server }
 
 with scenarios
 with Keys, KeyChecks = scene.fake_keys()
@@ -17,7 +17,7 @@ test "stock that's held or ordered sells first" {
   with_server(() => {
     peas = add_steady_seller("peas")
     _ = add_steady_seller("beans", left: 5_000)
-    notice = add_notice(peas, 220)
+    notice = add_notice(Rise { product: peas })
     expect days_held(notice) == [9, 19, 29, 39]
     expect appraisal_of(notice).json_at("pallets.0")
       == `{"sold_out_on":"2027-03-20","days_held":9,"saving_cents":2000,"holding_cents":450}`
@@ -49,7 +49,8 @@ test "the pace is sales less returns, in the twelve weeks before today" {
       movement("sale", 1_000, 0),
     ])
 
-    expect appraisal_of(add_notice(peas, 220)).json_at("pace") == `{"units":117,"days":84}`
+    expect appraisal_of(add_notice(Rise { product: peas })).json_at("pace")
+      == `{"units":117,"days":84}`
   })
 }
 
@@ -58,18 +59,20 @@ test "a new product's pace doesn't depend on the age or the sales of the others"
     (peas, beans) = (scene.add_product("peas"), scene.add_product("beans"))
     _ = record(peas, [movement("receipt", 900, -424), movement("sale", 840, -28)])
     _ = record(beans, [movement("receipt", 400, -40), movement("sale", 400, -28)])
-    expect appraisal_of(add_notice(peas, 220)).json_at("pace") == `{"units":840,"days":84}`
-    expect appraisal_of(add_notice(beans, 220)).json_at("pace") == `{"units":400,"days":40}`
+    expect appraisal_of(add_notice(Rise { product: peas })).json_at("pace")
+      == `{"units":840,"days":84}`
+    expect appraisal_of(add_notice(Rise { product: beans })).json_at("pace")
+      == `{"units":400,"days":40}`
   })
 }
 
 test "once the day of delivery has passed, storage is only counted from today" {
   with_server(() => {
     peas = add_steady_seller("peas", left: 0)
-    notice = add_notice(peas, 220, `"arrives_on":"2027-03-02","max_pallets":1`)
+    notice = add_notice(Rise { product: peas, arrives_on: 1, max_pallets: 1 })
     expect days_held(notice) == [18]
 
-    // By March 8 the pace is down to 8 a day, so the pallet lasts from the 11th to the 23rd.
+    // By day 7 the pace is down to 8 a day, so the pallet lasts from day 10 to day 22.
     move_clock(day * 7)
     expect days_held(notice) == [15]
 
@@ -83,10 +86,10 @@ test "an appraisal says why it stops" {
   with_server(() => {
     (peas, unsold) = (add_steady_seller("peas"), scene.add_product("okra"))
     for (notice, pallets, limit) in [
-      (add_notice(peas, 220), 4, "holding_cost"),
-      (add_notice(peas, 220, `"expires_on":"2027-03-30"`), 1, "would_expire"),
-      (add_notice(peas, 220, `"max_pallets":2`), 2, "no_more_offered"),
-      (add_notice(unsold, 900), 0, "would_not_sell"),
+      (add_notice(Rise { product: peas }), 4, "holding_cost"),
+      (add_notice(Rise { product: peas, expires_on: 29 }), 1, "would_expire"),
+      (add_notice(Rise { product: peas, max_pallets: 2 }), 2, "no_more_offered"),
+      (add_notice(Rise { product: unsold, new_price: 900 }), 0, "would_not_sell"),
     ] {
       reply = appraisal_of(notice)
       expect reply.int_at("pallets.size") == pallets and reply.text_at("limited_by") == limit
@@ -99,18 +102,19 @@ test "an appraisal says why it stops" {
 test "dates at the ends of the calendar are appraised like any other" {
   with_server(() => {
     peas = add_steady_seller("peas")
-    for (dates, limit) in [
-      (`"expires_on":"0001-01-01"`, "would_expire"),
-      (`"expires_on":"9999-12-31"`, "holding_cost"),
-      (`"arrives_on":"9999-12-31"`, "would_not_sell"),
+    (first_day, last_day) = (day_of(1, 1, 1), day_of(9999, 12, 31))
+    for (rise, limit) in [
+      (Rise { expires_on: first_day }, "would_expire"),
+      (Rise { expires_on: last_day }, "holding_cost"),
+      (Rise { arrives_on: last_day }, "would_not_sell"),
     ] {
-      expect appraisal_of(add_notice(peas, 220, dates)).text_at("limited_by") == limit
+      expect appraisal_of(add_notice(rise)).text_at("limited_by") == limit
     }
 
-    notice = add_notice(peas, 220)
-    _ = scene.add_order(peas, 10, day_of(1, 1, 1))
+    notice = add_notice(Rise { product: peas })
+    _ = scene.add_order(peas, 10, first_day)
     expect days_held(notice) == [10, 20, 30]
-    _ = scene.add_order(peas, 10, day_of(9999, 12, 31))
+    _ = scene.add_order(peas, 10, last_day)
     expect appraisal_of(notice).text_at("limited_by") == "would_not_sell"
   })
 }

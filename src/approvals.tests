@@ -3,7 +3,7 @@ import tasks
 import server/scenarios { day, move_clock, start }
 import server/test_db
 import ./scene {
-  add_account, add_notice, add_steady_seller, admin, make_plan, movement, record, set_limits,
+  Rise, add_account, add_notice, add_steady_seller, admin, make_plan, movement, record, set_limits,
   with_server,
 }
 
@@ -18,7 +18,7 @@ fn in_use() -> (Int, Int) {
 test "only a manager approves a plan, and only once" {
   with_server(() => {
     peas = add_steady_seller("peas")
-    _ = (add_notice(peas, 220), set_limits(80_000, 4))
+    _ = (add_notice(Rise { product: peas }), set_limits(80_000, 4))
     plan = make_plan()
     expect add_account("ann", "buyer").post("/plans/{plan}/approve", "").status() == 403
     expect in_use() == (0, 0)
@@ -34,7 +34,7 @@ test "only a manager approves a plan, and only once" {
 test "a plan is judged again when it's approved" {
   with_server(() => {
     peas = add_steady_seller("peas")
-    (notice, _) = (add_notice(peas, 220), set_limits(80_000, 4))
+    (notice, _) = (add_notice(Rise { product: peas }), set_limits(80_000, 4))
     plan = make_plan()
 
     _ = set_limits(79_999, 4)
@@ -61,7 +61,8 @@ test "a plan is judged again when it's approved" {
 test "what's been bought counts as stock ahead, and against the supplier's limit" {
   with_server(() => {
     peas = add_steady_seller("peas", left: 0)
-    (limited, _) = (add_notice(peas, 230, `"max_pallets":3`), set_limits(1_000_000, 2))
+    (limited, _) =
+      (add_notice(Rise { product: peas, new_price: 230, max_pallets: 3 }), set_limits(1_000_000, 2))
     (plan, twin) = (make_plan(), make_plan())
     lot = scene.approve(plan).int_at("purchases.0.lot_id")
     _ = set_limits(1_000_000, 100)
@@ -79,7 +80,10 @@ test "what's been bought counts as stock ahead, and against the supplier's limit
 test "canceled pallets can be bought again, but not one that was partly delivered" {
   with_server(() => {
     peas = add_steady_seller("peas", left: 0)
-    (limited, _) = (add_notice(peas, 300, `"max_pallets":3`), set_limits(1_000_000, 100))
+    (limited, _) = (
+      add_notice(Rise { product: peas, new_price: 300, max_pallets: 3 }),
+      set_limits(1_000_000, 100),
+    )
     lot = scene.approve(make_plan()).int_at("purchases.0.lot_id")
     (delivered, still_offered) = each((0, 3), (1, 2), (100, 2), (101, 1), (300, 0))
     if delivered > 0 { _ = record(peas, [movement("receipt", delivered, 0, lot)]) }
@@ -96,7 +100,7 @@ test "canceled pallets can be bought again, but not one that was partly delivere
 test "a space is free once its pallet is empty, and money only comes back by canceling" {
   with_server(() => {
     peas = add_steady_seller("peas")
-    _ = (add_notice(peas, 220), set_limits(80_000, 4))
+    _ = (add_notice(Rise { product: peas }), set_limits(80_000, 4))
     lot = scene.approve(make_plan()).int_at("purchases.0.lot_id")
     expect set_limits(79_999, 4).text_at("code") == "already_committed"
     expect set_limits(80_000, 3).text_at("code") == "already_committed"
@@ -114,9 +118,9 @@ test "a space is free once its pallet is empty, and money only comes back by can
 
 // Each plan takes all of the room, for a different product.
 fn two_rival_plans(budget: Int, spaces: Int) -> [Int; 2] {
-  _ = (add_notice(add_steady_seller("peas"), 220), set_limits(budget, spaces))
+  _ = (add_notice(Rise { product: add_steady_seller("peas") }), set_limits(budget, spaces))
   first = make_plan()
-  _ = add_notice(add_steady_seller("beans"), 300)
+  _ = add_notice(Rise { product: add_steady_seller("beans"), new_price: 300 })
   [first, make_plan()]
 }
 
@@ -131,7 +135,7 @@ test "managers who approve at once can't share out the same money or space" {
 
 test "managers who approve at once can't count on the same sales, even with room for both" {
   with_server(() => {
-    _ = (add_notice(add_steady_seller("peas"), 220), set_limits(1_000_000, 100))
+    _ = (add_notice(Rise { product: add_steady_seller("peas") }), set_limits(1_000_000, 100))
     plans = [make_plan(), make_plan(), make_plan()]
     statuses = tasks.map_index(3, i => scene.approve(plans[i]).status())
     expect statuses.sorted() == [200, 409, 409] and in_use() == (80_000, 4)

@@ -4,7 +4,7 @@ import sql { Statement }
 import server/scenarios
 import server/test_db
 import ./main as program
-import ./scene { add_notice, add_steady_seller, make_plan, set_limits, with_server }
+import ./scene { Rise, add_notice, add_steady_seller, make_plan, set_limits, with_server }
 
 with scenarios
 with Keys, KeyChecks = scene.fake_keys()
@@ -53,7 +53,7 @@ fn breaks(rule: Str, statements: [Statement]) { expect outcome_of(statements).co
 
 test "the database refuses a write that would break the limits" {
   with_server(() => {
-    _ = (add_notice(add_steady_seller("peas"), 220), set_limits(40_000, 1))
+    _ = (add_notice(Rise { product: add_steady_seller("peas") }), set_limits(40_000, 1))
     _ = (make_plan(), make_plan(), scene.approve(1))
 
     breaks("limits_cover_purchases", ["update limits set budget_cents = 19999"])
@@ -75,7 +75,7 @@ test "the database refuses a write that would break the limits" {
 
 test "the database refuses a purchase that differs from its plan, or that's changed later" {
   with_server(() => {
-    _ = (add_notice(add_steady_seller("peas"), 220), scene.add_product("beans"))
+    _ = (add_notice(Rise { product: add_steady_seller("peas") }), scene.add_product("beans"))
     _ = (set_limits(40_000, 1), make_plan(), make_plan(), set_limits(1_000_000, 100))
 
     for wrong in [
@@ -132,7 +132,7 @@ test "the database never loses or alters a movement, or has one undone twice" {
 
 test "the database refuses an undo that would take purchases over the pallet spaces" {
   with_server(() => {
-    _ = (add_notice(add_steady_seller("peas"), 220), set_limits(20_000, 1))
+    _ = (add_notice(Rise { product: add_steady_seller("peas") }), set_limits(20_000, 1))
     lot = scene.approve(make_plan()).int_at("purchases.0.lot_id")
     _ = scene.record(1, ["receipt", "sale"].map(kind => scene.movement(kind, 100, 0, lot)))
     refill: Statement =
@@ -147,7 +147,7 @@ test "the database refuses an undo that would take purchases over the pallet spa
 
 test "a day counts in the pace until the last of its movements is undone" {
   with_server(() => {
-    path = "/notices/{add_notice(scene.add_product("peas"), 220)}/appraisal"
+    path = "/notices/{add_notice(Rise { product: scene.add_product("peas") })}/appraisal"
     _ = scene.record(1, [
       scene.movement("receipt", 90, -40),
       scene.movement("sale", 30, -40),
@@ -174,7 +174,7 @@ test "movements from before there were daily totals still count in the pace" {
   // The server runs create_trading_day, and any later steps, as it starts.
   test_db.run(program.main, Migrations.steps[..19], inserts: [old_rows], () => {
     _ = scene.record(1, [scene.movement("customer_return", 3, -1)])
-    appraisal = scene.admin().get("/notices/{add_notice(1, 220)}/appraisal")
+    appraisal = scene.admin().get("/notices/{add_notice(Rise {})}/appraisal")
     expect appraisal.json_at("pace") == `{"units":390,"days":40}`
   })
 }

@@ -3,7 +3,7 @@ import tasks
 import server/scenarios { Reply, day, kill, move_clock, start }
 import ./days { date_of }
 import ./scene {
-  add_account, add_notice, add_steady_seller, admin, approve, forecast_body, make_plan,
+  Rise, add_account, add_notice, add_steady_seller, admin, approve, forecast_body, make_plan,
   set_forecast, set_limits, with_server,
 }
 
@@ -98,7 +98,7 @@ fn expect_appraisal(notice: Int, sold_out_on: [Int], limited_by: Str, without_fo
 test "a lower forecast cuts what's bought, and an approval goes by the forecast as it stands" {
   with_server(() => {
     peas = add_steady_seller("peas")
-    (notice, _) = (add_notice(peas, 220), set_limits(1_000_000, 100))
+    (notice, _) = (add_notice(Rise { product: peas }), set_limits(1_000_000, 100))
     earlier = make_plan()
 
     set_forecast(peas, [(1, 730, 35)])
@@ -117,7 +117,7 @@ test "a lower forecast cuts what's bought, and an approval goes by the forecast 
 test "a plan's line keeps the number that would have been worth buying without the forecast" {
   with_server(() => {
     peas = add_steady_seller("peas")
-    _ = (add_notice(peas, 220), set_limits(20_000, 1))
+    _ = (add_notice(Rise { product: peas }), set_limits(20_000, 1))
     set_forecast(peas, [(10, 19, 210), (20, 29, 0)])
     made = admin().post("/plans", "")
     expect made.int_at("lines.0.pallets") == 1 and made.int_at("lines.0.worthwhile_pallets") == 5
@@ -135,13 +135,13 @@ test "pallets sell quickly in a busy period, and wait out a dead one" {
     peas = add_steady_seller("peas")
     set_forecast(peas, [(10, 19, 210), (20, 29, 0)])
     expect_appraisal(
-      add_notice(peas, 220),
+      add_notice(Rise { product: peas }),
       [13, 16, 19, 39, 49],
       "holding_cost",
       without_forecast: 4,
     )
 
-    perishable = add_notice(peas, 220, "\"expires_on\":\"{date_of(39)}\"")
+    perishable = add_notice(Rise { product: peas, expires_on: 39 })
     expect_appraisal(perishable, [13, 16, 19], "would_expire", without_forecast: 2)
   })
 }
@@ -150,7 +150,12 @@ test "a product that has never sold is bought on its forecast alone" {
   with_server(() => {
     okra = scene.add_product("okra")
     set_forecast(okra, [(10, 23, 100)])
-    expect_appraisal(add_notice(okra, 220), [16, 23], "would_not_sell", without_forecast: 0)
+    expect_appraisal(
+      add_notice(Rise { product: okra }),
+      [16, 23],
+      "would_not_sell",
+      without_forecast: 0,
+    )
   })
 }
 
@@ -160,6 +165,11 @@ test "a forecast for days that have gone, or for another product, changes nothin
     peas = add_steady_seller("peas")
     set_forecast(add_steady_seller("beans"), [(1, 730, 7_000)])
     set_forecast(peas, [(each(-30, -740_406), 0, 7_000)])
-    expect_appraisal(add_notice(peas, 220), [19, 29, 39, 49], "holding_cost", without_forecast: 4)
+    expect_appraisal(
+      add_notice(Rise { product: peas }),
+      [19, 29, 39, 49],
+      "holding_cost",
+      without_forecast: 4,
+    )
   })
 }

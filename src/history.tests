@@ -5,7 +5,7 @@ import random { Rng }
 import server/scenarios { Reply, day, move_clock }
 import ./days { date_of }
 import ./ledger { Kind, Ledger, Line, Lot, Movement, Notice, Plan, Product }
-import ./scene { admin, with_server }
+import ./scene { Rise, admin, with_server }
 
 with scenarios
 with Keys, KeyChecks = scene.fake_keys()
@@ -104,7 +104,7 @@ fn cancel(edit books: Ledger, lot: Size) {
 }
 
 // The price rises within ten days after the next `delay`.
-fn add_notice(
+fn draw_notice(
   edit books: Ledger,
   product: Size,
   edit rng: Rng,
@@ -124,17 +124,17 @@ fn add_notice(
     max_pallets: 1 + rng.below(4),
   }
 
-  var body = json.object()
-    .put("product_id", books.products[product].id)
-    .put("supplier", notice.supplier)
-    .put("old_price_cents", notice.old_price)
-    .put("new_price_cents", notice.new_price)
-    .put("arrives_on", "{date_of(notice.arrives_on)}")
-    .put("rises_on", "{date_of(notice.rises_on)}")
-    .put("max_pallets", notice.max_pallets)
+  expect scene.add_notice(Rise {
+    product: books.products[product].id,
+    supplier: notice.supplier,
+    old_price: notice.old_price,
+    new_price: notice.new_price,
+    rises_on: notice.rises_on,
+    arrives_on: notice.arrives_on,
+    expires_on: notice.expires_on,
+    max_pallets: notice.max_pallets,
+  }) == notice.id
 
-  if notice.expires_on is some(expiry) { body = body.put("expires_on", "{date_of(expiry)}") }
-  expect admin().post("/notices", body.finish()).int_at("id") == notice.id
   books.notices.push(notice)
 }
 
@@ -147,7 +147,7 @@ fn later_price_of(notice: Notice) -> Int {
 fn announce_a_distant_rise(edit books: Ledger, product: Size, edit rng: Rng) {
   open = books.notices.filter(notice => books.is_open(notice))
   before = open.map(later_price_of)
-  add_notice(edit books, product, edit rng, delay: 1_000 + 10 * books.notices.size)
+  draw_notice(edit books, product, edit rng, delay: 1_000 + 10 * books.notices.size)
   for at, notice in open { expect later_price_of(notice) <= before[at] }
 }
 
@@ -166,7 +166,7 @@ fn set_actual_price(edit books: Ledger, at: Size, cents: Int) {
 // This doesn't ask the ledger. All that's known of a new rival is that it charges `cents`, so no
 // saving is measured against more than that.
 fn call_off_a_rivals_rise(edit books: Ledger, product: Size, cents: Int, edit rng: Rng) {
-  add_notice(edit books, product, edit rng, supplier: "Rival {books.notices.size}")
+  draw_notice(edit books, product, edit rng, supplier: "Rival {books.notices.size}")
   set_actual_price(edit books, books.notices.size - 1, cents)
   for notice in books.notices.filter(each => each.product == product and books.is_open(each)) {
     expect later_price_of(notice) <= cents
@@ -286,7 +286,7 @@ fn take_a_step(edit books: Ledger, edit rng: Rng) {
     20 => move(edit books, draw_movement(books, :customer_return, none, edit rng))
     21 => order(edit books, product, 1 + rng.below(6), books.today - 2 + rng.below(10))
     22..=23 => cancel(edit books, awaited)
-    24..=27 => add_notice(edit books, product, edit rng)
+    24..=27 => draw_notice(edit books, product, edit rng)
     28 => withdraw(edit books.notices[rng.below(books.notices.size)])
     29..=30 => set_actual_price(edit books, rng.below(books.notices.size), 1 + rng.below(50))
     31 => change_storage_rate(edit books, product, 1 + rng.below(4))
@@ -427,7 +427,7 @@ fn opening_books(edit rng: Rng) -> Ledger {
     add_product(edit books, per_pallet)
     move(edit books, Movement { product, kind: :receipt, units: sold + 3, day: first_day })
     move(edit books, Movement { product, kind: :sale, units: sold, day: -2 })
-    add_notice(edit books, product, edit rng)
+    draw_notice(edit books, product, edit rng)
   }
 
   set_limits(edit books, 300 + rng.below(900), 3 + rng.below(6))
@@ -482,7 +482,7 @@ test "going prices agree with the ledger as near and far-off rises come and go" 
     for _ in 0..30 {
       notice: Size = rng.below(books.notices.size)
       match rng.below(13) {
-        0..=4 => add_notice(edit books, 0, edit rng, delay: [0, 80, 80, 300][rng.below(4)])
+        0..=4 => draw_notice(edit books, 0, edit rng, delay: [0, 80, 80, 300][rng.below(4)])
         5 => announce_a_distant_rise(edit books, 0, edit rng)
         6 => withdraw(edit books.notices[notice])
         7..=8 => set_actual_price(edit books, notice, 1 + rng.below(50))

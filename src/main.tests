@@ -2,7 +2,7 @@ import keys { KeyChecks }
 import server/access_test { Customer }
 import server/request_search
 import server/scenarios { anonymous }
-import ./scene { add_account, admin, with_server }
+import ./scene { Rise, add_account, admin, with_server }
 
 with scenarios
 with Keys, KeyChecks = scene.fake_keys()
@@ -22,7 +22,10 @@ fn set_up_team(name: Str) -> Customer {
   manager = add_account("{name} manager", "manager")
   (buyer, clerk) = (add_account("{name} buyer", "buyer"), add_account("{name} clerk", "clerk"))
   product = scene.add_steady_seller(name)
-  (_, closed) = (scene.add_notice(product, 260, `"max_pallets":2`), scene.add_notice(product, 210))
+  (_, closed) = (
+    scene.add_notice(Rise { product, new_price: 260, max_pallets: 2 }),
+    scene.add_notice(Rise { product, new_price: 210 }),
+  )
   _ = buyer.post("/notices/{closed}/withdraw", "")
   _ = buyer.put("/notices/{closed}/actual-price", `{"cents":205}`)
   _ = buyer.put("/products/{product}/forecast", scene.forecast_body([(1, 30, 77)]))
@@ -38,7 +41,7 @@ fn set_up_team(name: Str) -> Customer {
   // The access test makes and approves plans on its way to other routes, and needs each to buy
   // something. A plan only uses one of these notices, so there's enough for several.
   for _ in 0..4 {
-    _ = buyer.post("/notices", scene.notice_body(product, 900, `"max_pallets":1`))
+    _ = buyer.post("/notices", Rise { product, new_price: 900, max_pallets: 1 }.body())
   }
 
   _ = buyer.post("/plans", "")

@@ -1,6 +1,6 @@
 import keys { KeyChecks }
 import server/scenarios { anonymous, day, move_clock }
-import ./scene { add_account, admin, notice_body, with_server }
+import ./scene { Rise, add_account, admin, with_server }
 
 with scenarios
 with Keys, KeyChecks = scene.fake_keys()
@@ -10,9 +10,9 @@ fn open_count() -> Int { admin().get("/notices?only_open=true").int_at("items.si
 test "a notice is open until it's withdrawn or the price rises" {
   with_server(() => {
     (peas, buyer) = (scene.add_product("peas"), add_account("ann", "buyer"))
-    added = buyer.post("/notices", notice_body(peas, 220))
+    added = buyer.post("/notices", Rise { product: peas }.body())
     expect added.text_at("arrives_on") == "2027-03-11"
-    _ = scene.add_notice(peas, 230)
+    _ = scene.add_notice(Rise { product: peas, new_price: 230 })
     expect open_count() == 2
 
     expect buyer.post("/notices/{added.int_at("id")}/withdraw", "").status() == 200
@@ -27,15 +27,16 @@ test "a notice has to be of a rise that's still to come" {
   with_server(() => {
     peas = scene.add_product("peas")
     for body in [
-      notice_body(peas, 200),
-      notice_body(peas, 220).replace("03-11", "03-01"),
-      notice_body(peas, 220, `"arrives_on":"2027-02-28"`),
+      Rise { product: peas, new_price: 200 }.body(),
+      Rise { product: peas, rises_on: 0 }.body(),
+      Rise { product: peas, arrives_on: -1 }.body(),
     ] {
       expect admin().post("/notices", body).status() == 400
     }
 
-    expect admin().post("/notices", notice_body(peas + 1, 220)).status() == 404
-    expect add_account("cy", "clerk").post("/notices", notice_body(peas, 220)).status() == 403
-    expect anonymous().post("/notices", notice_body(peas, 220)).status() == 401
+    expect admin().post("/notices", Rise { product: peas + 1 }.body()).status() == 404
+    expect add_account("cy", "clerk").post("/notices", Rise { product: peas }.body()).status()
+      == 403
+    expect anonymous().post("/notices", Rise { product: peas }.body()).status() == 401
   })
 }

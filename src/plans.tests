@@ -1,7 +1,6 @@
-import json
 import keys { KeyChecks }
 import server/scenarios
-import ./scene { add_account, add_notice, add_steady_seller, admin, set_limits, with_server }
+import ./scene { Rise, add_account, add_notice, add_steady_seller, admin, set_limits, with_server }
 
 with scenarios
 with Keys, KeyChecks = scene.fake_keys()
@@ -15,8 +14,8 @@ fn planned_pallets() -> List<Int> {
 // 1350, 850 and 350.
 test "money and space go to the pallets that gain most" {
   with_server(() => {
-    _ = add_notice(add_steady_seller("peas"), 220)
-    _ = add_notice(add_steady_seller("beans"), 223)
+    _ = add_notice(Rise { product: add_steady_seller("peas") })
+    _ = add_notice(Rise { product: add_steady_seller("beans"), new_price: 223 })
     for (budget, spaces, expected) in [
       (0, 0, [0, 0]),
       (1_000_000, 100, [4, 4]),
@@ -33,8 +32,12 @@ test "money and space go to the pallets that gain most" {
 test "two notices for one product don't count on the same sales" {
   with_server(() => {
     (peas, beans) = (add_steady_seller("peas"), add_steady_seller("beans"))
-    _ = (add_notice(peas, 220), add_notice(beans, 220), add_notice(peas, 225))
-    _ = admin().post("/notices/{add_notice(beans, 900)}/withdraw", "")
+    _ = (
+      add_notice(Rise { product: peas }),
+      add_notice(Rise { product: beans }),
+      add_notice(Rise { product: peas, new_price: 225 }),
+    )
+    _ = admin().post("/notices/{add_notice(Rise { product: beans, new_price: 900 })}/withdraw", "")
     _ = set_limits(1_000_000, 100)
     expect planned_pallets() == [0, 4, 5]
   })
@@ -43,8 +46,9 @@ test "two notices for one product don't count on the same sales" {
 test "nothing is bought from a supplier whose old price is above another's new one" {
   with_server(() => {
     peas = add_steady_seller("peas")
-    _ = (add_notice(peas, 220), set_limits(1_000_000, 100))
-    bolt = scene.add_rise(peas, "Bolt", 300, 330)
+    _ = (add_notice(Rise { product: peas }), set_limits(1_000_000, 100))
+    bolt =
+      scene.add_notice(Rise { product: peas, supplier: "Bolt", old_price: 300, new_price: 330 })
     expect planned_pallets() == [4, 0]
 
     plan = admin().get("/plans/1")
@@ -62,7 +66,7 @@ test "a plan is kept as it was made, and buys nothing" {
   with_server(() => {
     expect planned_pallets().is_empty()
     peas = add_steady_seller("peas")
-    _ = (add_notice(peas, 220), set_limits(1_000_000, 3))
+    _ = (add_notice(Rise { product: peas }), set_limits(1_000_000, 3))
     expect add_account("cy", "clerk").post("/plans", "").status() == 403
 
     made = add_account("ann", "buyer").post("/plans", "")
@@ -84,8 +88,8 @@ test "a range of like products fills the free spaces" {
   with_server(() => {
     for number in 0..60 {
       flavor = add_steady_seller("flavor {number}")
-      _ = add_notice(flavor, 220, `"expires_on":"2027-03-13"`)
-      _ = add_notice(flavor, 220, `"max_pallets":1`)
+      _ = add_notice(Rise { product: flavor, expires_on: 12 })
+      _ = add_notice(Rise { product: flavor, max_pallets: 1 })
     }
 
     _ = set_limits(100_000_000, 40)
@@ -93,8 +97,8 @@ test "a range of like products fills the free spaces" {
   })
 }
 
-// The notice is for a product of its own, which sells a pallet a day and costs 10 cents a day.
-fn add_offer(sku: Str, old_price: Int, new_price: Int, max_pallets: Int) {
+// Adds a product that sells a pallet a day, and costs 10 cents a day to store.
+fn add_fast_seller(sku: Str) -> Int {
   product = scene.add_product(sku)
   _ = admin().patch("/products/{product}", `{"storage_cents_per_pallet_day":10}`)
   _ = scene.record(product, [
@@ -102,24 +106,21 @@ fn add_offer(sku: Str, old_price: Int, new_price: Int, max_pallets: Int) {
     scene.movement("sale", 2_800, -1),
   ])
 
-  body = json.object()
-    .put("product_id", product)
-    .put("supplier", "Acme")
-    .put("old_price_cents", old_price)
-    .put("new_price_cents", new_price)
-    .put("rises_on", "2027-03-11")
-    .put("max_pallets", max_pallets)
-
-  expect admin().post("/notices", body.finish()).status() == 201
+  product
 }
 
 test "many cheap offers don't hide the dear ones that fill the budget" {
   set_time_limit(5m)
   with_server(() => {
     (dear, net): (List<Int>, Int) = each(([2], 109_990), ([1, 1], 110_000))
-    add_offer("best ratio", 5_100, 5_700, 1)
-    for at, pallets in dear { add_offer("dear {at}", 5_000, 5_550, pallets) }
-    for k in 0..20 { add_offer("cheap {k}", 100 + k, 102 + k, 2) }
+    best_ratio = Rise { old_price: 5_100, new_price: 5_700, max_pallets: 1 }
+    offers = [best_ratio]
+      + dear.map(pallets => Rise { old_price: 5_000, new_price: 5_550, max_pallets: pallets })
+      + List.filled_by(20, k => Rise { old_price: 100 + k, new_price: 102 + k, max_pallets: 2 })
+
+    for at, offer in offers {
+      _ = add_notice(Rise { ..offer, product: add_fast_seller("offer {at}") })
+    }
 
     _ = set_limits(1_000_000, 100)
     expect planned_pallets() == [0] + dear + List.filled(20, 0)

@@ -3,7 +3,7 @@ import keys { KeyChecks }
 import server/scenarios { day, move_clock }
 import ./days { date_of }
 import ./scene {
-  add_notice, add_steady_seller, admin, approve, make_plan, movement, record, set_forecast,
+  Rise, add_notice, add_steady_seller, admin, approve, make_plan, movement, record, set_forecast,
   set_limits, with_server,
 }
 
@@ -12,9 +12,7 @@ with Keys, KeyChecks = scene.fake_keys()
 
 // Buys all that's worth buying under a new notice, and returns the lot's id.
 fn buy(product: Int, max_pallets: Int = 1_000, expires_on: Int? = none) -> Int {
-  var more: Text = "\"max_pallets\":{max_pallets}"
-  if expires_on is some(expiry) { more.add(",\"expires_on\":\"{date_of(expiry)}\"") }
-  _ = (add_notice(product, 220, more), set_limits(100_000_000, 1_000))
+  _ = (add_notice(Rise { product, max_pallets, expires_on }), set_limits(100_000_000, 1_000))
   approve(make_plan()).int_at("purchases.0.lot_id")
 }
 
@@ -127,7 +125,7 @@ test "stock that was entered late sells ahead of a purchase, if it's dated befor
 test "the list of those at risk has full pages, and works with the other filters" {
   with_server(() => {
     products = List.filled_by(7, number => add_steady_seller("flavor {number}"))
-    for product in products[..6] { _ = add_notice(product, 220, `"max_pallets":1`) }
+    for product in products[..6] { _ = add_notice(Rise { product, max_pallets: 1 }) }
     _ = set_limits(1_000_000, 100)
     approved = approve(make_plan())
     lots = List.filled_by(6, at => approved.int_at("purchases.{at}.lot_id")) + [buy(products[6])]
@@ -147,7 +145,7 @@ test "the list of those at risk has full pages, and works with the other filters
 test "pallets that are canceled and bought again are projected twice, and take their room once" {
   with_server(() => {
     peas = add_steady_seller("peas")
-    _ = (add_notice(peas, 220), set_limits(100_000, 10))
+    _ = (add_notice(Rise { product: peas }), set_limits(100_000, 10))
     first = approve(make_plan()).int_at("purchases.0.lot_id")
     _ = record(peas, [movement("receipt", 100, 0, first)])
     _ = admin().post("/lots/{first}/cancel", "")
@@ -167,7 +165,7 @@ test "pallets that are canceled and bought again are projected twice, and take t
 test "pallets that are bought to sell after day 730 are at risk at once" {
   with_server(() => {
     peas = add_steady_seller("peas")
-    _ = (add_notice(peas, 220), set_limits(10_000_000, 95))
+    _ = (add_notice(Rise { product: peas }), set_limits(10_000_000, 95))
     _ = admin().patch("/products/{peas}", `{"storage_cents_per_pallet_day":1}`)
     lot = approve(make_plan()).int_at("purchases.0.lot_id")
     report = admin().get("/purchases/{lot}")

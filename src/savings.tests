@@ -1,7 +1,7 @@
 import keys { KeyChecks }
 import server/scenarios { day, move_clock }
 import ./scene {
-  add_notice, add_steady_seller, admin, approve, make_plan, movement, record, set_limits,
+  Rise, add_notice, add_steady_seller, admin, approve, make_plan, movement, record, set_limits,
   with_server,
 }
 
@@ -11,7 +11,7 @@ with Keys, KeyChecks = scene.fake_keys()
 test "a purchase is followed out the door, behind older stock and ahead of newer" {
   with_server(() => {
     peas = add_steady_seller("peas")
-    (notice, _) = (add_notice(peas, 220), set_limits(1_000_000, 2))
+    (notice, _) = (add_notice(Rise { product: peas }), set_limits(1_000_000, 2))
     lot = approve(make_plan()).int_at("purchases.0.lot_id")
     (path, price_path) = ("/purchases/{lot}", "/notices/{notice}/actual-price")
     expect admin().put(price_path, `{"cents":205}`).text_at("code") == "notice_open"
@@ -44,7 +44,7 @@ test "a purchase is followed out the door, behind older stock and ahead of newer
 test "a purchase that's still on hand when it expires is reported as a loss" {
   with_server(() => {
     peas = add_steady_seller("peas")
-    _ = (add_notice(peas, 220, `"expires_on":"2027-03-25"`), set_limits(1_000_000, 100))
+    _ = (add_notice(Rise { product: peas, expires_on: 24 }), set_limits(1_000_000, 100))
     lot = approve(make_plan()).int_at("purchases.0.lot_id")
 
     move_clock(day * 23)
@@ -65,7 +65,7 @@ test "a purchase that's still on hand when it expires is reported as a loss" {
 test "goods that are sold once they've expired are still a loss, going by the sale's date" {
   with_server(() => {
     peas = add_steady_seller("peas")
-    _ = add_notice(peas, 220, `"expires_on":"2027-03-26","max_pallets":1`)
+    _ = add_notice(Rise { product: peas, expires_on: 25, max_pallets: 1 })
     _ = set_limits(1_000_000, 100)
     lot = approve(make_plan()).int_at("purchases.0.lot_id")
 
@@ -97,7 +97,7 @@ test "goods that are sold once they've expired are still a loss, going by the sa
 test "a purchase whose rise was called off is unconfirmed until its actual price is recorded" {
   with_server(() => {
     peas = add_steady_seller("peas")
-    (notice, _) = (add_notice(peas, 220, `"max_pallets":1`), set_limits(1_000_000, 100))
+    (notice, _) = (add_notice(Rise { product: peas, max_pallets: 1 }), set_limits(1_000_000, 100))
     lot = approve(make_plan()).int_at("purchases.0.lot_id")
     scene.withdraw(notice)
 
@@ -127,7 +127,7 @@ test "a purchase whose rise was called off is unconfirmed until its actual price
 test "the totals keep finished purchases apart from open ones, and leave out canceled ones" {
   with_server(() => {
     products = ["peas", "beans", "okra", "corn"].map(sku => add_steady_seller(sku))
-    for product in products { _ = add_notice(product, 220, `"max_pallets":1`) }
+    for product in products { _ = add_notice(Rise { product, max_pallets: 1 }) }
     _ = set_limits(1_000_000, 100)
     approved = approve(make_plan())
     lots = List.filled_by(4, at => approved.int_at("purchases.{at}.lot_id"))

@@ -59,39 +59,37 @@ pub fn record(product: Int, movements: [Text]) -> Reply {
 
 pub fn undo(movement_id: Int) -> Reply { admin().post("/movements/{movement_id}/undo", "") }
 
-// The price goes from 200 cents to `new_price` on March 11. `more` has other fields, as JSON.
-pub fn notice_body(product: Int, new_price: Int, more: Str = "") -> Text {
-  fields = json.object()
-    .put("product_id", product)
-    .put("supplier", "Acme")
-    .put("old_price_cents", 200)
-    .put("new_price_cents", new_price)
-    .put("rises_on", "2027-03-11")
-    .finish()
-
-  if more.is_empty() { fields } else { "{fields.trim_suffix("}")},{more}}" }
+// A notice, with its dates as days. As it stands, it's the one in README.md. The server has its own
+// defaults for the fields that are none.
+pub data Rise {
+  product: Int = 1,
+  supplier: Text = "Acme",
+  old_price: Int = 200,
+  new_price: Int = 220,
+  rises_on: Int = 10,
+  arrives_on: Int? = none,
+  expires_on: Int? = none,
+  max_pallets: Int? = none,
 }
 
-pub fn add_notice(product: Int, new_price: Int, more: Str = "") -> Int {
-  admin().post("/notices", notice_body(product, new_price, more)).int_at("id")
+pub fn Rise.body(self) -> Text {
+  var fields = json.object()
+    .put("product_id", @product)
+    .put("supplier", @supplier)
+    .put("old_price_cents", @old_price)
+    .put("new_price_cents", @new_price)
+    .put("rises_on", "{date_of(@rises_on)}")
+
+  if @arrives_on is some(day) { fields = fields.put("arrives_on", "{date_of(day)}") }
+  if @expires_on is some(day) { fields = fields.put("expires_on", "{date_of(day)}") }
+  if @max_pallets is some(most) { fields = fields.put("max_pallets", most) }
+  fields.finish()
 }
 
-// A notice from any supplier. The price rises, and the goods arrive, on `rises_on`.
-pub fn add_rise(
-  product: Int,
-  supplier: Str,
-  old_price: Int,
-  new_price: Int,
-  rises_on: Str = "2027-03-11",
-) -> Int {
-  body = json.object()
-    .put("product_id", product)
-    .put("supplier", supplier)
-    .put("old_price_cents", old_price)
-    .put("new_price_cents", new_price)
-    .put("rises_on", rises_on)
-
-  admin().post("/notices", body.finish()).int_at("id")
+pub fn add_notice(rise: Rise) -> Int {
+  reply = admin().post("/notices", rise.body())
+  expect reply.status() == 201
+  reply.int_at("id")
 }
 
 pub fn withdraw(notice: Int) {

@@ -1,10 +1,8 @@
 // How other suppliers' prices bear on a notice, from its appraisal to its purchase's report.
-import json
 import keys { KeyChecks }
 import server/scenarios { day, move_clock }
-import ./days { date_of }
 import ./scene {
-  add_notice, add_rise, add_steady_seller, admin, approve, make_plan, movement, record,
+  Rise, add_notice, add_steady_seller, admin, approve, make_plan, movement, record,
   set_actual_price, set_limits, with_server, withdraw,
 }
 
@@ -22,7 +20,10 @@ fn reported_price(lot: Int) -> Int { admin().get("/purchases/{lot}").int_at("lat
 test "a saving is measured against the cheapest supplier, and a purchase keeps that price" {
   with_server(() => {
     peas = add_steady_seller("peas")
-    (acme, bolt) = (add_notice(peas, 220), add_rise(peas, "Bolt", 205, 212))
+    (acme, bolt) = (
+      add_notice(Rise { product: peas }),
+      add_notice(Rise { product: peas, supplier: "Bolt", old_price: 205, new_price: 212 }),
+    )
     expect appraised(acme) == (212, 2) and appraised(bolt) == (212, 1)
 
     _ = set_limits(1_000_000, 100)
@@ -45,7 +46,10 @@ test "a saving is measured against the cheapest supplier, and a purchase keeps t
 test "a dearer supplier's price is kept too, in case the rise is larger than announced" {
   with_server(() => {
     peas = add_steady_seller("peas")
-    (acme, _) = (add_notice(peas, 220), add_rise(peas, "Bolt", 300, 330))
+    (acme, _) = (
+      add_notice(Rise { product: peas }),
+      add_notice(Rise { product: peas, supplier: "Bolt", old_price: 300, new_price: 330 }),
+    )
     _ = set_limits(1_000_000, 100)
     lot = approve(make_plan()).int_at("purchases.0.lot_id")
     expect reported_price(lot) == 220
@@ -59,9 +63,9 @@ test "a dearer supplier's price is kept too, in case the rise is larger than ann
 test "an approval goes by the other suppliers' prices on its own day" {
   with_server(() => {
     peas = add_steady_seller("peas")
-    _ = (add_notice(peas, 220), set_limits(1_000_000, 100))
+    _ = (add_notice(Rise { product: peas }), set_limits(1_000_000, 100))
     (plan, supplier) = (make_plan(), each("Bolt", "acme", "Acme ", "Acme"))
-    second = add_rise(peas, supplier, 205, 212)
+    second = add_notice(Rise { product: peas, supplier, old_price: 205, new_price: 212 })
     if supplier != "Acme" {
       expect approve(plan).text_at("code") == "not_worthwhile"
       expect admin().get("/purchases").int_at("items.size") == 0
@@ -75,17 +79,29 @@ test "an approval goes by the other suppliers' prices on its own day" {
 test "a past rise gives a going price for 84 days, unless there's later word" {
   with_server(() => {
     peas = scene.add_product("peas")
-    bolt = add_rise(peas, "Bolt", 190, 212, "2027-03-02")
+    bolt = add_notice(Rise {
+      product: peas,
+      supplier: "Bolt",
+      old_price: 190,
+      new_price: 212,
+      rises_on: 1,
+    })
 
     // On day 85, that rise was 84 days ago, and peas sell 10 a day.
     move_clock(day * 85)
     _ = record(peas, [movement("receipt", 370, 57), movement("sale", 280, 84)])
-    acme = add_rise(peas, "Acme", 200, 220, "2027-06-04")
+    acme = add_notice(Rise { product: peas, rises_on: 95 })
     expect appraised(acme) == (212, 2)
 
     match each(0..3) {
       0 => set_actual_price(bolt, 240)
-      1 => _ = add_rise(peas, "Bolt", 212, 230, "2027-06-04")
+      1 => _ = add_notice(Rise {
+        product: peas,
+        supplier: "Bolt",
+        old_price: 212,
+        new_price: 230,
+        rises_on: 95,
+      })
       else => {
         _ = record(peas, [movement("sale", 10, 85)])
         move_clock(day)
@@ -99,13 +115,41 @@ test "a past rise gives a going price for 84 days, unless there's later word" {
 test "a going price is from the supplier's latest rise, and then its latest notice" {
   with_server(() => {
     peas = add_steady_seller("peas")
-    acme = add_notice(peas, 220)
-    _ = add_rise(add_steady_seller("beans"), "Bolt", 100, 101, "2027-04-01")
-    _ = add_rise(peas, "Bolt", 190, 211, "2027-03-20")
-    _ = add_rise(peas, "Bolt", 190, 205, "2027-03-19")
+    acme = add_notice(Rise { product: peas })
+    _ = add_notice(Rise {
+      product: add_steady_seller("beans"),
+      supplier: "Bolt",
+      old_price: 100,
+      new_price: 101,
+      rises_on: 31,
+    })
+
+    _ = add_notice(Rise {
+      product: peas,
+      supplier: "Bolt",
+      old_price: 190,
+      new_price: 211,
+      rises_on: 19,
+    })
+
+    _ = add_notice(Rise {
+      product: peas,
+      supplier: "Bolt",
+      old_price: 190,
+      new_price: 205,
+      rises_on: 18,
+    })
+
     expect appraised(acme).0 == 211
 
-    latest = add_rise(peas, "Bolt", 190, 215, "2027-03-20")
+    latest = add_notice(Rise {
+      product: peas,
+      supplier: "Bolt",
+      old_price: 190,
+      new_price: 215,
+      rises_on: 19,
+    })
+
     expect appraised(acme).0 == 215
 
     withdraw(latest)
@@ -118,9 +162,13 @@ test "a going price is from the supplier's latest rise, and then its latest noti
 test "a supplier that's just as cheap rules a notice out, whatever else does" {
   with_server(() => {
     product = if each(true, false) { add_steady_seller("peas") } else { scene.add_product("okra") }
-    acme = add_notice(product, 900, each("", `"max_pallets":0`, `"expires_on":"2027-03-02"`))
-    _ = (add_rise(product, "Cole", 100, 800), add_rise(product, "Dove", 100, 700))
-    _ = add_rise(product, "Bolt", 100, 200)
+    rise = each(Rise {}, Rise { max_pallets: 0 }, Rise { expires_on: 1 })
+    acme = add_notice(Rise { ..rise, product, new_price: 900 })
+    _ = (
+      add_notice(Rise { product, supplier: "Cole", old_price: 100, new_price: 800 }),
+      add_notice(Rise { product, supplier: "Dove", old_price: 100, new_price: 700 }),
+    )
+    _ = add_notice(Rise { product, supplier: "Bolt", old_price: 100, new_price: 200 })
     expect appraised(acme) == (200, 0)
     expect admin().get("/notices/{acme}/appraisal").text_at("limited_by") == "cheaper_supplier"
   })
@@ -129,20 +177,12 @@ test "a supplier that's just as cheap rules a notice out, whatever else does" {
 // README.md's peas, limits and notice, which is returned.
 fn set_up_peas() -> Int {
   _ = set_limits(100_000, 10)
-  add_notice(add_steady_seller("peas"), 220)
+  add_notice(Rise { product: add_steady_seller("peas") })
 }
 
-// Nothing can be bought under it. The scene starts on day 0.
-fn add_bolt(old_price: Int, new_price: Int, rises_on: Int) -> Int {
-  body = json.object()
-    .put("product_id", 1)
-    .put("supplier", "Bolt")
-    .put("old_price_cents", old_price)
-    .put("new_price_cents", new_price)
-    .put("rises_on", "{date_of(rises_on)}")
-    .put("max_pallets", 0)
-
-  admin().post("/notices", body.finish()).int_at("id")
+// Nothing can be bought under it.
+fn bolts_rise(old_price: Int, new_price: Int, rises_on: Int) -> Rise {
+  Rise { supplier: "Bolt", old_price, new_price, rises_on, max_pallets: 0 }
 }
 
 fn limited_by(notice: Int) -> Text {
@@ -152,7 +192,7 @@ fn limited_by(notice: Int) -> Text {
 test "a rise that's over 84 days off doesn't hide a supplier's cheaper price" {
   with_server(() => {
     (acme, second_rise) = (set_up_peas(), each(300, 85, 84))
-    _ = (add_bolt(150, 190, 5), add_bolt(190, 260, second_rise))
+    _ = (add_notice(bolts_rise(150, 190, 5)), add_notice(bolts_rise(190, 260, second_rise)))
     planned = admin().post("/plans", "").int_at("pallets")
     if second_rise == 84 {
       expect appraised(acme) == (220, 4) and planned == 4
@@ -165,19 +205,19 @@ test "a rise that's over 84 days off doesn't hide a supplier's cheaper price" {
 test "a supplier whose rises are all far off goes by the earliest, and then its latest notice" {
   with_server(() => {
     acme = set_up_peas()
-    _ = (add_bolt(205, 212, 100), add_bolt(212, 260, 300))
+    _ = (add_notice(bolts_rise(205, 212, 100)), add_notice(bolts_rise(212, 260, 300)))
     plan = admin().post("/plans", "")
     expect appraised(acme) == (212, 2) and plan.int_at("pallets") == 2
     expect plan.int_at("saving_cents") == 2_400 and plan.int_at("holding_cents") == 1_400
 
-    _ = add_bolt(205, 215, 100)
+    _ = add_notice(bolts_rise(205, 215, 100))
     expect appraised(acme).0 == 215
   })
 }
 
 test "a rise that's called off gives a going price once its actual price is recorded" {
   with_server(() => {
-    (acme, bolt) = (set_up_peas(), add_bolt(150, 190, 5))
+    (acme, bolt) = (set_up_peas(), add_notice(bolts_rise(150, 190, 5)))
     withdraw(bolt)
     plan = make_plan()
     expect admin().get("/plans/{plan}").int_at("pallets") == 4
@@ -194,22 +234,27 @@ test "a rise that's called off gives a going price once its actual price is reco
 
 test "a purchase keeps its later price, whatever a rival records or announces afterward" {
   with_server(() => {
-    (_, bolt) = (set_up_peas(), add_bolt(150, 190, 5))
+    (_, bolt) = (set_up_peas(), add_notice(bolts_rise(150, 190, 5)))
     withdraw(bolt)
     lot = approve(make_plan()).int_at("purchases.0.lot_id")
-    if each(true, false) { set_actual_price(bolt, 150) } else { _ = add_bolt(150, 190, 300) }
+    if each(true, false) {
+      set_actual_price(bolt, 150)
+    } else {
+      _ = add_notice(bolts_rise(150, 190, 300))
+    }
+
     expect reported_price(lot) == 220
   })
 }
 
 test "a far-off rise that's called off gives the going price, until there's a nearer one" {
   with_server(() => {
-    (acme, far_off) = (set_up_peas(), add_bolt(205, 260, 300))
+    (acme, far_off) = (set_up_peas(), add_notice(bolts_rise(205, 260, 300)))
     withdraw(far_off)
     set_actual_price(far_off, 205)
     expect appraised(acme) == (205, 1)
 
-    nearer = add_bolt(205, 212, 84)
+    nearer = add_notice(bolts_rise(205, 212, 84))
     expect appraised(acme) == (212, 2)
     withdraw(nearer)
     expect appraised(acme) == (205, 1)

@@ -6,9 +6,8 @@ import server/db { Schema }
 import server/scenarios { Reply, anonymous, day, kill, move_clock, set_peer, start, wait }
 import server/test_db
 import ./database
-import ./days { date_of }
 import ./main as program
-import ./scene { admin, undo, with_server }
+import ./scene { Rise, admin, undo, with_server }
 
 with scenarios
 with Keys, KeyChecks = scene.fake_keys()
@@ -16,13 +15,9 @@ with Keys, KeyChecks = scene.fake_keys()
 const peas = 1
 const sale_of_280 = 2
 
-// `more` has the notice's other fields, as JSON.
-fn with_peas(more: Str = "", steps: fn()) {
+fn with_peas(rise: Rise = Rise {}, steps: fn()) {
   with_server(() => {
-    _ = (
-      scene.add_notice(scene.add_steady_seller("peas"), 220, more),
-      scene.set_limits(100_000, 10),
-    )
+    _ = (scene.add_steady_seller("peas"), scene.add_notice(rise), scene.set_limits(100_000, 10))
     steps()
   })
 }
@@ -159,7 +154,7 @@ test "once a movement is undone, a new one may be dated before it" {
 }
 
 test "a batch is undone from its end, and each movement only once" {
-  with_peas("\"expires_on\":\"{date_of(50)}\"", () => {
+  with_peas(Rise { expires_on: 50 }, () => {
     lot = buy()
     move_clock(day * 52)
     _ = (enter("sale", 90, 9), enter("receipt", 400, 10, lot))
@@ -184,7 +179,7 @@ test "a batch is undone from its end, and each movement only once" {
 test "an undone first receipt doesn't make a product look old, and an undone return is a sale" {
   with_peas(steps: () => {
     beans = scene.add_product("beans")
-    notice = scene.add_notice(beans, 220)
+    notice = scene.add_notice(Rise { product: beans })
     expect undo(enter("receipt", 370, -84, product: beans)).body
       == `{"on_hand":0,"awaited":0,"latest_movement_id":null}`
     expect on_hand(beans).is_empty()
@@ -263,7 +258,7 @@ test "with no space free, a movement that emptied none of a purchase's pallets c
 test "an undo and an approval that race never take the same spaces" {
   with_peas(steps: () => {
     slip = free_two_spaces("sale")
-    _ = (scene.withdraw(1), scene.add_notice(scene.add_steady_seller("beans"), 220))
+    _ = (scene.withdraw(1), scene.add_notice(Rise { product: scene.add_steady_seller("beans") }))
     _ = scene.set_limits(1_000_000, 4)
     plan = scene.make_plan()
     replies = race(() => undo(slip), () => scene.approve(plan))
@@ -420,7 +415,10 @@ test "an undo that's cut off and sent again is done whole, and once" {
 
 // Buys a pallet of each product, at a price that's about to rise steeply.
 fn buy_one_of_each(products: [Int], today: Int) {
-  notices = products.map(product => scene.add_rise(product, "Acme", 1, 900, "{date_of(today + 1)}"))
+  notices = products.map(product => {
+    scene.add_notice(Rise { product, old_price: 1, new_price: 900, rises_on: today + 1 })
+  })
+
   _ = scene.set_limits(1_000_000, admin().get("/limits").int_at("spaces_in_use") + products.size)
   expect scene.approve(scene.make_plan()).int_at("purchases.size") == products.size
   for notice in notices {
@@ -509,8 +507,7 @@ test "movements are paged by their days, and an undo that's sent again under its
 
 test "a purchase, and its lot after an undone delivery, show just these fields" {
   with_peas(steps: () => {
-    bolt = scene.notice_body(peas, 212, `"max_pallets":0`)
-    _ = admin().post("/notices", bolt.replace("Acme", "Bolt").replace(":200", ":205"))
+    _ = scene.add_notice(Rise { supplier: "Bolt", old_price: 205, new_price: 212, max_pallets: 0 })
     expect scene.approve(scene.make_plan()).json_at("purchases.0")
       == `{"lot_id":2,"plan_id":1,"notice_id":1,"pallets":2,"units_per_pallet":100,`
         + `"unit_price_cents":200,"storage_cents_per_pallet_day":50,"projected_saving_cents":2400,`
