@@ -51,10 +51,7 @@ test "the admin's account has no token to take, and can't be disabled" {
 test "a disabled manager is shut out for good, and their approvals stand" {
   with_server(() => {
     (ann, bob) = (scene.add_account("ann", "manager"), scene.add_account("bob", "manager"))
-    _ = (
-      scene.add_notice(Rise { product: scene.add_steady_seller("peas") }),
-      scene.set_limits(80_000, 4),
-    )
+    _ = scene.set_up_peas(budget: 80_000, spaces: 4)
     expect ann.post("/plans/{scene.make_plan()}/approve", "").status() == 200
 
     disabled = `{"id":2,"name":"ann","role":"manager","is_disabled":true}`
@@ -139,10 +136,7 @@ test "a write that's sent again with the account's next token is done once" {
 test "a request that's still being sent when its account is disabled is refused" {
   with_server(() => {
     ann = scene.add_account("ann", "manager").with_slow_body(2s)
-    _ = (
-      scene.add_notice(Rise { product: scene.add_steady_seller("peas") }),
-      scene.set_limits(80_000, 4),
-    )
+    _ = scene.set_up_peas(budget: 80_000, spaces: 4)
     _ = scene.make_plan()
     sale = scene.movement("sale", 1, 0)
     (method, path, body): (Text, Text, Text) = each(
@@ -207,10 +201,10 @@ test "no write is saved once the end of its token has been answered" {
   set_time_limit(5m)
   with_server(() => {
     (ending, (role, method, path, body)) = (each("token", "disable"), each(all_writes()))
-    (peas, _) = (scene.add_steady_seller("peas"), scene.add_account("cy", "clerk"))
-    _ = (scene.add_order(peas, 1, 1), scene.add_notice(Rise { product: peas }))
-    scene.withdraw(scene.add_notice(Rise { product: peas, new_price: 230 }))
-    _ = (scene.set_limits(80_000, 4), scene.make_plan())
+    (peas, _) = scene.set_up_peas(budget: 80_000, spaces: 4)
+    _ = (scene.add_account("cy", "clerk"), scene.add_order(peas, 1, 1))
+    scene.withdraw(scene.add_notice(Rise { new_price: 230 }))
+    _ = scene.make_plan()
 
     round_trip = 10ms
     set_peer("sql", :slow(round_trip))

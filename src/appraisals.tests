@@ -1,23 +1,21 @@
 import keys { KeyChecks }
 import server/scenarios { Reply, day, move_clock }
 import ./days { day_of }
-import ./scene { Rise, add_notice, add_steady_seller, admin, movement, record, with_server }
+import ./scene {
+  Rise, add_notice, add_steady_seller, admin, ints_in, movement, record, set_up_peas, with_server,
+}
 
 with scenarios
 with Keys, KeyChecks = scene.fake_keys()
 
 fn appraisal_of(notice: Int) -> Reply { admin().get("/notices/{notice}/appraisal") }
 
-fn days_held(notice: Int) -> List<Int> {
-  reply = appraisal_of(notice)
-  List.filled_by(reply.int_at("pallets.size"), i => reply.int_at("pallets.{i}.days_held"))
-}
+fn days_held(notice: Int) -> List<Int> { ints_in(appraisal_of(notice), "pallets", "days_held") }
 
 test "stock that's held or ordered sells first" {
   with_server(() => {
-    peas = add_steady_seller("peas")
+    (peas, notice) = set_up_peas()
     _ = add_steady_seller("beans", left: 5_000)
-    notice = add_notice(Rise { product: peas })
     expect days_held(notice) == [9, 19, 29, 39]
     expect appraisal_of(notice).json_at("pallets.0")
       == `{"sold_out_on":"2027-03-20","days_held":9,"saving_cents":2000,"holding_cents":450}`
@@ -68,15 +66,14 @@ test "a new product's pace doesn't depend on the age or the sales of the others"
 
 test "once the day of delivery has passed, storage is only counted from today" {
   with_server(() => {
-    peas = add_steady_seller("peas", left: 0)
-    notice = add_notice(Rise { product: peas, arrives_on: 1, max_pallets: 1 })
+    rise = Rise { arrives_on: 1, max_pallets: 1 }
+    (peas, notice) = set_up_peas(rise, left: 0, budget: 20_000, spaces: 1)
     expect days_held(notice) == [18]
 
     // By day 7 the pace is down to 8 a day, so the pallet lasts from day 10 to day 22.
     move_clock(day * 7)
     expect days_held(notice) == [15]
 
-    _ = scene.set_limits(20_000, 1)
     expect scene.approve(scene.make_plan()).int_at("purchases.0.projected_holding_cents") == 15 * 50
     expect admin().get("/products/{peas}/lots").text_at("items.1.due_on") == "2027-03-08"
   })

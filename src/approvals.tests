@@ -3,8 +3,8 @@ import tasks
 import server/scenarios { day, move_clock, start }
 import server/test_db
 import ./scene {
-  Rise, add_account, add_notice, add_steady_seller, admin, make_plan, movement, record, set_limits,
-  with_server,
+  Rise, add_account, add_notice, add_steady_seller, admin, buy, make_plan, movement, record,
+  set_limits, set_up_peas, with_server,
 }
 
 with scenarios
@@ -17,8 +17,7 @@ fn in_use() -> (Int, Int) {
 
 test "only a manager approves a plan, and only once" {
   with_server(() => {
-    peas = add_steady_seller("peas")
-    _ = (add_notice(Rise { product: peas }), set_limits(80_000, 4))
+    (peas, _) = set_up_peas(budget: 80_000, spaces: 4)
     plan = make_plan()
     expect add_account("ann", "buyer").post("/plans/{plan}/approve", "").status() == 403
     expect in_use() == (0, 0)
@@ -33,8 +32,7 @@ test "only a manager approves a plan, and only once" {
 
 test "a plan is judged again when it's approved" {
   with_server(() => {
-    peas = add_steady_seller("peas")
-    (notice, _) = (add_notice(Rise { product: peas }), set_limits(80_000, 4))
+    (peas, notice) = set_up_peas(budget: 80_000, spaces: 4)
     plan = make_plan()
 
     _ = set_limits(79_999, 4)
@@ -60,11 +58,10 @@ test "a plan is judged again when it's approved" {
 
 test "what's been bought counts as stock ahead, and against the supplier's limit" {
   with_server(() => {
-    peas = add_steady_seller("peas", left: 0)
-    (limited, _) =
-      (add_notice(Rise { product: peas, new_price: 230, max_pallets: 3 }), set_limits(1_000_000, 2))
+    (peas, limited) =
+      set_up_peas(Rise { new_price: 230, max_pallets: 3 }, left: 0, budget: 1_000_000, spaces: 2)
     (plan, twin) = (make_plan(), make_plan())
-    lot = scene.approve(plan).int_at("purchases.0.lot_id")
+    lot = buy(plan)
     _ = set_limits(1_000_000, 100)
     expect scene.approve(twin).text_at("code") == "not_worthwhile"
 
@@ -79,12 +76,9 @@ test "what's been bought counts as stock ahead, and against the supplier's limit
 
 test "canceled pallets can be bought again, but not one that was partly delivered" {
   with_server(() => {
-    peas = add_steady_seller("peas", left: 0)
-    (limited, _) = (
-      add_notice(Rise { product: peas, new_price: 300, max_pallets: 3 }),
-      set_limits(1_000_000, 100),
-    )
-    lot = scene.approve(make_plan()).int_at("purchases.0.lot_id")
+    (peas, limited) =
+      set_up_peas(Rise { new_price: 300, max_pallets: 3 }, left: 0, budget: 1_000_000, spaces: 100)
+    lot = buy()
     (delivered, still_offered) = each((0, 3), (1, 2), (100, 2), (101, 1), (300, 0))
     if delivered > 0 { _ = record(peas, [movement("receipt", delivered, 0, lot)]) }
 
@@ -99,9 +93,8 @@ test "canceled pallets can be bought again, but not one that was partly delivere
 
 test "a space is free once its pallet is empty, and money only comes back by canceling" {
   with_server(() => {
-    peas = add_steady_seller("peas")
-    _ = (add_notice(Rise { product: peas }), set_limits(80_000, 4))
-    lot = scene.approve(make_plan()).int_at("purchases.0.lot_id")
+    (peas, _) = set_up_peas(budget: 80_000, spaces: 4)
+    lot = buy()
     expect set_limits(79_999, 4).text_at("code") == "already_committed"
     expect set_limits(80_000, 3).text_at("code") == "already_committed"
 
@@ -118,7 +111,7 @@ test "a space is free once its pallet is empty, and money only comes back by can
 
 // Each plan takes all of the room, for a different product.
 fn two_rival_plans(budget: Int, spaces: Int) -> [Int; 2] {
-  _ = (add_notice(Rise { product: add_steady_seller("peas") }), set_limits(budget, spaces))
+  _ = set_up_peas(budget: budget, spaces: spaces)
   first = make_plan()
   _ = add_notice(Rise { product: add_steady_seller("beans"), new_price: 300 })
   [first, make_plan()]
@@ -135,7 +128,7 @@ test "managers who approve at once can't share out the same money or space" {
 
 test "managers who approve at once can't count on the same sales, even with room for both" {
   with_server(() => {
-    _ = (add_notice(Rise { product: add_steady_seller("peas") }), set_limits(1_000_000, 100))
+    _ = set_up_peas(budget: 1_000_000, spaces: 100)
     plans = [make_plan(), make_plan(), make_plan()]
     statuses = tasks.map_index(3, i => scene.approve(plans[i]).status())
     expect statuses.sorted() == [200, 409, 409] and in_use() == (80_000, 4)

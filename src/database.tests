@@ -4,7 +4,9 @@ import sql { Statement }
 import server/scenarios
 import server/test_db
 import ./main as program
-import ./scene { Rise, add_notice, add_steady_seller, make_plan, set_limits, with_server }
+import ./scene {
+  Rise, add_notice, add_steady_seller, buy, make_plan, set_limits, set_up_peas, with_server,
+}
 
 with scenarios
 with Keys, KeyChecks = scene.fake_keys()
@@ -53,7 +55,7 @@ fn breaks(rule: Str, statements: [Statement]) { expect outcome_of(statements).co
 
 test "the database refuses a write that would break the limits" {
   with_server(() => {
-    _ = (add_notice(Rise { product: add_steady_seller("peas") }), set_limits(40_000, 1))
+    _ = set_up_peas(budget: 40_000, spaces: 1)
     _ = (make_plan(), make_plan(), scene.approve(1))
 
     breaks("limits_cover_purchases", ["update limits set budget_cents = 19999"])
@@ -75,8 +77,8 @@ test "the database refuses a write that would break the limits" {
 
 test "the database refuses a purchase that differs from its plan, or that's changed later" {
   with_server(() => {
-    _ = (add_notice(Rise { product: add_steady_seller("peas") }), scene.add_product("beans"))
-    _ = (set_limits(40_000, 1), make_plan(), make_plan(), set_limits(1_000_000, 100))
+    _ = (set_up_peas(budget: 40_000, spaces: 1), scene.add_product("beans"))
+    _ = (make_plan(), make_plan(), set_limits(1_000_000, 100))
 
     for wrong in [
       Buying { product: 2 },
@@ -132,8 +134,8 @@ test "the database never loses or alters a movement, or has one undone twice" {
 
 test "the database refuses an undo that would take purchases over the pallet spaces" {
   with_server(() => {
-    _ = (add_notice(Rise { product: add_steady_seller("peas") }), set_limits(20_000, 1))
-    lot = scene.approve(make_plan()).int_at("purchases.0.lot_id")
+    _ = set_up_peas(budget: 20_000, spaces: 1)
+    lot = buy()
     _ = scene.record(1, ["receipt", "sale"].map(kind => scene.movement(kind, 100, 0, lot)))
     refill: Statement =
       "update lot set on_hand = 100, sold = 0, sold_early = 0, last_undone_id = 4 where id = {lot}"

@@ -4,7 +4,7 @@ import server/scenarios { Reply, day, kill, move_clock, start }
 import ./days { date_of }
 import ./scene {
   Rise, add_account, add_notice, add_steady_seller, admin, approve, forecast_body, make_plan,
-  set_forecast, set_limits, with_server,
+  set_forecast, set_up_peas, with_server,
 }
 
 with scenarios
@@ -97,8 +97,7 @@ fn expect_appraisal(notice: Int, sold_out_on: [Int], limited_by: Str, without_fo
 
 test "a lower forecast cuts what's bought, and an approval goes by the forecast as it stands" {
   with_server(() => {
-    peas = add_steady_seller("peas")
-    (notice, _) = (add_notice(Rise { product: peas }), set_limits(1_000_000, 100))
+    (peas, notice) = set_up_peas(budget: 1_000_000, spaces: 100)
     earlier = make_plan()
 
     set_forecast(peas, [(1, 730, 35)])
@@ -116,8 +115,7 @@ test "a lower forecast cuts what's bought, and an approval goes by the forecast 
 
 test "a plan's line keeps the number that would have been worth buying without the forecast" {
   with_server(() => {
-    peas = add_steady_seller("peas")
-    _ = (add_notice(Rise { product: peas }), set_limits(20_000, 1))
+    (peas, _) = set_up_peas(budget: 20_000, spaces: 1)
     set_forecast(peas, [(10, 19, 210), (20, 29, 0)])
     made = admin().post("/plans", "")
     expect made.int_at("lines.0.pallets") == 1 and made.int_at("lines.0.worthwhile_pallets") == 5

@@ -395,7 +395,7 @@ fn compare_outlooks(books: Ledger) {
   }
 
   warned = admin().get("/purchases?only_at_risk=true")
-  expect List.filled_by(warned.int_at("items.size"), at => warned.int_at("items.{at}.lot_id"))
+  expect scene.ints_in(warned, "items", "lot_id")
     == bought
       .filter(lot => books.outlook(played, lot) is some(found) and found.is_at_risk())
       .map(id_of)

@@ -32,8 +32,7 @@ fn set_up_team(name: Str) -> Customer {
   _ = scene.set_limits(10_000_000, 100)
 
   // The plan may also buy under the other team's notice, which comes first.
-  approved = scene.approve(scene.make_plan())
-  lot = approved.int_at("purchases.{approved.int_at("purchases.size") - 1}.lot_id")
+  lot = scene.buy_all().last() else panic("the plan buys something")
   _ = scene.record(product, [scene.movement("receipt", 100, 0, lot)])
   _ = scene.add_order(product, 10, 4)
   _ = buyer.patch("/products/{product}", `{"storage_cents_per_pallet_day":40}`)

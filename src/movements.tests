@@ -2,17 +2,12 @@ import keys { KeyChecks }
 import tasks
 import server/scenarios
 import server/test_db
-import ./scene { admin, movement, record, with_server }
+import ./scene { admin, movement, on_hand, record, with_server }
 
 with scenarios
 with Keys, KeyChecks = scene.fake_keys()
 
 const today = 0
-
-fn on_hand(product: Int) -> List<Int> {
-  reply = admin().get("/products/{product}/lots")
-  List.filled_by(reply.int_at("items.size"), i => reply.int_at("items.{i}.on_hand"))
-}
 
 test "sales take the oldest units, unless they name a lot" {
   with_server(() => {

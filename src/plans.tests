@@ -1,20 +1,20 @@
 import keys { KeyChecks }
 import server/scenarios
-import ./scene { Rise, add_account, add_notice, add_steady_seller, admin, set_limits, with_server }
+import ./scene {
+  Rise, add_account, add_notice, add_steady_seller, admin, ints_in, set_limits, set_up_peas,
+  with_server,
+}
 
 with scenarios
 with Keys, KeyChecks = scene.fake_keys()
 
-fn planned_pallets() -> List<Int> {
-  plan = admin().post("/plans", "")
-  List.filled_by(plan.int_at("lines.size"), i => plan.int_at("lines.{i}.pallets"))
-}
+fn planned_pallets() -> List<Int> { ints_in(admin().post("/plans", ""), "lines", "pallets") }
 
 // A pallet costs 20,000 cents. Those of peas gain 1550, 1050, 550 and 50, and those of beans 1850,
 // 1350, 850 and 350.
 test "money and space go to the pallets that gain most" {
   with_server(() => {
-    _ = add_notice(Rise { product: add_steady_seller("peas") })
+    _ = set_up_peas()
     _ = add_notice(Rise { product: add_steady_seller("beans"), new_price: 223 })
     for (budget, spaces, expected) in [
       (0, 0, [0, 0]),
@@ -45,8 +45,7 @@ test "two notices for one product don't count on the same sales" {
 
 test "nothing is bought from a supplier whose old price is above another's new one" {
   with_server(() => {
-    peas = add_steady_seller("peas")
-    _ = (add_notice(Rise { product: peas }), set_limits(1_000_000, 100))
+    (peas, _) = set_up_peas(budget: 1_000_000, spaces: 100)
     bolt =
       scene.add_notice(Rise { product: peas, supplier: "Bolt", old_price: 300, new_price: 330 })
     expect planned_pallets() == [4, 0]
@@ -65,8 +64,7 @@ test "nothing is bought from a supplier whose old price is above another's new o
 test "a plan is kept as it was made, and buys nothing" {
   with_server(() => {
     expect planned_pallets().is_empty()
-    peas = add_steady_seller("peas")
-    _ = (add_notice(Rise { product: peas }), set_limits(1_000_000, 3))
+    (peas, _) = set_up_peas(budget: 1_000_000, spaces: 3)
     expect add_account("cy", "clerk").post("/plans", "").status() == 403
 
     made = add_account("ann", "buyer").post("/plans", "")

@@ -3,17 +3,17 @@ import keys { KeyChecks }
 import server/scenarios { day, move_clock }
 import ./days { date_of }
 import ./scene {
-  Rise, add_notice, add_steady_seller, admin, approve, make_plan, movement, record, set_forecast,
-  set_limits, with_server,
+  Rise, add_notice, add_steady_seller, admin, buy, buy_all, ints_in, movement, record, set_forecast,
+  set_limits, set_up_peas, with_server,
 }
 
 with scenarios
 with Keys, KeyChecks = scene.fake_keys()
 
 // Buys all that's worth buying under a new notice, and returns the lot's id.
-fn buy(product: Int, max_pallets: Int = 1_000, expires_on: Int? = none) -> Int {
+fn buy_under_new_notice(product: Int, max_pallets: Int = 1_000, expires_on: Int? = none) -> Int {
   _ = (add_notice(Rise { product, max_pallets, expires_on }), set_limits(100_000_000, 1_000))
-  approve(make_plan()).int_at("purchases.0.lot_id")
+  buy()
 }
 
 fn expect_outlook(lot: Int, unsold: Int, sold_out_on: Int?, net: Int, is_at_risk: Bool) {
@@ -26,7 +26,7 @@ fn pages_at_risk(query: Str = "") -> List<List<Int>> {
   var pages = List<List<Int>>(), after: Text = ""
   loop {
     page = admin().get("/purchases?only_at_risk=true&after={after}&{query}")
-    pages.push(List.filled_by(page.int_at("items.size"), i => page.int_at("items.{i}.lot_id")))
+    pages.push(ints_in(page, "items", "lot_id"))
     after = json.parse(page.body).at("next").opt_text() else return pages
   }
 }
@@ -35,7 +35,7 @@ test "a pallet that's never quite emptied is stored until day 730" {
   with_server(() => {
     okra = scene.add_product("okra")
     set_forecast(okra, [(10, 23, 100)])
-    lot = buy(okra)
+    lot = buy_under_new_notice(okra)
     expect_outlook(lot, 0, 23, 3_050, is_at_risk: false)
 
     set_forecast(okra, [(10, 23, 99)])
@@ -46,7 +46,7 @@ test "a pallet that's never quite emptied is stored until day 730" {
 test "a lower forecast puts a purchase at risk, and changes nothing else in its report" {
   with_server(() => {
     peas = add_steady_seller("peas")
-    lot = buy(peas, expires_on: 50)
+    lot = buy_under_new_notice(peas, expires_on: 50)
     expect_outlook(lot, 0, 49, 3_200, is_at_risk: false)
     expect pages_at_risk() == [[]]
     (before, savings) = (admin().get("/purchases/{lot}"), admin().get("/savings"))
@@ -66,7 +66,7 @@ test "a lower forecast puts a purchase at risk, and changes nothing else in its 
 test "two purchases share their product's demand, and each has its own later price" {
   with_server(() => {
     peas = add_steady_seller("peas")
-    (first, second) = (buy(peas, 2, expires_on: 30), buy(peas, 2))
+    (first, second) = (buy_under_new_notice(peas, 2, expires_on: 30), buy_under_new_notice(peas, 2))
     expect_outlook(first, 0, 29, 2_600, is_at_risk: false)
     expect_outlook(second, 0, 49, 600, is_at_risk: false)
 
@@ -90,7 +90,7 @@ test "two purchases share their product's demand, and each has its own later pri
 test "an outlook counts what has been achieved, and ends when the goods have gone" {
   with_server(() => {
     peas = add_steady_seller("peas")
-    lot = buy(peas, 1, expires_on: 25)
+    lot = buy_under_new_notice(peas, 1, expires_on: 25)
     move_clock(day * 20)
     _ = record(peas, [
       movement("sale", 90, 9),
@@ -115,7 +115,7 @@ test "an outlook counts what has been achieved, and ends when the goods have gon
 test "stock that was entered late sells ahead of a purchase, if it's dated before it" {
   with_server(() => {
     peas = add_steady_seller("peas")
-    lot = buy(peas, 1)
+    lot = buy_under_new_notice(peas, 1)
     _ = record(peas, [movement("receipt", 50, -1), movement("receipt", 500, 0)])
 
     expect_outlook(lot, 0, 24, 1_300, is_at_risk: false)
@@ -127,8 +127,7 @@ test "the list of those at risk has full pages, and works with the other filters
     products = List.filled_by(7, number => add_steady_seller("flavor {number}"))
     for product in products[..6] { _ = add_notice(Rise { product, max_pallets: 1 }) }
     _ = set_limits(1_000_000, 100)
-    approved = approve(make_plan())
-    lots = List.filled_by(6, at => approved.int_at("purchases.{at}.lot_id")) + [buy(products[6])]
+    lots = buy_all() + [buy_under_new_notice(products[6])]
     for at in [0, 2, 3, 4, 6] { set_forecast(products[at], [(1, 730, 0)]) }
     _ = admin().post("/lots/{lots[3]}/cancel", "")
 
@@ -144,13 +143,12 @@ test "the list of those at risk has full pages, and works with the other filters
 
 test "pallets that are canceled and bought again are projected twice, and take their room once" {
   with_server(() => {
-    peas = add_steady_seller("peas")
-    _ = (add_notice(Rise { product: peas }), set_limits(100_000, 10))
-    first = approve(make_plan()).int_at("purchases.0.lot_id")
+    (peas, _) = set_up_peas()
+    first = buy()
     _ = record(peas, [movement("receipt", 100, 0, first)])
     _ = admin().post("/lots/{first}/cancel", "")
 
-    second = approve(make_plan()).int_at("purchases.0.lot_id")
+    second = buy()
     expect admin().get("/purchases/{second}").int_at("pallets") == 3
     expect_outlook(first, 0, 19, 1_050, is_at_risk: false)
     expect_outlook(second, 0, 49, 1_650, is_at_risk: false)
@@ -164,10 +162,9 @@ test "pallets that are canceled and bought again are projected twice, and take t
 
 test "pallets that are bought to sell after day 730 are at risk at once" {
   with_server(() => {
-    peas = add_steady_seller("peas")
-    _ = (add_notice(Rise { product: peas }), set_limits(10_000_000, 95))
+    (peas, _) = set_up_peas(budget: 10_000_000, spaces: 95)
     _ = admin().patch("/products/{peas}", `{"storage_cents_per_pallet_day":1}`)
-    lot = approve(make_plan()).int_at("purchases.0.lot_id")
+    lot = buy()
     report = admin().get("/purchases/{lot}")
     expect report.int_at("pallets") == 95
     expect report.text_at("projected_sold_out_on") == "{date_of(959)}"

@@ -1,8 +1,8 @@
 import keys { KeyChecks }
 import server/scenarios { day, move_clock }
 import ./scene {
-  Rise, add_notice, add_steady_seller, admin, approve, make_plan, movement, record, set_limits,
-  with_server,
+  Rise, add_notice, add_steady_seller, admin, buy, buy_all, movement, record, set_limits,
+  set_up_peas, with_server,
 }
 
 with scenarios
@@ -10,9 +10,8 @@ with Keys, KeyChecks = scene.fake_keys()
 
 test "a purchase is followed out the door, behind older stock and ahead of newer" {
   with_server(() => {
-    peas = add_steady_seller("peas")
-    (notice, _) = (add_notice(Rise { product: peas }), set_limits(1_000_000, 2))
-    lot = approve(make_plan()).int_at("purchases.0.lot_id")
+    (peas, notice) = set_up_peas(budget: 1_000_000, spaces: 2)
+    lot = buy()
     (path, price_path) = ("/purchases/{lot}", "/notices/{notice}/actual-price")
     expect admin().put(price_path, `{"cents":205}`).text_at("code") == "notice_open"
 
@@ -43,9 +42,8 @@ test "a purchase is followed out the door, behind older stock and ahead of newer
 
 test "a purchase that's still on hand when it expires is reported as a loss" {
   with_server(() => {
-    peas = add_steady_seller("peas")
-    _ = (add_notice(Rise { product: peas, expires_on: 24 }), set_limits(1_000_000, 100))
-    lot = approve(make_plan()).int_at("purchases.0.lot_id")
+    (peas, _) = set_up_peas(Rise { expires_on: 24 }, budget: 1_000_000, spaces: 100)
+    lot = buy()
 
     move_clock(day * 23)
     _ = record(peas, [movement("receipt", 100, 10, lot), movement("sale", 120, 19)])
@@ -64,10 +62,8 @@ test "a purchase that's still on hand when it expires is reported as a loss" {
 
 test "goods that are sold once they've expired are still a loss, going by the sale's date" {
   with_server(() => {
-    peas = add_steady_seller("peas")
-    _ = add_notice(Rise { product: peas, expires_on: 25, max_pallets: 1 })
-    _ = set_limits(1_000_000, 100)
-    lot = approve(make_plan()).int_at("purchases.0.lot_id")
+    (peas, _) = set_up_peas(Rise { expires_on: 25, max_pallets: 1 }, budget: 1_000_000, spaces: 100)
+    lot = buy()
 
     move_clock(day * 26)
     _ = record(peas, [
@@ -96,9 +92,8 @@ test "goods that are sold once they've expired are still a loss, going by the sa
 
 test "a purchase whose rise was called off is unconfirmed until its actual price is recorded" {
   with_server(() => {
-    peas = add_steady_seller("peas")
-    (notice, _) = (add_notice(Rise { product: peas, max_pallets: 1 }), set_limits(1_000_000, 100))
-    lot = approve(make_plan()).int_at("purchases.0.lot_id")
+    (peas, notice) = set_up_peas(Rise { max_pallets: 1 }, budget: 1_000_000, spaces: 100)
+    lot = buy()
     scene.withdraw(notice)
 
     move_clock(day * 19)
@@ -129,8 +124,7 @@ test "the totals keep finished purchases apart from open ones, and leave out can
     products = ["peas", "beans", "okra", "corn"].map(sku => add_steady_seller(sku))
     for product in products { _ = add_notice(Rise { product, max_pallets: 1 }) }
     _ = set_limits(1_000_000, 100)
-    approved = approve(make_plan())
-    lots = List.filled_by(4, at => approved.int_at("purchases.{at}.lot_id"))
+    lots = buy_all()
 
     move_clock(day * 12)
     for at in 0..3 {

@@ -59,8 +59,8 @@ pub fn record(product: Int, movements: [Text]) -> Reply {
 
 pub fn undo(movement_id: Int) -> Reply { admin().post("/movements/{movement_id}/undo", "") }
 
-// A notice, with its dates as days. As it stands, it's the one in README.md. The server has its own
-// defaults for the fields that are none.
+// A notice, with its dates as days. As it stands, it's README.md's, for the first product. The
+// server has its own defaults for the fields that are none.
 pub data Rise {
   product: Int = 1,
   supplier: Text = "Acme",
@@ -135,6 +135,41 @@ pub fn set_limits(budget_cents: Int, pallet_spaces: Int) -> Reply {
 
 pub fn make_plan() -> Int { admin().post("/plans", "").int_at("id") }
 pub fn approve(plan: Int) -> Reply { admin().post("/plans/{plan}/approve", "") }
+
+// Sets up README.md's peas, notice and limits, on an empty database. Returns the product's id and
+// the notice's.
+pub fn set_up_peas(
+  rise: Rise = Rise {},
+  left: Int = 90,
+  budget: Int = 100_000,
+  spaces: Int = 10,
+) -> (Int, Int) {
+  (peas, notice) = (add_steady_seller("peas", left), add_notice(rise))
+  expect set_limits(budget, spaces).status() == 200
+  (peas, notice)
+}
+
+// Approves the plan, or a new one, and returns its purchases' lots.
+pub fn buy_all(plan: Int? = none) -> List<Int> {
+  ints_in(approve(plan else make_plan()), "purchases", "lot_id")
+}
+
+// The same, for a plan that buys under just one notice.
+pub fn buy(plan: Int? = none) -> Int {
+  lots = buy_all(plan)
+  expect lots.size == 1
+  lots[0]
+}
+
+// One field of each item in a reply's list.
+pub fn ints_in(reply: Reply, list: Str, field: Str) -> List<Int> {
+  List.filled_by(reply.int_at("{list}.size"), i => reply.int_at("{list}.{i}.{field}"))
+}
+
+// The units on hand in each of the product's lots.
+pub fn on_hand(product: Int) -> List<Int> {
+  ints_in(admin().get("/products/{product}/lots"), "items", "on_hand")
+}
 
 pub fn outlook_json(unsold: Int, sold_out_on: Int?, net: Int, is_at_risk: Bool) -> Text {
   date: Text = if sold_out_on is some(day) { json.quote("{date_of(day)}") } else { "null" }

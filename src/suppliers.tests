@@ -2,8 +2,8 @@
 import keys { KeyChecks }
 import server/scenarios { day, move_clock }
 import ./scene {
-  Rise, add_notice, add_steady_seller, admin, approve, make_plan, movement, record,
-  set_actual_price, set_limits, with_server, withdraw,
+  Rise, add_notice, add_steady_seller, admin, approve, buy, make_plan, movement, record,
+  set_actual_price, set_up_peas, with_server, withdraw,
 }
 
 with scenarios
@@ -17,21 +17,22 @@ fn appraised(notice: Int) -> (Int, Int) {
 
 fn reported_price(lot: Int) -> Int { admin().get("/purchases/{lot}").int_at("later_price_cents") }
 
+// Nothing can be bought under it.
+fn bolts_rise(old_price: Int, new_price: Int, rises_on: Int) -> Rise {
+  Rise { supplier: "Bolt", old_price, new_price, rises_on, max_pallets: 0 }
+}
+
 test "a saving is measured against the cheapest supplier, and a purchase keeps that price" {
   with_server(() => {
-    peas = add_steady_seller("peas")
-    (acme, bolt) = (
-      add_notice(Rise { product: peas }),
-      add_notice(Rise { product: peas, supplier: "Bolt", old_price: 205, new_price: 212 }),
-    )
+    (_, acme) = set_up_peas(budget: 1_000_000, spaces: 100)
+    bolt = add_notice(Rise { supplier: "Bolt", old_price: 205, new_price: 212 })
     expect appraised(acme) == (212, 2) and appraised(bolt) == (212, 1)
 
-    _ = set_limits(1_000_000, 100)
     plan = admin().post("/plans", "")
     expect plan.int_at("lines.0.pallets") == 2 and plan.int_at("lines.1.pallets") == 0
     expect plan.int_at("saving_cents") == 2_400 and plan.int_at("holding_cents") == 1_400
 
-    lot = approve(plan.int_at("id")).int_at("purchases.0.lot_id")
+    lot = buy(plan.int_at("id"))
     withdraw(bolt)
     expect reported_price(lot) == 212
 
@@ -45,13 +46,9 @@ test "a saving is measured against the cheapest supplier, and a purchase keeps t
 
 test "a dearer supplier's price is kept too, in case the rise is larger than announced" {
   with_server(() => {
-    peas = add_steady_seller("peas")
-    (acme, _) = (
-      add_notice(Rise { product: peas }),
-      add_notice(Rise { product: peas, supplier: "Bolt", old_price: 300, new_price: 330 }),
-    )
-    _ = set_limits(1_000_000, 100)
-    lot = approve(make_plan()).int_at("purchases.0.lot_id")
+    (_, acme) = set_up_peas(budget: 1_000_000, spaces: 100)
+    _ = add_notice(Rise { supplier: "Bolt", old_price: 300, new_price: 330 })
+    lot = buy()
     expect reported_price(lot) == 220
 
     move_clock(day * 10)
@@ -62,10 +59,9 @@ test "a dearer supplier's price is kept too, in case the rise is larger than ann
 
 test "an approval goes by the other suppliers' prices on its own day" {
   with_server(() => {
-    peas = add_steady_seller("peas")
-    _ = (add_notice(Rise { product: peas }), set_limits(1_000_000, 100))
+    _ = set_up_peas(budget: 1_000_000, spaces: 100)
     (plan, supplier) = (make_plan(), each("Bolt", "acme", "Acme ", "Acme"))
-    second = add_notice(Rise { product: peas, supplier, old_price: 205, new_price: 212 })
+    second = add_notice(Rise { supplier, old_price: 205, new_price: 212 })
     if supplier != "Acme" {
       expect approve(plan).text_at("code") == "not_worthwhile"
       expect admin().get("/purchases").int_at("items.size") == 0
@@ -79,29 +75,17 @@ test "an approval goes by the other suppliers' prices on its own day" {
 test "a past rise gives a going price for 84 days, unless there's later word" {
   with_server(() => {
     peas = scene.add_product("peas")
-    bolt = add_notice(Rise {
-      product: peas,
-      supplier: "Bolt",
-      old_price: 190,
-      new_price: 212,
-      rises_on: 1,
-    })
+    bolt = add_notice(bolts_rise(190, 212, 1))
 
     // On day 85, that rise was 84 days ago, and peas sell 10 a day.
     move_clock(day * 85)
     _ = record(peas, [movement("receipt", 370, 57), movement("sale", 280, 84)])
-    acme = add_notice(Rise { product: peas, rises_on: 95 })
+    acme = add_notice(Rise { rises_on: 95 })
     expect appraised(acme) == (212, 2)
 
     match each(0..3) {
       0 => set_actual_price(bolt, 240)
-      1 => _ = add_notice(Rise {
-        product: peas,
-        supplier: "Bolt",
-        old_price: 212,
-        new_price: 230,
-        rises_on: 95,
-      })
+      1 => _ = add_notice(bolts_rise(212, 230, 95))
       else => {
         _ = record(peas, [movement("sale", 10, 85)])
         move_clock(day)
@@ -114,41 +98,16 @@ test "a past rise gives a going price for 84 days, unless there's later word" {
 
 test "a going price is from the supplier's latest rise, and then its latest notice" {
   with_server(() => {
-    peas = add_steady_seller("peas")
-    acme = add_notice(Rise { product: peas })
-    _ = add_notice(Rise {
-      product: add_steady_seller("beans"),
-      supplier: "Bolt",
-      old_price: 100,
-      new_price: 101,
-      rises_on: 31,
-    })
+    (_, acme) = set_up_peas()
+    _ = add_notice(Rise { ..bolts_rise(100, 101, 31), product: add_steady_seller("beans") })
 
-    _ = add_notice(Rise {
-      product: peas,
-      supplier: "Bolt",
-      old_price: 190,
-      new_price: 211,
-      rises_on: 19,
-    })
+    _ = add_notice(bolts_rise(190, 211, 19))
 
-    _ = add_notice(Rise {
-      product: peas,
-      supplier: "Bolt",
-      old_price: 190,
-      new_price: 205,
-      rises_on: 18,
-    })
+    _ = add_notice(bolts_rise(190, 205, 18))
 
     expect appraised(acme).0 == 211
 
-    latest = add_notice(Rise {
-      product: peas,
-      supplier: "Bolt",
-      old_price: 190,
-      new_price: 215,
-      rises_on: 19,
-    })
+    latest = add_notice(bolts_rise(190, 215, 19))
 
     expect appraised(acme).0 == 215
 
@@ -174,24 +133,14 @@ test "a supplier that's just as cheap rules a notice out, whatever else does" {
   })
 }
 
-// README.md's peas, limits and notice, which is returned.
-fn set_up_peas() -> Int {
-  _ = set_limits(100_000, 10)
-  add_notice(Rise { product: add_steady_seller("peas") })
-}
-
-// Nothing can be bought under it.
-fn bolts_rise(old_price: Int, new_price: Int, rises_on: Int) -> Rise {
-  Rise { supplier: "Bolt", old_price, new_price, rises_on, max_pallets: 0 }
-}
-
 fn limited_by(notice: Int) -> Text {
   admin().get("/notices/{notice}/appraisal").text_at("limited_by")
 }
 
 test "a rise that's over 84 days off doesn't hide a supplier's cheaper price" {
   with_server(() => {
-    (acme, second_rise) = (set_up_peas(), each(300, 85, 84))
+    (_, acme) = set_up_peas()
+    second_rise = each(300, 85, 84)
     _ = (add_notice(bolts_rise(150, 190, 5)), add_notice(bolts_rise(190, 260, second_rise)))
     planned = admin().post("/plans", "").int_at("pallets")
     if second_rise == 84 {
@@ -204,7 +153,7 @@ test "a rise that's over 84 days off doesn't hide a supplier's cheaper price" {
 
 test "a supplier whose rises are all far off goes by the earliest, and then its latest notice" {
   with_server(() => {
-    acme = set_up_peas()
+    (_, acme) = set_up_peas()
     _ = (add_notice(bolts_rise(205, 212, 100)), add_notice(bolts_rise(212, 260, 300)))
     plan = admin().post("/plans", "")
     expect appraised(acme) == (212, 2) and plan.int_at("pallets") == 2
@@ -217,7 +166,8 @@ test "a supplier whose rises are all far off goes by the earliest, and then its 
 
 test "a rise that's called off gives a going price once its actual price is recorded" {
   with_server(() => {
-    (acme, bolt) = (set_up_peas(), add_notice(bolts_rise(150, 190, 5)))
+    (_, acme) = set_up_peas()
+    bolt = add_notice(bolts_rise(150, 190, 5))
     withdraw(bolt)
     plan = make_plan()
     expect admin().get("/plans/{plan}").int_at("pallets") == 4
@@ -228,15 +178,16 @@ test "a rise that's called off gives a going price once its actual price is reco
 
     set_actual_price(bolt, 212)
     expect appraised(acme) == (212, 2)
-    expect reported_price(approve(make_plan()).int_at("purchases.0.lot_id")) == 212
+    expect reported_price(buy()) == 212
   })
 }
 
 test "a purchase keeps its later price, whatever a rival records or announces afterward" {
   with_server(() => {
-    (_, bolt) = (set_up_peas(), add_notice(bolts_rise(150, 190, 5)))
+    _ = set_up_peas()
+    bolt = add_notice(bolts_rise(150, 190, 5))
     withdraw(bolt)
-    lot = approve(make_plan()).int_at("purchases.0.lot_id")
+    lot = buy()
     if each(true, false) {
       set_actual_price(bolt, 150)
     } else {
@@ -249,7 +200,8 @@ test "a purchase keeps its later price, whatever a rival records or announces af
 
 test "a far-off rise that's called off gives the going price, until there's a nearer one" {
   with_server(() => {
-    (acme, far_off) = (set_up_peas(), add_notice(bolts_rise(205, 260, 300)))
+    (_, acme) = set_up_peas()
+    far_off = add_notice(bolts_rise(205, 260, 300))
     withdraw(far_off)
     set_actual_price(far_off, 205)
     expect appraised(acme) == (205, 1)

@@ -1,4 +1,3 @@
-// Each scene starts from README.md's peas, notice and limits, on day 0.
 import keys { KeyChecks }
 import random
 import tasks
@@ -7,25 +6,14 @@ import server/scenarios { Reply, anonymous, day, kill, move_clock, set_peer, sta
 import server/test_db
 import ./database
 import ./main as program
-import ./scene { Rise, admin, undo, with_server }
+import ./scene { Rise, admin, buy, on_hand, set_up_peas, undo, with_server }
 
 with scenarios
 with Keys, KeyChecks = scene.fake_keys()
 
+// The ids that `set_up_peas` gives.
 const peas = 1
 const sale_of_280 = 2
-
-fn with_peas(rise: Rise = Rise {}, steps: fn()) {
-  with_server(() => {
-    _ = (scene.add_steady_seller("peas"), scene.add_notice(rise), scene.set_limits(100_000, 10))
-    steps()
-  })
-}
-
-// Returns the purchase's lot.
-fn buy() -> Int {
-  scene.approve(scene.make_plan()).int_at("purchases.0.lot_id")
-}
 
 fn try_to_enter(kind: Str, units: Int, on: Int, lot: Int? = none, product: Int = peas) -> Reply {
   scene.record(product, [scene.movement(kind, units, on, lot)])
@@ -42,11 +30,6 @@ fn race(first: fn() -> Reply, second: fn() -> Reply) -> List<Reply> {
 }
 
 fn stock_in(reply: Reply) -> (Int, Int) { (reply.int_at("on_hand"), reply.int_at("awaited")) }
-
-fn on_hand(product: Int = peas) -> List<Int> {
-  reply = admin().get("/products/{product}/lots")
-  List.filled_by(reply.int_at("items.size"), i => reply.int_at("items.{i}.on_hand"))
-}
 
 fn report(lot: Int) -> Reply { admin().get("/purchases/{lot}") }
 
@@ -67,7 +50,8 @@ fn appraisal(notice: Int = 1) -> (Int, Int, Int) {
 }
 
 test "an undone sale leaves the pace, and stays in the list with who undid it" {
-  with_peas(steps: () => {
+  with_server(() => {
+    _ = set_up_peas()
     clerk = scene.add_account("cy", "clerk")
     slip = enter("sale", 90, -1)
     expect appraisal() == (370, 28, 5)
@@ -90,7 +74,8 @@ test "an undone sale leaves the pace, and stays in the list with who undid it" {
 }
 
 test "a purchase that a mistyped sale finished is open again" {
-  with_peas(steps: () => {
+  with_server(() => {
+    _ = set_up_peas()
     lot = buy()
     move_clock(day * 21)
     _ = (enter("sale", 90, 9), enter("receipt", 400, 10, lot))
@@ -108,7 +93,8 @@ test "a purchase that a mistyped sale finished is open again" {
 }
 
 test "units go back to the lots that they left" {
-  with_peas(steps: () => {
+  with_server(() => {
+    _ = set_up_peas()
     lot = buy()
     move_clock(day * 12)
     (_, sale) = (enter("receipt", 400, 10, lot), enter("sale", 250, 11))
@@ -116,7 +102,7 @@ test "units go back to the lots that they left" {
     expect saving_and_holding(lot) == (3_200, 350)
 
     expect undo(sale).status() == 200
-    expect on_hand() == [90, 400] and saving_and_holding(lot) == (0, 400)
+    expect on_hand(peas) == [90, 400] and saving_and_holding(lot) == (0, 400)
 
     _ = enter("sale", 250, 11)
     expect report(lot).body == before
@@ -124,12 +110,14 @@ test "units go back to the lots that they left" {
 }
 
 test "an undone receipt's new lot is gone, and an undone delivery is awaited again" {
-  with_peas(steps: () => {
+  with_server(() => {
+    _ = set_up_peas()
     lot = buy()
     move_clock(day * 12)
     slip = try_to_enter("receipt", 400, 10)
     expect stock_in(slip) == (490, 400)
-    expect stock_in(undo(slip.int_at("latest_movement_id"))) == (90, 400) and on_hand() == [90, 0]
+    expect stock_in(undo(slip.int_at("latest_movement_id"))) == (90, 400)
+      and on_hand(peas) == [90, 0]
     expect admin().post("/lots/{lot + 1}/cancel", "").status() == 404
     expect try_to_enter("sale", 1, 10, lot + 1).text_at("code") == "no_such_lot"
 
@@ -143,7 +131,8 @@ test "an undone receipt's new lot is gone, and an undone delivery is awaited aga
 }
 
 test "once a movement is undone, a new one may be dated before it" {
-  with_peas(steps: () => {
+  with_server(() => {
+    _ = set_up_peas()
     sale = enter("sale", 5, 0)
     expect try_to_enter("receipt", 100, -1).text_at("code") == "out_of_order"
     expect undo(sale).status() == 200
@@ -154,7 +143,8 @@ test "once a movement is undone, a new one may be dated before it" {
 }
 
 test "a batch is undone from its end, and each movement only once" {
-  with_peas(Rise { expires_on: 50 }, () => {
+  with_server(() => {
+    _ = set_up_peas(Rise { expires_on: 50 })
     lot = buy()
     move_clock(day * 52)
     _ = (enter("sale", 90, 9), enter("receipt", 400, 10, lot))
@@ -177,7 +167,8 @@ test "a batch is undone from its end, and each movement only once" {
 }
 
 test "an undone first receipt doesn't make a product look old, and an undone return is a sale" {
-  with_peas(steps: () => {
+  with_server(() => {
+    _ = set_up_peas()
     beans = scene.add_product("beans")
     notice = scene.add_notice(Rise { product: beans })
     expect undo(enter("receipt", 370, -84, product: beans)).body
@@ -192,14 +183,15 @@ test "an undone first receipt doesn't make a product look old, and an undone ret
 }
 
 test "an undo needs a token and a movement, and of two that race only one is done" {
-  with_peas(steps: () => {
+  with_server(() => {
+    _ = set_up_peas()
     expect anonymous().post("/movements/{sale_of_280}/undo", "").status() == 401
     expect undo(99).status() == 404
 
     replies =
       race(() => undo(sale_of_280), () => undo(sale_of_280)).sorted_by(reply => reply.status())
     expect replies.map(reply => reply.status()) == [200, 409]
-    expect replies[1].text_at("code") == "already_undone" and on_hand() == [370]
+    expect replies[1].text_at("code") == "already_undone" and on_hand(peas) == [370]
   })
 }
 
@@ -234,11 +226,12 @@ fn free_two_spaces(kind: Str) -> Int {
 fn spaces_in_use() -> Int { admin().get("/limits").int_at("spaces_in_use") }
 
 test "an undo waits for a manager if it would take purchases over the pallet spaces" {
-  with_peas(steps: () => {
+  with_server(() => {
+    _ = set_up_peas()
     slip = free_two_spaces(each("sale", "write_off"))
     expect scene.set_limits(100_000, 3).status() == 200
     expect undo(slip).status() == 409 and undo(slip).text_at("code") == "no_space"
-    expect on_hand() == [90, 150] and spaces_in_use() == 2
+    expect on_hand(peas) == [90, 150] and spaces_in_use() == 2
 
     expect scene.set_limits(100_000, 4).status() == 200
     expect stock_in(undo(slip)) == (490, 0) and spaces_in_use() == 4
@@ -246,7 +239,8 @@ test "an undo waits for a manager if it would take purchases over the pallet spa
 }
 
 test "with no space free, a movement that emptied none of a purchase's pallets can be undone" {
-  with_peas(steps: () => {
+  with_server(() => {
+    _ = set_up_peas()
     lot = buy()
     expect scene.set_limits(100_000, 4).status() == 200
     (delivery, sale) = (enter("receipt", 400, 0, lot), enter("sale", 189, 0))
@@ -256,7 +250,8 @@ test "with no space free, a movement that emptied none of a purchase's pallets c
 }
 
 test "an undo and an approval that race never take the same spaces" {
-  with_peas(steps: () => {
+  with_server(() => {
+    _ = set_up_peas()
     slip = free_two_spaces("sale")
     _ = (scene.withdraw(1), scene.add_notice(Rise { product: scene.add_steady_seller("beans") }))
     _ = scene.set_limits(1_000_000, 4)
@@ -274,7 +269,8 @@ fn lots_and_reports() -> List<Text> {
 // Lots of one day sell in the order that they were added, so a new lot would go behind the
 // purchase.
 test "goods that are entered again keep their place ahead of a purchase that was made since" {
-  with_peas(steps: () => {
+  with_server(() => {
+    _ = set_up_peas()
     kind = each("receipt", "customer_return")
     slip = enter(kind, 100, 0)
     _ = buy()
@@ -283,12 +279,13 @@ test "goods that are entered again keep their place ahead of a purchase that was
     expect undo(slip).status() == 200
     again = enter(kind, 100, 0)
     expect lots_and_reports() == before
-    expect stock_in(undo(again)) == (90, 300) and on_hand() == [90, 0]
+    expect stock_in(undo(again)) == (90, 300) and on_hand(peas) == [90, 0]
   })
 }
 
 test "each undone lot comes back once, and only for its own units and day" {
-  with_peas(steps: () => {
+  with_server(() => {
+    _ = set_up_peas()
     slips = [enter("receipt", 10, 0), enter("receipt", 10, 0)]
     order = scene.add_order(peas, 50, 0)
     expect undo(slips[1]).status() == 200 and undo(slips[0]).status() == 200
@@ -308,19 +305,19 @@ test "each undone lot comes back once, and only for its own units and day" {
       ten,
     ])
 
-    expect on_hand() == [0, 0, 10, 47, 0, 11, 10]
+    expect on_hand(peas) == [0, 0, 10, 47, 0, 11, 10]
   })
 }
 
 fn outlook(lot: Int) -> Text { report(lot).json_at("outlook") }
 
 fn lot_ids() -> List<Int> {
-  reply = admin().get("/products/{peas}/lots")
-  List.filled_by(reply.int_at("items.size"), i => reply.int_at("items.{i}.id"))
+  scene.ints_in(admin().get("/products/{peas}/lots"), "items", "id")
 }
 
 test "a slip that was undone before a purchase doesn't put later goods ahead of it" {
-  with_peas(steps: () => {
+  with_server(() => {
+    _ = set_up_peas()
     expect undo(enter(each("receipt", "customer_return"), 200, 0)).status() == 200
     lot = buy()
     _ = enter("receipt", 200, 0)
@@ -338,7 +335,8 @@ test "a slip that was undone before a purchase doesn't put later goods ahead of 
 }
 
 test "an undone lot doesn't come back once its product has been ordered on its day" {
-  with_peas(steps: () => {
+  with_server(() => {
+    _ = set_up_peas()
     (slip, lot) = (enter("receipt", 200, 0), buy())
     expect outlook(lot) == scene.outlook_json(0, 49, 600, is_at_risk: false)
     expect undo(slip).status() == 200
@@ -356,7 +354,8 @@ test "an undone lot doesn't come back once its product has been ordered on its d
 }
 
 test "an undone lot still comes back after an order on a later day" {
-  with_peas(steps: () => {
+  with_server(() => {
+    _ = set_up_peas()
     expect undo(enter("receipt", 200, 0)).status() == 200
     move_clock(day)
     (order, _) = (scene.add_order(peas, 50, 0), enter("receipt", 200, 0))
@@ -366,7 +365,8 @@ test "an undone lot still comes back after an order on a later day" {
 
 // With the 200 on hand, the plan's four pallets aren't worth buying.
 test "a receipt that races an approval doesn't get an undone lot that's ahead of it" {
-  with_peas(steps: () => {
+  with_server(() => {
+    _ = set_up_peas()
     expect undo(enter("receipt", 200, 0)).status() == 200
     plan = scene.make_plan()
 
@@ -383,7 +383,7 @@ test "a receipt that races an approval doesn't get an undone lot that's ahead of
 
     expect receipt.status() == 201
     if approval.status() == 200 {
-      expect on_hand() == [90, 0, 200]
+      expect on_hand(peas) == [90, 0, 200]
     } else {
       expect approval.text_at("code") == "not_worthwhile" and lot_ids() == [1, 2]
     }
@@ -391,25 +391,27 @@ test "a receipt that races an approval doesn't get an undone lot that's ahead of
 }
 
 test "an undo and a sale that race go one after the other" {
-  with_peas(steps: () => {
+  with_server(() => {
+    _ = set_up_peas()
     receipt = enter("receipt", 10, 0)
     replies = race(() => undo(receipt), () => try_to_enter("sale", 95, 0))
     if replies[0].status() == 200 {
-      expect replies[1].text_at("code") == "not_enough_stock" and on_hand() == [90]
+      expect replies[1].text_at("code") == "not_enough_stock" and on_hand(peas) == [90]
     } else {
-      expect replies[0].text_at("code") == "not_latest" and on_hand() == [0, 5]
+      expect replies[0].text_at("code") == "not_latest" and on_hand(peas) == [0, 5]
     }
   })
 }
 
 test "an undo that's cut off and sent again is done whole, and once" {
   set_time_limit(5m)
-  with_peas(steps: () => {
+  with_server(() => {
+    _ = set_up_peas()
     slip = enter("sale", 90, -1)
     _ = simulate(() => undo(slip))
     start([])
     _ = undo(slip)
-    expect on_hand() == [90] and appraisal() == (280, 28, 4)
+    expect on_hand(peas) == [90] and appraisal() == (280, 28, 4)
   })
 }
 
@@ -420,7 +422,7 @@ fn buy_one_of_each(products: [Int], today: Int) {
   })
 
   _ = scene.set_limits(1_000_000, admin().get("/limits").int_at("spaces_in_use") + products.size)
-  expect scene.approve(scene.make_plan()).int_at("purchases.size") == products.size
+  expect scene.buy_all().size == products.size
   for notice in notices {
     scene.withdraw(notice)
     scene.set_actual_price(notice, 900)
@@ -460,7 +462,8 @@ test "slips that are undone straight away make no difference to any purchase" (s
 }
 
 test "an order that's canceled still keeps an undone lot from coming back" {
-  with_peas(steps: () => {
+  with_server(() => {
+    _ = set_up_peas()
     (slip, lot) = (enter("receipt", 200, 0), buy())
     expect lot == 3 and report(lot).int_at("pallets") == 2 and undo(slip).status() == 200
 
@@ -473,17 +476,19 @@ test "an order that's canceled still keeps an undone lot from coming back" {
 }
 
 test "a lot that was undone after an order comes back, though one from before it doesn't" {
-  with_peas(steps: () => {
+  with_server(() => {
+    _ = set_up_peas()
     expect undo(enter("receipt", 200, 0)).status() == 200
     expect scene.add_order(peas, 50, 0) == 3
     expect undo(enter("receipt", 200, 0)).status() == 200
     _ = enter("customer_return", 200, 0)
-    expect lot_ids() == [1, 3, 4] and on_hand() == [90, 0, 200]
+    expect lot_ids() == [1, 3, 4] and on_hand(peas) == [90, 0, 200]
   })
 }
 
 test "movements are paged by their days, and an undo that's sent again under its key is done once" {
-  with_peas(steps: () => {
+  with_server(() => {
+    _ = set_up_peas()
     expect undo(enter("sale", 5, 0)).status() == 200
     _ = (enter("sale", 7, -1), enter("sale", 5, 0))
 
@@ -506,7 +511,8 @@ test "movements are paged by their days, and an undo that's sent again under its
 }
 
 test "a purchase, and its lot after an undone delivery, show just these fields" {
-  with_peas(steps: () => {
+  with_server(() => {
+    _ = set_up_peas()
     _ = scene.add_notice(Rise { supplier: "Bolt", old_price: 205, new_price: 212, max_pallets: 0 })
     expect scene.approve(scene.make_plan()).json_at("purchases.0")
       == `{"lot_id":2,"plan_id":1,"notice_id":1,"pallets":2,"units_per_pallet":100,`
@@ -523,11 +529,12 @@ test "a purchase, and its lot after an undone delivery, show just these fields" 
 }
 
 test "a lot that comes back can only be named in a later batch" {
-  with_peas(steps: () => {
+  with_server(() => {
+    _ = set_up_peas()
     expect undo(enter("customer_return", 5, 0)).status() == 200
     batch = [scene.movement("customer_return", 5, 0), scene.movement("write_off", 5, 0, 2)]
     expect scene.record(peas, batch).text_at("code") == "no_such_lot"
     for each in batch { expect scene.record(peas, [each]).status() == 201 }
-    expect lot_ids() == [1, 2] and on_hand() == [90, 0]
+    expect lot_ids() == [1, 2] and on_hand(peas) == [90, 0]
   })
 }
