@@ -3,7 +3,6 @@ import keys { KeyChecks }
 import sql { Statement }
 import server/scenarios
 import server/test_db
-import ./main as program
 import ./scene {
   Rise, add_notice, add_steady_seller, buy, make_plan, set_limits, set_up_peas, with_server,
 }
@@ -173,8 +172,7 @@ test "movements from before there were daily totals still count in the pace" {
       (1, 'customer_return', 7, '2027-02-28')
     """
 
-  // The server runs create_trading_day, and any later steps, as it starts.
-  test_db.run(program.main, Migrations.steps[..19], inserts: [old_rows], () => {
+  scene.with_upgrade_from(:before_trading_days, [old_rows], () => {
     _ = scene.record(1, [scene.movement("customer_return", 3, -1)])
     appraisal = scene.admin().get("/notices/{add_notice(Rise {})}/appraisal")
     expect appraisal.json_at("pace") == `{"units":390,"days":40}`
@@ -195,7 +193,7 @@ test "a purchase from before suppliers were compared and expired sales counted k
     insert into purchase values (1, 1, 1, 1, 100, 200, 50, 2000, 450, '2027-02-10')
     """
 
-  test_db.run(program.main, Migrations.steps[..20], inserts: [old_rows], () => {
+  scene.with_upgrade_from(:before_other_prices, [old_rows], () => {
     report = scene.admin().get("/purchases/1")
     expect report.int_at("later_price_cents") == 220 and report.int_at("lot.sold_expired") == 0
     expect report.int_at("achieved.net_cents") == 1_250 and report.text_at("verdict") == "paid"
@@ -209,7 +207,7 @@ test "a token that was issued for the admin's account stops working, and others 
     values ('ann', 'manager', sha256('the old token of a manager'))
     """
 
-  test_db.run(program.main, Migrations.steps[..20], inserts: [old_rows], () => {
+  scene.with_upgrade_from(:before_other_prices, [old_rows], () => {
     expect scene.with_token("eve", "the old token of the admin").get("/limits").status() == 401
     expect scene.with_token("ann", "the old token of a manager").get("/limits").status() == 200
     expect scene.admin().get("/limits").status() == 200
@@ -232,14 +230,14 @@ const rows_before_forecasts: Sql = """
   """
 
 test "a plan from before there were forecasts owes nothing to one" {
-  test_db.run(program.main, Migrations.steps[..26], inserts: [rows_before_forecasts], () => {
+  scene.with_upgrade_from(:before_forecasts, [rows_before_forecasts], () => {
     scene.set_forecast(1, [(1, 730, 0)])
     expect scene.admin().get("/plans/1").int_at("lines.0.worthwhile_without_forecast") == 3
   })
 }
 
 test "a purchase from before there were outlooks has one" {
-  test_db.run(program.main, Migrations.steps[..26], inserts: [rows_before_forecasts], () => {
+  scene.with_upgrade_from(:before_forecasts, [rows_before_forecasts], () => {
     expect scene.admin().get("/purchases/1").json_at("outlook")
       == scene.outlook_json(0, 10, 1_550, is_at_risk: false)
   })
@@ -272,7 +270,7 @@ test "a lot that an earlier build undid comes back, unless an order was made sin
     ([old_product, old_order, old_undone_lot], true),
   )
 
-  test_db.run(program.main, Migrations.steps[..39], inserts: old_rows, () => {
+  scene.with_upgrade_from(:before_overtaking, old_rows, () => {
     expect scene.record(1, [scene.movement("receipt", 200, -1)]).status() == 201
     expect (scene.admin().get("/products/1/lots").int_at("items.0.id") == 91) == comes_back
   })

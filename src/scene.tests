@@ -2,6 +2,7 @@
 // simulated network and clock, which starts on day 0 of src/days.tests.
 import json
 import keys { FakeKeys }
+import sql
 import server/db { Schema }
 import server/scenarios { Reply, TestClient, as_user }
 import server/test_db
@@ -17,6 +18,23 @@ pub fn fake_keys() -> FakeKeys {
 }
 
 pub fn with_server(scene: fn()) { test_db.run(program.main, database.Migrations.steps, scene) }
+
+// The earlier builds that upgrades are tested from. Each has this many of the migrations in
+// src/database.stet, and the comment names the first that it lacks.
+pub table Build       | migrations: Size {
+  before_trading_days | 19  // create_trading_day
+  before_other_prices | 20  // add_other_price
+  before_forecasts    | 26  // create_forecast
+  before_undoing      | 28  // add_lots_before
+  before_overtaking   | 39  // drop_notice_by_product, and then add_lot_overtaken
+}
+
+// Starts with the tables of an earlier build, and `old_rows` in them. The server then migrates
+// them.
+pub fn with_upgrade_from(build: Build, old_rows: [Sql], scene: fn()) {
+  steps = database.Migrations.steps[..build.migrations]
+  test_db.run(program.main, steps, inserts: old_rows, scene)
+}
 
 pub fn with_token(name: Str, token: Str) -> TestClient {
   as_user(name).with_header("authorization", "Bearer {token}")

@@ -1,11 +1,7 @@
 import keys { KeyChecks }
 import random
 import tasks
-import server/db { Schema }
 import server/scenarios { Reply, anonymous, day, kill, move_clock, set_peer, start, wait }
-import server/test_db
-import ./database
-import ./main as program
 import ./scene { Rise, admin, buy, on_hand, set_up_peas, undo, with_server }
 
 with scenarios
@@ -197,14 +193,17 @@ test "an undo needs a token and a movement, and of two that race only one is don
 
 test "a movement from before this could be done is too old, and a later one isn't" {
   old_rows: Sql = """
-    insert into product values (1, 'peas', 'Peas', 100, 50);
+    insert into product (id, sku, name, units_per_pallet, storage_cents_per_pallet_day)
+    values (1, 'peas', 'Peas', 100, 50);
     insert into movement (product_id, kind, units, day)
     values (1, 'receipt', 370, '2027-02-01'), (1, 'sale', 280, '2027-02-28');
-    insert into lot values (1, 1, '2027-02-01', '2027-02-01', null, null,
-      370, 0, 0, 90, 280, 0, 0, 108, '2027-02-28')
+    insert into lot (id, product_id, placed_on, due_on, counted_on,
+      units, awaited, canceled, on_hand, sold, written_off, sold_early, pallet_days)
+    values (1, 1, '2027-02-01', '2027-02-01', '2027-02-28',
+      370, 0, 0, 90, 280, 0, 0, 108)
     """
 
-  test_db.run(program.main, database.Migrations.steps[..28], inserts: [old_rows], () => {
+  scene.with_upgrade_from(:before_undoing, [old_rows], () => {
     lots_before = admin().get("/products/{peas}/lots").body
     for id in 1..=2 {
       expect undo(id).status() == 409 and undo(id).text_at("code") == "too_old"
