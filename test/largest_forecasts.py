@@ -1,44 +1,11 @@
 #!/usr/bin/env python3
 """Takes 5,000 full forecasts and 5,000 open purchases through the built server. It needs psql."""
-import datetime
-import http.client
 import json
-import os
-import subprocess
 import time
 
+from harness import admin, day, insert, insert_lots, numbers, psql, running_server, sql_day
+
 PURCHASES, MAX_SECONDS = 5000, 5
-TOKEN = "a token that is long enough"
-TODAY = datetime.datetime.now(datetime.timezone.utc).date()
-
-
-def day(offset):
-    return str(TODAY + datetime.timedelta(days=offset))
-
-
-def call(method, path, body=None):
-    connection = http.client.HTTPConnection("127.0.0.1", int(os.environ["PORT"]), timeout=120)
-    headers = {"Authorization": f"Bearer {TOKEN}", "Content-Type": "application/json"}
-    connection.request(method, path, body and json.dumps(body).encode(), headers)
-    reply = connection.getresponse()
-    text = reply.read()
-    connection.close()
-    assert reply.status < 300, (path, reply.status, text)
-    return json.loads(text)
-
-
-def wait_for_server():
-    for _ in range(600):
-        try:
-            return call("GET", "/limits")
-        except (OSError, AssertionError):
-            time.sleep(0.1)
-    raise SystemExit("the server didn't start")
-
-
-def psql(statements):
-    subprocess.run(["psql", os.environ["DATABASE_URL"], "-qv", "ON_ERROR_STOP=1", "-c", statements],
-                   check=True)
 
 
 def forecast(units_per_week):
@@ -50,29 +17,33 @@ def forecast(units_per_week):
 def add_purchases(first, products, units_per_week):
     """Adds purchases of a pallet of 700, which is due on day 10. Their products, notices, plans and
     lots are all numbered from `first`. Approving this many plans would take minutes."""
-    numbers = f"generate_series({first}, {first + PURCHASES - 1}) n"
-    product = f"{first} + (n - {first}) % {products}"
-    psql(f"""
-        insert into product select n, n, 'Peas', 700, 1 from {numbers} limit {products};
-        insert into forecast select n, '{json.dumps(forecast(units_per_week))}', 1, '{TODAY}'
-          from {numbers} limit {products};
-        insert into notice select n, {product}, 'Acme', 200, 220, '{day(10)}', '{day(10)}', null, 1
-          from {numbers};
-        insert into plan select n, '{TODAY}', 1, true, '{TODAY}', 1 from {numbers};
-        insert into plan_line select n, n, {product}, 1, 'no_more_offered', 1, 140000, 14000, 0,
-          '{day(10)}' from {numbers};
-        insert into lot select n, {product}, '{TODAY}', '{day(10)}', '{day(10)}', null,
-          700, 700, 0, 0, 0, 0, 0, 0, '{TODAY}' from {numbers};
-        insert into purchase select n, n, n, 1, 700, 200, 1, 14000, 0, '{day(10)}' from {numbers}""")
+    each_product, each_purchase = numbers(products, first), numbers(PURCHASES, first)
+    product, today, due = f"{first} + (n - {first}) % {products}", sql_day(0), sql_day(10)
+    psql(insert("product", each_product, id="n", sku="n", name="'Peas'", units_per_pallet=700,
+                storage_cents_per_pallet_day=1),
+         insert("forecast", each_product, product_id="n", set_by=1, set_on=today,
+                periods=f"'{json.dumps(forecast(units_per_week))}'"),
+         insert("notice", each_purchase, id="n", product_id=product, supplier="'Acme'",
+                old_price_cents=200, new_price_cents=220, rises_on=due, arrives_on=due, max_pallets=1),
+         insert("plan", each_purchase, id="n", made_on=today, made_by=1, is_best="true",
+                approved_on=today, approved_by=1),
+         insert("plan_line", each_purchase, plan_id="n", notice_id="n", product_id=product,
+                worthwhile_pallets=1, limited_by="'no_more_offered'", pallets=1, cost_cents=140_000,
+                saving_cents=14_000, holding_cents=0, sold_out_on=due),
+         insert_lots(each_purchase, id="n", product_id=product, placed_on=today, due_on=due,
+                     rises_on=due, units=700, awaited=700, counted_on=today),
+         insert("purchase", each_purchase, lot_id="n", plan_id="n", notice_id="n", pallets=1,
+                units_per_pallet=700, unit_price_cents=200, storage_rate=1,
+                projected_saving_cents=14_000, projected_holding_cents=0, projected_sold_out_on=due))
 
 
 def set_forecast(product, units_per_week):
-    call("PUT", f"/products/{product}/forecast", {"periods": forecast(units_per_week)})
+    admin.call("PUT", f"/products/{product}/forecast", {"periods": forecast(units_per_week)})
 
 
 def timed(title, method, path):
     started = time.monotonic()
-    answer = call(method, path)
+    answer = admin.call(method, path)
     seconds = time.monotonic() - started
     print(f"{seconds:6.2f} s  {title}")
     return answer, seconds
@@ -104,12 +75,12 @@ def plan_for_them():
         update notice set max_pallets = 1000;
         alter sequence plan_id_seq restart {3 * PURCHASES};
         alter sequence lot_id_seq restart {3 * PURCHASES}""")
-    call("PUT", "/limits", {"budget_cents": 10**13, "pallet_spaces": 20 * PURCHASES})
+    admin.call("PUT", "/limits", {"budget_cents": 10**13, "pallet_spaces": 20 * PURCHASES})
     plan, _ = timed("a plan", "POST", "/plans")
     assert [line["worthwhile_pallets"] for line in plan["lines"]] == [999] * PURCHASES
 
     psql("update notice set max_pallets = 20")
-    plan = call("POST", "/plans")
+    plan = admin.call("POST", "/plans")
     psql("update notice set max_pallets = 1000")
     approved, _ = timed("an approval of them all", "POST", f"/plans/{plan['id']}/approve")
     assert [purchase["pallets"] for purchase in approved["purchases"]] == [19] * PURCHASES
@@ -127,13 +98,7 @@ def list_for_one_product():
     assert lots == list(range(first, first + 100)) and after
 
 
-server = subprocess.Popen([os.environ["PROGRAM"]], env={**os.environ, "ADMIN_TOKEN": TOKEN},
-                          stderr=open("server.log", "w"))
-try:
-    wait_for_server()
+with running_server():
     list_for_many_products()
     plan_for_them()
     list_for_one_product()
-finally:
-    server.terminate()
-    server.wait()
