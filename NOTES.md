@@ -33,8 +33,6 @@ None.
   other request with the ended token gets 401, even if it was under way.
 - A disabled account's plans and approvals stand. Disabling it again changes nothing, and asking for
   its token gets 409 `account_disabled`.
-- The accounts that a manager added, and the tokens that they handed out for them, go on working once
-  that manager is disabled or their own token is replaced.
 - A manager who asks for what only the admin may do gets 403, before any 409. That includes disabling
   their own account.
 - Only ADMIN_TOKEN signs in to the admin's account. The admin who asks to disable it, or for its

@@ -1,5 +1,6 @@
-// A slow, plain account of a wholesaler's stock and purchases, written from NOTES.md. Units leave
-// one at a time, and storage is added up night by night. Day 0 is the first day of a scene.
+// A slow, plain account of a wholesaler's stock and purchases, written from the rules in NOTES.md
+// and README.md. Units leave one at a time, and storage is added up night by night. Day 0 is the
+// first day of a scene.
 import ./appraiser { Batch, Offer, Pallet }
 import ./days { date_of }
 import ./demand { Demand, Pace, Period }
