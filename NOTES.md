@@ -10,8 +10,8 @@ None.
 4. Approved purchases never exceed my budget, by even a cent, or my free pallet spaces.
 5. Nothing is bought until a manager approves it, and no plan is bought twice.
 6. Every unit is accounted for once, and only a unit that was really sold counts as a saving.
-7. A disabled account can do nothing, and only the admin can get a token that approves in another's
-   name.
+7. A disabled account can save nothing more, and no new request from it is let in. Only the admin can
+   get a token that approves in another's name.
 8. I'm never told to buy ahead at or above another supplier's going price.
 9. A unit never counts as a saving if it sold after expiring, or if its notice is withdrawn and has
    no actual price.
@@ -24,13 +24,17 @@ None.
 14. Undoing a movement and entering it again leaves my stock and my reports as they were, except
     where the movement's lot can't come back (see "Correcting a slip" in README.md).
 15. No movement is undone twice, or disappears from the record.
-16. Once I've replaced a token, whoever held it can do nothing more, and can't get another with it.
+16. Once I've ended a token, nothing more is saved with it, no new request with it is let in, and
+    whoever held it can't get another with it.
 17. Goods never sell ahead of a purchase because of a slip that was undone before that purchase was made.
 
 ## Other rules
 **Accounts**
-- Disabling an account, or replacing its token, waits for the writes that it's already saving. Any
-  other request with the ended token gets 401, even if it was under way.
+- Disabling an account, or replacing its token, waits for the writes that it's already saving, and
+  then ends the token. Any other write that was sent with it gets 401, even if it was under way, and
+  is neither saved nor given a token.
+- A read that was already under way when its token ended may still be answered.
+- Any request that's sent with a token after it has ended gets 401, on every route that needs a token.
 - A disabled account's plans and approvals stand. Disabling it again changes nothing, and asking for
   its token gets 409 `account_disabled`.
 - A manager who asks for what only the admin may do gets 403, before any 409. That includes disabling
