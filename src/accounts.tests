@@ -159,6 +159,49 @@ test "a request that's still being sent when its account is disabled is refused"
   })
 }
 
+test "a sale that's still being sent when its token is replaced is refused" {
+  with_server(() => {
+    (peas, cy) = (scene.add_steady_seller("peas"), scene.add_account("cy", "clerk"))
+    sale = "\{\"movements\":[{scene.movement("sale", 1, 0)}]}"
+    statuses = tasks.all(
+      () => cy.with_slow_body(2s).post("/products/{peas}/movements", sale).status(),
+      () => {
+        wait(500ms)
+        admin().post("/accounts/2/token", "").status()
+      },
+    )
+
+    expect statuses == (401, 201) and scene.on_hand(peas) == [90]
+  })
+}
+
+test "a read that's being worked out when its token ends is answered, but the next isn't" {
+  with_server(() => {
+    (ending, cy) = (each("token", "disable"), scene.add_account("cy", "clerk"))
+    (peas, _) = scene.set_up_peas()
+    lot = scene.buy()
+    scene.set_forecast(peas, [(1, 730, 35)])
+
+    // Only the read meets a slow database, so the token ends well before the read does.
+    at_risk = "/purchases?only_at_risk=true"
+    round_trip = 100ms
+    set_peer("sql", :slow(round_trip))
+    ((reply, answered_at), ended_at) = tasks.all(
+      () => (cy.get(at_risk), scenarios.now()),
+      () => {
+        wait(round_trip * 7 / 2)
+        set_peer("sql", :ok)
+        expect admin().post("/accounts/2/{ending}", "").status() < 300
+        scenarios.now()
+      },
+    )
+
+    expect ended_at < answered_at
+    expect reply.status() == 200 and scene.ints_in(reply, "items", "lot_id") == [lot]
+    expect cy.get(at_risk).status() == 401 and cy.get("/limits").status() == 401
+  })
+}
+
 test "a slow request is still served if its account stays enabled" {
   with_server(() => {
     cy = scene.add_account("cy", "clerk").with_slow_body(20s)
