@@ -127,6 +127,11 @@ which says that no plan is better. A plan for 5,000 notices has taken 5 to 13 se
   the price that stays.
 - A purchase keeps the other suppliers' price that it was approved with.
 
+**A read that's under way may outlast its token.** Once a token is replaced, or its account is disabled,
+nothing that was sent with it is saved or given a token. Such a write gets 401, even if it was under
+way, and so does any request that's sent afterwards. But a read that was already under way may still be
+answered.
+
 **The tokens that a manager handed out outlast that manager's own.** They go on working once it's
 replaced, or the manager is disabled. So after a leak, look through `GET /accounts` and replace those
 too.
@@ -239,7 +244,8 @@ and a plain ledger through drawn histories and compares them. These matter most:
 - An outlook's figures, and which purchases are listed as at risk, are only tested. So is the rule that
   a forecast leaves what's achieved and the verdicts alone.
 - Each route's roles are only tested, as are requests that race or are cut off by a crash. So is the
-  rule that an ended token can do nothing, even with requests that were under way.
+  rule that nothing more is saved with an ended token, even by a write that was under way, and that no
+  new request with it is let in.
 - The scripts in test/ take the largest inputs through the built server. With 5,000 open purchases,
   listing those at risk takes about half a second, and so does undoing a sale that emptied them all.
   slow/busy.py, which is run by hand, approves a plan while sales go on, with four million behind it.
